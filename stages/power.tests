@@ -1,0 +1,66 @@
+fn step(previous: [u8], wanted: [u8], budget: Size, fade: u8) -> List<u8> {
+  next_levels(previous, wanted, Limits { budget, fade })
+}
+
+test "lamps brighten at once and fade by the limit" {
+  expect step([0, 200, 10], [255, 0, 0], 1000, 30) == [255, 170, 0]
+}
+
+test "a shortage dims the brightest lamps and spares the dim ones" {
+  expect step([0, 0, 0], [255, 20, 200], 221, 30) == [101, 20, 100]
+}
+
+test "a new highlight waits for the power that a fading lamp holds" {
+  expect step([200, 0], [0, 200], 200, 30) == [170, 30]
+}
+
+test "a lowered budget first takes the light that the picture doesn't want" {
+  expect step([200, 200], [0, 200], 250, 10) == [60, 190]
+  expect step([200, 200], [0, 200], 100, 10) == [0, 100]
+  expect step([200, 200], [0, 200], 0, 10) == [0, 0]
+}
+
+test "no lamps need no power" { expect step([], [], 0, 0).is_empty() }
+
+// Hands out the budget one level at a time, each to the dimmest lamp with the best reason for it.
+fn plain_levels(previous: [u8], wanted: [u8], budget: Int, fade: Int) -> List<u8> {
+  var levels = List.filled(previous.size, u8(0))
+  for _ in 0..budget {
+    var offers = List<(Int, u8, Int)>()
+    for i, level in levels {
+      is_owed = level < previous[i] - fade
+      is_wanted = level < wanted[i]
+      rank = if is_owed and is_wanted { 0 } else if is_owed { 1 } else { 2 }
+      if is_owed or is_wanted { offers.push((rank, level, i)) }
+    }
+
+    (_, _, lamp) = offers.min() else break
+    levels[lamp] += 1
+  }
+
+  levels
+}
+
+type SmallBudget = Int where 0 <= it <= 1500
+
+test "it agrees with handing out one level at a time" (
+  lamps: [(u8, u8); 5],
+  budget: SmallBudget,
+  fade: u8,
+) {
+  previous = lamps.map(lamp => lamp.0)
+  wanted = lamps.map(lamp => lamp.1)
+  expect step(previous, wanted, budget, fade) == plain_levels(previous, wanted, budget, fade)
+}
+
+test "the lamps settle under a still picture, wherever they start" (
+  lamps: [(u8, u8); 5],
+  budget: SmallBudget,
+  fade: u8,
+) {
+  wanted = lamps.map(lamp => lamp.1)
+  var levels = lamps.map(lamp => lamp.0)
+  for _ in 0..256 { levels = step(levels, wanted, budget, fade) }
+  expect step(levels, wanted, budget, fade) == levels
+  if fade > 0 { expect levels == step([0; 5], wanted, budget, fade) }
+}
