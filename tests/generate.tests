@@ -1,0 +1,33 @@
+// Makes the inputs for generated tests.
+import random { Rng }
+import /stages/glow { Glow, white }
+import /stages/light_map { Grid }
+
+// Favors the two ends of the range.
+pub fn any_byte(edit rng: Rng) -> u8 {
+  match rng.below(4) {
+    0 => 0
+    1 => 255
+    else => u8(rng.below(256))
+  }
+}
+
+// A bell, or a lopsided table with holes in it. Its lamps add up to less than four times white.
+pub fn any_glow(edit rng: Rng) -> Glow {
+  samples_per_zone = 1 + rng.below(4)
+  if rng.below(2) == 0 {
+    return Glow.bell(0.4 + 0.7 * rng.float(), 0.5 + 2.5 * rng.float(), samples_per_zone)
+  }
+
+  reach = rng.below(3)
+  zones = (2 * reach + 1).pow(2)
+  values = List.filled_by(zones * samples_per_zone.pow(2), _ => {
+    u16(Int(any_byte(edit rng)) * (4 * white - 1) / zones / 255)
+  })
+
+  Glow.new(samples_per_zone, reach, values)
+}
+
+pub fn any_grid(edit rng: Rng) -> Grid {
+  Grid.new(1 + rng.below(6), 1 + rng.below(5), any_glow(edit rng))
+}
