@@ -16,3 +16,31 @@ pub fn light_map(columns: Int, rows: Int, glow: Glow, levels: [u8]) -> List<Int>
     light
   })
 }
+
+pub fn channels(pixel: u32) -> List<Int> { [16, 8, 0].map(shift => Int(pixel >> shift) % 256) }
+
+pub fn peak(pixel: u32) -> Int { channels(pixel).max() else 0 }
+
+// The code that a channel appears to have. A gain of 4096 leaves it as it is.
+pub fn seen(code: Int, gain: Int) -> Int { min((2 * code * gain + 4096) / 8192, 255) }
+
+// The nearest quotient by real division, raised if that would look too dark.
+pub fn corrected_code(code: Int, divisor: Int) -> Int {
+  if code == 0 { return 0 }
+  var quotient = (2 * code * 4096 + divisor) / (2 * divisor)
+  while seen(quotient, divisor) < code { quotient += 1 }
+  min(quotient, 255)
+}
+
+// Returns the corrected pixel, and how it looks.
+pub fn correct(pixel: u32, gain: Int, leak: Int) -> (u32, u32) {
+  divisor = if seen(255, gain) < peak(pixel) { 16 * peak(pixel) } else { gain }
+  var corrected = pixel >> 24, view = pixel >> 24
+  for code in channels(pixel) {
+    quotient = corrected_code(code, divisor)
+    corrected = corrected * 256 + u32(quotient)
+    view = view * 256 + u32(seen(max(quotient, leak), gain))
+  }
+
+  (corrected, view)
+}
