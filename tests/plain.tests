@@ -44,3 +44,11 @@ pub fn correct(pixel: u32, gain: Int, leak: Int) -> (u32, u32) {
 
   (corrected, view)
 }
+
+// Encodes the light's first 11 significant bits. White is a table's 4096 at level 255.
+pub fn gain(light: Int, gamma: F64) -> Int {
+  var step = 1
+  while light / step >= 2048 { step *= 2 }
+  share = F64(light / step * step) / F64(255 * 4096)
+  (4096.0 * share.pow(1.0 / gamma)).round().to_int() else panic("a gain is finite")
+}
