@@ -31,3 +31,20 @@ pub fn any_glow(edit rng: Rng) -> Glow {
 pub fn any_grid(edit rng: Rng) -> Grid {
   Grid.new(1 + rng.below(6), 1 + rng.below(5), any_glow(edit rng))
 }
+
+// Noise up to some brightness, with a few brighter specks, and any top byte.
+pub fn any_frame(edit rng: Rng, size: Int) -> List<u32> {
+  (background, specks) = (Int(any_byte(edit rng)), rng.below(4))
+  var frame = List.filled_by(size, _ => any_pixel(edit rng, background))
+  for _ in 0..specks { frame[rng.below(size)] = any_pixel(edit rng, 255) }
+  frame
+}
+
+fn any_pixel(edit rng: Rng, brightest: Int) -> u32 {
+  var pixel = rng.below(256)
+  for _ in 0..3 {
+    pixel = pixel * 256 + Int(any_byte(edit rng)) * brightest / 255
+  }
+
+  u32(pixel)
+}

@@ -52,3 +52,43 @@ pub fn gain(light: Int, gamma: F64) -> Int {
   share = F64(light / step * step) / F64(255 * 4096)
   (4096.0 * share.pow(1.0 / gamma)).round().to_int() else panic("a gain is finite")
 }
+
+// The samples that a pixel's center lies between along one axis, with their weights in 256ths.
+fn neighbors(pixel: Int, pixel_count: Int, sample_count: Int) -> List<(Int, Int)> {
+  center = 256 * sample_count * (2 * pixel + 1) / (2 * pixel_count)
+  inside = center.clamp(128, 256 * sample_count - 128)
+  List
+    .filled_by(sample_count, sample => (sample, 256 - (256 * sample + 128 - inside).abs()))
+    .filter(pair => pair.1 > 0)
+}
+
+pub data Sizes { width: Int, height: Int, map_width: Int, map_height: Int }
+
+// Each pixel's gain, interpolated across and then down.
+pub fn pixel_gains(sizes: Sizes, light: [Int], gamma: F64) -> List<Int> {
+  gains = light.map(sample => gain(sample, gamma))
+  List.filled_by(sizes.width * sizes.height, at => {
+    across = neighbors(at % sizes.width, sizes.width, sizes.map_width)
+    down = neighbors(at / sizes.width, sizes.height, sizes.map_height)
+    total = down.sum(((y, y_weight)) => {
+      row = across.sum(((x, x_weight)) => x_weight * gains[y * sizes.map_width + x])
+      y_weight * ((row + 128) / 256)
+    })
+
+    (total + 128) / 256
+  })
+}
+
+// For each sample, the brightest code among the pixels that depend on it.
+pub fn sample_peaks(sizes: Sizes, frame: [u32]) -> List<Int> {
+  var peaks = List.filled(sizes.map_width * sizes.map_height, 0)
+  for at, pixel in frame {
+    for (y, _) in neighbors(at / sizes.width, sizes.height, sizes.map_height) {
+      for (x, _) in neighbors(at % sizes.width, sizes.width, sizes.map_width) {
+        peaks[y * sizes.map_width + x] = max(peaks[y * sizes.map_width + x], peak(pixel))
+      }
+    }
+  }
+
+  peaks
+}

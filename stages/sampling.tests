@@ -1,0 +1,72 @@
+import random { Rng }
+import /tests/generate
+import /tests/plain { Sizes }
+
+const white = curve.white
+
+fn test_curve() -> Curve {
+  Curve.new(2.0, 4 * white) else panic("the light is too strong")
+}
+
+fn sampling_of(sizes: Sizes) -> Sampling {
+  Sampling.new(sizes.width, sizes.height, sizes.map_width, sizes.map_height)
+    else panic("the screen is too large")
+}
+
+// The map may have more samples than the screen has pixels.
+fn any_sizes(edit rng: Rng) -> Sizes {
+  Sizes {
+    width: 1 + rng.below(70),
+    height: 1 + rng.below(40),
+    map_width: 1 + rng.below(12),
+    map_height: 1 + rng.below(12),
+  }
+}
+
+test "a pixel between two samples gets a share of each" {
+  var sampling = sampling_of(Sizes { width: 4, height: 1, map_width: 2, map_height: 1 })
+  var corrected = [u32(0); 4], view = [u32(0); 4]
+  misses = sampling.correct([0xff; 4], [0, white], test_curve(), 0, edit corrected, edit view)
+  expect view == [0, 64, 191, 255] and misses == Misses { too_dim: 3 }
+}
+
+test "with a sample for each pixel, a pixel needs light from its own alone" {
+  sampling = sampling_of(Sizes { width: 3, height: 2, map_width: 3, map_height: 2 })
+  var needs = [u32(9); 6]
+  sampling.find_needs([0, 0xff00, 0, 0, 0, 0xff00_0000], test_curve(), edit needs)
+  expect needs == [0, test_curve().need(255), 0, 0, 0, 0]
+}
+
+expect Sampling.new(1 << 40, 1 << 40, 1, 1) is none
+expect Sampling.new(1, 1, 1 << 32, 1) is none
+
+test "a sample needs what the brightest pixel that depends on it does" (seed: u32) {
+  var rng = random.new(seed)
+  (sizes, tone) = (any_sizes(edit rng), test_curve())
+  frame = generate.any_frame(edit rng, sizes.width * sizes.height)
+  var needs = List.filled(sizes.map_width * sizes.map_height, u32(9))
+  sampling_of(sizes).find_needs(frame, tone, edit needs)
+  expect needs == plain.sample_peaks(sizes, frame).map(peak => tone.need(u8(peak)))
+}
+
+test "a frame is corrected as if one pixel at a time" (seed: u32, leak: u8) {
+  var rng = random.new(seed)
+  sizes = any_sizes(edit rng)
+  frame = generate.any_frame(edit rng, sizes.width * sizes.height)
+  light = List.filled_by(sizes.map_width * sizes.map_height, _ => {
+    u32(rng.below(4 * white) >> rng.below(12))
+  })
+
+  var sampling = sampling_of(sizes)
+  var corrected = List.filled(frame.size, u32(9)), view = List.filled(frame.size, u32(9))
+  misses = sampling.correct(frame, light, test_curve(), leak, edit corrected, edit view)
+
+  var expected = Misses {}
+  for at, gain in plain.pixel_gains(sizes, light.map(sample => Int(sample)), 2.0) {
+    expect (corrected[at], view[at]) == plain.correct(frame[at], gain, leak)
+    expected.too_dim += Int(plain.peak(view[at]) < plain.peak(frame[at]))
+    expected.too_bright += Int(plain.seen(leak, gain) > plain.peak(frame[at]))
+  }
+
+  expect misses == expected
+}
