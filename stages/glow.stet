@@ -9,7 +9,7 @@ pub type Positive = Int where it >= 1
 // own zone in the middle, and each value is the light at the center of one sample's cell.
 pub type Glow {
   // How many samples a zone has in each direction.
-  pub readonly samples_per_zone: Positive,
+  pub readonly samples_per_zone: Int where it >= 1,
   // How many zones the table covers on each side of the lamp's own.
   pub readonly reach: Size,
   // The table, row by row.

@@ -1,0 +1,151 @@
+// Tests the package as its users see it.
+import backlight { Dimmer, Glow, Limits, Output, Panel, WrongFrameSize, white }
+import random { Rng }
+import ./generate
+import ./plain { Sizes }
+
+const no_limits = Limits { budget: 1 << 40, fade: 255 }
+
+// Two pixels, each with a lamp of its own.
+const pair = Panel { width: 2, height: 1, columns: 2, rows: 1, gamma: 1.0, contrast: 255.0 }
+
+fn boxed_lamp() -> Glow { Glow.new(1, 0, [white]) }
+
+test "a dim pixel gets a dim lamp and opens fully" {
+  var dimmer = Dimmer.new(pair, boxed_lamp())
+  output = dimmer.show([0x402000, 0], no_limits)
+  expect output.levels == [64, 0] and output.corrected == [0xff8000, 0]
+  expect output.view == [0x402000, 0] and (output.too_dim, output.too_bright) == (0, 0)
+}
+
+test "a fading lamp leaves a halo, until a lowered budget puts it out" {
+  var dimmer = Dimmer.new(pair, boxed_lamp())
+  expect dimmer.show([0xffffff, 0], Limits { budget: 255, fade: 10 }).levels == [255, 0]
+  fading = dimmer.show([0, 0xffffff], Limits { budget: 255, fade: 10 })
+  expect fading.levels == [245, 10] and fading.view == [0x010101, 0x0a0a0a]
+  expect (fading.too_dim, fading.too_bright) == (1, 1)
+  expect dimmer.show([0, 0], Limits { budget: 0, fade: 10 }).levels == [0, 0]
+}
+
+test "a frame of the wrong size is refused, and the lamps stay as they were" {
+  var dimmer = Dimmer.new(pair, boxed_lamp())
+  _ = dimmer.show([0xff, 0], no_limits)
+  given = each(0, 1, 3)
+  expect dimmer.show(List.filled(given, u32(0)), no_limits) fails WrongFrameSize { expected: 2, .. }
+  expect dimmer.levels == [255, 0]
+}
+
+test "a reused output is overwritten, whatever it held" {
+  stale = List.filled(each(0, 2, 5), u32(7))
+  var output = Output { levels: [7], corrected: stale, view: stale, too_dim: 7, too_bright: 7 }
+  var dimmer = Dimmer.new(pair, boxed_lamp()), other = Dimmer.new(pair, boxed_lamp())
+  dimmer.show_into([0x402000, 0], no_limits, edit output)
+  expect output == other.show([0x402000, 0], no_limits)
+}
+
+test "a panel that makes no sense is refused" {
+  (lamp, bad, huge) = (boxed_lamp(), each(0, -1, Int.min_value()), Int.max_value())
+  expect Dimmer.new(Panel { ..pair, width: bad }, lamp) fails :empty
+  expect Dimmer.new(Panel { ..pair, height: bad }, lamp) fails :empty
+  expect Dimmer.new(Panel { ..pair, columns: bad }, lamp) fails :empty
+  expect Dimmer.new(Panel { ..pair, rows: bad }, lamp) fails :empty
+  expect Dimmer.new(Panel { ..pair, height: huge }, lamp) fails :too_large
+  expect Dimmer.new(Panel { ..pair, rows: huge }, lamp) fails :too_large
+  expect Dimmer.new(Panel { ..pair, gamma: F64.infinity() }, lamp) fails :bad_gamma
+
+  low = each(0.99, -2.2, 0.0 / 0.0)
+  expect Dimmer.new(Panel { ..pair, gamma: low }, lamp) fails :bad_gamma
+  expect Dimmer.new(Panel { ..pair, contrast: low }, lamp) fails :bad_contrast
+  expect Dimmer.new(pair, Glow.new(1, 0, [4 * white])) fails :glow_too_strong
+  expect Dimmer.new(pair, Glow.new(1, 8, [65_535; 289])) fails :glow_too_strong
+}
+
+fn any_panel(edit rng: Rng) -> Panel {
+  Panel {
+    width: 1 + rng.below(50),
+    height: 1 + rng.below(36),
+    columns: 1 + rng.below(6),
+    rows: 1 + rng.below(5),
+    gamma: [1.0, 2.2, 2.6][rng.below(3)],
+    contrast: [1.0, 50.0, 1000.0, F64.infinity()][rng.below(4)],
+  }
+}
+
+fn any_limits(edit rng: Rng, panel: Panel) -> Limits {
+  budget = rng.below(300 * panel.columns * panel.rows)
+  Limits { budget, fade: generate.any_byte(edit rng) }
+}
+
+fn sizes_of(panel: Panel, lamp: Glow) -> Sizes {
+  Sizes {
+    width: panel.width,
+    height: panel.height,
+    map_width: panel.columns * lamp.samples_per_zone,
+    map_height: panel.rows * lamp.samples_per_zone,
+  }
+}
+
+test "in any clip, the limits hold and the pixels and counts match the lamps" (seed: u32) {
+  var rng = random.new(seed)
+  (panel, lamp) = (any_panel(edit rng), generate.any_glow(edit rng))
+  leak = (255.0 / panel.contrast.pow(1.0 / panel.gamma)).round().to_int_clamped(0, 255)
+  var dimmer = Dimmer.new(panel, lamp)
+  for _ in 0..4 {
+    frame = generate.any_frame(edit rng, panel.width * panel.height)
+    limits = any_limits(edit rng, panel)
+    floors = dimmer.levels.map(level => max(Int(level) - limits.fade, 0))
+    output = dimmer.show(frame, limits)
+
+    expect output.levels.sum(level => Int(level)) <= limits.budget
+    var faded_early = 0
+    for i, floor in floors { faded_early += max(floor - output.levels[i], 0) }
+    expect faded_early == max(floors.sum() - limits.budget, 0)
+
+    light = plain.light_map(panel.columns, panel.rows, lamp, output.levels)
+    var too_dim = 0, too_bright = 0
+    for at, gain in plain.pixel_gains(sizes_of(panel, lamp), light, panel.gamma) {
+      expect (output.corrected[at], output.view[at]) == plain.correct(frame[at], gain, leak)
+      is_dim = plain.peak(output.view[at]) < plain.peak(frame[at])
+      darkest = plain.seen(leak, gain)
+      too_dim += Int(is_dim)
+      too_bright += Int(darkest > plain.peak(frame[at]))
+      if not is_dim {
+        expect_as_intended(frame[at], output.view[at], darkest, gain)
+      }
+    }
+
+    expect (output.too_dim, output.too_bright) == (too_dim, too_bright)
+  }
+}
+
+// Each channel is exact up to white's light, and at most three codes over in the strongest light.
+fn expect_as_intended(pixel: u32, seen: u32, darkest: Int, gain: Int) {
+  for i, code in plain.channels(pixel) {
+    over = plain.channels(seen)[i] - max(code, darkest)
+    expect 0 <= over <= max(gain - 1, 0) / 4096
+  }
+}
+
+test "with power to spare and lamps that can light white, no pixel is ever too dim" (seed: u32) {
+  var rng = random.new(seed)
+  panel = Panel { ..any_panel(edit rng), gamma: 2.2 }
+  var dimmer = Dimmer.new(panel, Glow.bell(0.5 + 0.3 * rng.float(), 8.0, 1 + rng.below(4)))
+  for _ in 0..4 {
+    frame = generate.any_frame(edit rng, panel.width * panel.height)
+    expect dimmer.show(frame, Limits { ..no_limits, fade: generate.any_byte(edit rng) }).too_dim
+      == 0
+  }
+}
+
+test "under a still picture the lamps settle, and forget what came before" (seed: u32) {
+  var rng = random.new(seed)
+  (panel, lamp) = (any_panel(edit rng), generate.any_glow(edit rng))
+  limits = Limits { ..any_limits(edit rng, panel), fade: u8(32 + rng.below(224)) }
+  still = generate.any_frame(edit rng, panel.width * panel.height)
+  var dimmer = Dimmer.new(panel, lamp), fresh = Dimmer.new(panel, lamp)
+  settled = fresh.show(still, limits).levels
+
+  _ = dimmer.show(generate.any_frame(edit rng, still.size), no_limits)
+  for _ in 0..8 { _ = dimmer.show(still, limits) }
+  for _ in 0..3 { expect dimmer.show(still, limits).levels == settled }
+}
