@@ -1,0 +1,40 @@
+// Times whole frames on screens of several sizes.
+import backlight { Dimmer, Glow, Limits, Output, Panel }
+import random
+import ../demo/scene
+
+const rounds = 60
+
+fn main() {
+  for panel in [
+    Panel { width: 1920, height: 1080, columns: 32, rows: 18 },
+    Panel { width: 3840, height: 2160, columns: 48, rows: 27 },
+    Panel { width: 7680, height: 4320, columns: 128, rows: 72 },
+  ] {
+    time("scene", panel, [0.3, 0.6].map(moment => scene.draw(panel.width, panel.height, moment)))
+
+    var rng = random.new(1)
+    noise = List.filled_by(2, _ => {
+      List.filled_by(panel.width * panel.height, _ => u32(rng.below(1 << 24)))
+    })
+
+    time("noise", panel, noise)
+  }
+}
+
+// Prints the median time of a frame.
+fn time(name: Str, panel: Panel, frames: [List<u32>]) {
+  limits = Limits { budget: 100 * panel.columns * panel.rows, fade: 8 }
+  var dimmer = Dimmer.new(panel, Glow.bell(1.0, 2.0))
+  var output = Output {}, times = List<Duration>()
+  for round in 0..rounds {
+    start = Clock.monotonic()
+    dimmer.show_into(frames[round % frames.size], limits, edit output)
+    times.push(Clock.monotonic() - start)
+  }
+
+  times.sort()
+  milliseconds = (1000.0 * times[rounds / 2].float_seconds()).to_fixed(2)
+  size = "{panel.width}x{panel.height}, {panel.columns * panel.rows} lamps"
+  Console.print("{size}, {name}: {milliseconds} ms, {output.too_dim} too dim")
+}
