@@ -28,6 +28,10 @@ const one: u32 = 1 << fraction_bits
 const reciprocals: List<u32> =
   List.filled_by(gain_limit, gain => { u32((unit_gain << fraction_bits).ceil_div(max(gain, 9))) })
 
+// A row is worked on in blocks, so that looking up reciprocals, which vectors do badly, can have a
+// loop of its own between two that they do well.
+const block_size = 256
+
 // Rewrites a row of pixels for their gains. `leak` is the code that a closed pixel acts as.
 pub simd fn correct_row(
   frame: [u32],
@@ -38,16 +42,55 @@ pub simd fn correct_row(
 ) -> Misses {
   require gains.size == frame.size, corrected.size == frame.size, view.size == frame.size
 
-  var too_dim = 0, too_bright = 0
-  for x in 0..frame.size {
-    (pixel, gain) = (frame[x], u32(gains[x]))
-    peak = u32(peak_of(pixel))
-    is_too_dim = peak > seen(255, gain)
-    too_dim += Int(is_too_dim)
-    too_bright += Int(peak < seen(u32(leak), gain))
+  var misses = Misses {}, divisors = [Gain(0); block_size], factors = [u32(0); block_size]
+  for start in 0..frame.size by block_size {
+    size = min(frame.size - start, block_size)
+    end = start + size
+    misses = misses.plus(find_divisors(frame[start..end], gains[start..end], leak, edit divisors))
+    for x in 0..size { factors[x] = reciprocals[divisors[x]] }
+    rewrite(
+      frame[start..end],
+      gains[start..end],
+      factors[..size],
+      leak,
+      edit corrected[start..end],
+      edit view[start..end],
+    )
+  }
 
-    // A pixel that's too dim is divided by its own peak, so it keeps its hue.
-    reciprocal = reciprocals[if is_too_dim { peak * (unit_gain / 256) } else { gain }]
+  misses
+}
+
+// A pixel is divided by its gain. If it's too dim it's divided by its own peak, to keep its hue.
+inline fn find_divisors(frame: [u32], gains: [Gain], leak: u8, edit divisors: [Gain]) -> Misses {
+  require gains.size == frame.size, frame.size <= divisors.size, frame.size <= block_size
+
+  // These count one block, so they never wrap.
+  var too_dim: u16 = 0, too_bright: u16 = 0
+  for x in 0..frame.size {
+    (peak, gain) = (u32(peak_of(frame[x])), u32(gains[x]))
+    is_too_dim = peak > seen(255, gain)
+    too_dim = too_dim +% u16(is_too_dim)
+    too_bright = too_bright +% u16(peak < seen(u32(leak), gain))
+    divisors[x] = Gain(if is_too_dim { peak * (unit_gain / 256) } else { gain })
+  }
+
+  Misses { too_dim, too_bright }
+}
+
+inline fn rewrite(
+  frame: [u32],
+  gains: [Gain],
+  factors: [u32],
+  leak: u8,
+  edit corrected: [u32],
+  edit view: [u32],
+) {
+  require gains.size == frame.size, factors.size == frame.size
+  require corrected.size == frame.size, view.size == frame.size
+
+  for x in 0..frame.size {
+    (pixel, gain, reciprocal) = (frame[x], u32(gains[x]), factors[x])
     red = divide((pixel >> 16) & 255, reciprocal)
     green = divide((pixel >> 8) & 255, reciprocal)
     blue = divide(pixel & 255, reciprocal)
@@ -59,8 +102,6 @@ pub simd fn correct_row(
       seen(max(blue, u32(leak)), gain),
     )
   }
-
-  Misses { too_dim, too_bright }
 }
 
 // The code of a pixel's brightest channel.

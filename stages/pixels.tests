@@ -1,3 +1,5 @@
+import random
+import /tests/generate
 import /tests/plain
 
 fn correct(pixel: u32, gain: Gain, leak: u8 = 0) -> (u32, u32, Misses) {
@@ -25,6 +27,10 @@ test "light that leaks through black is counted as a halo" {
 }
 
 test "a row agrees with real division" (row: [(u32, Gain)], leak: u8) {
+  expect_real_division(row, leak)
+}
+
+fn expect_real_division(row: [(u32, Gain)], leak: u8) {
   var corrected = List.filled(row.size, u32(0)), view = List.filled(row.size, u32(0))
   misses = correct_row(row.map(at => at.0), row.map(at => at.1), leak, edit corrected, edit view)
   for x, (pixel, gain) in row {
@@ -54,4 +60,11 @@ test "every code under every gain is divided exactly, and is counted just if it 
 
     expect misses == Misses { too_dim: dim }
   }
+}
+
+test "a row of several blocks agrees with real division" (seed: u32, leak: u8) {
+  var rng = random.new(seed)
+  size = (1 + rng.below(3)) * block_size + rng.below(3) - 1
+  row = generate.any_frame(edit rng, size).map(pixel => (pixel, Gain(rng.below(gain_limit) >> 2)))
+  expect_real_division(row, leak)
 }
