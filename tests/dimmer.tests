@@ -149,3 +149,27 @@ test "under a still picture the lamps settle, and forget what came before" (seed
   for _ in 0..8 { _ = dimmer.show(still, limits) }
   for _ in 0..3 { expect dimmer.show(still, limits).levels == settled }
 }
+
+// This shares nothing with the package's arithmetic. With a sample for each pixel there's no
+// interpolation, so the view should be just the light times what the corrected pixel passes.
+test "the view is what the physics gives, to within a code" (seed: u32) {
+  var rng = random.new(seed)
+  (shape, lamp) = (any_panel(edit rng), generate.any_glow(edit rng))
+  panel = Panel {
+    ..shape,
+    width: shape.columns * lamp.samples_per_zone,
+    height: shape.rows * lamp.samples_per_zone,
+    contrast: F64.infinity(),
+  }
+
+  var dimmer = Dimmer.new(panel, lamp)
+  frame = generate.any_frame(edit rng, panel.width * panel.height)
+  output = dimmer.show(frame, any_limits(edit rng, panel))
+  for at, light in plain.light_map(panel.columns, panel.rows, lamp, output.levels) {
+    for i, code in plain.channels(output.corrected[at]) {
+      passed = F64(light) / F64(255 * white) * (F64(code) / 255.0).pow(panel.gamma)
+      expected = 255.0 * min(passed, 1.0).pow(1.0 / panel.gamma)
+      expect (F64(plain.channels(output.view[at])[i]) - expected).abs() < 1.0
+    }
+  }
+}

@@ -1,0 +1,56 @@
+// Checks the rules on full-sized frames in a built program, where the loops run on several threads.
+import backlight { Dimmer, Glow, Limits, Output, Panel }
+import random
+
+data Broken { rule: Text }
+
+// Neither side is a multiple of the lamps, of a block or of a band.
+const panel = Panel { width: 3841, height: 2161, columns: 48, rows: 27, contrast: F64.infinity() }
+
+fn main() {
+  var dimmer = Dimmer.new(panel, Glow.bell(1.0, 2.0))
+  var output = Output {}, rng = random.new(1)
+  for budget in [255 * 48 * 27, 40_000, 40_000] {
+    // Noise, in patches of different brightness.
+    shifts = List.filled_by(100, _ => rng.below(6))
+    frame = List.filled_by(dimmer.pixel_count(), at => {
+      shift = shifts[at / panel.width / 220 * 10 + at % panel.width / 390]
+      u32(rng.below(1 << 24) & ((255 >> shift) * 0x010101))
+    })
+
+    floors = dimmer.levels.map(level => max(Int(level) - 8, 0))
+    dimmer.show_into(frame, Limits { budget, fade: 8 }, edit output)
+    check_levels(output.levels, floors, budget)
+    check_pixels(frame, output)
+  }
+}
+
+fn check_levels(levels: [u8], floors: [Int], budget: Int) {
+  if levels.sum(level => Int(level)) > budget { fail Broken { rule: "budget" } }
+  var faded_early = 0
+  for i, floor in floors { faded_early += max(floor - levels[i], 0) }
+  if faded_early != max(floors.sum() - budget, 0) { fail Broken { rule: "fade" } }
+}
+
+fn check_pixels(frame: [u32], output: Output) {
+  var too_dim = 0
+  for at, pixel in frame {
+    if peak(output.view[at]) < peak(pixel) {
+      too_dim += 1
+      if peak(output.corrected[at]) != 255 { fail Broken { rule: "a dim pixel is fully open" } }
+    } else {
+      for shift in [0, 8, 16] {
+        over = channel(output.view[at], shift) - channel(pixel, shift)
+        if not (0 <= over <= 1) { fail Broken { rule: "a pixel looks as intended" } }
+      }
+    }
+  }
+
+  if (output.too_dim, output.too_bright) != (too_dim, 0) { fail Broken { rule: "counts" } }
+}
+
+fn channel(pixel: u32, shift: Int) -> Int { Int(pixel >> shift) & 255 }
+
+fn peak(pixel: u32) -> Int {
+  max(max(channel(pixel, 0), channel(pixel, 8)), channel(pixel, 16))
+}
