@@ -3,8 +3,9 @@
 ## Open questions
 - **When does the budget "force" a fast fade?** We take the strict reading: only when the lamps
   would exceed the budget even if all of them faded as fast as allowed, which takes a lowered
-  budget. So when power is short, a new highlight waits for fading lamps to give theirs up. The
-  other reading lets the highlight take that power at once, at the cost of a visible drop elsewhere.
+  budget. So fading lamps have first call on power. When it's short, a new highlight waits for them,
+  and a sharp cut in the budget can put out dim lamps for a frame or two, which a gradual cut avoids.
+  The other reading would serve the picture first, and let fading lamps drop visibly to pay for it.
 - **Is a pixel that can't get dark enough one that "can't reach its intended brightness"?** We count
   those too, but apart from the ones that can't get bright enough.
 
@@ -17,3 +18,19 @@
 5. A pixel that isn't counted looks as it was meant to, however uneven the light behind it.
 6. A still picture doesn't make the lamps pump: they settle, and stay there.
 7. A frame that's refused changes nothing.
+
+## Other rules
+- Lamps start at 0, and a lamp's light and power are both in proportion to its level.
+- A highlight is lit by its own zone's lamp first, and then by rings of lamps around it. The levels
+  are enough, but not always the least that would do.
+- A spot that all the lamps together couldn't light raises only its own lamp and the eight around it.
+- A shortage of power caps the brightest lamps and spares the dim ones. Power that's left over from
+  an even cap goes, one level each, to the first lamps in row order.
+- When the budget forces a fast fade, light that the picture no longer wants goes first.
+- A pixel's brightness is its brightest channel's. One that's too dim opens fully and keeps its hue.
+- A pixel can't pass less than 1 / contrast of its light, and the view stops at white.
+- Gamma is a pure power law, of at least 1. It has no linear toe, as sRGB's does.
+- Light that passes the screen's edge is lost, so edges and corners get less than the middle.
+- Between the light map's samples, the gamma-encoded light is interpolated linearly.
+- A glow is refused if a full grid of its lamps, however large, would make a code look four times as
+  high (21 times white's light at gamma 2.2), or give over 4,112 times white's light.
