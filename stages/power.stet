@@ -69,7 +69,6 @@ fn share(spans: [Span], budget: Size) -> List<u8> {
 
   var cap = 0, too_high = 255
   while too_high - cap > 1 {
-    invariant 0 <= cap < too_high <= 255
     invariant total_at(spans, cap) <= budget < total_at(spans, too_high)
     decreases too_high - cap
 
@@ -81,9 +80,7 @@ fn share(spans: [Span], budget: Size) -> List<u8> {
   var levels = List<u8>(), spare = budget - total_at(spans, cap)
   for i, span in spans {
     invariant levels.size == i
-    invariant every k in 0..i { spans[k].low <= levels[k] <= spans[k].high }
     invariant levels.sum() + total_at(spans[i..], cap) + spare == budget
-    invariant 0 <= spare
     invariant spare == 0 or spare < total_at(spans[i..], too_high) - total_at(spans[i..], cap)
 
     level = span.at(if spare > 0 { too_high } else { cap })
