@@ -27,6 +27,37 @@ test "a highlight that no lamps could light doesn't turn on the distant ones" {
   expect wanted(strip(), [0, 0, 255 * 221, 0, 0]) == [0, 255, 255, 255, 0]
 }
 
+// Seven lamps by seven. Each casts 100 on its own zone, 10 on the eight around it, and 1 on the 16
+// beyond those. So the rings at full give the middle 100, 180 and 196 times 255.
+fn square() -> Grid {
+  Grid.new(7, 7, Glow.new(1, 2, rings(5, 2, 2, [100, 10, 1]).map(value => u16(value))))
+}
+
+// A square with a value for each ring around one place, and 0 beyond them.
+fn rings(side: Int, column: Int, row: Int, values: [u8]) -> List<u8> {
+  List.filled_by(side * side, at => {
+    values.get(max((at % side - column).abs(), (at / side - row).abs())) else 0
+  })
+}
+
+fn wanted_for_spot(column: Int, row: Int, need: u32) -> List<u8> {
+  wanted(square(), rings(7, column, row, [1]).map(is_spot => need * is_spot))
+}
+
+test "a highlight's light spreads by whole rings, no farther down than across" {
+  (column, row) = (each(2, 3, 4), each(2, 3, 4))
+  expect wanted_for_spot(column, row, 255 * 100) == rings(7, column, row, [255])
+  expect wanted_for_spot(column, row, 255 * 140) == rings(7, column, row, [255, 128])
+  expect wanted_for_spot(column, row, 255 * 188) == rings(7, column, row, [255, 255, 128])
+  expect wanted_for_spot(column, row, 255 * 197) == rings(7, column, row, [255, 255])
+}
+
+test "a ring stops at the screen's edge, and doesn't wrap onto another row" {
+  (column, row) = (each(0, 6), each(0, 6))
+  expect wanted_for_spot(column, row, 255 * 115) == rings(7, column, row, [255, 128])
+  expect wanted_for_spot(column, row, 255 * 135) == rings(7, column, row, [255, 255, 255])
+}
+
 test "an even picture gets even lamps, away from the edges" {
   grid = Grid.new(15, 1, strip().glow)
   expect wanted(grid, [220 * 51; 15])[4..11] == [52; 7]
@@ -46,6 +77,14 @@ test "every need that the lamps can meet is met" (seed: u32) {
   for at, most in plain.light_map(grid.columns, grid.rows, grid.glow, all_on) {
     if needs[at] <= most { expect light[at] >= needs[at] }
   }
+}
+
+test "the choice agrees with working out one lamp at a time" (seed: u32) {
+  var rng = random.new(seed)
+  grid = generate.any_grid(edit rng)
+  needs = any_needs(edit rng, grid.map_width() * grid.map_height())
+  expect wanted(grid, needs)
+    == plain.wanted_levels(grid.columns, grid.rows, grid.glow, needs.map(need => Int(need)))
 }
 
 test "turning the picture and the glow around turns the lamps around" (seed: u32) {

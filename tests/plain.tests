@@ -17,6 +17,44 @@ pub fn light_map(columns: Int, rows: Int, glow: Glow, levels: [u8]) -> List<Int>
   })
 }
 
+// Gives the lamps a first guess, and then lifts them for zones that are ever farther away.
+pub fn wanted_levels(columns: Int, rows: Int, glow: Glow, needs: [Int]) -> List<u8> {
+  var levels = List.filled(columns * rows, u8(0))
+  full = light_map(columns, rows, glow, levels.map(_ => 255))
+  for step in 0..=glow.reach + 1 {
+    ring = max(step - 1, 0)
+    light = light_map(columns, rows, glow, levels)
+    left = levels.map(level => 255 - level)
+    room = if step == 0 { full } else { light_map(columns, rows, cropped(glow, ring), left) }
+    for lamp, edit level in levels {
+      var lift = 0
+      for at, need in needs {
+        x = at % (columns * glow.samples_per_zone) / glow.samples_per_zone
+        y = at / (columns * glow.samples_per_zone) / glow.samples_per_zone
+        is_near = (x - lamp % columns).abs() <= ring and (y - lamp / columns).abs() <= ring
+        if is_near and room[at] > 0 and (need <= full[at] or ring <= 1) {
+          lift = max(lift, min((256 * (need - light[at])).ceil_div(room[at]), 256))
+        }
+      }
+
+      level += u8((lift * left[lamp]).ceil_div(256))
+    }
+  }
+
+  levels
+}
+
+// The middle of a glow's table, as far as `reach` zones from its lamp.
+fn cropped(glow: Glow, reach: Int) -> Glow {
+  zone = glow.samples_per_zone
+  (side, margin) = ((2 * reach + 1) * zone, (glow.reach - reach) * zone)
+  values = List.filled_by(side * side, at => {
+    glow.values[(margin + at / side) * (side + 2 * margin) + margin + at % side]
+  })
+
+  Glow.new(zone, reach, values)
+}
+
 pub fn channels(pixel: u32) -> List<Int> { [16, 8, 0].map(shift => Int(pixel >> shift) % 256) }
 
 pub fn peak(pixel: u32) -> Int { channels(pixel).max() else 0 }
