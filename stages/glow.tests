@@ -22,6 +22,37 @@ test "a bell is symmetric, and its lamps add up to the strength" {
   expect (glow.overlap() - 2 * white).abs() < white / 100
 }
 
+// The standard deviation of the table's light, in zones, along its rows or down its columns.
+fn deviation(glow: Glow, is_down: Bool) -> F64 {
+  var moment = 0.0, total = 0.0
+  for at, value in glow.values {
+    sample = if is_down { at / glow.side() } else { at % glow.side() }
+    zones = (F64(sample) + 0.5) / F64(glow.samples_per_zone) - (F64(glow.reach) + 0.5)
+    moment += F64(value) * zones * zones
+    total += F64(value)
+  }
+
+  (moment / total).sqrt()
+}
+
+test "a bell's spread is its standard deviation" {
+  spread = each(0.3, 0.5, 0.6, 1.0, 2.5)
+  glow = Glow.bell(spread, 2.0, each(4, 5, 8))
+
+  // Cutting a Gaussian off at three deviations narrows it by 1.4%.
+  expect 0.98 < deviation(glow, each(false, true)) / spread < 1.001
+}
+
+test "a bell falls off as a Gaussian does" {
+  // With a sample for each deviation, these are 8 * 4096 / (2 pi) times e^(-n * n / 2).
+  expect Glow.bell(1.0, 8.0, 1).values.chunk(3, 7) == [58, 706, 3165, 5218, 3165, 706, 58]
+}
+
+test "a bell's table is the smallest that covers three deviations" {
+  spreads = [0.1, 0.16, 0.17, 0.5, 0.51, 1.0, 1.5, 1.51]
+  expect spreads.map(spread => Glow.bell(spread, 0.5).reach) == [0, 0, 1, 1, 2, 3, 4, 5]
+}
+
 test "a bell that no table can hold is refused" {
   expect Glow.bell(each(0.0, -1.0, 0.0 / 0.0, 1e-300), 1.0) fails :bad_bell
   expect Glow.bell(0.5, each(0.0, -1.0, 0.0 / 0.0, 100.0, F64.infinity())) fails :bad_bell
