@@ -11,6 +11,29 @@ const pair = Panel { width: 2, height: 1, columns: 2, rows: 1, gamma: 1.0, contr
 
 fn boxed_lamp() -> Glow { Glow.new(1, 0, [white]) }
 
+test "the README's example prints what the README says" {
+  panel = Panel { width: 1920, height: 1080, columns: 32, rows: 18 }
+  var dimmer = Dimmer.new(panel, Glow.bell(spread: 0.6, strength: 2.0))
+  var output = Output {}
+  var frame = List.filled(dimmer.pixel_count(), u32(0))
+  frame[510 * 1920 + 930] = 0xffffff
+
+  dimmer.show_into(frame, Limits { budget: 20_000, fade: 8 }, edit output)
+  lit = output.levels.count(level => level > 0)
+  expect "{lit} lamps lit, {output.too_dim} pixels too dim, {output.too_bright} in the halo"
+    == "9 lamps lit, 0 pixels too dim, 105082 in the halo"
+}
+
+test "a panel has a gamma of 2.2 and a contrast of 1000, unless it says otherwise" {
+  panel = Panel { width: 2, height: 1, columns: 1, rows: 1 }
+  expect panel.gamma == 2.2 and panel.contrast == 1000.0
+
+  // Code 128 is 21.95% of white's light, and a thousandth of white's light is code 11.
+  var dimmer = Dimmer.new(panel, boxed_lamp())
+  expect dimmer.show([0x808080, 0], no_limits).levels == [56]
+  expect dimmer.show([0xffffff, 0], no_limits).view == [0xffffff, 0x0b0b0b]
+}
+
 test "a dim pixel gets a dim lamp and opens fully" {
   var dimmer = Dimmer.new(pair, boxed_lamp())
   output = dimmer.show([0x402000, 0], no_limits)
