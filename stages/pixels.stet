@@ -3,6 +3,7 @@
 // Under a power-law gamma, dividing two amounts of light is the same as dividing their encoded
 // values. So pixels are never decoded. The light is encoded instead, and is then called a gain: the
 // factor by which it scales a pixel's codes.
+part proofs/pixels
 
 // The gain at which a pixel looks just as its codes say.
 pub const unit_gain = 4096
@@ -25,8 +26,15 @@ const one: u32 = 1 << fraction_bits
 
 // Holds unit_gain / gain, rounded up. A gain under 9 would overflow, but it can't show anything but
 // black, so only zero is ever divided by it.
-const reciprocals: List<u32> =
-  List.filled_by(gain_limit, gain => { u32((unit_gain << fraction_bits).ceil_div(max(gain, 9))) })
+type Reciprocals { of: List<u32> } where of.size == gain_limit
+  claim every gain in 0..gain_limit { @of[gain] == reciprocal_of(gain) }
+
+fn Reciprocals.new() -> Reciprocals {
+  scaled_unit = unit_gain << fraction_bits
+  Reciprocals { of: List.filled_by(gain_limit, gain => u32(scaled_unit.ceil_div(max(gain, 9)))) }
+}
+
+const reciprocals = Reciprocals.new()
 
 // A row is worked on in blocks, so that looking up reciprocals, which vectors do badly, can have a
 // loop of its own between two that they do well.
@@ -42,12 +50,31 @@ pub simd fn correct_row(
 ) -> Misses {
   require gains.size == frame.size, corrected.size == frame.size, view.size == frame.size
 
+  claim every x in 0..frame.size {
+    is_corrected(frame[x], gains[x], leak, corrected[x], view[x])
+  }
+
+  claim result.too_dim == dim_count(frame, gains, frame.size)
+  claim result.too_bright == halo_count(frame, gains, leak, frame.size)
+
   var misses = Misses {}, divisors = [Gain(0); block_size], factors = [u32(0); block_size]
   for start in 0..frame.size by block_size {
+    invariant every x in 0..start {
+      is_corrected(frame[x], gains[x], leak, corrected[x], view[x])
+    }
+
+    invariant misses.too_dim == dim_count(frame, gains, start)
+    invariant misses.too_bright == halo_count(frame, gains, leak, start)
+
     size = min(frame.size - start, block_size)
     end = start + size
     misses = misses.plus(find_divisors(frame[start..end], gains[start..end], leak, edit divisors))
-    for x in 0..size { factors[x] = reciprocals[divisors[x]] }
+    for x in 0..size {
+      invariant every i in 0..x { factors[i] == reciprocal_of(divisors[i]) }
+
+      factors[x] = reciprocals.of[divisors[x]]
+    }
+
     rewrite(
       frame[start..end],
       gains[start..end],
@@ -65,14 +92,22 @@ pub simd fn correct_row(
 inline fn find_divisors(frame: [u32], gains: [Gain], leak: u8, edit divisors: [Gain]) -> Misses {
   require gains.size == frame.size, frame.size <= divisors.size, frame.size <= block_size
 
-  // These count one block, so they never wrap.
+  claim every x in 0..frame.size { divisors[x] == divisor_for(frame[x], gains[x]) }
+  claim result.too_dim == dim_count(frame, gains, frame.size)
+  claim result.too_bright == halo_count(frame, gains, leak, frame.size)
+
   var too_dim: u16 = 0, too_bright: u16 = 0
   for x in 0..frame.size {
+    invariant too_dim <= x and too_bright <= x
+    invariant every i in 0..x { divisors[i] == divisor_for(frame[i], gains[i]) }
+    invariant too_dim == dim_count(frame, gains, x)
+    invariant too_bright == halo_count(frame, gains, leak, x)
+
     (peak, gain) = (u32(peak_of(frame[x])), u32(gains[x]))
-    is_too_dim = peak > seen(255, gain)
-    too_dim = too_dim +% u16(is_too_dim)
-    too_bright = too_bright +% u16(peak < seen(u32(leak), gain))
-    divisors[x] = Gain(if is_too_dim { peak * (unit_gain / 256) } else { gain })
+    is_dim = peak > seen(255, gain)
+    too_dim += u16(is_dim)
+    too_bright += u16(peak < seen(u32(leak), gain))
+    divisors[x] = Gain(if is_dim { peak * (unit_gain / 256) } else { gain })
   }
 
   Misses { too_dim, too_bright }
@@ -88,9 +123,21 @@ inline fn rewrite(
 ) {
   require gains.size == frame.size, factors.size == frame.size
   require corrected.size == frame.size, view.size == frame.size
+  proved require every x in 0..frame.size {
+    factors[x] == reciprocal_of(divisor_for(frame[x], gains[x]))
+  }
+
+  claim every x in 0..frame.size {
+    is_corrected(frame[x], gains[x], leak, corrected[x], view[x])
+  }
 
   for x in 0..frame.size {
+    invariant every i in 0..x {
+      is_corrected(frame[i], gains[i], leak, corrected[i], view[i])
+    }
+
     (pixel, gain, reciprocal) = (frame[x], u32(gains[x]), factors[x])
+    proof divisor_suits(pixel, gain, leak)
     red = divide((pixel >> 16) & 255, reciprocal)
     green = divide((pixel >> 8) & 255, reciprocal)
     blue = divide(pixel & 255, reciprocal)
@@ -106,12 +153,16 @@ inline fn rewrite(
 
 // The code of a pixel's brightest channel.
 pub inline fn peak_of(pixel: u32) -> u8 {
+  claim result == brightness(pixel)
+
   u8(max(max((pixel >> 16) & 255, (pixel >> 8) & 255), pixel & 255))
 }
 
 // The code that a channel appears to have under a gain.
 pub inline fn seen(code: u32, gain: u32) -> u32 {
   require code <= 255, gain < gain_limit
+
+  claim result == appears(code, gain)
 
   min((code * gain + unit_gain / 2) / unit_gain, 255)
 }
@@ -120,18 +171,86 @@ pub inline fn seen(code: u32, gain: u32) -> u32 {
 // happen above the unit gain, where one step of the result moves the view by more than one.
 inline fn divide(code: u32, reciprocal: u32) -> u32 {
   require code <= 255
+  proved require code * reciprocal <= 500 * one
+
+  claim result == min(quotient(code, reciprocal), 255)
 
   // This outweighs a reciprocal's rounding (under 256), and is less than the smallest remainder
   // that a true quotient can have (one / gain_limit, or 512).
   margin: u32 = 384
   bias = one - min(reciprocal / 2 + margin, one / 2)
 
-  // This never wraps, since the divisor was chosen to keep the quotient under 512.
+  // The claim shows that this never wraps, where a guard would slow the loop down.
   min((code *% reciprocal +% bias) >> fraction_bits, 255)
 }
 
 inline fn with_channels(pixel: u32, red: u32, green: u32, blue: u32) -> u32 {
   require red <= 255, green <= 255, blue <= 255
 
+  claim channel(result, 0) == blue and channel(result, 1) == green and channel(result, 2) == red
+  claim channel(result, 3) == channel(pixel, 3)
+
   (pixel & 0xff00_0000) | (red << 16) | (green << 8) | blue
+}
+
+// A pixel's bytes, from the lowest. The first three are its channels.
+pub spec fn channel(pixel: u32, number: Int) -> Int {
+  claim 0 <= result <= 255
+
+  match number {
+    0 => Int(pixel) % 256
+    1 => Int(pixel) / 0x100 % 256
+    2 => Int(pixel) / 0x1_0000 % 256
+    else => Int(pixel) / 0x100_0000
+  }
+}
+
+pub spec fn brightness(pixel: u32) -> Int {
+  max(max(channel(pixel, 0), channel(pixel, 1)), channel(pixel, 2))
+}
+
+// How a code looks under a gain, to the nearest code and no brighter than white.
+pub spec fn appears(code: Int, gain: Int) -> Int { min((code * gain + 2048) / 4096, 255) }
+
+// Even fully open, the pixel would look darker than it's meant to.
+pub spec fn is_too_dim(pixel: u32, gain: Int) -> Bool { appears(255, gain) < brightness(pixel) }
+
+// Even closed, the pixel would look brighter than it's meant to.
+pub spec fn is_too_bright(pixel: u32, gain: Int, leak: Int) -> Bool {
+  appears(leak, gain) > brightness(pixel)
+}
+
+// The view is how the corrected pixel looks. A pixel that's too dim opens fully. In any other, each
+// channel looks as it's meant to, or as dark as the leak allows. That's exact up to white's light,
+// and may be a code too high for each further unit of gain.
+pub spec fn is_corrected(pixel: u32, gain: Int, leak: Int, corrected: u32, view: u32) -> Bool {
+  opaque
+
+  channel(corrected, 3) == channel(pixel, 3)
+    and channel(view, 3) == channel(pixel, 3)
+    and (every c in 0..3 {
+      channel(view, c) == appears(max(channel(corrected, c), leak), gain)
+    })
+    and if is_too_dim(pixel, gain) {
+      brightness(corrected) == 255
+    } else {
+      every c in 0..3 {
+        0
+          <= channel(view, c) - max(channel(pixel, c), appears(leak, gain))
+          <= max(gain - 1, 0) / 4096
+      }
+    }
+}
+
+// How many of the first pixels are too dim.
+pub spec fn dim_count(frame: [u32], gains: [Gain], end: Int) -> Int {
+  require end <= frame.size, end <= gains.size
+
+  range_list(0, end).count(x => is_too_dim(frame[x], gains[x]))
+}
+
+pub spec fn halo_count(frame: [u32], gains: [Gain], leak: Int, end: Int) -> Int {
+  require end <= frame.size, end <= gains.size
+
+  range_list(0, end).count(x => is_too_bright(frame[x], gains[x], leak))
 }

@@ -1,0 +1,70 @@
+// Why multiplying by a reciprocal divides a pixel closely enough, and never overflows.
+part of pixels
+
+spec fn divisor_for(pixel: u32, gain: Int) -> Int {
+  if is_too_dim(pixel, gain) { 16 * brightness(pixel) } else { gain }
+}
+
+spec fn reciprocal_of(divisor: Int) -> Int { (1 << 35).ceil_div(max(divisor, 9)) }
+
+// What `divide` works out, in exact arithmetic.
+spec fn quotient(code: Int, reciprocal: Int) -> Int {
+  (code * reciprocal + (1 << 23) - min(reciprocal / 2 + 384, 1 << 22)) / (1 << 23)
+}
+
+// The quotient times the divisor is close to the dividend.
+proof fn quotient_is_close(code: Int, divisor: Int) {
+  require 0 <= code <= 255, 9 <= divisor < gain_limit
+
+  spec r = reciprocal_of(divisor)
+  spec q = quotient(code, r)
+
+  claim 0 <= q * divisor + 2048 - 4096 * code < 4096 * (1 + (divisor - 1) / 4096)
+  claim if 4096 * code <= 490 * divisor { code * r <= 500 * one }
+  claim if 16 * code == divisor { q >= 255 }
+
+  spec half = min(r / 2 + 384, 1 << 22)
+  prove 1 << 35 <= r * divisor < (1 << 35) + divisor
+  prove code * (1 << 35) <= code * r * divisor <= code * (1 << 35) + 255 * divisor
+  prove code * r - half < q * one <= code * r + one - half
+  prove (code * r - half + 1) * divisor <= q * one * divisor <= (code * r + one - half) * divisor
+  prove 2 * half * divisor <= (r + 768) * divisor
+  prove half == 1 << 22 or 2 * half * divisor >= (r + 767) * divisor
+}
+
+proof fn channel_is_right(code: Int, gain: Int, leak: Int) {
+  require 0 <= code <= appears(255, gain), 0 <= gain < gain_limit, 0 <= leak <= 255
+
+  spec r = reciprocal_of(gain)
+  spec seen = appears(max(min(quotient(code, r), 255), leak), gain)
+
+  claim code * r <= 500 * one
+  claim 0 <= seen - max(code, appears(leak, gain)) <= max(gain - 1, 0) / 4096
+
+  if gain >= 9 { quotient_is_close(code, gain) }
+}
+
+proof fn divisor_suits(pixel: u32, gain: Int, leak: Int) {
+  require 0 <= gain < gain_limit, 0 <= leak <= 255
+
+  spec r = reciprocal_of(divisor_for(pixel, gain))
+
+  claim every c in 0..3 { channel(pixel, c) * r <= 500 * one }
+  claim if is_too_dim(pixel, gain) { quotient(brightness(pixel), r) >= 255 }
+  claim if not is_too_dim(pixel, gain) {
+    every c in 0..3 {
+      0
+        <= appears(max(min(quotient(channel(pixel, c), r), 255), leak), gain)
+          - max(channel(pixel, c), appears(leak, gain))
+        <= max(gain - 1, 0) / 4096
+    }
+  }
+
+  if is_too_dim(pixel, gain) {
+    quotient_is_close(brightness(pixel), 16 * brightness(pixel))
+  } else {
+    channel_is_right(channel(pixel, 0), gain, leak)
+    channel_is_right(channel(pixel, 1), gain, leak)
+    channel_is_right(channel(pixel, 2), gain, leak)
+  }
+}
