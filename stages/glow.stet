@@ -1,20 +1,27 @@
 // The table that describes how one lamp's light spreads.
 
+must not panic
+
 // The amount of light, in a table's units, that shows white through a fully open pixel.
 pub const white = 4096
 
 pub type Positive = Int where it >= 1
 
+// A table this wide takes 128 TiB, which is all that a process can address.
+const max_side = 1 << 23
+
 // The light that one lamp adds at full level. The table is a square of whole zones, with the lamp's
 // own zone in the middle, and each value is the light at the center of one sample's cell.
 pub type Glow {
   // How many samples a zone has in each direction.
-  pub readonly samples_per_zone: Int where it >= 1,
+  pub readonly samples_per_zone: Int where 1 <= it <= max_side,
   // How many zones the table covers on each side of the lamp's own.
-  pub readonly reach: Size,
+  pub readonly reach: Int where 0 <= it <= max_side,
   // The table, row by row.
   pub readonly values: List<u16>,
 }
+  where (2 * reach + 1) * samples_per_zone <= max_side
+    and values.size == (2 * reach + 1) * samples_per_zone * ((2 * reach + 1) * samples_per_zone)
 
 pub type GlowError = no_samples | negative_reach | wrong_size(Int) | too_large | bad_bell
 
@@ -66,28 +73,109 @@ pub fn Glow.side(self) -> Int { (2 * @reach + 1) * @samples_per_zone }
 
 // The most light that any sample can get from a grid of these lamps at full, however large.
 pub fn Glow.overlap(self) -> Int {
-  (side, zone) = (@side(), @samples_per_zone)
-  var totals = List.filled(zone * zone, 0), most = 0
-  for at, value in @values {
-    edit total = totals[at / side % zone * zone + at % zone]
-    total += value
-    most = max(most, total)
+  claim result >= 0 and @overlaps_at_most(result)
+
+  var most = 0
+  for y in 0..@samples_per_zone {
+    invariant every j in 0..y {
+      every i in 0..@samples_per_zone { @total(i, j, 2 * @reach + 1) <= most }
+    }
+
+    for x in 0..@samples_per_zone {
+      invariant every j in 0..y {
+        every i in 0..@samples_per_zone { @total(i, j, 2 * @reach + 1) <= most }
+      }
+
+      invariant every i in 0..x { @total(i, y, 2 * @reach + 1) <= most }
+
+      most = max(most, @overlap_at(x, y))
+    }
   }
 
   most
 }
 
+// Adds up the sample at the same place in each of the table's zones.
+fn Glow.overlap_at(self, x: Size, y: Size) -> Int {
+  require x < @samples_per_zone, y < @samples_per_zone
+
+  claim result == @total(x, y, 2 * @reach + 1)
+
+  (zone, zones) = (@samples_per_zone, 2 * @reach + 1)
+  var total = 0
+  for row in 0..zones {
+    invariant 0 <= total <= (row << 39)
+    invariant total == @total(x, y, row)
+
+    for column in 0..zones {
+      invariant 0 <= total <= (row << 39) + (column << 16)
+      invariant total == @total(x, y, row) + @row_total(x, y, row, column)
+
+      total += @values[(row * zone + y) * @side() + column * zone + x]
+    }
+  }
+
+  total
+}
+
 // The number of items in a grid, or none if no list could hold that many.
 pub fn area(width: Int, height: Int) -> Size? {
+  claim if result is some(count) { count == width * height and count <= 1 << 48 }
+
   count = try width.checked_mul(height)
   if 0 <= count <= 1 << 48 { count } else { none }
 }
 
 fn side_of(samples_per_zone: Int, reach: Int) -> Size fails GlowError {
+  claim if succeeds {
+    1 <= samples_per_zone <= max_side
+      and 0 <= reach <= max_side
+      and result == (2 * reach + 1) * samples_per_zone
+      and result <= max_side
+  }
+
   if samples_per_zone < 1 { fail :no_samples }
   if reach < 0 { fail :negative_reach }
-  zones = 2 * (area(reach, 1) else fail :too_large) + 1
-  side = area(zones, samples_per_zone) else fail :too_large
-  if area(side, side) is none { fail :too_large }
+  if max(samples_per_zone, reach) > max_side { fail :too_large }
+  side = (2 * reach + 1) * samples_per_zone
+  if side > max_side { fail :too_large }
   side
+}
+
+// The sample at `x` and `y` within one of the table's zones. There's no light beyond the table.
+pub spec fn Glow.sample(self, x: Int, y: Int, row: Int, column: Int) -> Int {
+  claim 0 <= result <= 65_535
+
+  zone = @samples_per_zone
+  is_inside = 0 <= row <= 2 * @reach and 0 <= column <= 2 * @reach
+  at = (row * zone + y) * @side() + column * zone + x
+  if is_inside and 0 <= at < @values.size { @values[at] } else { 0 }
+}
+
+// That sample, added up over the first zones of a row.
+pub spec fn Glow.row_total(self, x: Int, y: Int, row: Int, columns: Int) -> Int {
+  claim result >= 0
+
+  if columns <= 0 {
+    0
+  } else {
+    @row_total(x, y, row, columns - 1) + @sample(x, y, row, columns - 1)
+  }
+}
+
+// The same, over the first rows of zones.
+pub spec fn Glow.total(self, x: Int, y: Int, rows: Int) -> Int {
+  claim result >= 0
+
+  if rows <= 0 {
+    0
+  } else {
+    @total(x, y, rows - 1) + @row_total(x, y, rows - 1, 2 * @reach + 1)
+  }
+}
+
+pub spec fn Glow.overlaps_at_most(self, limit: Int) -> Bool {
+  every y in 0..@samples_per_zone {
+    every x in 0..@samples_per_zone { @total(x, y, 2 * @reach + 1) <= limit }
+  }
 }

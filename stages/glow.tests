@@ -4,6 +4,9 @@ test "a table has to cover whole zones around its lamp" {
   expect Glow.new(0, 1, []) fails :no_samples
   expect Glow.new(1, -1, [1]) fails :negative_reach
   expect Glow.new(each(1, Int.max_value()), each(1 << 30, Int.max_value()), []) fails :too_large
+  expect Glow.new(1 << 23, 0, []) fails :wrong_size(0x4000_0000_0000)
+  expect Glow.new((1 << 23) + 1, 0, []) fails :too_large
+  expect Glow.new(1, 1 << 22, []) fails :too_large
 }
 
 test "overlap adds up the values that land on the same sample" {
