@@ -149,8 +149,7 @@ pub fn Dimmer.show_into(edit self, frame: [u32], limits: Limits, edit output: Ou
   wanted = @chooser.wanted_levels(@grid, @needs)
   @levels = power.next_levels(@levels, wanted, limits)
 
-  @light.fill(0)
-  @grid.stamp(@levels, @grid.glow.reach, edit @light)
+  @grid.draw(@levels, @grid.glow.reach, edit @light)
   resize(edit output.corrected, frame.size)
   resize(edit output.view, frame.size)
   misses = @sampling.correct(frame, @light, @curve, @leak, edit output.corrected, edit output.view)

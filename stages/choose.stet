@@ -23,26 +23,28 @@ pub type Chooser {
   // Scratch space: the light so far, and what the lamps in a ring could add to it.
   light: List<u32>,
   room: List<u32>,
-}
+} where light.size == full.size and room.size == full.size
 
 pub fn Chooser.new(grid: Grid) -> Chooser {
   var full = grid.dark_map()
-  grid.stamp(List.filled(grid.lamp_count(), u8(255)), grid.glow.reach, edit full)
+  grid.draw(List.filled(grid.lamp_count(), u8(255)), grid.glow.reach, edit full)
   Chooser { full, light: grid.dark_map(), room: grid.dark_map() }
 }
 
 // Returns levels that meet the need of every sample whose need the lamps can meet.
 pub fn Chooser.wanted_levels(edit self, grid: Grid, needs: [u32]) -> List<u8> {
-  require needs.size == @full.size
+  require needs.size == grid.sample_count(), needs.size == @full.size
 
   @light.fill(0)
   var levels = List.filled(grid.lamp_count(), u8(0))
+  proof light_map.lamps_off_give_no_light(grid, levels, grid.glow.reach)
   guesses = zone_lifts(grid, Shortfall { needs, light: @light, room: @full, full: @full }, 0)
   @raise(grid, guesses, edit levels)
 
   for ring in 0..=grid.glow.reach {
-    @room.fill(0)
-    grid.stamp(levels.map(level => 255 - level), ring, edit @room)
+    invariant levels.size == grid.lamp_count() and grid.is_map_of(levels, grid.glow.reach, @light)
+
+    grid.draw(levels.map(level => 255 - level), ring, edit @room)
     lifts = zone_lifts(grid, Shortfall { needs, light: @light, room: @room, full: @full }, ring)
     @raise(grid, spread(grid, lifts, ring), edit levels)
   }
@@ -52,15 +54,25 @@ pub fn Chooser.wanted_levels(edit self, grid: Grid, needs: [u32]) -> List<u8> {
 
 // Lifts the lamps, rounding up, and adds what they gain to the light so far.
 fn Chooser.raise(edit self, grid: Grid, lifts: [Lift], edit levels: [u8]) {
-  require lifts.size == levels.size
+  require levels.size == grid.lamp_count(), lifts.size == levels.size
+  proved require grid.is_map_of(levels, grid.glow.reach, @light)
+
+  claim grid.is_map_of(levels, grid.glow.reach, @light)
 
   var rises = List<u8>()
   for i, edit level in levels {
+    invariant rises.size == i
+    invariant every lamp in 0..levels.size {
+      levels[lamp] == (old levels)[lamp] + if lamp < i { rises[lamp] } else { 0 }
+    }
+
     rise = u8((lifts[i] * (255 - level)).ceil_div(whole_lift))
     level += rise
     rises.push(rise)
   }
 
+  proof light_map.light_adds(grid, old levels, rises, levels, grid.glow.reach)
+  proof light_map.light_fits(grid, levels, grid.glow.reach)
   grid.stamp(rises, grid.glow.reach, edit @light)
 }
 

@@ -2,6 +2,10 @@
 //
 // The map holds each lamp's level times its table, with no rounding, so stamps can be added in any
 // order and white is 255 times a table's white.
+part proofs/light_map
+
+must not panic
+
 import parallel
 import ./glow { Glow, Positive, area }
 
@@ -13,13 +17,24 @@ pub type Grid {
   // The most that a sample of the map can hold.
   pub readonly most_light: u32,
 }
+  where columns <= 1 << 48
+    and rows <= 1 << 48
+    and columns * rows <= 1 << 48
+    and columns * glow.samples_per_zone <= 1 << 48
+    and rows * glow.samples_per_zone <= 1 << 48
+    and columns * glow.samples_per_zone * (rows * glow.samples_per_zone) <= 1 << 48
+  claim @glow.overlaps_at_most(@most_light / 255)
 
 pub type GridError = map_too_large | light_overflows
 
 pub fn Grid.new(columns: Positive, rows: Positive, take glow: Glow) -> Grid fails GridError {
+  claim if succeeds {
+    result.columns == columns and result.rows == rows and identical(result.glow, glow)
+  }
+
   lamps = area(columns, rows) else fail :map_too_large
   if area(lamps, glow.samples_per_zone * glow.samples_per_zone) is none { fail :map_too_large }
-  most_light = u32.of(255 * glow.overlap()) else fail :light_overflows
+  most_light = u32.of(glow.overlap())?.checked_mul(255) else fail :light_overflows
   Grid { columns, rows, glow, most_light }
 }
 
@@ -29,38 +44,183 @@ pub fn Grid.map_width(self) -> Size { @columns * @glow.samples_per_zone }
 
 pub fn Grid.map_height(self) -> Size { @rows * @glow.samples_per_zone }
 
-pub fn Grid.dark_map(self) -> List<u32> { List.filled(@map_width() * @map_height(), u32(0)) }
+pub fn Grid.sample_count(self) -> Size { @map_width() * @map_height() }
 
-// Adds the light that each lamp casts on the zones within `reach` of its own. The levels that are
-// stamped for a lamp into one map must add up to 255 at most.
+pub fn Grid.dark_map(self) -> List<u32> {
+  claim result.size == @sample_count()
+  claim every at in 0..result.size { result[at] == 0 }
+
+  List.filled(@sample_count(), u32(0))
+}
+
+// Sets the map to the light that each lamp casts on the zones within `reach` of its own.
+pub fn Grid.draw(self, levels: [u8], reach: Size, edit map: [u32]) {
+  require levels.size == @lamp_count(), reach <= @glow.reach, map.size == @sample_count()
+
+  claim @is_map_of(levels, reach, map)
+
+  proof light_fits(self, levels, reach)
+  map.fill(0)
+  @stamp(levels, reach, edit map)
+}
+
+// Adds the light that each lamp casts on the zones within `reach` of its own. There's always room
+// for it if the levels that are stamped for a lamp into one map add up to 255 at most.
 pub fn Grid.stamp(self, levels: [u8], reach: Size, edit map: [u32]) {
-  require levels.size == @lamp_count(), reach <= @glow.reach
-  require map.size == @map_width() * @map_height()
+  require levels.size == @lamp_count(), reach <= @glow.reach, map.size == @sample_count()
+  proved require every at in 0..map.size { map[at] + @light(levels, reach, at) <= u32.max_value() }
+
+  claim every at in 0..map.size { map[at] == (old map)[at] + @light(levels, reach, at) }
 
   // Each pass gathers the light on one row of zones, so no two write the same sample.
   band_size = @map_width() * @glow.samples_per_zone
-  parallel.each_index(@rows, row => @stamp_band(levels, reach, row, edit map.chunk(row, band_size)))
+  parallel.each_index(@rows, row => {
+    invariant every at in 0..map.size {
+      map[at] == (old map)[at] + if at < row * band_size { @light(levels, reach, at) } else { 0 }
+    }
+
+    @stamp_band(levels, reach, row, edit map.chunk(row, band_size))
+  })
 }
 
 simd fn Grid.stamp_band(self, levels: [u8], reach: Size, row: Size, edit band: [u32]) {
-  (zone, side, width) = (@glow.samples_per_zone, @glow.side(), @map_width())
+  require levels.size == @lamp_count(), reach <= @glow.reach, row < @rows
+  require band.size == @map_width() * @glow.samples_per_zone
+
+  spec start = row * band.size
+
+  proved require every i in 0..band.size {
+    band[i] + @light(levels, reach, start + i) <= u32.max_value()
+  }
+
+  claim every i in 0..band.size { band[i] == (old band)[i] + @light(levels, reach, start + i) }
+
+  proof far_rows_add_nothing(self, levels, reach, row)
   for lamp_row in max(row - reach, 0)..min(row + reach + 1, @rows) {
-    top = (row - lamp_row + @glow.reach) * zone
-    for column, level in levels.chunk(lamp_row, @columns) {
-      if level == 0 { continue }
-      (first, end) = (max(column - reach, 0), min(column + reach + 1, @columns))
-      (left, length) = ((first - column + @glow.reach) * zone, (end - first) * zone)
-      for y in 0..zone {
-        (from, to) = ((top + y) * side + left, y * width + first * zone)
-        add_scaled(@glow.values[from..from + length], level, edit band[to..to + length])
-      }
+    invariant every i in 0..band.size {
+      band[i] == (old band)[i] + @light_of_first(lamp_row * @columns, levels, reach, start + i)
     }
+
+    for column, level in levels.chunk(lamp_row, @columns) {
+      invariant every i in 0..band.size {
+        band[i]
+          == (old band)[i] + @light_of_first(lamp_row * @columns + column, levels, reach, start + i)
+      }
+
+      spec lamp = lamp_row * @columns + column
+      prove lamp < @lamp_count() and level == levels[lamp]
+      prove every i in 0..band.size {
+        @light_of_first(lamp, levels, reach, start + i) + level * @cast(lamp, reach, start + i)
+          == @light_of_first(lamp + 1, levels, reach, start + i)
+      }
+
+      prove every i in 0..band.size {
+        @light_of_first(lamp + 1, levels, reach, start + i) <= @light(levels, reach, start + i)
+      } by {
+        more_lamps_give_more(self, lamp + 1, @lamp_count(), levels, reach, start + i)
+      }
+
+      if level != 0 { @stamp_lamp(lamp_row, column, level, reach, row, edit band) }
+    }
+  }
+}
+
+inline fn Grid.stamp_lamp(
+  self,
+  lamp_row: Size,
+  column: Size,
+  level: u8,
+  reach: Size,
+  row: Size,
+  edit band: [u32],
+) {
+  require lamp_row < @rows, column < @columns, reach <= @glow.reach, row < @rows
+  require row - reach <= lamp_row <= row + reach, band.size == @map_width() * @glow.samples_per_zone
+
+  spec start = row * band.size
+  spec lamp = lamp_row * @columns + column
+
+  proved require every i in 0..band.size {
+    band[i] + level * @cast(lamp, reach, start + i) <= u32.max_value()
+  }
+
+  claim every i in 0..band.size {
+    band[i] == (old band)[i] + level * @cast(lamp, reach, start + i)
+  }
+
+  (zone, side, width) = (@glow.samples_per_zone, @glow.side(), @map_width())
+  top = (row - lamp_row + @glow.reach) * zone
+  (first, end) = (max(column - reach, 0), min(column + reach + 1, @columns))
+  (left, length) = ((first - column + @glow.reach) * zone, (end - first) * zone)
+  for y in 0..zone {
+    invariant every i in 0..band.size {
+      band[i]
+        == (old band)[i] + if i < y * width { level * @cast(lamp, reach, start + i) } else { 0 }
+    }
+
+    (from, to) = ((top + y) * side + left, y * width + first * zone)
+    prove 0 <= from and from + length <= @glow.values.size
+    prove y * width <= to and to + length <= y * width + width <= band.size
+    prove every i in y * width..y * width + width {
+      @cast(lamp, reach, start + i)
+        == if to <= i < to + length { Int(@glow.values[from + i - to]) } else { 0 }
+    } by {
+      cast_on_row(self, lamp_row, column, reach, row, y, i - y * width)
+    }
+
+    add_scaled(@glow.values[from..from + length], level, edit band[to..to + length])
   }
 }
 
 inline fn add_scaled(values: [u16], level: u8, edit light: [u32]) {
   require values.size == light.size
+  proved require every i in 0..light.size { light[i] + level * values[i] <= u32.max_value() }
 
-  // This never wraps, since Grid.new found that the light of all lamps at full fits.
+  claim every i in 0..light.size { light[i] == (old light)[i] + level * values[i] }
+
+  // The claim shows that this never wraps, where a guard would slow the loop down.
   for i in 0..light.size { light[i] = light[i] +% u32(values[i]) * u32(level) }
+}
+
+pub spec fn Grid.is_map_of(self, levels: [u8], reach: Int, map: [u32]) -> Bool {
+  map.size == @sample_count() and every at in 0..map.size { map[at] == @light(levels, reach, at) }
+}
+
+// The column and the row of the zone that a sample is in.
+pub spec fn Grid.zone_column(self, at: Int) -> Int { at % @map_width() / @glow.samples_per_zone }
+
+pub spec fn Grid.zone_row(self, at: Int) -> Int { at / @map_width() / @glow.samples_per_zone }
+
+// Which ring around a sample's zone a lamp is in. The zone's own lamp is ring 0.
+pub spec fn Grid.ring(self, lamp: Int, at: Int) -> Int {
+  max((lamp % @columns - @zone_column(at)).abs(), (lamp / @columns - @zone_row(at)).abs())
+}
+
+// The light that each level of a lamp casts on a sample, or 0 if it's farther than `reach`.
+pub spec fn Grid.cast(self, lamp: Int, reach: Int, at: Int) -> Int {
+  opaque
+
+  claim result >= 0
+  claim result == 0 or @ring(lamp, at) <= reach
+
+  if @ring(lamp, at) > reach { return 0 }
+  @glow.sample(
+    x: at % @map_width() % @glow.samples_per_zone,
+    y: at / @map_width() % @glow.samples_per_zone,
+    row: @zone_row(at) - lamp / @columns + @glow.reach,
+    column: @zone_column(at) - lamp % @columns + @glow.reach,
+  )
+}
+
+// The light on a sample from all the lamps within `reach` of it.
+pub spec fn Grid.light(self, levels: [u8], reach: Int, at: Int) -> Int {
+  @light_of_first(@lamp_count(), levels, reach, at)
+}
+
+pub spec fn Grid.light_of_first(self, count: Int, levels: [u8], reach: Int, at: Int) -> Int {
+  claim result >= 0
+
+  if count <= 0 { return 0 }
+  level = levels.get(count - 1) else 0
+  @light_of_first(count - 1, levels, reach, at) + level * @cast(count - 1, reach, at)
 }
