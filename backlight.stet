@@ -83,6 +83,11 @@ pub type Dimmer {
   needs: List<u32>,
   light: List<u32>,
 }
+  where levels.size == grid.lamp_count()
+    and needs.size == grid.sample_count()
+    and light.size == needs.size
+    and sampling.sample_count() == needs.size
+    and curve.most_light == grid.most_light
 
 pub fn Dimmer.new(panel: Panel, take lamp: Glow) -> Dimmer fails PanelError {
   if min(panel.width, panel.height) < 1 or min(panel.columns, panel.rows) < 1 { fail :empty }
@@ -149,6 +154,7 @@ pub fn Dimmer.show_into(edit self, frame: [u32], limits: Limits, edit output: Ou
   wanted = @chooser.wanted_levels(@grid, @needs)
   @levels = power.next_levels(@levels, wanted, limits)
 
+  proof light_map.light_fits(@grid, @levels, @grid.glow.reach)
   @grid.draw(@levels, @grid.glow.reach, edit @light)
   resize(edit output.corrected, frame.size)
   resize(edit output.view, frame.size)

@@ -7,7 +7,7 @@ part proofs/sampling
 import parallel
 import ./curve { Curve }
 import ./glow { Positive, area }
-import ./pixels { Gain, Misses }
+import ./pixels { Gain, Misses, dim_count, halo_count, is_corrected }
 
 // A pixel's place between two samples. The second one's weight is in 256ths.
 data Tap { first: u32, second: u32, weight: u8 }
@@ -188,45 +188,143 @@ pub fn Sampling.correct(
   edit view: [u32],
 ) -> Misses {
   require frame.size == @pixel_count(), corrected.size == frame.size, view.size == frame.size
-  require light.size == @across.runs.size * @down.runs.size
+  require light.size == @sample_count()
+  proved require every sample in light { sample <= curve.most_light }
 
-  (width, map_width) = (@across.taps.size, @across.runs.size)
-  edit stretched = @stretched[..]
-  parallel.each_index(@down.runs.size, y => {
-    stretch(light.chunk(y, map_width), curve, @across.taps, edit stretched.chunk(y, width))
-  })
+  spec gains = (old self).gains(light, curve)
 
-  band_size = band_height * width
+  claim identical(@across, old @across) and identical(@down, old @down)
+  claim every at in 0..frame.size {
+    is_corrected(frame[at], gains[at], leak, corrected[at], view[at])
+  }
+
+  claim result.too_dim == dim_count(frame, gains, frame.size)
+  claim result.too_bright == halo_count(frame, gains, leak, frame.size)
+
+  stretch_rows(light, curve, @across, @down.runs.size, edit @stretched)
+  proof stretched_rows_give_gains(self, light, curve)
+
+  band_size = band_height * @across.taps.size
   var bands = List.filled(@down.taps.size.ceil_div(band_height), Misses {})
   parallel.each_index(bands.size, band => {
-    edit corrected_band = corrected.chunk_up_to(band, band_size)
-    edit view_band = view.chunk_up_to(band, band_size)
-    var gains = List.filled(width, Gain(0))
-    for y, tap in @down.taps.chunk_up_to(band, band_height) {
-      (above, below) = (@stretched.chunk(tap.first, width), @stretched.chunk(tap.second, width))
-      blend_rows(above, below, tap.weight, edit gains)
-      bands[band] = bands[band].plus(
-        pixels.correct_row(
-          frame.chunk(band * band_height + y, width),
-          gains,
-          leak,
-          edit corrected_band.chunk(y, width),
-          edit view_band.chunk(y, width),
-        )
-      )
+    invariant every at in 0..min(band * band_size, frame.size) {
+      is_corrected(frame[at], gains[at], leak, corrected[at], view[at])
     }
+
+    invariant bands[..band].sum(misses => misses.too_dim)
+      == dim_count(frame, gains, min(band * band_size, frame.size))
+    invariant bands[..band].sum(misses => misses.too_bright)
+      == halo_count(frame, gains, leak, min(band * band_size, frame.size))
+
+    bands[band] = @correct_band(
+      band * band_height,
+      frame,
+      leak,
+      edit corrected.chunk_up_to(band, band_size),
+      edit view.chunk_up_to(band, band_size),
+    )
   })
 
-  var misses = Misses {}
-  for band in bands { misses = misses.plus(band) }
+  Misses {
+    too_dim: bands.sum(band => band.too_dim),
+    too_bright: bands.sum(band => band.too_bright),
+  }
+}
+
+// Corrects the band of rows that starts at `top`, once the map's rows have been stretched.
+fn Sampling.correct_band(
+  self,
+  top: Size,
+  frame: [u32],
+  leak: u8,
+  edit corrected: [u32],
+  edit view: [u32],
+) -> Misses {
+  spec gains = @blended_gains()
+  spec start = top * @across.taps.size
+  spec end = start + corrected.size
+
+  require top < @down.taps.size, frame.size == @pixel_count(), view.size == corrected.size
+  require corrected.size == min(@down.taps.size - top, band_height) * @across.taps.size
+
+  claim every at in start..end {
+    is_corrected(frame[at], gains[at], leak, corrected[at - start], view[at - start])
+  }
+
+  claim result.too_dim == dim_count(frame, gains, end) - dim_count(frame, gains, start)
+  claim result.too_bright
+    == halo_count(frame, gains, leak, end) - halo_count(frame, gains, leak, start)
+
+  width = @across.taps.size
+  var row_gains = List.filled(width, Gain(0)), misses = Misses {}
+  for y in 0..min(@down.taps.size - top, band_height) {
+    invariant row_gains.size == width
+    invariant every at in start..start + y * width {
+      is_corrected(frame[at], gains[at], leak, corrected[at - start], view[at - start])
+    }
+
+    invariant misses.too_dim
+      == dim_count(frame, gains, start + y * width) - dim_count(frame, gains, start)
+    invariant misses.too_bright
+      == halo_count(frame, gains, leak, start + y * width) - halo_count(frame, gains, leak, start)
+
+    tap = @down.taps[top + y]
+    (above, below) = (@stretched.chunk(tap.first, width), @stretched.chunk(tap.second, width))
+    blend_rows(above, below, tap.weight, edit row_gains)
+    prove every x in 0..width { row_gains[x] == gains[start + y * width + x] } by {
+      index_splits(top + y, x, width)
+    }
+
+    row = frame.chunk(top + y, width)
+    proof pixels.counts_add_up(frame, gains, leak, start + y * width, row, row_gains)
+    misses = misses.plus(
+      pixels.correct_row(
+        row,
+        row_gains,
+        leak,
+        edit corrected.chunk(y, width),
+        edit view.chunk(y, width),
+      )
+    )
+  }
+
   misses
 }
 
-fn stretch(light: [u32], curve: Curve, taps: [Tap], edit row: [Gain]) {
-  require row.size == taps.size
+fn stretch_rows(light: [u32], curve: Curve, across: Axis, rows: Size, edit stretched: [Gain]) {
+  require light.size == rows * across.runs.size, stretched.size == rows * across.taps.size
+  proved require every sample in light { sample <= curve.most_light }
+
+  claim every at in 0..stretched.size {
+    stretched[at] == row_gain(across, light, curve, at / across.taps.size, at % across.taps.size)
+  }
+
+  (width, map_width) = (across.taps.size, across.runs.size)
+  parallel.each_index(rows, y => {
+    invariant every at in 0..y * width {
+      stretched[at] == row_gain(across, light, curve, at / width, at % width)
+    }
+
+    prove every at in y * width..y * width + width {
+      at / width == y and at % width == at - y * width
+    } by {
+      index_splits(y, at - y * width, width)
+    }
+
+    stretch(light.chunk(y, map_width), curve, across, edit stretched.chunk(y, width))
+  })
+}
+
+fn stretch(light: [u32], curve: Curve, across: Axis, edit row: [Gain]) {
+  require light.size == across.runs.size, row.size == across.taps.size
+  proved require every sample in light { sample <= curve.most_light }
+
+  claim every x, tap in across.taps {
+    row[x] == mixed(gain_of(light, curve, tap.first), gain_of(light, curve, tap.second), tap.weight)
+  }
 
   gains = light.map(sample => curve.gain(sample))
-  for x, tap in taps {
+  for x, tap in across.taps {
     row[x] = blend(gains[tap.first], gains[tap.second], tap.weight)
   }
 }
@@ -234,11 +332,59 @@ fn stretch(light: [u32], curve: Curve, taps: [Tap], edit row: [Gain]) {
 simd fn blend_rows(above: [Gain], below: [Gain], weight: u8, edit row: [Gain]) {
   require above.size == row.size, below.size == row.size
 
+  claim every x in 0..row.size { row[x] == mixed(above[x], below[x], weight) }
+
   for x in 0..row.size { row[x] = blend(above[x], below[x], weight) }
 }
 
 inline fn blend(first: Gain, second: Gain, weight: u8) -> Gain {
+  claim result == mixed(first, second, weight)
+
   Gain((u32(first) * (256 - u32(weight)) + u32(second) * u32(weight) + 128) / 256)
+}
+
+// The gain behind each pixel, interpolated from a light map across and then down.
+pub spec fn Sampling.gains(self, light: [u32], curve: Curve) -> List<Gain> {
+  claim result.size == @pixel_count()
+  claim every at in 0..result.size { result[at] == pixel_gain(@across, @down, light, curve, at) }
+
+  range_list(0, @pixel_count()).map(at => pixel_gain(@across, @down, light, curve, at))
+}
+
+spec fn pixel_gain(across: Axis, down: Axis, light: [u32], curve: Curve, at: Int) -> Gain {
+  tap = down.taps.get(at / across.taps.size) else return 0
+  above = row_gain(across, light, curve, tap.first, at % across.taps.size)
+  below = row_gain(across, light, curve, tap.second, at % across.taps.size)
+  mixed(above, below, tap.weight)
+}
+
+// The gain on one of the map's rows, in the column of a pixel.
+spec fn row_gain(across: Axis, light: [u32], curve: Curve, row: Int, x: Int) -> Gain {
+  tap = across.taps.get(x) else return 0
+  start = row * across.runs.size
+  mixed(
+    gain_of(light, curve, start + tap.first),
+    gain_of(light, curve, start + tap.second),
+    tap.weight,
+  )
+}
+
+spec fn gain_of(light: [u32], curve: Curve, sample: Int) -> Gain {
+  opaque
+
+  if light.get(sample) is some(amount) and amount <= curve.most_light {
+    curve.gain(amount)
+  } else {
+    0
+  }
+}
+
+spec fn mixed(first: Gain, second: Gain, weight: u8) -> Gain {
+  opaque
+
+  claim min(first, second) <= result <= max(first, second)
+
+  Gain((Int(first) * (256 - Int(weight)) + Int(second) * Int(weight) + 128) / 256)
 }
 
 // The brightness of the brightest pixel that depends on a sample.

@@ -68,3 +68,31 @@ proof fn divisor_suits(pixel: u32, gain: Int, leak: Int) {
     channel_is_right(channel(pixel, 2), gain, leak)
   }
 }
+
+// A frame's counts can be made a row at a time.
+pub proof fn counts_add_up(
+  frame: [u32],
+  gains: [Gain],
+  leak: Int,
+  start: Int,
+  row: [u32],
+  row_gains: [Gain],
+) {
+  require 0 <= start,
+    start + row.size <= frame.size,
+    gains.size == frame.size,
+    row_gains.size == row.size
+  require every x in 0..row.size {
+    row[x] == frame[start + x] and row_gains[x] == gains[start + x]
+  }
+
+  claim every x in 0..row.size + 1 {
+    dim_count(frame, gains, start + x)
+      == dim_count(frame, gains, start) + dim_count(row, row_gains, x)
+  }
+
+  claim every x in 0..row.size + 1 {
+    halo_count(frame, gains, leak, start + x)
+      == halo_count(frame, gains, leak, start) + halo_count(row, row_gains, leak, x)
+  }
+}
