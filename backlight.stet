@@ -11,6 +11,7 @@ import ./stages/choose { Chooser }
 import ./stages/curve { Curve, Gamma }
 import ./stages/glow
 import ./stages/light_map { Grid }
+import ./stages/pixels
 import ./stages/power
 import ./stages/sampling { Sampling }
 
@@ -79,15 +80,17 @@ pub type Dimmer {
   leak: u8,
   chooser: Chooser,
   sampling: Sampling,
-  // These are kept only to save allocating them for each frame.
-  needs: List<u32>,
+  // The light map of those levels.
   light: List<u32>,
+  // This is kept only to save allocating it for each frame.
+  needs: List<u32>,
 }
   where levels.size == grid.lamp_count()
     and needs.size == grid.sample_count()
     and light.size == needs.size
     and sampling.sample_count() == needs.size
     and curve.most_light == grid.most_light
+  claim @grid.is_map_of(@levels, @grid.glow.reach, @light)
 
 pub fn Dimmer.new(panel: Panel, take lamp: Glow) -> Dimmer fails PanelError {
   if min(panel.width, panel.height) < 1 or min(panel.columns, panel.rows) < 1 { fail :empty }
@@ -105,8 +108,10 @@ pub fn Dimmer.new(panel: Panel, take lamp: Glow) -> Dimmer fails PanelError {
   screen = Sampling.new(panel.width, panel.height, grid.map_width(), grid.map_height())
     else fail :too_large
 
+  levels = List.filled(grid.lamp_count(), u8(0))
+  proof light_map.lamps_off_give_no_light(grid, levels, grid.glow.reach)
   Dimmer {
-    levels: List.filled(grid.lamp_count(), u8(0)),
+    levels,
     leak: curve.leak_code(gamma, panel.contrast),
     chooser: Chooser.new(grid),
     needs: grid.dark_map(),
@@ -127,6 +132,10 @@ pub fn Dimmer.show(edit self, frame: [u32], limits: Limits) -> Output fails Wron
     result.levels == @levels and obeys(old @levels, @levels, limits)
   }
 
+  claim if succeeds {
+    @accounts_for(frame, result) and counts_match_view(frame, result)
+  }
+
   var output = Output {}
   @show_into(frame, limits, edit output)
   output
@@ -139,6 +148,10 @@ pub fn Dimmer.show_into(edit self, frame: [u32], limits: Limits, edit output: Ou
   claim if fails { identical(self, old self) and identical(output, old output) }
   claim if succeeds {
     output.levels == @levels and obeys(old @levels, @levels, limits)
+  }
+
+  claim if succeeds {
+    @accounts_for(frame, output) and counts_match_view(frame, output)
   }
 
   // A budget that the last frame met never forces a fast fade.
@@ -163,10 +176,13 @@ pub fn Dimmer.show_into(edit self, frame: [u32], limits: Limits, edit output: Ou
   output.levels = @levels
   output.too_dim = misses.too_dim
   output.too_bright = misses.too_bright
+  proof pixels.counts_show_in_view(frame, @gains(), @leak, output.corrected, output.view)
 }
 
-fn resize(edit pixels: List<u32>, size: Size) {
-  if pixels.size != size { pixels = List.filled(size, u32(0)) }
+fn resize(edit image: List<u32>, size: Size) {
+  claim image.size == size
+
+  if image.size != size { image = List.filled(size, u32(0)) }
 }
 
 // Whether a change of levels keeps to the budget and the fade limit. If even the fastest allowed
@@ -180,4 +196,31 @@ pub spec fn obeys(before: [u8], after: [u8], limits: Limits) -> Bool {
       after.sum() == limits.budget
         and every i in 0..after.size { after[i] <= max(before[i] - Int(limits.fade), 0) }
     }
+}
+
+// The gain that the lamps now give each pixel.
+spec fn Dimmer.gains(self) -> List<pixels.Gain> { @sampling.gains(@light, @curve) }
+
+// Whether every pixel is corrected for the light that the lamps now give it, and the counts are of
+// just the pixels that can't reach their intended brightness in that light.
+pub spec fn Dimmer.accounts_for(self, frame: [u32], output: Output) -> Bool {
+  gains = @gains()
+  frame.size == gains.size
+    and output.corrected.size == frame.size
+    and output.view.size == frame.size
+    and output.too_dim == pixels.dim_count(frame, gains, frame.size)
+    and output.too_bright == pixels.halo_count(frame, gains, @leak, frame.size)
+    and every at in 0..frame.size {
+      pixels.is_corrected(frame[at], gains[at], @leak, output.corrected[at], output.view[at])
+    }
+}
+
+// What a caller can check from the frame and the view alone. No pixel is darker than intended
+// without being counted, or brighter by more than rounding.
+pub spec fn counts_match_view(frame: [u32], output: Output) -> Bool {
+  view = output.view
+  view.size == frame.size
+    and output.too_dim == pixels.darker_count(frame, view, frame.size)
+    and pixels.brighter_count(frame, view, 3, frame.size) <= output.too_bright
+    and output.too_bright <= pixels.brighter_count(frame, view, 0, frame.size)
 }

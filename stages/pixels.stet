@@ -254,3 +254,17 @@ pub spec fn halo_count(frame: [u32], gains: [Gain], leak: Int, end: Int) -> Int 
 
   range_list(0, end).count(x => is_too_bright(frame[x], gains[x], leak))
 }
+
+// How many of the first pixels look darker than they're meant to.
+pub spec fn darker_count(frame: [u32], view: [u32], end: Int) -> Int {
+  require end <= frame.size, end <= view.size
+
+  range_list(0, end).count(x => brightness(view[x]) < brightness(frame[x]))
+}
+
+// How many look brighter, by more than `margin` codes.
+pub spec fn brighter_count(frame: [u32], view: [u32], margin: Int, end: Int) -> Int {
+  require end <= frame.size, end <= view.size
+
+  range_list(0, end).count(x => brightness(view[x]) > brightness(frame[x]) + margin)
+}

@@ -96,3 +96,48 @@ pub proof fn counts_add_up(
       == halo_count(frame, gains, leak, start) + halo_count(row, row_gains, leak, x)
   }
 }
+
+// The view shows whether a pixel was counted.
+pub proof fn miss_shows_in_view(pixel: u32, gain: Gain, leak: u8, corrected: u32, view: u32) {
+  require is_corrected(pixel, gain, leak, corrected, view)
+
+  claim is_too_dim(pixel, gain) == (brightness(view) < brightness(pixel))
+  claim if is_too_bright(pixel, gain, leak) {
+    brightness(view) > brightness(pixel)
+  } else {
+    brightness(view) <= brightness(pixel) + 3
+  }
+
+  prove appears(leak, gain) <= appears(255, gain)
+  prove every c in 0..3 { channel(view, c) <= appears(255, gain) }
+}
+
+pub proof fn counts_show_in_view(
+  frame: [u32],
+  gains: [Gain],
+  leak: u8,
+  corrected: [u32],
+  view: [u32],
+) {
+  spec size = frame.size
+
+  require gains.size == size, corrected.size == size, view.size == size
+  require every x in 0..size {
+    is_corrected(frame[x], gains[x], leak, corrected[x], view[x])
+  }
+
+  claim dim_count(frame, gains, size) == darker_count(frame, view, size)
+  claim brighter_count(frame, view, 3, size) <= halo_count(frame, gains, leak, size)
+  claim halo_count(frame, gains, leak, size) <= brighter_count(frame, view, 0, size)
+
+  prove every x in 0..size {
+    is_too_dim(frame[x], gains[x]) == (brightness(view[x]) < brightness(frame[x]))
+      and if is_too_bright(frame[x], gains[x], leak) {
+        brightness(view[x]) > brightness(frame[x])
+      } else {
+        brightness(view[x]) <= brightness(frame[x]) + 3
+      }
+  } by {
+    miss_shows_in_view(frame[x], gains[x], leak, corrected[x], view[x])
+  }
+}
