@@ -4,6 +4,8 @@
 // that's still short then raises its own lamp, then the ring of lamps around it, and so on outward,
 // so that extra light, and the halo that comes with it, stays as close to a highlight as it can.
 // All zones take each step together, so the result doesn't depend on the order of the lamps.
+part proofs/choose
+
 import parallel
 import ./light_map { Grid }
 
@@ -78,41 +80,123 @@ fn Chooser.raise(edit self, grid: Grid, lifts: [Lift], edit levels: [u8]) {
 
 // Four maps of the same size.
 data Shortfall { needs: [u32], light: [u32], room: [u32], full: [u32] }
+  where light.size == needs.size and room.size == needs.size and full.size == needs.size
 
 // For each zone, the least lift of the lamps behind `room` that would meet all its samples' needs.
 fn zone_lifts(grid: Grid, maps: Shortfall, ring: Size) -> List<Lift> {
-  (zone, width) = (grid.glow.samples_per_zone, grid.map_width())
+  require maps.needs.size == grid.sample_count()
+
+  claim result.size == grid.lamp_count()
+  claim every zone, lift in result { is_lift_for(grid, maps, ring, zone, lift) }
+
   var lifts = List.filled(grid.lamp_count(), Lift(0))
   parallel.each_index(grid.rows, row => {
-    for column, edit lift in lifts.chunk(row, grid.columns) {
-      for y in row * zone..(row + 1) * zone {
-        for at in y * width + column * zone..y * width + (column + 1) * zone {
-          short = whole_lift * (Int(maps.needs[at]) - maps.light[at])
-          room = Int(maps.room[at])
-          if short <= lift * room or room == 0 { continue }
-          if ring > last_ring_for_hopeless and maps.needs[at] > maps.full[at] { continue }
-          lift = min(short.ceil_div(room), whole_lift)
-        }
-      }
+    invariant every zone in 0..row * grid.columns {
+      is_lift_for(grid, maps, ring, zone, lifts[zone])
     }
+
+    lift_row(grid, maps, ring, row, edit lifts.chunk(row, grid.columns))
   })
 
   lifts
 }
 
-// Gives each lamp the largest lift that a zone within `ring` of it asks for.
-fn spread(grid: Grid, lifts: [Lift], ring: Size) -> List<Lift> {
-  var lamps = List.filled(lifts.size, Lift(0))
-  for zone, lift in lifts {
-    if lift == 0 { continue }
-    (column, row) = (zone % grid.columns, zone / grid.columns)
-    for y in max(row - ring, 0)..min(row + ring + 1, grid.rows) {
-      for x in max(column - ring, 0)..min(column + ring + 1, grid.columns) {
-        edit lamp = lamps[y * grid.columns + x]
-        lamp = max(lamp, lift)
-      }
+inline fn lift_row(grid: Grid, maps: Shortfall, ring: Size, row: Size, edit lifts: [Lift]) {
+  require maps.needs.size == grid.sample_count(), row < grid.rows, lifts.size == grid.columns
+
+  claim every column, lift in lifts {
+    is_lift_for(grid, maps, ring, row * grid.columns + column, lift)
+  }
+
+  for column in 0..grid.columns { lifts[column] = zone_lift(grid, maps, ring, row, column) }
+}
+
+inline fn zone_lift(grid: Grid, maps: Shortfall, ring: Size, row: Size, column: Size) -> Lift {
+  require maps.needs.size == grid.sample_count(), row < grid.rows, column < grid.columns
+
+  spec lamp = row * grid.columns + column
+
+  claim is_lift_for(grid, maps, ring, lamp, result)
+
+  (zone, width) = (grid.glow.samples_per_zone, grid.map_width())
+  var lift: Lift = 0
+  proof zone_has_rows(grid, row, column)
+  for y in row * zone..(row + 1) * zone {
+    invariant covers(grid, maps, ring, lamp, lift, y * width)
+    invariant lift == 0 or has_short_sample(grid, maps, ring, lamp)
+
+    proof zone_has_run(grid, row, column, y)
+    for at in y * width + column * zone..y * width + (column + 1) * zone {
+      invariant covers(grid, maps, ring, lamp, lift, at)
+      invariant lift == 0 or has_short_sample(grid, maps, ring, lamp)
+
+      short = whole_lift * (Int(maps.needs[at]) - maps.light[at])
+      room = Int(maps.room[at])
+      if short <= lift * room or room == 0 { continue }
+      if ring > last_ring_for_hopeless and maps.needs[at] > maps.full[at] { continue }
+      prove is_short(maps, ring, at) and grid.lamp_of(at) == lamp
+      prove short.ceil_div(room) > lift
+      lift = min(short.ceil_div(room), whole_lift)
     }
   }
 
+  lift
+}
+
+// Gives each lamp the largest lift that a zone within `ring` of it asks for.
+fn spread(grid: Grid, lifts: [Lift], ring: Size) -> List<Lift> {
+  require lifts.size == grid.lamp_count()
+
+  claim is_spread(grid, lifts, ring, result, lifts.size)
+
+  var lamps = List.filled(lifts.size, Lift(0))
+  for zone, lift in lifts {
+    invariant is_spread(grid, lifts, ring, lamps, zone)
+
+    if lift > 0 { lift_around(grid, zone, ring, lift, edit lamps) }
+  }
+
   lamps
+}
+
+inline fn lift_around(grid: Grid, zone: Size, ring: Size, lift: Lift, edit lamps: [Lift]) {
+  require lamps.size == grid.lamp_count(), zone < lamps.size
+
+  claim every i in 0..lamps.size {
+    lamps[i]
+      == if grid.distance(i, zone) <= ring { max((old lamps)[i], lift) } else { (old lamps)[i] }
+  }
+
+  (column, row) = (zone % grid.columns, zone / grid.columns)
+  prove every i in 0..lamps.size { 0 <= i / grid.columns < grid.rows } by {
+    quotient_bound(i, grid.columns, grid.rows)
+  }
+
+  for y in max(row - ring, 0)..min(row + ring + 1, grid.rows) {
+    invariant every i in 0..lamps.size {
+      is_done = i / grid.columns < y
+      lamps[i]
+        == if is_done and grid.distance(i, zone) <= ring {
+          max((old lamps)[i], lift)
+        } else {
+          (old lamps)[i]
+        }
+    }
+
+    for x in max(column - ring, 0)..min(column + ring + 1, grid.columns) {
+      invariant every i in 0..lamps.size {
+        is_done = (i / grid.columns, i % grid.columns) < (y, x)
+        lamps[i]
+          == if is_done and grid.distance(i, zone) <= ring {
+            max((old lamps)[i], lift)
+          } else {
+            (old lamps)[i]
+          }
+      }
+
+      proof index_splits(y, x, grid.columns)
+      edit lamp = lamps[y * grid.columns + x]
+      lamp = max(lamp, lift)
+    }
+  }
 }

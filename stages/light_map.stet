@@ -196,6 +196,14 @@ pub spec fn Grid.ring(self, lamp: Int, at: Int) -> Int {
   max((lamp % @columns - @zone_column(at)).abs(), (lamp / @columns - @zone_row(at)).abs())
 }
 
+// The lamp of the zone that a sample is in.
+pub spec fn Grid.lamp_of(self, at: Int) -> Int { @zone_row(at) * @columns + @zone_column(at) }
+
+// Which ring around one lamp another is in.
+pub spec fn Grid.distance(self, lamp: Int, other: Int) -> Int {
+  max((lamp % @columns - other % @columns).abs(), (lamp / @columns - other / @columns).abs())
+}
+
 // The light that each level of a lamp casts on a sample, or 0 if it's farther than `reach`.
 pub spec fn Grid.cast(self, lamp: Int, reach: Int, at: Int) -> Int {
   opaque

@@ -227,3 +227,18 @@ pub proof fn lamps_off_give_no_light(grid: Grid, levels: [u8], reach: Int) {
     }
   }
 }
+
+pub proof fn sample_is_in_zone(grid: Grid, at: Int) {
+  require 0 <= at < grid.sample_count()
+
+  claim 0 <= grid.zone_row(at) < grid.rows and 0 <= grid.zone_column(at) < grid.columns
+  claim 0 <= grid.lamp_of(at) < grid.lamp_count()
+  claim grid.lamp_of(at) / grid.columns == grid.zone_row(at)
+  claim grid.lamp_of(at) % grid.columns == grid.zone_column(at)
+
+  quotient_bound(at, grid.map_width(), grid.map_height())
+  quotient_bound(at / grid.map_width(), grid.glow.samples_per_zone, grid.rows)
+  quotient_bound(at % grid.map_width(), grid.glow.samples_per_zone, grid.columns)
+  index_fits(grid.zone_row(at), grid.zone_column(at), grid.rows, grid.columns)
+  index_splits(grid.zone_row(at), grid.zone_column(at), grid.columns)
+}
