@@ -91,6 +91,7 @@ pub type Dimmer {
     and sampling.sample_count() == needs.size
     and curve.most_light == grid.most_light
   claim @grid.is_map_of(@levels, @grid.glow.reach, @light)
+  claim @chooser.is_for(@grid)
 
 pub fn Dimmer.new(panel: Panel, take lamp: Glow) -> Dimmer fails PanelError {
   if min(panel.width, panel.height) < 1 or min(panel.columns, panel.rows) < 1 { fail :empty }

@@ -28,6 +28,8 @@ pub type Chooser {
 } where light.size == full.size and room.size == full.size
 
 pub fn Chooser.new(grid: Grid) -> Chooser {
+  claim result.is_for(grid)
+
   var full = grid.dark_map()
   grid.draw(List.filled(grid.lamp_count(), u8(255)), grid.glow.reach, edit full)
   Chooser { full, light: grid.dark_map(), room: grid.dark_map() }
@@ -36,34 +38,67 @@ pub fn Chooser.new(grid: Grid) -> Chooser {
 // Returns levels that meet the need of every sample whose need the lamps can meet.
 pub fn Chooser.wanted_levels(edit self, grid: Grid, needs: [u32]) -> List<u8> {
   require needs.size == grid.sample_count(), needs.size == @full.size
+  proved require @is_for(grid)
+
+  claim @is_for(grid) and result.size == grid.lamp_count()
+  claim every at in 0..needs.size {
+    grid.light(result, grid.glow.reach, at) >= owed(grid, needs, grid.glow.reach, at)
+  }
+
+  claim every lamp, level in result { level == 0 or is_called_for(grid, needs, lamp) }
 
   @light.fill(0)
   var levels = List.filled(grid.lamp_count(), u8(0))
   proof light_map.lamps_off_give_no_light(grid, levels, grid.glow.reach)
-  guesses = zone_lifts(grid, Shortfall { needs, light: @light, room: @full, full: @full }, 0)
+  maps = Shortfall { needs, light: @light, room: @full, full: @full }
+  guesses = zone_lifts(grid, maps, 0)
+  proof guesses_are_called_for(grid, maps, guesses)
   @raise(grid, guesses, edit levels)
 
-  for ring in 0..=grid.glow.reach {
+  for ring in 0..grid.glow.reach + 1 {
     invariant levels.size == grid.lamp_count() and grid.is_map_of(levels, grid.glow.reach, @light)
+    invariant @is_for(grid)
+    invariant has_done_ring(grid, needs, levels, ring - 1)
 
-    grid.draw(levels.map(level => 255 - level), ring, edit @room)
-    lifts = zone_lifts(grid, Shortfall { needs, light: @light, room: @room, full: @full }, ring)
-    @raise(grid, spread(grid, lifts, ring), edit levels)
+    @lift_ring(grid, needs, ring, edit levels)
   }
 
   levels
 }
 
+// Lifts the lamps within `ring` of each zone that's still short.
+fn Chooser.lift_ring(edit self, grid: Grid, needs: [u32], ring: Size, edit levels: [u8]) {
+  require needs.size == grid.sample_count(), needs.size == @full.size
+  require levels.size == grid.lamp_count(), ring <= grid.glow.reach
+  proved require @is_for(grid), grid.is_map_of(levels, grid.glow.reach, @light)
+  proved require has_done_ring(grid, needs, levels, ring - 1)
+
+  claim @is_for(grid) and grid.is_map_of(levels, grid.glow.reach, @light)
+  claim has_done_ring(grid, needs, levels, ring)
+
+  left = levels.map(level => 255 - level)
+  grid.draw(left, ring, edit @room)
+  maps = Shortfall { needs, light: @light, room: @room, full: @full }
+  lifts = zone_lifts(grid, maps, ring)
+  lamp_lifts = spread(grid, lifts, ring)
+  spec step = Step { grid, maps, ring, before: levels, left, lifts, lamp_lifts }
+  @raise(grid, lamp_lifts, edit levels)
+  proof ring_is_done(step, levels)
+}
+
 // Lifts the lamps, rounding up, and adds what they gain to the light so far.
 fn Chooser.raise(edit self, grid: Grid, lifts: [Lift], edit levels: [u8]) {
   require levels.size == grid.lamp_count(), lifts.size == levels.size
+  require @light.size == grid.sample_count()
   proved require grid.is_map_of(levels, grid.glow.reach, @light)
 
   claim grid.is_map_of(levels, grid.glow.reach, @light)
+  claim every lamp, level in levels { level == lifted((old levels)[lamp], lifts[lamp]) }
 
   var rises = List<u8>()
   for i, edit level in levels {
     invariant rises.size == i
+    invariant every lamp in 0..i { levels[lamp] == lifted((old levels)[lamp], lifts[lamp]) }
     invariant every lamp in 0..levels.size {
       levels[lamp] == (old levels)[lamp] + if lamp < i { rises[lamp] } else { 0 }
     }
@@ -198,5 +233,33 @@ inline fn lift_around(grid: Grid, zone: Size, ring: Size, lift: Lift, edit lamps
       edit lamp = lamps[y * grid.columns + x]
       lamp = max(lamp, lift)
     }
+  }
+}
+
+pub spec fn Chooser.is_for(self, grid: Grid) -> Bool { is_full_map(grid, @full) }
+
+spec fn is_full_map(grid: Grid, map: [u32]) -> Bool {
+  grid.is_map_of(repeated_byte(255, grid.lamp_count()), grid.glow.reach, map)
+}
+
+// The farthest ring that a sample may ask for light.
+pub spec fn last_ring(grid: Grid, needs: [u32], at: Int) -> Int {
+  reach = grid.glow.reach
+  if (needs.get(at) else 0) <= grid.full_light(reach, at) { reach } else { min(reach, 1) }
+}
+
+// The light that a sample is owed by the lamps within `ring` of it: its need, or all that they
+// have.
+pub spec fn owed(grid: Grid, needs: [u32], ring: Int, at: Int) -> Int {
+  min(Int(needs.get(at) else 0), grid.full_light(min(ring, last_ring(grid, needs, at)), at))
+}
+
+// Some sample may ask this lamp for light, and needs more than all its nearer lamps could give it.
+pub spec fn is_called_for(grid: Grid, needs: [u32], lamp: Int) -> Bool {
+  opaque
+
+  any at in 0..needs.size {
+    ring = grid.ring(lamp, at)
+    ring <= last_ring(grid, needs, at) and needs[at] > grid.full_light(ring - 1, at)
   }
 }

@@ -225,6 +225,11 @@ pub spec fn Grid.light(self, levels: [u8], reach: Int, at: Int) -> Int {
   @light_of_first(@lamp_count(), levels, reach, at)
 }
 
+// The same, with every lamp at full.
+pub spec fn Grid.full_light(self, reach: Int, at: Int) -> Int {
+  @light(repeated_byte(255, @lamp_count()), reach, at)
+}
+
 pub spec fn Grid.light_of_first(self, count: Int, levels: [u8], reach: Int, at: Int) -> Int {
   claim result >= 0
 

@@ -80,3 +80,139 @@ proof fn zone_has_run(grid: Grid, row: Int, column: Int, y: Int) {
     quotient_bound(at - y * width, zone, column + 1)
   }
 }
+
+spec fn lifted(level: Int, lift: Int) -> Int { level + (lift * (255 - level)).ceil_div(whole_lift) }
+
+// Every sample has what the lamps within `ring` owe it, and no lamp is lit for nothing.
+spec fn has_done_ring(grid: Grid, needs: [u32], levels: [u8], ring: Int) -> Bool {
+  (every at in 0..needs.size {
+    grid.light(levels, grid.glow.reach, at) >= owed(grid, needs, ring, at)
+  }) and every lamp, level in levels { level == 0 or is_called_for(grid, needs, lamp) }
+}
+
+// A first guess only lights the lamp of a zone that needs some light.
+proof fn guesses_are_called_for(grid: Grid, maps: Shortfall, guesses: [Lift]) {
+  require maps.needs.size == grid.sample_count()
+  require every zone, lift in guesses { is_lift_for(grid, maps, 0, zone, lift) }
+
+  claim every at in 0..maps.needs.size { owed(grid, maps.needs, -1, at) == 0 } by {
+    light_map.no_lamps_give_no_light(grid, at)
+  }
+
+  claim every lamp, lift in guesses { lift == 0 or is_called_for(grid, maps.needs, lamp) }
+
+  prove every at in 0..maps.needs.size {
+    if is_short(maps, 0, at) { is_called_for(grid, maps.needs, grid.lamp_of(at)) }
+  } by {
+    light_map.no_lamps_give_no_light(grid, at)
+    light_map.sample_is_in_zone(grid, at)
+    prove grid.ring(grid.lamp_of(at), at) == 0
+  }
+}
+
+// What `lift_ring` works out for one ring.
+spec data Step {
+  grid: Grid,
+  maps: Shortfall,
+  ring: Int,
+  before: [u8],
+  left: [u8],
+  lifts: [Lift],
+  lamp_lifts: [Lift],
+}
+
+spec fn Step.leads_to(self, after: [u8]) -> Bool {
+  count = @grid.lamp_count()
+  0 <= @ring <= @grid.glow.reach
+    and @before.size == count
+    and @left.size == count
+    and @lifts.size == count
+    and after.size == count
+    and is_full_map(@grid, @maps.full)
+    and @grid.is_map_of(@before, @grid.glow.reach, @maps.light)
+    and @grid.is_map_of(@left, @ring, @maps.room)
+    and has_done_ring(@grid, @maps.needs, @before, @ring - 1)
+    and is_spread(@grid, @lifts, @ring, @lamp_lifts, count)
+    and (every zone, lift in @lifts { is_lift_for(@grid, @maps, @ring, zone, lift) })
+    and (every lamp, level in @before { @left[lamp] == 255 - level })
+    and every lamp, level in @before { after[lamp] == lifted(level, @lamp_lifts[lamp]) }
+}
+
+proof fn ring_is_done(step: Step, after: [u8]) {
+  require step.leads_to(after)
+
+  spec grid = step.grid
+  spec needs = step.maps.needs
+
+  claim has_done_ring(grid, needs, after, step.ring)
+
+  prove every at in 0..needs.size {
+    grid.light(after, grid.glow.reach, at) >= owed(grid, needs, step.ring, at)
+  } by {
+    sample_gets_its_due(step, after, at)
+  }
+
+  prove every lamp in 0..after.size {
+    every at in 0..needs.size {
+      if is_short(step.maps, step.ring, at) and grid.distance(lamp, grid.lamp_of(at)) <= step.ring {
+        is_called_for(grid, needs, lamp)
+      }
+    }
+  } by {
+    short_sample_calls_for(step, after, lamp, at)
+  }
+
+  prove every zone, lift in step.lifts {
+    lift == 0 or has_short_sample(grid, step.maps, step.ring, zone)
+  }
+
+  prove every lamp, lift in step.lamp_lifts { lift == 0 or is_called_for(grid, needs, lamp) }
+}
+
+// Each lamp in the ring rises by at least the zone's lift, so the light rises by that share of the
+// room.
+proof fn sample_gets_its_due(step: Step, after: [u8], at: Int) {
+  require step.leads_to(after), 0 <= at < step.maps.needs.size
+
+  spec grid = step.grid
+  spec reach = grid.glow.reach
+
+  claim grid.light(after, reach, at) >= owed(grid, step.maps.needs, step.ring, at)
+
+  light_map.sample_is_in_zone(grid, at)
+  spec lift = step.lifts[grid.lamp_of(at)]
+  spec rises = range_list(0, after.size).map(lamp => after[lamp].saturating_sub(step.before[lamp]))
+  prove every lamp in 0..after.size {
+    after[lamp] == step.before[lamp] + rises[lamp]
+      and step.lamp_lifts[lamp] * step.left[lamp] <= whole_lift * rises[lamp]
+  }
+
+  prove every lamp in 0..after.size {
+    grid.ring(lamp, at) > step.ring or lift * step.left[lamp] <= whole_lift * rises[lamp]
+  } by {
+    prove grid.ring(lamp, at) == grid.distance(lamp, grid.lamp_of(at))
+    scaling_keeps_order(lift, step.lamp_lifts[lamp], step.left[lamp])
+  }
+
+  light_map.light_keeps_order(grid, step.left, lift, step.ring, rises, whole_lift, reach, at)
+  light_map.light_adds(grid, step.before, rises, after, reach)
+  light_map.light_adds(grid, step.before, step.left, repeated_byte(255, after.size), step.ring)
+  light_map.more_gives_more(grid, step.before, step.ring, step.before, reach, at)
+  prove covers(grid, step.maps, step.ring, grid.lamp_of(at), lift, step.maps.needs.size)
+}
+
+// A sample that's still short needs more than the rings before could give it.
+proof fn short_sample_calls_for(step: Step, after: [u8], lamp: Int, at: Int) {
+  spec grid = step.grid
+
+  require step.leads_to(after), is_short(step.maps, step.ring, at)
+  require grid.distance(lamp, grid.lamp_of(at)) <= step.ring
+
+  claim is_called_for(grid, step.maps.needs, lamp)
+
+  spec all_on = repeated_byte(255, grid.lamp_count())
+  light_map.sample_is_in_zone(grid, at)
+  light_map.more_gives_more(grid, all_on, grid.ring(lamp, at) - 1, all_on, step.ring - 1, at)
+  prove grid.ring(lamp, at) <= last_ring(grid, step.maps.needs, at)
+  prove step.maps.needs[at] > grid.full_light(grid.ring(lamp, at) - 1, at)
+}

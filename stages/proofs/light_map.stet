@@ -242,3 +242,54 @@ pub proof fn sample_is_in_zone(grid: Grid, at: Int) {
   index_fits(grid.zone_row(at), grid.zone_column(at), grid.rows, grid.columns)
   index_splits(grid.zone_row(at), grid.zone_column(at), grid.columns)
 }
+
+// If each lamp within `near` of a sample is in some proportion to its other level, so is the light.
+pub proof fn light_keeps_order(
+  grid: Grid,
+  less: [u8],
+  scale: Int,
+  near: Int,
+  more: [u8],
+  other_scale: Int,
+  far: Int,
+  at: Int,
+) {
+  require less.size == grid.lamp_count(),
+    more.size == less.size,
+    0 <= scale,
+    0 <= other_scale,
+    near <= far
+  require every lamp in 0..less.size {
+    grid.ring(lamp, at) > near or scale * less[lamp] <= other_scale * more[lamp]
+  }
+
+  claim scale * grid.light(less, near, at) <= other_scale * grid.light(more, far, at)
+
+  prove every lamp in 0..less.size {
+    scale * less[lamp] * grid.cast(lamp, near, at)
+      <= other_scale * more[lamp] * grid.cast(lamp, far, at)
+  } by {
+    prove grid.ring(lamp, at) > near or grid.cast(lamp, near, at) == grid.cast(lamp, far, at)
+    scaling_keeps_order(scale * less[lamp], other_scale * more[lamp], grid.cast(lamp, far, at))
+  }
+
+  prove every count in 0..less.size + 1 {
+    scale * grid.light_of_first(count, less, near, at)
+      <= other_scale * grid.light_of_first(count, more, far, at)
+  }
+}
+
+pub proof fn more_gives_more(grid: Grid, less: [u8], near: Int, more: [u8], far: Int, at: Int) {
+  require less.size == grid.lamp_count(), more.size == less.size, near <= far
+  require every lamp in 0..less.size { less[lamp] <= more[lamp] }
+
+  claim grid.light(less, near, at) <= grid.light(more, far, at)
+
+  light_keeps_order(grid, less, 1, near, more, 1, far, at)
+}
+
+pub proof fn no_lamps_give_no_light(grid: Grid, at: Int) {
+  claim grid.full_light(-1, at) == 0
+
+  far_lamps_add_nothing(grid, 0, grid.lamp_count(), repeated_byte(255, grid.lamp_count()), -1, at)
+}
