@@ -7,6 +7,8 @@
 
 pub module
 
+part proofs/backlight
+
 import ./stages/choose { Chooser }
 import ./stages/curve { Curve, Gamma }
 import ./stages/glow
@@ -94,6 +96,11 @@ pub type Dimmer {
   claim @chooser.is_for(@grid)
 
 pub fn Dimmer.new(panel: Panel, take lamp: Glow) -> Dimmer fails PanelError {
+  claim if succeeds {
+    result.pixel_count() == panel.width * panel.height
+      and result.levels == repeated_byte(0, panel.columns * panel.rows)
+  }
+
   if min(panel.width, panel.height) < 1 or min(panel.columns, panel.rows) < 1 { fail :empty }
   gamma = Gamma.of(panel.gamma) else fail :bad_gamma
   if not (panel.contrast >= 1.0) { fail :bad_contrast }
@@ -137,6 +144,9 @@ pub fn Dimmer.show(edit self, frame: [u32], limits: Limits) -> Output fails Wron
     @accounts_for(frame, result) and counts_match_view(frame, result)
   }
 
+  claim if succeeds and @levels.sum() < limits.budget { @lights(frame, result) }
+  claim if succeeds { @wastes_no_lamp(frame, old @levels, limits) }
+
   var output = Output {}
   @show_into(frame, limits, edit output)
   output
@@ -154,6 +164,9 @@ pub fn Dimmer.show_into(edit self, frame: [u32], limits: Limits, edit output: Ou
   claim if succeeds {
     @accounts_for(frame, output) and counts_match_view(frame, output)
   }
+
+  claim if succeeds and @levels.sum() < limits.budget { @lights(frame, output) }
+  claim if succeeds { @wastes_no_lamp(frame, old @levels, limits) }
 
   // A budget that the last frame met never forces a fast fade.
   claim if succeeds and (old @levels).sum() <= limits.budget {
@@ -178,6 +191,7 @@ pub fn Dimmer.show_into(edit self, frame: [u32], limits: Limits, edit output: Ou
   output.too_dim = misses.too_dim
   output.too_bright = misses.too_bright
   proof pixels.counts_show_in_view(frame, @gains(), @leak, output.corrected, output.view)
+  proof wanted_levels_light_frame(self, frame, wanted, output)
 }
 
 fn resize(edit image: List<u32>, size: Size) {
@@ -224,4 +238,39 @@ pub spec fn counts_match_view(frame: [u32], output: Output) -> Bool {
     and output.too_dim == pixels.darker_count(frame, view, frame.size)
     and pixels.brighter_count(frame, view, 3, frame.size) <= output.too_bright
     and output.too_bright <= pixels.brighter_count(frame, view, 0, frame.size)
+}
+
+// Whether the lamps give this frame the light that it needs, wherever they could. A sample that
+// they couldn't light gets at least what its nine nearest lamps have.
+pub spec fn Dimmer.lights(self, frame: [u32], output: Output) -> Bool {
+  needs = @sampling.needs(frame, @curve)
+  reach = @grid.glow.reach
+  output.view.size == frame.size
+    and (every sample, light in @light { light >= choose.owed(@grid, needs, reach, sample) })
+    and (every at in 0..frame.size {
+      if @can_light(frame, at) {
+        pixels.brightness(output.view[at]) >= pixels.brightness(frame[at])
+      }
+    })
+    and if @can_light_white() { output.too_dim == 0 }
+}
+
+// With every lamp at full, the samples around this pixel would have what the frame needs of them.
+pub spec fn Dimmer.can_light(self, frame: [u32], at: Int) -> Bool {
+  every sample in @sampling.samples_of(at) {
+    (@sampling.needs(frame, @curve).get(sample) else 0)
+      <= @grid.full_light(@grid.glow.reach, sample)
+  }
+}
+
+pub spec fn Dimmer.can_light_white(self) -> Bool {
+  every sample in 0..@light.size { @grid.full_light(@grid.glow.reach, sample) >= 255 * white }
+}
+
+// Each lamp is out, or is fading as fast as it may, or lights a spot that nearer lamps couldn't.
+pub spec fn Dimmer.wastes_no_lamp(self, frame: [u32], before: [u8], limits: Limits) -> Bool {
+  before.size == @levels.size and every lamp, level in @levels {
+    level <= max(before[lamp] - Int(limits.fade), 0)
+      or choose.is_called_for(@grid, @sampling.needs(frame, @curve), lamp)
+  }
 }

@@ -22,9 +22,10 @@ type Axis { taps: List<Tap>, runs: List<Run> }
     and runs.size >= 1
     and taps.all(tap => tap.first < runs.size and tap.second < runs.size)
     and runs.all(run => run.end <= taps.size)
-  claim every pixel, tap in @taps {
-    @runs[tap.first].start <= pixel < @runs[tap.first].end
-      and @runs[tap.second].start <= pixel < @runs[tap.second].end
+  claim every sample, run in @runs {
+    every pixel, tap in @taps {
+      (run.start <= pixel < run.end) == (sample == tap.first or sample == tap.second)
+    }
   }
 
 pub type Sampling {
@@ -117,7 +118,7 @@ pub fn Sampling.sample_count(self) -> Size { @across.runs.size * @down.runs.size
 pub fn Sampling.find_needs(self, frame: [u32], curve: Curve, edit needs: [u32]) {
   require frame.size == @pixel_count(), needs.size == @sample_count()
 
-  claim every at in 0..needs.size { needs[at] == curve.need(@peak_at(frame, at)) }
+  claim needs == @needs(frame, curve)
 
   map_width = @across.runs.size
   parallel.each_index(@down.runs.size, y => {
@@ -387,8 +388,24 @@ spec fn mixed(first: Gain, second: Gain, weight: u8) -> Gain {
   Gain((Int(first) * (256 - Int(weight)) + Int(second) * Int(weight) + 128) / 256)
 }
 
+// The four samples around a pixel, which needn't all be different.
+pub spec fn Sampling.samples_of(self, at: Int) -> List<Int> {
+  across = @across.taps.get(at % @across.taps.size) else return []
+  down = @down.taps.get(at / @across.taps.size) else return []
+  (above, below) = (down.first * @across.runs.size, down.second * @across.runs.size)
+  [above + across.first, above + across.second, below + across.first, below + across.second]
+}
+
+// The light that a frame needs at each sample.
+pub spec fn Sampling.needs(self, frame: [u32], curve: Curve) -> List<u32> {
+  claim result.size == @sample_count()
+  claim every at in 0..result.size { result[at] == curve.need(@peak_at(frame, at)) }
+
+  range_list(0, @sample_count()).map(at => curve.need(@peak_at(frame, at)))
+}
+
 // The brightness of the brightest pixel that depends on a sample.
-pub spec fn Sampling.peak_at(self, frame: [u32], sample: Int) -> u8 {
+spec fn Sampling.peak_at(self, frame: [u32], sample: Int) -> u8 {
   columns = @across.runs.get(sample % @across.runs.size) else return 0
   rows = @down.runs.get(sample / @across.runs.size) else return 0
   patch_peak(frame, @across.taps.size, rows, columns.start, columns.end)

@@ -47,3 +47,80 @@ proof fn stretched_rows_give_gains(sampling: Sampling, light: [u32], curve: Curv
     scaling_keeps_order(tap.second, down.runs.size, width)
   }
 }
+
+// A pixel has enough light if each of its samples has what the frame needs there.
+pub proof fn pixel_is_lit(sampling: Sampling, frame: [u32], light: [u32], curve: Curve, at: Int) {
+  require frame.size == sampling.pixel_count(),
+    light.size == sampling.sample_count(),
+    0 <= at < frame.size
+  require every amount in light { amount <= curve.most_light }
+
+  spec needs = sampling.needs(frame, curve)
+
+  claim every sample in sampling.samples_of(at) { 0 <= sample < light.size }
+  claim if every sample in sampling.samples_of(at) { light[sample] >= needs[sample] } {
+    not pixels.is_too_dim(frame[at], sampling.gains(light, curve)[at])
+  }
+
+  spec width = sampling.across.taps.size
+  quotient_bound(at, width, sampling.down.taps.size)
+  spec across = sampling.across.taps[at % width]
+  spec down = sampling.down.taps[at / width]
+  sample_lights_pixel(sampling, frame, light, curve, at, across.first, down.first)
+  sample_lights_pixel(sampling, frame, light, curve, at, across.second, down.first)
+  sample_lights_pixel(sampling, frame, light, curve, at, across.first, down.second)
+  sample_lights_pixel(sampling, frame, light, curve, at, across.second, down.second)
+}
+
+proof fn sample_lights_pixel(
+  sampling: Sampling,
+  frame: [u32],
+  light: [u32],
+  tone: Curve,
+  at: Int,
+  column: Int,
+  row: Int,
+) {
+  spec width = sampling.across.taps.size
+  spec sample = row * sampling.across.runs.size + column
+
+  require light.size == sampling.sample_count(), 0 <= at < frame.size
+  require every amount in light { amount <= tone.most_light }
+  require sampling.across.runs.get(column) is some(run) and run.start <= at % width < run.end
+  require sampling.down.runs.get(row) is some(run) and run.start <= at / width < run.end
+
+  claim 0 <= sample < light.size
+  claim if light[sample] >= sampling.needs(frame, tone)[sample] {
+    not pixels.is_too_dim(frame[at], gain_of(light, tone, sample))
+  }
+
+  spec columns = sampling.across.runs[column]
+  spec rows = sampling.down.runs[row]
+  index_splits(row, column, sampling.across.runs.size)
+  scaling_keeps_order(row, sampling.down.runs.size, sampling.across.runs.size)
+  column_peak_is_highest(frame, width, at % width, rows.start, rows.end, at / width)
+  patch_peak_is_highest(frame, width, rows, columns.start, columns.end, at % width)
+  curve.need_is_exact(tone, sampling.peak_at(frame, sample), light[sample])
+}
+
+proof fn column_peak_is_highest(frame: [u32], width: Int, x: Int, top: Int, bottom: Int, y: Int) {
+  require top <= y < bottom
+  decreases bottom - top
+
+  claim column_peak(frame, width, x, top, bottom)
+    >= pixels.brightness(frame.get(y * width + x) else 0)
+
+  if y < bottom - 1 { column_peak_is_highest(frame, width, x, top, bottom - 1, y) }
+}
+
+proof fn patch_peak_is_highest(frame: [u32], width: Int, rows: Run, left: Int, right: Int, x: Int) {
+  require left <= x < right
+  decreases right - left
+
+  claim patch_peak(frame, width, rows, left, right)
+    >= column_peak(frame, width, x, rows.start, rows.end)
+
+  if x < right - 1 {
+    patch_peak_is_highest(frame, width, rows, left, right - 1, x)
+  }
+}
