@@ -9,6 +9,8 @@ pub module
 
 part proofs/backlight
 
+must not panic
+
 import ./stages/choose { Chooser }
 import ./stages/curve { Curve, Gamma }
 import ./stages/glow

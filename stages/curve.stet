@@ -69,7 +69,7 @@ pub fn Curve.new(gamma: Gamma, most_light: u32) -> Curve? {
 }
 
 pub inline fn Curve.gain(self, light: u32) -> Gain {
-  require light <= @most_light
+  proved require light <= @most_light
 
   @gains[key_of(light)]
 }

@@ -1,7 +1,5 @@
 // The table that describes how one lamp's light spreads.
 
-must not panic
-
 // The amount of light, in a table's units, that shows white through a fully open pixel.
 pub const white = 4096
 

@@ -4,8 +4,6 @@
 // order and white is 255 times a table's white.
 part proofs/light_map
 
-must not panic
-
 import parallel
 import ./glow { Glow, Positive, area }
 

@@ -15,9 +15,11 @@ pub const gain_limit = 4 * unit_gain
 pub type Gain = u16 where it < gain_limit
 
 // The pixels that can't reach their intended brightness, which is that of their brightest channel.
-pub data Misses { too_dim: Int = 0, too_bright: Int = 0 }
+pub data Misses { too_dim: Size = 0, too_bright: Size = 0 }
 
 pub fn Misses.plus(self, other: Misses) -> Misses {
+  proved require max(@too_dim + other.too_dim, @too_bright + other.too_bright) <= 1 << 56
+
   Misses { too_dim: @too_dim + other.too_dim, too_bright: @too_bright + other.too_bright }
 }
 

@@ -17,11 +17,9 @@ data Run { start: Size, end: Size } where start <= end
 
 // One direction of the screen. It has a tap for each pixel, and for each sample the run of pixels
 // whose gain depends on it.
-type Axis { taps: List<Tap>, runs: List<Run> }
-  where taps.size >= 1
-    and runs.size >= 1
-    and taps.all(tap => tap.first < runs.size and tap.second < runs.size)
-    and runs.all(run => run.end <= taps.size)
+type Axis { taps: List<Tap>, runs: List<Run> } where taps.size >= 1 and runs.size >= 1
+  claim every tap in @taps { tap.first < @runs.size and tap.second < @runs.size }
+  claim every run in @runs { run.end <= @taps.size }
   claim every sample, run in @runs {
     every pixel, tap in @taps {
       (run.start <= pixel < run.end) == (sample == tap.first or sample == tap.second)
@@ -226,10 +224,28 @@ pub fn Sampling.correct(
     )
   })
 
-  Misses {
-    too_dim: bands.sum(band => band.too_dim),
-    too_bright: bands.sum(band => band.too_bright),
+  prove bands.sum(misses => misses.too_dim) <= frame.size
+  prove bands.sum(misses => misses.too_bright) <= frame.size
+  add_up(bands)
+}
+
+fn add_up(bands: [Misses]) -> Misses {
+  spec too_dim = bands.sum(band => band.too_dim)
+  spec too_bright = bands.sum(band => band.too_bright)
+
+  proved require max(too_dim, too_bright) <= 1 << 56
+
+  claim result.too_dim == too_dim and result.too_bright == too_bright
+
+  var misses = Misses {}
+  for at, band in bands {
+    invariant misses.too_dim + bands[at..].sum(rest => rest.too_dim) == too_dim
+    invariant misses.too_bright + bands[at..].sum(rest => rest.too_bright) == too_bright
+
+    misses = misses.plus(band)
   }
+
+  misses
 }
 
 // Corrects the band of rows that starts at `top`, once the map's rows have been stretched.
