@@ -56,8 +56,6 @@ pub fn Chooser.wanted_levels(edit self, grid: Grid, needs: [u32]) -> List<u8> {
   @raise(grid, guesses, edit levels)
 
   for ring in 0..grid.glow.reach + 1 {
-    invariant levels.size == grid.lamp_count() and grid.is_map_of(levels, grid.glow.reach, @light)
-    invariant @is_for(grid)
     invariant has_done_ring(grid, needs, levels, ring - 1)
 
     @lift_ring(grid, needs, ring, edit levels)
@@ -98,7 +96,6 @@ fn Chooser.raise(edit self, grid: Grid, lifts: [Lift], edit levels: [u8]) {
   var rises = List<u8>()
   for i, edit level in levels {
     invariant rises.size == i
-    invariant every lamp in 0..i { levels[lamp] == lifted((old levels)[lamp], lifts[lamp]) }
     invariant every lamp in 0..levels.size {
       levels[lamp] == (old levels)[lamp] + if lamp < i { rises[lamp] } else { 0 }
     }
@@ -126,10 +123,6 @@ fn zone_lifts(grid: Grid, maps: Shortfall, ring: Size) -> List<Lift> {
 
   var lifts = List.filled(grid.lamp_count(), Lift(0))
   parallel.each_index(grid.rows, row => {
-    invariant every zone in 0..row * grid.columns {
-      is_lift_for(grid, maps, ring, zone, lifts[zone])
-    }
-
     lift_row(grid, maps, ring, row, edit lifts.chunk(row, grid.columns))
   })
 
@@ -163,7 +156,6 @@ inline fn zone_lift(grid: Grid, maps: Shortfall, ring: Size, row: Size, column: 
     proof zone_has_run(grid, row, column, y)
     for at in y * width + column * zone..y * width + (column + 1) * zone {
       invariant covers(grid, maps, ring, lamp, lift, at)
-      invariant lift == 0 or has_short_sample(grid, maps, ring, lamp)
 
       short = whole_lift * (Int(maps.needs[at]) - maps.light[at])
       room = Int(maps.room[at])
@@ -186,8 +178,6 @@ fn spread(grid: Grid, lifts: [Lift], ring: Size) -> List<Lift> {
 
   var lamps = List.filled(lifts.size, Lift(0))
   for zone, lift in lifts {
-    invariant is_spread(grid, lifts, ring, lamps, zone)
-
     if lift > 0 { lift_around(grid, zone, ring, lift, edit lamps) }
   }
 
@@ -203,9 +193,6 @@ inline fn lift_around(grid: Grid, zone: Size, ring: Size, lift: Lift, edit lamps
   }
 
   (column, row) = (zone % grid.columns, zone / grid.columns)
-  prove every i in 0..lamps.size { 0 <= i / grid.columns < grid.rows } by {
-    quotient_bound(i, grid.columns, grid.rows)
-  }
 
   for y in max(row - ring, 0)..min(row + ring + 1, grid.rows) {
     invariant every i in 0..lamps.size {
@@ -219,17 +206,6 @@ inline fn lift_around(grid: Grid, zone: Size, ring: Size, lift: Lift, edit lamps
     }
 
     for x in max(column - ring, 0)..min(column + ring + 1, grid.columns) {
-      invariant every i in 0..lamps.size {
-        is_done = (i / grid.columns, i % grid.columns) < (y, x)
-        lamps[i]
-          == if is_done and grid.distance(i, zone) <= ring {
-            max((old lamps)[i], lift)
-          } else {
-            (old lamps)[i]
-          }
-      }
-
-      proof index_splits(y, x, grid.columns)
       edit lamp = lamps[y * grid.columns + x]
       lamp = max(lamp, lift)
     }

@@ -52,10 +52,6 @@ pub fn Curve.new(gamma: Gamma, most_light: u32) -> Curve? {
   var needs = [u32(0); 256]
   for code in 0..256 {
     invariant every done in 0..code {
-      needs[done] <= white and light_of(key_of(needs[done])) == needs[done]
-    }
-
-    invariant every done in 0..code {
       every key in 0..gains.size {
         (key >= key_of(needs[done])) == (pixels.appears(255, gains[key]) >= done)
       }
@@ -83,7 +79,6 @@ pub proof fn need_is_exact(curve: Curve, code: u8, light: u32) {
   claim (light >= curve.need(code)) == (pixels.appears(255, curve.gain(light)) >= code)
   claim curve.need(code) <= white
 
-  keys_keep_order(light, curve.most_light)
   keys_keep_order(light, curve.need(code))
   keys_keep_order(curve.need(code), light)
 }

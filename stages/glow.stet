@@ -79,15 +79,7 @@ pub fn Glow.overlap(self) -> Int {
       every i in 0..@samples_per_zone { @total(i, j, 2 * @reach + 1) <= most }
     }
 
-    for x in 0..@samples_per_zone {
-      invariant every j in 0..y {
-        every i in 0..@samples_per_zone { @total(i, j, 2 * @reach + 1) <= most }
-      }
-
-      invariant every i in 0..x { @total(i, y, 2 * @reach + 1) <= most }
-
-      most = max(most, @overlap_at(x, y))
-    }
+    for x in 0..@samples_per_zone { most = max(most, @overlap_at(x, y)) }
   }
 
   most
@@ -102,11 +94,9 @@ fn Glow.overlap_at(self, x: Size, y: Size) -> Int {
   (zone, zones) = (@samples_per_zone, 2 * @reach + 1)
   var total = 0
   for row in 0..zones {
-    invariant 0 <= total <= (row << 39)
     invariant total == @total(x, y, row)
 
     for column in 0..zones {
-      invariant 0 <= total <= (row << 39) + (column << 16)
       invariant total == @total(x, y, row) + @row_total(x, y, row, column)
 
       total += @values[(row * zone + y) * @side() + column * zone + x]

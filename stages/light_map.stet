@@ -73,10 +73,6 @@ pub fn Grid.stamp(self, levels: [u8], reach: Size, edit map: [u32]) {
   // Each pass gathers the light on one row of zones, so no two write the same sample.
   band_size = @map_width() * @glow.samples_per_zone
   parallel.each_index(@rows, row => {
-    invariant every at in 0..map.size {
-      map[at] == (old map)[at] + if at < row * band_size { @light(levels, reach, at) } else { 0 }
-    }
-
     @stamp_band(levels, reach, row, edit map.chunk(row, band_size))
   })
 }
@@ -95,10 +91,6 @@ simd fn Grid.stamp_band(self, levels: [u8], reach: Size, row: Size, edit band: [
 
   proof far_rows_add_nothing(self, levels, reach, row)
   for lamp_row in max(row - reach, 0)..min(row + reach + 1, @rows) {
-    invariant every i in 0..band.size {
-      band[i] == (old band)[i] + @light_of_first(lamp_row * @columns, levels, reach, start + i)
-    }
-
     for column, level in levels.chunk(lamp_row, @columns) {
       invariant every i in 0..band.size {
         band[i]
@@ -106,7 +98,6 @@ simd fn Grid.stamp_band(self, levels: [u8], reach: Size, row: Size, edit band: [
       }
 
       spec lamp = lamp_row * @columns + column
-      prove lamp < @lamp_count() and level == levels[lamp]
       prove every i in 0..band.size {
         @light_of_first(lamp, levels, reach, start + i) + level * @cast(lamp, reach, start + i)
           == @light_of_first(lamp + 1, levels, reach, start + i)

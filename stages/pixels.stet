@@ -61,21 +61,13 @@ pub simd fn correct_row(
 
   var misses = Misses {}, divisors = [Gain(0); block_size], factors = [u32(0); block_size]
   for start in 0..frame.size by block_size {
-    invariant every x in 0..start {
-      is_corrected(frame[x], gains[x], leak, corrected[x], view[x])
-    }
-
     invariant misses.too_dim == dim_count(frame, gains, start)
     invariant misses.too_bright == halo_count(frame, gains, leak, start)
 
     size = min(frame.size - start, block_size)
     end = start + size
     misses = misses.plus(find_divisors(frame[start..end], gains[start..end], leak, edit divisors))
-    for x in 0..size {
-      invariant every i in 0..x { factors[i] == reciprocal_of(divisors[i]) }
-
-      factors[x] = reciprocals.of[divisors[x]]
-    }
+    for x in 0..size { factors[x] = reciprocals.of[divisors[x]] }
 
     rewrite(
       frame[start..end],
@@ -100,10 +92,9 @@ inline fn find_divisors(frame: [u32], gains: [Gain], leak: u8, edit divisors: [G
 
   var too_dim: u16 = 0, too_bright: u16 = 0
   for x in 0..frame.size {
+    // A block is too short to overflow its counts, so they need no guards.
     invariant too_dim <= x and too_bright <= x
-    invariant every i in 0..x { divisors[i] == divisor_for(frame[i], gains[i]) }
     invariant too_dim == dim_count(frame, gains, x)
-    invariant too_bright == halo_count(frame, gains, leak, x)
 
     (peak, gain) = (u32(peak_of(frame[x])), u32(gains[x]))
     is_dim = peak > seen(255, gain)

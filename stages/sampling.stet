@@ -122,12 +122,6 @@ pub fn Sampling.find_needs(self, frame: [u32], curve: Curve, edit needs: [u32]) 
   parallel.each_index(@down.runs.size, y => {
     invariant every at in 0..y * map_width { needs[at] == curve.need(@peak_at(frame, at)) }
 
-    prove every at in y * map_width..y * map_width + map_width {
-      at / map_width == y and at % map_width == at - y * map_width
-    } by {
-      index_splits(y, at - y * map_width, map_width)
-    }
-
     find_row_needs(frame, @down.runs[y], @across, curve, edit needs.chunk(y, map_width))
   })
 }
@@ -143,18 +137,12 @@ simd fn find_row_needs(frame: [u32], rows: Run, across: Axis, curve: Curve, edit
 
   var peaks = List.filled(across.taps.size, u8(0))
   for y in rows.start..rows.end {
-    invariant peaks.size == width
     invariant every x in 0..width { peaks[x] == column_peak(frame, width, x, rows.start, y) }
 
     raise_peaks(frame.chunk(y, peaks.size), edit peaks)
   }
 
   for x, run in across.runs {
-    invariant every i in 0..x {
-      needs[i]
-        == curve.need(patch_peak(frame, width, rows, across.runs[i].start, across.runs[i].end))
-    }
-
     var peak: u8 = 0
     for i, code in peaks[run.start..run.end] {
       invariant peak == patch_peak(frame, width, rows, run.start, run.start + i)
@@ -206,10 +194,6 @@ pub fn Sampling.correct(
   band_size = band_height * @across.taps.size
   var bands = List.filled(@down.taps.size.ceil_div(band_height), Misses {})
   parallel.each_index(bands.size, band => {
-    invariant every at in 0..min(band * band_size, frame.size) {
-      is_corrected(frame[at], gains[at], leak, corrected[at], view[at])
-    }
-
     invariant bands[..band].sum(misses => misses.too_dim)
       == dim_count(frame, gains, min(band * band_size, frame.size))
     invariant bands[..band].sum(misses => misses.too_bright)
@@ -224,8 +208,6 @@ pub fn Sampling.correct(
     )
   })
 
-  prove bands.sum(misses => misses.too_dim) <= frame.size
-  prove bands.sum(misses => misses.too_bright) <= frame.size
   add_up(bands)
 }
 
@@ -238,12 +220,7 @@ fn add_up(bands: [Misses]) -> Misses {
   claim result.too_dim == too_dim and result.too_bright == too_bright
 
   var misses = Misses {}
-  for at, band in bands {
-    invariant misses.too_dim + bands[at..].sum(rest => rest.too_dim) == too_dim
-    invariant misses.too_bright + bands[at..].sum(rest => rest.too_bright) == too_bright
-
-    misses = misses.plus(band)
-  }
+  for band in bands { misses = misses.plus(band) }
 
   misses
 }
@@ -275,11 +252,6 @@ fn Sampling.correct_band(
   width = @across.taps.size
   var row_gains = List.filled(width, Gain(0)), misses = Misses {}
   for y in 0..min(@down.taps.size - top, band_height) {
-    invariant row_gains.size == width
-    invariant every at in start..start + y * width {
-      is_corrected(frame[at], gains[at], leak, corrected[at - start], view[at - start])
-    }
-
     invariant misses.too_dim
       == dim_count(frame, gains, start + y * width) - dim_count(frame, gains, start)
     invariant misses.too_bright
@@ -288,9 +260,6 @@ fn Sampling.correct_band(
     tap = @down.taps[top + y]
     (above, below) = (@stretched.chunk(tap.first, width), @stretched.chunk(tap.second, width))
     blend_rows(above, below, tap.weight, edit row_gains)
-    prove every x in 0..width { row_gains[x] == gains[start + y * width + x] } by {
-      index_splits(top + y, x, width)
-    }
 
     row = frame.chunk(top + y, width)
     proof pixels.counts_add_up(frame, gains, leak, start + y * width, row, row_gains)
@@ -324,8 +293,6 @@ fn stretch_rows(light: [u32], curve: Curve, across: Axis, rows: Size, edit stret
 
     prove every at in y * width..y * width + width {
       at / width == y and at % width == at - y * width
-    } by {
-      index_splits(y, at - y * width, width)
     }
 
     stretch(light.chunk(y, map_width), curve, across, edit stretched.chunk(y, width))

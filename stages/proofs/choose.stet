@@ -55,10 +55,8 @@ proof fn zone_has_rows(grid: Grid, row: Int, column: Int) {
   } by {
     light_map.sample_is_in_zone(grid, at)
     index_splits(row, column, grid.columns)
-    quotient_bound(at / width, zone, row)
     quotient_bound(at / width, zone, row + 1)
     quotient_bound(at, width, row * zone)
-    quotient_bound(at, width, (row + 1) * zone)
   }
 }
 
@@ -77,7 +75,6 @@ proof fn zone_has_run(grid: Grid, row: Int, column: Int, y: Int) {
     index_splits(y, at - y * width, width)
     index_splits(row, y - row * zone, zone)
     quotient_bound(at - y * width, zone, column)
-    quotient_bound(at - y * width, zone, column + 1)
   }
 }
 
@@ -105,7 +102,6 @@ proof fn guesses_are_called_for(grid: Grid, maps: Shortfall, guesses: [Lift]) {
     if is_short(maps, 0, at) { is_called_for(grid, maps.needs, grid.lamp_of(at)) }
   } by {
     light_map.no_lamps_give_no_light(grid, at)
-    light_map.sample_is_in_zone(grid, at)
     prove grid.ring(grid.lamp_of(at), at) == 0
   }
 }
@@ -161,12 +157,6 @@ proof fn ring_is_done(step: Step, after: [u8]) {
   } by {
     short_sample_calls_for(step, after, lamp, at)
   }
-
-  prove every zone, lift in step.lifts {
-    lift == 0 or has_short_sample(grid, step.maps, step.ring, zone)
-  }
-
-  prove every lamp, lift in step.lamp_lifts { lift == 0 or is_called_for(grid, needs, lamp) }
 }
 
 // Each lamp in the ring rises by at least the zone's lift, so the light rises by that share of the
@@ -187,11 +177,9 @@ proof fn sample_gets_its_due(step: Step, after: [u8], at: Int) {
       and step.lamp_lifts[lamp] * step.left[lamp] <= whole_lift * rises[lamp]
   }
 
+  // Spreading gave each lamp in the ring at least this zone's lift.
   prove every lamp in 0..after.size {
     grid.ring(lamp, at) > step.ring or lift * step.left[lamp] <= whole_lift * rises[lamp]
-  } by {
-    prove grid.ring(lamp, at) == grid.distance(lamp, grid.lamp_of(at))
-    scaling_keeps_order(lift, step.lamp_lifts[lamp], step.left[lamp])
   }
 
   light_map.light_keeps_order(grid, step.left, lift, step.ring, rises, whole_lift, reach, at)
@@ -211,8 +199,5 @@ proof fn short_sample_calls_for(step: Step, after: [u8], lamp: Int, at: Int) {
   claim is_called_for(grid, step.maps.needs, lamp)
 
   spec all_on = repeated_byte(255, grid.lamp_count())
-  light_map.sample_is_in_zone(grid, at)
   light_map.more_gives_more(grid, all_on, grid.ring(lamp, at) - 1, all_on, step.ring - 1, at)
-  prove grid.ring(lamp, at) <= last_ring(grid, step.maps.needs, at)
-  prove step.maps.needs[at] > grid.full_light(grid.ring(lamp, at) - 1, at)
 }

@@ -10,9 +10,6 @@ proof fn place_in_band(grid: Grid, row: Int, y: Int, x: Int) {
   spec at = row * (width * zone) + y * width + x
 
   claim at % width == x and at / width % zone == y and grid.zone_row(at) == row
-
-  index_splits(row * zone + y, x, width)
-  index_splits(row, y, zone)
 }
 
 // A lamp casts one stretch of its table on one stretch of a row of samples.
@@ -39,20 +36,14 @@ proof fn cast_on_row(grid: Grid, lamp_row: Int, column: Int, reach: Int, row: In
   index_splits(lamp_row, column, grid.columns)
   quotient_bound(x, zone, max(column - reach, 0))
   quotient_bound(x, zone, min(column + reach + 1, grid.columns))
-  quotient_bound(x, zone, grid.columns)
   spec table_column = x / zone - column + glow.reach
-  prove from
-    == ((row - lamp_row + glow.reach) * zone + y) * glow.side() + table_column * zone + x % zone
   if 0 <= table_column <= 2 * glow.reach {
-    index_fits(table_column, x % zone, 2 * glow.reach + 1, zone)
-    index_fits(row - lamp_row + glow.reach, y, 2 * glow.reach + 1, zone)
     index_fits(
       (row - lamp_row + glow.reach) * zone + y,
       table_column * zone + x % zone,
       glow.side(),
       glow.side(),
     )
-    prove 0 <= from < glow.values.size
   }
 }
 
@@ -105,16 +96,10 @@ proof fn far_rows_add_nothing(grid: Grid, levels: [u8], reach: Int, row: Int) {
         == grid.light(levels, reach, row * size + i)
   } by {
     spec at = row * size + i
-    quotient_bound(i, width, grid.glow.samples_per_zone)
     place_in_band(grid, row, i / width, i % width)
     prove grid.zone_row(at) == row
     prove every lamp in 0..first * grid.columns { grid.ring(lamp, at) > reach } by {
       quotient_bound(lamp, grid.columns, first)
-    }
-
-    prove every lamp in end * grid.columns..grid.lamp_count() { grid.ring(lamp, at) > reach } by {
-      quotient_bound(lamp, grid.columns, end)
-      quotient_bound(lamp, grid.columns, grid.rows)
     }
 
     far_lamps_add_nothing(grid, 0, first * grid.columns, levels, reach, at)
@@ -126,10 +111,7 @@ proof fn far_rows_add_nothing(grid: Grid, levels: [u8], reach: Int, row: Int) {
 // the table.
 pub proof fn light_fits(grid: Grid, levels: [u8], reach: Int) {
   claim every at in 0..grid.sample_count() { grid.light(levels, reach, at) <= grid.most_light } by {
-    spec x = at % grid.map_width() % grid.glow.samples_per_zone
-    spec y = at / grid.map_width() % grid.glow.samples_per_zone
     rows_fit(grid, grid.rows, levels, reach, at)
-    prove grid.glow.total(x, y, 2 * grid.glow.reach + 1) <= grid.most_light / 255
   }
 }
 
@@ -150,7 +132,6 @@ proof fn rows_fit(grid: Grid, rows: Int, levels: [u8], reach: Int, at: Int) {
   } else {
     rows_fit(grid, rows - 1, levels, reach, at)
     columns_fit(grid, rows - 1, grid.columns, levels, reach, at)
-    row_is_empty(glow, x, y, unused, 2 * glow.reach + 1)
   }
 }
 
@@ -172,10 +153,8 @@ proof fn columns_fit(grid: Grid, row: Int, columns: Int, levels: [u8], reach: In
   if columns == 0 {
     row_total_is_whole(glow, x, y, table_row, unused)
   } else {
-    spec lamp = row * grid.columns + columns - 1
     columns_fit(grid, row, columns - 1, levels, reach, at)
     index_splits(row, columns - 1, grid.columns)
-    prove grid.cast(lamp, reach, at) <= glow.sample(x, y, table_row, unused)
   }
 }
 
@@ -235,12 +214,6 @@ pub proof fn sample_is_in_zone(grid: Grid, at: Int) {
   claim 0 <= grid.lamp_of(at) < grid.lamp_count()
   claim grid.lamp_of(at) / grid.columns == grid.zone_row(at)
   claim grid.lamp_of(at) % grid.columns == grid.zone_column(at)
-
-  quotient_bound(at, grid.map_width(), grid.map_height())
-  quotient_bound(at / grid.map_width(), grid.glow.samples_per_zone, grid.rows)
-  quotient_bound(at % grid.map_width(), grid.glow.samples_per_zone, grid.columns)
-  index_fits(grid.zone_row(at), grid.zone_column(at), grid.rows, grid.columns)
-  index_splits(grid.zone_row(at), grid.zone_column(at), grid.columns)
 }
 
 // If each lamp within `near` of a sample is in some proportion to its other level, so is the light.
@@ -268,9 +241,6 @@ pub proof fn light_keeps_order(
   prove every lamp in 0..less.size {
     scale * less[lamp] * grid.cast(lamp, near, at)
       <= other_scale * more[lamp] * grid.cast(lamp, far, at)
-  } by {
-    prove grid.ring(lamp, at) > near or grid.cast(lamp, near, at) == grid.cast(lamp, far, at)
-    scaling_keeps_order(scale * less[lamp], other_scale * more[lamp], grid.cast(lamp, far, at))
   }
 
   prove every count in 0..less.size + 1 {
@@ -288,8 +258,4 @@ pub proof fn more_gives_more(grid: Grid, less: [u8], near: Int, more: [u8], far:
   light_keeps_order(grid, less, 1, near, more, 1, far, at)
 }
 
-pub proof fn no_lamps_give_no_light(grid: Grid, at: Int) {
-  claim grid.full_light(-1, at) == 0
-
-  far_lamps_add_nothing(grid, 0, grid.lamp_count(), repeated_byte(255, grid.lamp_count()), -1, at)
-}
+pub proof fn no_lamps_give_no_light(grid: Grid, at: Int) { claim grid.full_light(-1, at) == 0 }

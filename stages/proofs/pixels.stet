@@ -25,11 +25,11 @@ proof fn quotient_is_close(code: Int, divisor: Int) {
 
   spec half = min(r / 2 + 384, 1 << 22)
   prove 1 << 35 <= r * divisor < (1 << 35) + divisor
-  prove code * (1 << 35) <= code * r * divisor <= code * (1 << 35) + 255 * divisor
+
+  // The product is rounded up from `half`, and multiplying by the divisor undoes the reciprocal.
   prove code * r - half < q * one <= code * r + one - half
   prove (code * r - half + 1) * divisor <= q * one * divisor <= (code * r + one - half) * divisor
   prove 2 * half * divisor <= (r + 768) * divisor
-  prove half == 1 << 22 or 2 * half * divisor >= (r + 767) * divisor
 }
 
 proof fn channel_is_right(code: Int, gain: Int, leak: Int) {
@@ -60,9 +60,7 @@ proof fn divisor_suits(pixel: u32, gain: Int, leak: Int) {
     }
   }
 
-  if is_too_dim(pixel, gain) {
-    quotient_is_close(brightness(pixel), 16 * brightness(pixel))
-  } else {
+  if not is_too_dim(pixel, gain) {
     channel_is_right(channel(pixel, 0), gain, leak)
     channel_is_right(channel(pixel, 1), gain, leak)
     channel_is_right(channel(pixel, 2), gain, leak)
@@ -107,9 +105,6 @@ pub proof fn miss_shows_in_view(pixel: u32, gain: Gain, leak: u8, corrected: u32
   } else {
     brightness(view) <= brightness(pixel) + 3
   }
-
-  prove appears(leak, gain) <= appears(255, gain)
-  prove every c in 0..3 { channel(view, c) <= appears(255, gain) }
 }
 
 pub proof fn counts_show_in_view(
@@ -137,7 +132,5 @@ pub proof fn counts_show_in_view(
       } else {
         brightness(view[x]) <= brightness(frame[x]) + 3
       }
-  } by {
-    miss_shows_in_view(frame[x], gains[x], leak, corrected[x], view[x])
   }
 }

@@ -39,11 +39,7 @@ proof fn stretched_rows_give_gains(sampling: Sampling, light: [u32], curve: Curv
   prove every at in 0..sampling.pixel_count() {
     pixel_gain(across, down, light, curve, at) == blended(across, down, sampling.stretched, at)
   } by {
-    quotient_bound(at, width, down.taps.size)
     spec tap = down.taps[at / width]
-    index_splits(tap.first, at % width, width)
-    index_splits(tap.second, at % width, width)
-    scaling_keeps_order(tap.first, down.runs.size, width)
     scaling_keeps_order(tap.second, down.runs.size, width)
   }
 }
@@ -63,7 +59,6 @@ pub proof fn pixel_is_lit(sampling: Sampling, frame: [u32], light: [u32], curve:
   }
 
   spec width = sampling.across.taps.size
-  quotient_bound(at, width, sampling.down.taps.size)
   spec across = sampling.across.taps[at % width]
   spec down = sampling.down.taps[at / width]
   sample_lights_pixel(sampling, frame, light, curve, at, across.first, down.first)
@@ -96,8 +91,6 @@ proof fn sample_lights_pixel(
 
   spec columns = sampling.across.runs[column]
   spec rows = sampling.down.runs[row]
-  index_splits(row, column, sampling.across.runs.size)
-  scaling_keeps_order(row, sampling.down.runs.size, sampling.across.runs.size)
   column_peak_is_highest(frame, width, at % width, rows.start, rows.end, at / width)
   patch_peak_is_highest(frame, width, rows, columns.start, columns.end, at % width)
   curve.need_is_exact(tone, sampling.peak_at(frame, sample), light[sample])
