@@ -103,6 +103,12 @@ pub fn Dimmer.new(panel: Panel, take lamp: Glow) -> Dimmer fails PanelError {
       and result.levels == repeated_byte(0, panel.columns * panel.rows)
   }
 
+  // No screen is too large until it's over 16 million pixels or samples across.
+  claim if fails :too_large {
+    max(panel.width, panel.height) > 1 << 24
+      or max(panel.columns, panel.rows) * (old lamp).samples_per_zone > 1 << 24
+  }
+
   if min(panel.width, panel.height) < 1 or min(panel.columns, panel.rows) < 1 { fail :empty }
   gamma = Gamma.of(panel.gamma) else fail :bad_gamma
   if not (panel.contrast >= 1.0) { fail :bad_contrast }

@@ -37,6 +37,19 @@ GlowError is Shown {
 
 // Takes a measured table, whose side is (2 * reach + 1) * samples_per_zone values long.
 pub fn Glow.new(samples_per_zone: Int, reach: Int, values: [u16]) -> Glow fails GlowError {
+  spec length = (2 * reach + 1) * samples_per_zone
+
+  claim succeeds
+    == (samples_per_zone >= 1
+      and reach >= 0
+      and length <= 1 << 23
+      and values.size == length * length)
+  claim if succeeds {
+    result.samples_per_zone == samples_per_zone
+      and result.reach == reach
+      and result.values == values
+  }
+
   side = side_of(samples_per_zone, reach)
   if values.size != side * side { fail :wrong_size(side * side) }
   Glow { samples_per_zone, reach, values }
@@ -108,6 +121,7 @@ fn Glow.overlap_at(self, x: Size, y: Size) -> Int {
 
 // The number of items in a grid, or none if no list could hold that many.
 pub fn area(width: Int, height: Int) -> Size? {
+  claim (result is not none) == (0 <= width * height <= 1 << 48)
   claim if result is some(count) { count == width * height and count <= 1 << 48 }
 
   count = try width.checked_mul(height)

@@ -56,6 +56,13 @@ test "a bell's table is the smallest that covers three deviations" {
   expect spreads.map(spread => Glow.bell(spread, 0.5).reach) == [0, 0, 1, 1, 2, 3, 4, 5]
 }
 
+test "a bell may be very narrow or faint, or peak at just under 16 times white" {
+  expect Glow.bell(0.001, 1.0, 1).values == [4096]
+  expect Glow.bell(0.001, 0.001, 1).values == [4]
+  expect Glow.bell(0.001, 65_535.0 / 4096.0, 1).values == [65_535]
+  expect Glow.bell(0.001, 16.0, 1) fails :bad_bell
+}
+
 test "a bell that no table can hold is refused" {
   expect Glow.bell(each(0.0, -1.0, 0.0 / 0.0, 1e-300), 1.0) fails :bad_bell
   expect Glow.bell(0.5, each(0.0, -1.0, 0.0 / 0.0, 100.0, F64.infinity())) fails :bad_bell

@@ -50,6 +50,8 @@ pub fn Sampling.new(
     sampling.pixel_count() == width * height and sampling.sample_count() == map_width * map_height
   }
 
+  claim result is not none or max(max(width, height), max(map_width, map_height)) > 1 << 24
+
   if area(width, height) is none or max(map_width, map_height) > u32.max_value() { return none }
   if area(map_width, map_height) is none { return none }
   if area(width, map_width) is none or area(height, map_height) is none { return none }

@@ -58,6 +58,12 @@ test "a frame of the wrong size is refused, and the lamps stay as they were" {
   expect dimmer.levels == [255, 0]
 }
 
+test "a refused frame's message gives both sizes" {
+  var dimmer = Dimmer.new(pair, boxed_lamp()), output = Output {}, message = ""
+  dimmer.show_into([0, 0, 0], no_limits, edit output) catch e { message = "{e}" }
+  expect message == "the frame has 3 pixels, but the panel has 2"
+}
+
 test "a reused output is overwritten, whatever it held" {
   stale = List.filled(each(0, 2, 5), u32(7))
   var output = Output { levels: [7], corrected: stale, view: stale, too_dim: 7, too_bright: 7 }
