@@ -8,6 +8,10 @@
   The other reading would serve the picture first, and let fading lamps drop visibly to pay for it.
 - **Is a pixel that can't get dark enough one that "can't reach its intended brightness"?** We count
   those too, but apart from the ones that can't get bright enough.
+- **How close is "looks as it was meant to"?** A pixel is counted by its brightest channel alone, so
+  pure red whose green and blue leak isn't counted. And under more than white's light, a pixel's
+  steps are too coarse to hit every code, so it's rounded up, by at most three codes, and isn't
+  counted for that.
 
 ## Rules that must always hold
 1. The lamp levels never add up to more than the power budget.
@@ -18,6 +22,8 @@
 5. A pixel that isn't counted looks as it was meant to, however uneven the light behind it.
 6. A still picture doesn't make the lamps pump: they settle, and stay there.
 7. A frame that's refused changes nothing.
+8. A lamp is only raised for a spot that the nearer lamps couldn't light.
+9. No input makes the package panic, or its sums wrap.
 
 ## Other rules
 - Lamps start at 0, and a lamp's light and power are both in proportion to its level.
