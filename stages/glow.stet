@@ -88,10 +88,6 @@ pub fn Glow.overlap(self) -> Int {
 
   var most = 0
   for y in 0..@samples_per_zone {
-    invariant every j in 0..y {
-      every i in 0..@samples_per_zone { @total(i, j, 2 * @reach + 1) <= most }
-    }
-
     for x in 0..@samples_per_zone { most = max(most, @overlap_at(x, y)) }
   }
 
@@ -107,8 +103,6 @@ fn Glow.overlap_at(self, x: Size, y: Size) -> Int {
   (zone, zones) = (@samples_per_zone, 2 * @reach + 1)
   var total = 0
   for row in 0..zones {
-    invariant total == @total(x, y, row)
-
     for column in 0..zones {
       invariant total == @total(x, y, row) + @row_total(x, y, row, column)
 

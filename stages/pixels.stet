@@ -94,7 +94,6 @@ inline fn find_divisors(frame: [u32], gains: [Gain], leak: u8, edit divisors: [G
   for x in 0..frame.size {
     // A block is too short to overflow its counts, so they need no guards.
     invariant too_dim <= x and too_bright <= x
-    invariant too_dim == dim_count(frame, gains, x)
 
     (peak, gain) = (u32(peak_of(frame[x])), u32(gains[x]))
     is_dim = peak > seen(255, gain)

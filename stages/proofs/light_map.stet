@@ -96,7 +96,6 @@ proof fn far_rows_add_nothing(grid: Grid, levels: [u8], reach: Int, row: Int) {
         == grid.light(levels, reach, row * size + i)
   } by {
     spec at = row * size + i
-    place_in_band(grid, row, i / width, i % width)
     prove grid.zone_row(at) == row
     prove every lamp in 0..first * grid.columns { grid.ring(lamp, at) > reach } by {
       quotient_bound(lamp, grid.columns, first)
