@@ -50,6 +50,26 @@ test "a fading lamp leaves a halo, until a lowered budget puts it out" {
   expect dimmer.show([0, 0], Limits { budget: 0, fade: 10 }).levels == [0, 0]
 }
 
+// A 1920 x 1080 screen at a tenth of the size, whose lamps just reach white in the middle.
+fn weak_screen() -> Dimmer {
+  Dimmer.new(Panel { width: 192, height: 108, columns: 32, rows: 18 }, Glow.bell(1.0, 1.0))
+}
+
+test "white near an edge looks no darker than a gray there, and doesn't dim the gray" {
+  var dimmer = weak_screen()
+  var frame = List.filled(dimmer.pixel_count(), u32(0))
+  (spot, gray) = (100 * 192 + 93, u32(0xf0f0f0))
+  frame[spot] = gray
+  expect dimmer.show(frame, no_limits).view[spot] == gray
+
+  frame[spot] = 0xffffff
+  expect plain.peak(dimmer.show(frame, no_limits).view[spot]) >= plain.peak(gray)
+
+  frame[spot + 1] = gray
+  output = dimmer.show(frame, no_limits)
+  expect output.view[spot + 1] == gray and output.too_dim == 1
+}
+
 test "a frame of the wrong size is refused, and the lamps stay as they were" {
   var dimmer = Dimmer.new(pair, boxed_lamp())
   _ = dimmer.show([0xff, 0], no_limits)
