@@ -248,26 +248,25 @@ pub spec fn counts_match_view(frame: [u32], output: Output) -> Bool {
     and output.too_bright <= pixels.brighter_count(frame, view, 0, frame.size)
 }
 
-// Whether the lamps give this frame the light that it needs, wherever they could. A sample that
-// they couldn't light gets at least what its nine nearest lamps have.
+// Whether each pixel looks as bright as it's meant to, or else as the brightest code that the lamps
+// could show there, whatever the other pixels are.
 pub spec fn Dimmer.lights(self, frame: [u32], output: Output) -> Bool {
   needs = @sampling.needs(frame, @curve)
   reach = @grid.glow.reach
   output.view.size == frame.size
     and (every sample, light in @light { light >= choose.owed(@grid, needs, reach, sample) })
     and (every at in 0..frame.size {
-      if @can_light(frame, at) {
-        pixels.brightness(output.view[at]) >= pixels.brightness(frame[at])
+      every code in 0..pixels.brightness(frame[at]) + 1 {
+        if @can_show(u8(code), at) { pixels.brightness(output.view[at]) >= code }
       }
     })
     and if @can_light_white() { output.too_dim == 0 }
 }
 
-// With every lamp at full, the samples around this pixel would have what the frame needs of them.
-pub spec fn Dimmer.can_light(self, frame: [u32], at: Int) -> Bool {
+// With every lamp at full, the samples around this pixel would have the light that shows the code.
+pub spec fn Dimmer.can_show(self, code: u8, at: Int) -> Bool {
   every sample in @sampling.samples_of(at) {
-    (@sampling.needs(frame, @curve).get(sample) else 0)
-      <= @grid.full_light(@grid.glow.reach, sample)
+    @curve.need(code) <= @grid.full_light(@grid.glow.reach, sample)
   }
 }
 

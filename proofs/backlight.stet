@@ -23,7 +23,7 @@ proof fn wanted_levels_light_frame(dimmer: Dimmer, frame: [u32], wanted: [u8], o
     }
 
     prove every at in 0..frame.size {
-      if dimmer.can_light(frame, at) or dimmer.can_light_white() {
+      if dimmer.can_show(pixels.peak_of(frame[at]), at) or dimmer.can_light_white() {
         not pixels.is_too_dim(frame[at], gains[at])
           and pixels.brightness(output.view[at]) >= pixels.brightness(frame[at])
       }
