@@ -17,7 +17,8 @@
 1. The lamp levels never add up to more than the power budget.
 2. No lamp fades faster than allowed unless the budget forces it, and then the lamps lose no more
    than they must.
-3. When the budget has room, a lamp brightens at once to what the picture needs.
+3. When the budget has room, a lamp brightens at once to what the picture needs. A spot that's too
+   bright for the lamps still looks as bright as they can make it.
 4. Every pixel that can't reach its intended brightness is counted, and no other is.
 5. A pixel that isn't counted looks as it was meant to, however uneven the light behind it.
 6. A still picture doesn't make the lamps pump: they settle, and stay there.
@@ -29,7 +30,8 @@
 - Lamps start at 0, and a lamp's light and power are both in proportion to its level.
 - A highlight is lit by its own zone's lamp first, and then by rings of lamps around it. The levels
   are enough, but not always the least that would do.
-- A spot that all the lamps together couldn't light raises only its own lamp and the eight around it.
+- A spot that all the lamps together couldn't light is lit for the brightest code that they could
+  show there, and takes the same lamps and power as that code would.
 - A shortage of power caps the brightest lamps and spares the dim ones. Power that's left over from
   an even cap goes, one level each, to the first lamps in row order.
 - When the budget forces a fast fade, light that the picture no longer wants goes first.

@@ -186,6 +186,8 @@ pub fn Dimmer.show_into(edit self, frame: [u32], limits: Limits, edit output: Ou
   }
 
   @sampling.find_needs(frame, @curve, edit @needs)
+  proof light_map.light_fits(@grid, repeated_byte(255, @levels.size), @grid.glow.reach)
+  lower_needs(@curve, @chooser.full, edit @needs)
   wanted = @chooser.wanted_levels(@grid, @needs)
   @levels = power.next_levels(@levels, wanted, limits)
 
@@ -200,6 +202,16 @@ pub fn Dimmer.show_into(edit self, frame: [u32], limits: Limits, edit output: Ou
   output.too_bright = misses.too_bright
   proof pixels.counts_show_in_view(frame, @gains(), @leak, output.corrected, output.view)
   proof wanted_levels_light_frame(self, frame, wanted, output)
+}
+
+// Where even the `full` light can't show a code, the lamps aim for the brightest one that it can.
+fn lower_needs(curve: Curve, full: [u32], edit needs: [u32]) {
+  require full.size == needs.size
+  proved require every light in full { light <= curve.most_light }
+
+  claim needs == lowered_needs(curve, full, old needs)
+
+  for at, edit need in needs { need = curve.need_within(need, full[at]) }
 }
 
 fn resize(edit image: List<u32>, size: Size) {
@@ -223,6 +235,18 @@ pub spec fn obeys(before: [u8], after: [u8], limits: Limits) -> Bool {
 
 // The gain that the lamps now give each pixel.
 spec fn Dimmer.gains(self) -> List<pixels.Gain> { @sampling.gains(@light, @curve) }
+
+// The light that the lamps aim to give each sample.
+spec fn Dimmer.aims(self, frame: [u32]) -> List<u32> {
+  lowered_needs(@curve, @chooser.full, @sampling.needs(frame, @curve))
+}
+
+spec fn lowered_needs(curve: Curve, full: [u32], needs: [u32]) -> List<u32> {
+  range_list(0, needs.size).map(at => {
+    light = full.get(at) else 0
+    if light <= curve.most_light { curve.need_within(needs[at], light) } else { 0 }
+  })
+}
 
 // Whether every pixel is corrected for the light that the lamps now give it, and the counts are of
 // just the pixels that can't reach their intended brightness in that light.
@@ -251,10 +275,9 @@ pub spec fn counts_match_view(frame: [u32], output: Output) -> Bool {
 // Whether each pixel looks as bright as it's meant to, or else as the brightest code that the lamps
 // could show there, whatever the other pixels are.
 pub spec fn Dimmer.lights(self, frame: [u32], output: Output) -> Bool {
-  needs = @sampling.needs(frame, @curve)
-  reach = @grid.glow.reach
+  aims = @aims(frame)
   output.view.size == frame.size
-    and (every sample, light in @light { light >= choose.owed(@grid, needs, reach, sample) })
+    and (every sample, light in @light { light >= aims[sample] })
     and (every at in 0..frame.size {
       every code in 0..pixels.brightness(frame[at]) + 1 {
         if @can_show(u8(code), at) { pixels.brightness(output.view[at]) >= code }
@@ -278,6 +301,6 @@ pub spec fn Dimmer.can_light_white(self) -> Bool {
 pub spec fn Dimmer.wastes_no_lamp(self, frame: [u32], before: [u8], limits: Limits) -> Bool {
   before.size == @levels.size and every lamp, level in @levels {
     level <= max(before[lamp] - Int(limits.fade), 0)
-      or choose.is_called_for(@grid, @sampling.needs(frame, @curve), lamp)
+      or choose.is_called_for(@grid, @aims(frame), lamp)
   }
 }

@@ -4,11 +4,11 @@ part of backlight
 proof fn wanted_levels_light_frame(dimmer: Dimmer, frame: [u32], wanted: [u8], output: Output) {
   spec grid = dimmer.grid
   spec reach = grid.glow.reach
-  spec needs = dimmer.sampling.needs(frame, dimmer.curve)
+  spec aims = dimmer.aims(frame)
 
   require dimmer.accounts_for(frame, output), wanted.size == grid.lamp_count()
-  require every at in 0..needs.size {
-    grid.light(wanted, reach, at) >= choose.owed(grid, needs, reach, at)
+  require every at in 0..aims.size {
+    grid.light(wanted, reach, at) >= choose.owed(grid, aims, reach, at)
   }
 
   claim if every lamp, level in wanted { dimmer.levels[lamp] >= level } {
@@ -16,26 +16,60 @@ proof fn wanted_levels_light_frame(dimmer: Dimmer, frame: [u32], wanted: [u8], o
   }
 
   if every lamp, level in wanted { dimmer.levels[lamp] >= level } {
-    spec gains = dimmer.gains()
-    light_map.light_fits(grid, dimmer.levels, reach)
-    prove every at, light in dimmer.light { light >= choose.owed(grid, needs, reach, at) } by {
+    prove every at, light in dimmer.light { light >= aims[at] } by {
       light_map.more_gives_more(grid, wanted, reach, dimmer.levels, reach, at)
     }
 
     prove every at in 0..frame.size {
-      if dimmer.can_show(pixels.peak_of(frame[at]), at) or dimmer.can_light_white() {
-        not pixels.is_too_dim(frame[at], gains[at])
-          and pixels.brightness(output.view[at]) >= pixels.brightness(frame[at])
+      every code in 0..pixels.brightness(frame[at]) + 1 {
+        if dimmer.can_show(u8(code), at) { pixels.brightness(output.view[at]) >= code }
       }
     } by {
-      sampling.pixel_is_lit(dimmer.sampling, frame, dimmer.light, dimmer.curve, at)
-      pixels.miss_shows_in_view(
-        frame[at],
-        gains[at],
-        dimmer.leak,
-        output.corrected[at],
-        output.view[at],
-      )
+      met_aims_show_code(dimmer, frame, output, at, u8(code))
+    }
+
+    prove every at in 0..frame.size {
+      if dimmer.can_light_white() { not pixels.is_too_dim(frame[at], dimmer.gains()[at]) }
+    } by {
+      met_aims_show_code(dimmer, frame, output, at, pixels.peak_of(frame[at]))
     }
   }
+}
+
+proof fn met_aims_show_code(dimmer: Dimmer, frame: [u32], output: Output, at: Int, code: u8) {
+  spec grid = dimmer.grid
+  spec aims = dimmer.aims(frame)
+
+  require dimmer.accounts_for(frame, output), 0 <= at < frame.size
+  require code <= pixels.brightness(frame[at])
+  require every sample, light in dimmer.light { light >= aims[sample] }
+
+  spec gain = dimmer.gains()[at]
+
+  claim if dimmer.can_show(code, at) or dimmer.can_light_white() {
+    pixels.appears(255, gain) >= code and pixels.brightness(output.view[at]) >= code
+  }
+
+  light_map.light_fits(grid, dimmer.levels, grid.glow.reach)
+  sampling.pixel_is_lit(dimmer.sampling, frame, dimmer.light, dimmer.curve, at, code)
+  prove every sample in dimmer.sampling.samples_of(at) {
+    dimmer.curve.need(code) > grid.full_light(grid.glow.reach, sample)
+      or dimmer.curve.need(code) <= aims[sample]
+  } by {
+    aim_covers_code(dimmer, frame, sample, code)
+  }
+
+  pixels.miss_shows_in_view(frame[at], gain, dimmer.leak, output.corrected[at], output.view[at])
+}
+
+proof fn aim_covers_code(dimmer: Dimmer, frame: [u32], sample: Int, code: u8) {
+  spec grid = dimmer.grid
+  spec need = dimmer.curve.need(code)
+
+  require 0 <= sample < grid.sample_count()
+  require need <= dimmer.sampling.needs(frame, dimmer.curve)[sample]
+
+  claim need > grid.full_light(grid.glow.reach, sample) or need <= dimmer.aims(frame)[sample]
+
+  light_map.light_fits(grid, repeated_byte(255, grid.lamp_count()), grid.glow.reach)
 }

@@ -14,14 +14,9 @@ const whole_lift = 256
 
 type Lift = Int where 0 <= it <= whole_lift
 
-// A sample that would be short even with every lamp at full asks no farther than this ring.
-// Otherwise one white pixel in a dim corner would turn on every lamp whose faintest tail reaches
-// it.
-const last_ring_for_hopeless = 1
-
 pub type Chooser {
   // The light map with every lamp at full.
-  full: List<u32>,
+  pub readonly full: List<u32>,
   // Scratch space: the light so far, and what the lamps in a ring could add to it.
   light: List<u32>,
   room: List<u32>,
@@ -50,8 +45,8 @@ pub fn Chooser.wanted_levels(edit self, grid: Grid, needs: [u32]) -> List<u8> {
   @light.fill(0)
   var levels = List.filled(grid.lamp_count(), u8(0))
   proof light_map.lamps_off_give_no_light(grid, levels, grid.glow.reach)
-  maps = Shortfall { needs, light: @light, room: @full, full: @full }
-  guesses = zone_lifts(grid, maps, 0)
+  maps = Shortfall { needs, light: @light, room: @full }
+  guesses = zone_lifts(grid, maps)
   proof guesses_are_called_for(grid, maps, guesses)
   @raise(grid, guesses, edit levels)
 
@@ -76,8 +71,8 @@ fn Chooser.lift_ring(edit self, grid: Grid, needs: [u32], ring: Size, edit level
 
   left = levels.map(level => 255 - level)
   grid.draw(left, ring, edit @room)
-  maps = Shortfall { needs, light: @light, room: @room, full: @full }
-  lifts = zone_lifts(grid, maps, ring)
+  maps = Shortfall { needs, light: @light, room: @room }
+  lifts = zone_lifts(grid, maps)
   lamp_lifts = spread(grid, lifts, ring)
   spec step = Step { grid, maps, ring, before: levels, left, lifts, lamp_lifts }
   @raise(grid, lamp_lifts, edit levels)
@@ -110,58 +105,55 @@ fn Chooser.raise(edit self, grid: Grid, lifts: [Lift], edit levels: [u8]) {
   grid.stamp(rises, grid.glow.reach, edit @light)
 }
 
-// Four maps of the same size.
-data Shortfall { needs: [u32], light: [u32], room: [u32], full: [u32] }
-  where light.size == needs.size and room.size == needs.size and full.size == needs.size
+// Three maps of the same size.
+data Shortfall { needs: [u32], light: [u32], room: [u32] }
+  where light.size == needs.size and room.size == needs.size
 
 // For each zone, the least lift of the lamps behind `room` that would meet all its samples' needs.
-fn zone_lifts(grid: Grid, maps: Shortfall, ring: Size) -> List<Lift> {
+fn zone_lifts(grid: Grid, maps: Shortfall) -> List<Lift> {
   require maps.needs.size == grid.sample_count()
 
   claim result.size == grid.lamp_count()
-  claim every zone, lift in result { is_lift_for(grid, maps, ring, zone, lift) }
+  claim every zone, lift in result { is_lift_for(grid, maps, zone, lift) }
 
   var lifts = List.filled(grid.lamp_count(), Lift(0))
   parallel.each_index(grid.rows, row => {
-    lift_row(grid, maps, ring, row, edit lifts.chunk(row, grid.columns))
+    lift_row(grid, maps, row, edit lifts.chunk(row, grid.columns))
   })
 
   lifts
 }
 
-inline fn lift_row(grid: Grid, maps: Shortfall, ring: Size, row: Size, edit lifts: [Lift]) {
+inline fn lift_row(grid: Grid, maps: Shortfall, row: Size, edit lifts: [Lift]) {
   require maps.needs.size == grid.sample_count(), row < grid.rows, lifts.size == grid.columns
 
-  claim every column, lift in lifts {
-    is_lift_for(grid, maps, ring, row * grid.columns + column, lift)
-  }
+  claim every column, lift in lifts { is_lift_for(grid, maps, row * grid.columns + column, lift) }
 
-  for column in 0..grid.columns { lifts[column] = zone_lift(grid, maps, ring, row, column) }
+  for column in 0..grid.columns { lifts[column] = zone_lift(grid, maps, row, column) }
 }
 
-inline fn zone_lift(grid: Grid, maps: Shortfall, ring: Size, row: Size, column: Size) -> Lift {
+inline fn zone_lift(grid: Grid, maps: Shortfall, row: Size, column: Size) -> Lift {
   require maps.needs.size == grid.sample_count(), row < grid.rows, column < grid.columns
 
   spec lamp = row * grid.columns + column
 
-  claim is_lift_for(grid, maps, ring, lamp, result)
+  claim is_lift_for(grid, maps, lamp, result)
 
   (zone, width) = (grid.glow.samples_per_zone, grid.map_width())
   var lift: Lift = 0
   proof zone_has_rows(grid, row, column)
   for y in row * zone..(row + 1) * zone {
-    invariant covers(grid, maps, ring, lamp, lift, y * width)
-    invariant lift == 0 or has_short_sample(grid, maps, ring, lamp)
+    invariant covers(grid, maps, lamp, lift, y * width)
+    invariant lift == 0 or has_short_sample(grid, maps, lamp)
 
     proof zone_has_run(grid, row, column, y)
     for at in y * width + column * zone..y * width + (column + 1) * zone {
-      invariant covers(grid, maps, ring, lamp, lift, at)
+      invariant covers(grid, maps, lamp, lift, at)
 
       short = whole_lift * (Int(maps.needs[at]) - maps.light[at])
       room = Int(maps.room[at])
       if short <= lift * room or room == 0 { continue }
-      if ring > last_ring_for_hopeless and maps.needs[at] > maps.full[at] { continue }
-      prove is_short(maps, ring, at) and grid.lamp_of(at) == lamp
+      prove is_short(maps, at) and grid.lamp_of(at) == lamp
       prove short.ceil_div(room) > lift
       lift = min(short.ceil_div(room), whole_lift)
     }
@@ -212,30 +204,22 @@ inline fn lift_around(grid: Grid, zone: Size, ring: Size, lift: Lift, edit lamps
   }
 }
 
-pub spec fn Chooser.is_for(self, grid: Grid) -> Bool { is_full_map(grid, @full) }
-
-spec fn is_full_map(grid: Grid, map: [u32]) -> Bool {
-  grid.is_map_of(repeated_byte(255, grid.lamp_count()), grid.glow.reach, map)
-}
-
-// The farthest ring that a sample may ask for light.
-pub spec fn last_ring(grid: Grid, needs: [u32], at: Int) -> Int {
-  reach = grid.glow.reach
-  if (needs.get(at) else 0) <= grid.full_light(reach, at) { reach } else { min(reach, 1) }
+pub spec fn Chooser.is_for(self, grid: Grid) -> Bool {
+  grid.is_map_of(repeated_byte(255, grid.lamp_count()), grid.glow.reach, @full)
 }
 
 // The light that a sample is owed by the lamps within `ring` of it: its need, or all that they
 // have.
 pub spec fn owed(grid: Grid, needs: [u32], ring: Int, at: Int) -> Int {
-  min(Int(needs.get(at) else 0), grid.full_light(min(ring, last_ring(grid, needs, at)), at))
+  min(Int(needs.get(at) else 0), grid.full_light(ring, at))
 }
 
-// Some sample may ask this lamp for light, and needs more than all its nearer lamps could give it.
+// Some sample in this lamp's reach needs more than all its nearer lamps could give it.
 pub spec fn is_called_for(grid: Grid, needs: [u32], lamp: Int) -> Bool {
   opaque
 
   any at in 0..needs.size {
     ring = grid.ring(lamp, at)
-    ring <= last_ring(grid, needs, at) and needs[at] > grid.full_light(ring - 1, at)
+    ring <= grid.glow.reach and needs[at] > grid.full_light(ring - 1, at)
   }
 }

@@ -23,8 +23,8 @@ test "a highlight is lit by the nearest lamps that can do it" {
   expect wanted(strip(), [0, 0, 255 * 210, 0, 0]) == [128, 255, 255, 255, 128]
 }
 
-test "a highlight that no lamps could light doesn't turn on the distant ones" {
-  expect wanted(strip(), [0, 0, 255 * 221, 0, 0]) == [0, 255, 255, 255, 0]
+test "a need that the lamps can't meet gets all that they have" {
+  expect wanted(strip(), [0, 0, 255 * 221, 0, 0]) == [255; 5]
 }
 
 // Seven lamps by seven. Each casts 100 on its own zone, 10 on the eight around it, and 1 on the 16
@@ -49,7 +49,7 @@ test "a highlight's light spreads by whole rings, no farther down than across" {
   expect wanted_for_spot(column, row, 255 * 100) == rings(7, column, row, [255])
   expect wanted_for_spot(column, row, 255 * 140) == rings(7, column, row, [255, 128])
   expect wanted_for_spot(column, row, 255 * 188) == rings(7, column, row, [255, 255, 128])
-  expect wanted_for_spot(column, row, 255 * 197) == rings(7, column, row, [255, 255])
+  expect wanted_for_spot(column, row, 255 * 197) == rings(7, column, row, [255, 255, 255])
 }
 
 test "a ring stops at the screen's edge, and doesn't wrap onto another row" {

@@ -19,6 +19,7 @@ pub type Curve {
   // The least light under which a pixel can reach each code.
   needs: [u32; 256],
 } where key_of(most_light) < gains.size
+  claim key_of(white) < @gains.size
   claim every code in 0..256 { @needs[code] <= white }
   claim every code in 0..256 {
     every key in 0..@gains.size {
@@ -72,6 +73,27 @@ pub inline fn Curve.gain(self, light: u32) -> Gain {
 
 pub inline fn Curve.need(self, code: u8) -> u32 { @needs[code] }
 
+// Lowers a need that `light` can't meet to that of the brightest code that it can show. Asking for
+// all of the light would turn on distant lamps whose faint tails couldn't add one more code.
+pub inline fn Curve.need_within(self, need: u32, light: u32) -> u32 {
+  proved require light <= @most_light
+
+  claim result <= min(need, light)
+  claim result == need or any code in 0..256 { result == @need(u8(code)) }
+  claim every code in 0..256 {
+    if @need(u8(code)) <= min(need, light) { @need(u8(code)) <= result }
+  }
+
+  spec best = u8(pixels.appears(255, @gain(light)))
+  proof need_is_exact(self, best, light)
+  prove every code in 0..256 { @need(u8(code)) > light or @need(u8(code)) <= @need(best) } by {
+    need_is_exact(self, u8(code), light)
+    needs_keep_order(self, u8(code), best)
+  }
+
+  if need <= light { need } else { @need(u8(pixels.seen(255, @gain(light)))) }
+}
+
 // A pixel can reach a code just if it has the light that the code needs.
 pub proof fn need_is_exact(curve: Curve, code: u8, light: u32) {
   require light <= curve.most_light
@@ -81,6 +103,16 @@ pub proof fn need_is_exact(curve: Curve, code: u8, light: u32) {
 
   keys_keep_order(light, curve.need(code))
   keys_keep_order(curve.need(code), light)
+}
+
+pub proof fn needs_keep_order(curve: Curve, less: u8, more: u8) {
+  claim if less <= more { curve.need(less) <= curve.need(more) }
+
+  spec key = key_of(curve.need(more))
+  keys_keep_order(curve.need(more), white)
+  prove pixels.appears(255, curve.gains[key]) >= more
+  prove less > more or key >= key_of(curve.need(less))
+  keys_keep_order(curve.need(more), curve.need(less))
 }
 
 // The code that a closed pixel acts as, on a panel whose white is `contrast` times its black.

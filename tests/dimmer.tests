@@ -70,6 +70,15 @@ test "white near an edge looks no darker than a gray there, and doesn't dim the 
   expect output.view[spot + 1] == gray and output.too_dim == 1
 }
 
+test "white that no lamps could light doesn't turn on distant ones for less than a code" {
+  // The middle three lamps show code 187.3, and the faint outer two only make that 187.45.
+  var values = [u16(0); 25]
+  values[10..15].copy_from([1, 500, 2009, 500, 1])
+  var dimmer = Dimmer.new(Panel { ..pair, width: 5, columns: 5 }, Glow.new(1, 2, values))
+  output = dimmer.show([0, 0, 0xffffff, 0, 0], no_limits)
+  expect output.view[2] == 0xbbbbbb and output.levels[0] == 0 and output.levels[4] == 0
+}
+
 test "a frame of the wrong size is refused, and the lamps stay as they were" {
   var dimmer = Dimmer.new(pair, boxed_lamp())
   _ = dimmer.show([0xff, 0], no_limits)

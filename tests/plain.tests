@@ -32,7 +32,7 @@ pub fn wanted_levels(columns: Int, rows: Int, glow: Glow, needs: [Int]) -> List<
         x = at % (columns * glow.samples_per_zone) / glow.samples_per_zone
         y = at / (columns * glow.samples_per_zone) / glow.samples_per_zone
         is_near = (x - lamp % columns).abs() <= ring and (y - lamp / columns).abs() <= ring
-        if is_near and room[at] > 0 and (need <= full[at] or ring <= 1) {
+        if is_near and room[at] > 0 {
           lift = max(lift, min((256 * (need - light[at])).ceil_div(room[at]), 256))
         }
       }

@@ -1,32 +1,29 @@
 // What each ring of lifts achieves, and why a lamp is only lifted for a sample that needs it.
 part of choose
 
-// The sample is short of light, and may ask this ring for it.
-spec fn is_short(maps: Shortfall, ring: Int, at: Int) -> Bool {
-  0 <= at < maps.needs.size
-    and maps.needs[at] > maps.light[at]
-    and (ring <= 1 or maps.needs[at] <= maps.full[at])
+spec fn is_short(maps: Shortfall, at: Int) -> Bool {
+  0 <= at < maps.needs.size and maps.needs[at] > maps.light[at]
 }
 
-spec fn has_short_sample(grid: Grid, maps: Shortfall, ring: Int, zone: Int) -> Bool {
-  any at in 0..maps.needs.size { grid.lamp_of(at) == zone and is_short(maps, ring, at) }
+spec fn has_short_sample(grid: Grid, maps: Shortfall, zone: Int) -> Bool {
+  any at in 0..maps.needs.size { grid.lamp_of(at) == zone and is_short(maps, at) }
 }
 
 // The lift meets the need of each of the zone's samples before `end`, or gives it all that there
 // is.
-spec fn covers(grid: Grid, maps: Shortfall, ring: Int, zone: Int, lift: Int, end: Int) -> Bool {
+spec fn covers(grid: Grid, maps: Shortfall, zone: Int, lift: Int, end: Int) -> Bool {
   lift == whole_lift or every at in 0..end {
-    if grid.lamp_of(at) == zone and is_short(maps, ring, at) and maps.room[at] > 0 {
+    if grid.lamp_of(at) == zone and is_short(maps, at) and maps.room[at] > 0 {
       whole_lift * (Int(maps.needs[at]) - maps.light[at]) <= lift * maps.room[at]
     }
   }
 }
 
-spec fn is_lift_for(grid: Grid, maps: Shortfall, ring: Int, zone: Int, lift: Int) -> Bool {
+spec fn is_lift_for(grid: Grid, maps: Shortfall, zone: Int, lift: Int) -> Bool {
   opaque
 
-  covers(grid, maps, ring, zone, lift, maps.needs.size)
-    and (lift == 0 or has_short_sample(grid, maps, ring, zone))
+  covers(grid, maps, zone, lift, maps.needs.size)
+    and (lift == 0 or has_short_sample(grid, maps, zone))
 }
 
 // Each lamp has the largest lift of the zones before `end` that are within `ring` of it.
@@ -90,7 +87,7 @@ spec fn has_done_ring(grid: Grid, needs: [u32], levels: [u8], ring: Int) -> Bool
 // A first guess only lights the lamp of a zone that needs some light.
 proof fn guesses_are_called_for(grid: Grid, maps: Shortfall, guesses: [Lift]) {
   require maps.needs.size == grid.sample_count()
-  require every zone, lift in guesses { is_lift_for(grid, maps, 0, zone, lift) }
+  require every zone, lift in guesses { is_lift_for(grid, maps, zone, lift) }
 
   claim every at in 0..maps.needs.size { owed(grid, maps.needs, -1, at) == 0 } by {
     light_map.no_lamps_give_no_light(grid, at)
@@ -99,7 +96,7 @@ proof fn guesses_are_called_for(grid: Grid, maps: Shortfall, guesses: [Lift]) {
   claim every lamp, lift in guesses { lift == 0 or is_called_for(grid, maps.needs, lamp) }
 
   prove every at in 0..maps.needs.size {
-    if is_short(maps, 0, at) { is_called_for(grid, maps.needs, grid.lamp_of(at)) }
+    if is_short(maps, at) { is_called_for(grid, maps.needs, grid.lamp_of(at)) }
   } by {
     light_map.no_lamps_give_no_light(grid, at)
     prove grid.ring(grid.lamp_of(at), at) == 0
@@ -124,12 +121,11 @@ spec fn Step.leads_to(self, after: [u8]) -> Bool {
     and @left.size == count
     and @lifts.size == count
     and after.size == count
-    and is_full_map(@grid, @maps.full)
     and @grid.is_map_of(@before, @grid.glow.reach, @maps.light)
     and @grid.is_map_of(@left, @ring, @maps.room)
     and has_done_ring(@grid, @maps.needs, @before, @ring - 1)
     and is_spread(@grid, @lifts, @ring, @lamp_lifts, count)
-    and (every zone, lift in @lifts { is_lift_for(@grid, @maps, @ring, zone, lift) })
+    and (every zone, lift in @lifts { is_lift_for(@grid, @maps, zone, lift) })
     and (every lamp, level in @before { @left[lamp] == 255 - level })
     and every lamp, level in @before { after[lamp] == lifted(level, @lamp_lifts[lamp]) }
 }
@@ -150,7 +146,7 @@ proof fn ring_is_done(step: Step, after: [u8]) {
 
   prove every lamp in 0..after.size {
     every at in 0..needs.size {
-      if is_short(step.maps, step.ring, at) and grid.distance(lamp, grid.lamp_of(at)) <= step.ring {
+      if is_short(step.maps, at) and grid.distance(lamp, grid.lamp_of(at)) <= step.ring {
         is_called_for(grid, needs, lamp)
       }
     }
@@ -186,14 +182,14 @@ proof fn sample_gets_its_due(step: Step, after: [u8], at: Int) {
   light_map.light_adds(grid, step.before, rises, after, reach)
   light_map.light_adds(grid, step.before, step.left, repeated_byte(255, after.size), step.ring)
   light_map.more_gives_more(grid, step.before, step.ring, step.before, reach, at)
-  prove covers(grid, step.maps, step.ring, grid.lamp_of(at), lift, step.maps.needs.size)
+  prove covers(grid, step.maps, grid.lamp_of(at), lift, step.maps.needs.size)
 }
 
 // A sample that's still short needs more than the rings before could give it.
 proof fn short_sample_calls_for(step: Step, after: [u8], lamp: Int, at: Int) {
   spec grid = step.grid
 
-  require step.leads_to(after), is_short(step.maps, step.ring, at)
+  require step.leads_to(after), is_short(step.maps, at)
   require grid.distance(lamp, grid.lamp_of(at)) <= step.ring
 
   claim is_called_for(grid, step.maps.needs, lamp)

@@ -100,6 +100,7 @@ pub proof fn miss_shows_in_view(pixel: u32, gain: Gain, leak: u8, corrected: u32
   require is_corrected(pixel, gain, leak, corrected, view)
 
   claim is_too_dim(pixel, gain) == (brightness(view) < brightness(pixel))
+  claim brightness(view) >= min(brightness(pixel), appears(255, gain))
   claim if is_too_bright(pixel, gain, leak) {
     brightness(view) > brightness(pixel)
   } else {

@@ -44,27 +44,39 @@ proof fn stretched_rows_give_gains(sampling: Sampling, light: [u32], curve: Curv
   }
 }
 
-// A pixel has enough light if each of its samples has what the frame needs there.
-pub proof fn pixel_is_lit(sampling: Sampling, frame: [u32], light: [u32], curve: Curve, at: Int) {
+// Each of a pixel's samples needs at least what the pixel does, and the pixel can reach any code
+// whose need they all meet.
+pub proof fn pixel_is_lit(
+  sampling: Sampling,
+  frame: [u32],
+  light: [u32],
+  curve: Curve,
+  at: Int,
+  code: u8,
+) {
   require frame.size == sampling.pixel_count(),
     light.size == sampling.sample_count(),
     0 <= at < frame.size
   require every amount in light { amount <= curve.most_light }
+  require code <= pixels.brightness(frame[at])
 
   spec needs = sampling.needs(frame, curve)
 
-  claim every sample in sampling.samples_of(at) { 0 <= sample < light.size }
-  claim if every sample in sampling.samples_of(at) { light[sample] >= needs[sample] } {
-    not pixels.is_too_dim(frame[at], sampling.gains(light, curve)[at])
+  claim every sample in sampling.samples_of(at) {
+    0 <= sample < light.size and needs[sample] >= curve.need(code)
+  }
+
+  claim if every sample in sampling.samples_of(at) { light[sample] >= curve.need(code) } {
+    pixels.appears(255, sampling.gains(light, curve)[at]) >= code
   }
 
   spec width = sampling.across.taps.size
   spec across = sampling.across.taps[at % width]
   spec down = sampling.down.taps[at / width]
-  sample_lights_pixel(sampling, frame, light, curve, at, across.first, down.first)
-  sample_lights_pixel(sampling, frame, light, curve, at, across.second, down.first)
-  sample_lights_pixel(sampling, frame, light, curve, at, across.first, down.second)
-  sample_lights_pixel(sampling, frame, light, curve, at, across.second, down.second)
+  sample_lights_pixel(sampling, frame, light, curve, at, code, across.first, down.first)
+  sample_lights_pixel(sampling, frame, light, curve, at, code, across.second, down.first)
+  sample_lights_pixel(sampling, frame, light, curve, at, code, across.first, down.second)
+  sample_lights_pixel(sampling, frame, light, curve, at, code, across.second, down.second)
 }
 
 proof fn sample_lights_pixel(
@@ -73,6 +85,7 @@ proof fn sample_lights_pixel(
   light: [u32],
   tone: Curve,
   at: Int,
+  code: u8,
   column: Int,
   row: Int,
 ) {
@@ -81,19 +94,21 @@ proof fn sample_lights_pixel(
 
   require light.size == sampling.sample_count(), 0 <= at < frame.size
   require every amount in light { amount <= tone.most_light }
+  require code <= pixels.brightness(frame[at])
   require sampling.across.runs.get(column) is some(run) and run.start <= at % width < run.end
   require sampling.down.runs.get(row) is some(run) and run.start <= at / width < run.end
 
-  claim 0 <= sample < light.size
-  claim if light[sample] >= sampling.needs(frame, tone)[sample] {
-    not pixels.is_too_dim(frame[at], gain_of(light, tone, sample))
+  claim 0 <= sample < light.size and sampling.needs(frame, tone)[sample] >= tone.need(code)
+  claim if light[sample] >= tone.need(code) {
+    pixels.appears(255, gain_of(light, tone, sample)) >= code
   }
 
   spec columns = sampling.across.runs[column]
   spec rows = sampling.down.runs[row]
   column_peak_is_highest(frame, width, at % width, rows.start, rows.end, at / width)
   patch_peak_is_highest(frame, width, rows, columns.start, columns.end, at % width)
-  curve.need_is_exact(tone, sampling.peak_at(frame, sample), light[sample])
+  curve.needs_keep_order(tone, code, sampling.peak_at(frame, sample))
+  curve.need_is_exact(tone, code, light[sample])
 }
 
 proof fn column_peak_is_highest(frame: [u32], width: Int, x: Int, top: Int, bottom: Int, y: Int) {
