@@ -69,3 +69,7 @@ test "a bell that no table can hold is refused" {
   expect Glow.bell(each(1e12, F64.infinity()), 1.0) fails :too_large
   expect Glow.bell(0.5, 1.0, 0) fails :no_samples
 }
+
+test "a bell that's too wide for a table's whole numbers is refused, and doesn't come out dark" {
+  expect Glow.bell(each(20.0, 40.0), 1.0, 1) fails _
+}
