@@ -1,3 +1,6 @@
+import math { tau }
+import random
+
 test "a table has to cover whole zones around its lamp" {
   expect Glow.new(2, 1, [1; 36]).side() == 6
   expect Glow.new(2, 1, [1; 35]) fails :wrong_size(36)
@@ -72,4 +75,24 @@ test "a bell that no table can hold is refused" {
 
 test "a bell that's too wide for a table's whole numbers is refused, and doesn't come out dark" {
   expect Glow.bell(each(20.0, 40.0), 1.0, 1) fails _
+}
+
+test "any bell has the strength and the spread that it's given, or is refused as faint" (
+  seed: u32,
+) {
+  var rng = random.new(seed)
+  (spread, strength) = (0.3 * F64(100).pow(rng.float()), 0.1 * F64(80).pow(rng.float()))
+  samples = 1 + rng.below(3)
+  light = strength * F64(white)
+  glow = Glow.bell(spread, strength, samples) catch _ {
+    peak = light / (tau * spread * spread)
+    expect peak < 100.0
+    return
+  }
+
+  mean = F64(glow.values.sum(value => Int(value))) / F64(samples * samples)
+  expect (mean - light).abs() <= light / 100.0 + 0.5
+
+  // Samples that are farther apart than the spread can't show it.
+  if spread * F64(samples) >= 1.0 { expect 0.95 < deviation(glow, false) / spread < 1.01 }
 }
