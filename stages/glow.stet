@@ -8,6 +8,9 @@ pub type Positive = Int where it >= 1
 // A table this wide takes 128 TiB, which is all that a process can address.
 const max_side = 1 << 23
 
+// Under a lower peak, a bell loses 1% or more of its light in tails that round to zero.
+const least_bell_peak = 40.0
+
 // The light that one lamp adds at full level. The table is a square of whole zones, with the lamp's
 // own zone in the middle, and each value is the light at the center of one sample's cell.
 pub type Glow {
@@ -21,7 +24,13 @@ pub type Glow {
   where (2 * reach + 1) * samples_per_zone <= max_side
     and values.size == (2 * reach + 1) * samples_per_zone * ((2 * reach + 1) * samples_per_zone)
 
-pub type GlowError = no_samples | negative_reach | wrong_size(Int) | too_large | bad_bell
+pub type GlowError =
+  | no_samples
+  | negative_reach
+  | wrong_size(Int)
+  | too_large
+  | bad_bell
+  | too_faint
 
 GlowError is Shown {
   fn text(self) -> Text {
@@ -31,6 +40,7 @@ GlowError is Shown {
       :wrong_size(needed) => "the glow's table needs {needed} values"
       :too_large => "the glow's table is too large to address"
       :bad_bell => "a bell needs a positive spread and strength, and a peak under 16 times white"
+      :too_faint => "the bell is too wide or too faint for a table's whole numbers"
     }
   }
 }
@@ -58,6 +68,7 @@ pub fn Glow.new(samples_per_zone: Int, reach: Int, values: [u16]) -> Glow fails 
 // Makes a Gaussian glow, for when there are no measurements. The spread is its standard deviation,
 // in zones. With every lamp at full, the middle of a large screen gets `strength` times white on
 // average. A corner gets less than half of that, since light that passes the edge is lost.
+// A bell is refused if it's so wide or faint that rounding would cut off its tails.
 pub fn Glow.bell(spread: F64, strength: F64, samples_per_zone: Int = 8) -> Glow fails GlowError {
   if not (spread > 0.0 and strength > 0.0) { fail :bad_bell }
 
@@ -71,6 +82,11 @@ pub fn Glow.bell(spread: F64, strength: F64, samples_per_zone: Int = 8) -> Glow 
 
   mean_overlap = profile.sum() / F64(samples_per_zone)
   scale = strength * F64(white) / (mean_overlap * mean_overlap)
+
+  // This comes before the table is made, since a very wide one may not fit in memory.
+  peak = scale * profile[side / 2] * profile[side / 2]
+  if side > 1 and peak < least_bell_peak { fail :too_faint }
+
   values = List.filled_by(side * side, at => {
     value = (scale * profile[at / side] * profile[at % side]).round()
     u16(value.to_int(0, 65_535) else fail GlowError.bad_bell)

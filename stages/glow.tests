@@ -74,7 +74,13 @@ test "a bell that no table can hold is refused" {
 }
 
 test "a bell that's too wide for a table's whole numbers is refused, and doesn't come out dark" {
-  expect Glow.bell(each(20.0, 40.0), 1.0, 1) fails _
+  expect Glow.bell(each(20.0, 40.0, 1e5), 1.0, 1) fails :too_faint
+  expect Glow.bell(4.0, 1.0).reach == 12
+  expect Glow.bell(4.1, 1.0) fails :too_faint
+
+  // This one would happen to have its strength, but be 8% too narrow.
+  expect Glow.bell(3.1, 0.106, 1) fails :too_faint
+  expect Glow.bell(2.43, 0.93, 1).reach == 7
 }
 
 test "any bell has the strength and the spread that it's given, or is refused as faint" (
@@ -82,17 +88,21 @@ test "any bell has the strength and the spread that it's given, or is refused as
 ) {
   var rng = random.new(seed)
   (spread, strength) = (0.3 * F64(100).pow(rng.float()), 0.1 * F64(80).pow(rng.float()))
-  samples = 1 + rng.below(3)
+  samples = [1, 2, 3, 8][rng.below(4)]
   light = strength * F64(white)
-  glow = Glow.bell(spread, strength, samples) catch _ {
+  glow = Glow.bell(spread, strength, samples) catch :too_faint {
     peak = light / (tau * spread * spread)
-    expect peak < 100.0
+    expect peak < 50.0
     return
   }
 
+  // Rounding evens out over many samples, but less so over few.
+  noise = 0.05 / F64(samples)
   mean = F64(glow.values.sum(value => Int(value))) / F64(samples * samples)
-  expect (mean - light).abs() <= light / 100.0 + 0.5
+  expect (mean / light - 1.0).abs() < 0.01 + noise
 
   // Samples that are farther apart than the spread can't show it.
-  if spread * F64(samples) >= 1.0 { expect 0.95 < deviation(glow, false) / spread < 1.01 }
+  if spread * F64(samples) >= 1.0 {
+    expect (deviation(glow, false) / spread - 1.0).abs() < 0.02 + noise
+  }
 }
