@@ -16,6 +16,17 @@ test "a pixel that's short of light keeps its hue, and is counted" {
   expect correct(0xc86400, 2048) == (0xff8000, 0x804000, Misses { too_dim: 1 })
 }
 
+// The plain version divides as the code does, so this compares with the channels' true proportion.
+test "every pixel that's short of light keeps its hue to within a code and a half" {
+  for peak in 1..256 {
+    for code in 0..=peak {
+      corrected = correct(u32(peak * 256 + code), 0).0
+      expect corrected >> 8 == 255
+      expect (F64(corrected & 255) - 255.0 * F64(code) / F64(peak)).abs() < 1.5
+    }
+  }
+}
+
 test "with no light, only black is shown as intended" {
   expect correct(0, 0, 11) == (0, 0, Misses {})
   expect correct(1, 0, 11) == (0xff, 0, Misses { too_dim: 1 })
