@@ -103,6 +103,8 @@ pub fn Dimmer.new(panel: Panel, take lamp: Glow) -> Dimmer fails PanelError {
       and result.levels == repeated_byte(0, panel.columns * panel.rows)
   }
 
+  claim if succeeds { result.has_lamps(panel.columns, panel.rows, old lamp) }
+
   // No screen is too large until it's over 16 million pixels or samples across.
   claim if fails :too_large {
     max(panel.width, panel.height) > 1 << 24
@@ -154,6 +156,7 @@ pub fn Dimmer.show(edit self, frame: [u32], limits: Limits) -> Output fails Wron
 
   claim if succeeds and @levels.sum() < limits.budget { @lights(frame, result) }
   claim if succeeds { @wastes_no_lamp(frame, old @levels, limits) }
+  claim @has_lamps(old @grid.columns, old @grid.rows, old @grid.glow)
 
   var output = Output {}
   @show_into(frame, limits, edit output)
@@ -175,6 +178,7 @@ pub fn Dimmer.show_into(edit self, frame: [u32], limits: Limits, edit output: Ou
 
   claim if succeeds and @levels.sum() < limits.budget { @lights(frame, output) }
   claim if succeeds { @wastes_no_lamp(frame, old @levels, limits) }
+  claim @has_lamps(old @grid.columns, old @grid.rows, old @grid.glow)
 
   // A budget that the last frame met never forces a fast fade.
   claim if succeeds and (old @levels).sum() <= limits.budget {
@@ -231,6 +235,11 @@ pub spec fn obeys(before: [u8], after: [u8], limits: Limits) -> Bool {
       after.sum() == limits.budget
         and every i in 0..after.size { after[i] <= max(before[i] - Int(limits.fade), 0) }
     }
+}
+
+// Whether the light map is of this many lamps, with this glow.
+pub spec fn Dimmer.has_lamps(self, columns: Int, rows: Int, lamp: Glow) -> Bool {
+  @grid.columns == columns and @grid.rows == rows and identical(@grid.glow, lamp)
 }
 
 // The gain that the lamps now give each pixel.
