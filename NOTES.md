@@ -4,7 +4,9 @@
 - **When does the budget "force" a fast fade?** We take the strict reading: only when the lamps
   would exceed the budget even if all of them faded as fast as allowed, which takes a lowered
   budget. So fading lamps have first call on power. When it's short, a new highlight waits for them,
-  and a sharp cut in the budget can put out dim lamps for a frame or two, which a gradual cut avoids.
+  and a sharp cut in the budget takes light from dim lamps that the new budget could afford. With a
+  white window on dark gray and a fade of 8, a cut of 35% turns 79% of the screen black for a frame,
+  and the gray takes ten frames to come back. A gradual cut avoids that.
   The other reading would serve the picture first, and let fading lamps drop visibly to pay for it.
 - **Is a pixel that can't get dark enough one that "can't reach its intended brightness"?** We count
   those too, but apart from the ones that can't get bright enough.
@@ -12,6 +14,15 @@
   pure red whose green and blue leak isn't counted. And under more than white's light, a pixel's
   steps are too coarse to hit every code, so it's rounded up, by at most three codes, and isn't
   counted for that.
+  The leak is rounded to a whole code too, so under the strongest light, a halo of up to
+  two codes can go uncounted.
+- **Should a ring's lamps be raised by how much they help?** We raise them all by the same share,
+  even one that casts no light on the spot. With a glow that only spreads up and down, a white pixel
+  turns on nine lamps where three would do, and under a budget of three lamps it looks like code
+  155. Weighing the lamps would save power and halo for such glows, and take longer for each frame.
+- **Is white near an edge worth its power?** Where the lamps can't reach it, we light it as brightly
+  as they can, which with a wide glow takes many of them. The alternative is a ceiling on every code
+  there, which would darken the edges.
 
 ## Rules that must always hold
 1. The lamp levels never add up to more than the power budget.
@@ -31,12 +42,14 @@
 - A highlight is lit by its own zone's lamp first, and then by rings of lamps around it. The levels
   are enough, but not always the least that would do.
 - A spot that all the lamps together couldn't light is lit for the brightest code that they could
-  show there, and takes the same lamps and power as that code would.
-- A shortage of power caps the brightest lamps and spares the dim ones. Power that's left over from
-  an even cap goes, one level each, to the first lamps in row order.
+  show there, and takes the same lamps and power as that code would. No sample is given extra light
+  to make up for a weak one beside it, so a pixel between the two may be counted as too dim.
+- Once fading lamps have their power, a shortage caps the brightest lamps and spares the dim ones.
+  Power that's left over from an even cap goes, one level each, to the first lamps in row order.
 - When the budget forces a fast fade, light that the picture no longer wants goes first.
 - A pixel's brightness is its brightest channel's. One that's too dim opens fully and keeps its hue.
-- A pixel can't pass less than 1 / contrast of its light, and the view stops at white.
+- A pixel can't pass less than 1 / contrast of its light, rounded to a whole code. The view stops at
+  white.
 - Gamma is a pure power law, of at least 1. It has no linear toe, as sRGB's does.
 - Light that passes the screen's edge is lost, so edges and corners get less than the middle.
 - Between the light map's samples, the gamma-encoded light is interpolated linearly.
