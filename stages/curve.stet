@@ -109,9 +109,7 @@ pub proof fn needs_keep_order(curve: Curve, less: u8, more: u8) {
   claim if less <= more { curve.need(less) <= curve.need(more) }
 
   spec key = key_of(curve.need(more))
-  keys_keep_order(curve.need(more), white)
   prove pixels.appears(255, curve.gains[key]) >= more
-  prove less > more or key >= key_of(curve.need(less))
   keys_keep_order(curve.need(more), curve.need(less))
 }
 

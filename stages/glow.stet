@@ -120,6 +120,7 @@ fn Glow.overlap_at(self, x: Size, y: Size) -> Int {
   var total = 0
   for row in 0..zones {
     for column in 0..zones {
+      // The whole rows so far, and the start of this one.
       invariant total == @total(x, y, row) + @row_total(x, y, row, column)
 
       total += @values[(row * zone + y) * @side() + column * zone + x]

@@ -89,9 +89,7 @@ proof fn guesses_are_called_for(grid: Grid, maps: Shortfall, guesses: [Lift]) {
   require maps.needs.size == grid.sample_count()
   require every zone, lift in guesses { is_lift_for(grid, maps, zone, lift) }
 
-  claim every at in 0..maps.needs.size { owed(grid, maps.needs, -1, at) == 0 } by {
-    light_map.no_lamps_give_no_light(grid, at)
-  }
+  claim every at in 0..maps.needs.size { owed(grid, maps.needs, -1, at) == 0 }
 
   claim every lamp, lift in guesses { lift == 0 or is_called_for(grid, maps.needs, lamp) }
 

@@ -97,6 +97,8 @@ proof fn far_rows_add_nothing(grid: Grid, levels: [u8], reach: Int, row: Int) {
   } by {
     spec at = row * size + i
     prove grid.zone_row(at) == row
+
+    // The lamps in the rows before the first are out of reach.
     prove every lamp in 0..first * grid.columns { grid.ring(lamp, at) > reach } by {
       quotient_bound(lamp, grid.columns, first)
     }
