@@ -13,13 +13,12 @@
 - **How close is "looks as it was meant to"?** A pixel is counted by its brightest channel alone, so
   pure red whose green and blue leak isn't counted. And under more than white's light, a pixel's
   steps are too coarse to hit every code, so it's rounded up, by at most three codes, and isn't
-  counted for that.
-  The leak is rounded to a whole code too, so under the strongest light, a halo of up to
-  two codes can go uncounted.
+  counted for that. The leak is rounded to a whole code too, so under the strongest light, a halo of
+  up to two codes can go uncounted.
 - **Should a ring's lamps be raised by how much they help?** We raise them all by the same share,
   even one that casts no light on the spot. With a glow that only spreads up and down, a white pixel
-  turns on nine lamps where three would do, and under a budget of three lamps it looks like code
-  155. Weighing the lamps would save power and halo for such glows, and take longer for each frame.
+  turns on nine lamps where three would do, and under a budget of three lamps it shows as gray
+  (code 155). Weighing the lamps would save power and halo for such glows, but slow each frame.
 - **Is white near an edge worth its power?** Where the lamps can't reach it, we light it as brightly
   as they can, which with a wide glow takes many of them. The alternative is a ceiling on every code
   there, which would darken the edges.
