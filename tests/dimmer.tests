@@ -50,6 +50,60 @@ test "a fading lamp leaves a halo, until a lowered budget puts it out" {
   expect dimmer.show([0, 0], Limits { budget: 0, fade: 10 }).levels == [0, 0]
 }
 
+// Four pixels, each with a lamp of its own, which wants the pixel's code as its level.
+fn four_lamps() -> Dimmer {
+  Dimmer.new(Panel { width: 4, height: 1, columns: 4, rows: 1, gamma: 1.0 }, boxed_lamp())
+}
+
+// Returns the levels, and how many pixels are too dim.
+fn show_grays(edit dimmer: Dimmer, codes: [u32], budget: Size) -> (List<u8>, Int) {
+  output = dimmer.show(codes.map(code => code * 0x010101), Limits { budget, fade: 8 })
+  (output.levels, output.too_dim)
+}
+
+test "a budget cut takes a still picture straight to its settled levels" {
+  (budget, settled) = each((161, [u8(77), 76, 4, 4]), (184, [u8(88), 88, 4, 4]))
+  var dimmer = four_lamps()
+  _ = show_grays(edit dimmer, [100, 100, 4, 4], 1000)
+  for _ in 0..2 {
+    expect show_grays(edit dimmer, [100, 100, 4, 4], budget) == (copy settled[..], 2)
+  }
+}
+
+test "a budget cut hurries a fade only if it can't also pay for the picture" {
+  (budget, fading) = each((160, u8(52)), (200, u8(92)))
+  var dimmer = four_lamps()
+  _ = show_grays(edit dimmer, [100, 100, 4, 4], 1000)
+  expect show_grays(edit dimmer, [100, 0, 4, 4], budget) == ([100, fading, 4, 4], 0)
+  expect show_grays(edit dimmer, [100, 0, 4, 4], budget) == ([100, fading - 8, 4, 4], 0)
+}
+
+test "under a short budget, a still gray doesn't dip when bright things move" {
+  var dimmer = four_lamps()
+  _ = show_grays(edit dimmer, [100, 8, 0, 0], 108)
+  expect show_grays(edit dimmer, [0, 8, 100, 100], 108).0 == [92, 8, 4, 4]
+  expect show_grays(edit dimmer, [0, 8, 100, 100], 108).0 == [84, 8, 8, 8]
+}
+
+test "a budget cut doesn't black out the gray around a white window" {
+  (panel, lamp) = (Panel { width: 960, height: 540, columns: 32, rows: 18 }, Glow.bell(0.6, 2.0))
+  (gray, spot) = (u32(0x303030), 60 * 960 + 100)
+  frame = List.filled_by(960 * 540, at => {
+    if 300 <= at % 960 < 660 and 150 <= at / 960 < 390 { u32(0xffffff) } else { gray }
+  })
+
+  var dimmer = Dimmer.new(panel, lamp), fresh = Dimmer.new(panel, lamp)
+  expect dimmer.show(frame, Limits { ..no_limits, fade: 8 }).view[spot] == gray
+
+  cut = Limits { budget: 15_000, fade: 8 }
+  settled = fresh.show(frame, cut).levels
+  for _ in 0..3 {
+    output = dimmer.show(frame, cut)
+    expect output.view[spot] == gray
+    expect output.levels == settled
+  }
+}
+
 // A 1920 x 1080 screen at a tenth of the size, whose lamps just reach white in the middle.
 fn weak_screen() -> Dimmer {
   Dimmer.new(Panel { width: 192, height: 108, columns: 32, rows: 18 }, Glow.bell(1.0, 1.0))
