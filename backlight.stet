@@ -79,6 +79,8 @@ pub data Output {
 pub type Dimmer {
   // The lamps' levels in the last frame. They start at 0.
   pub readonly levels: List<u8>,
+  // The levels that the last frame wanted, before any limit on power or fading.
+  wanted: ProofOnly<List<u8>>,
   grid: Grid,
   curve: Curve,
   leak: u8,
@@ -130,6 +132,7 @@ pub fn Dimmer.new(panel: Panel, take lamp: Glow) -> Dimmer fails PanelError {
   proof light_map.lamps_off_give_no_light(grid, levels, grid.glow.reach)
   Dimmer {
     levels,
+    wanted: proof_only(levels),
     leak: curve.leak_code(gamma, panel.contrast),
     chooser: Chooser.new(grid),
     needs: grid.dark_map(),
@@ -146,9 +149,7 @@ pub fn Dimmer.pixel_count(self) -> Size { @sampling.pixel_count() }
 pub fn Dimmer.show(edit self, frame: [u32], limits: Limits) -> Output fails WrongFrameSize {
   claim fails == (frame.size != (old self).pixel_count())
   claim if fails { identical(self, old self) }
-  claim if succeeds {
-    result.levels == @levels and obeys(old @levels, @levels, limits)
-  }
+  claim if succeeds { result.levels == @levels and @obeys(old @levels, limits) }
 
   claim if succeeds {
     @accounts_for(frame, result) and counts_match_view(frame, result)
@@ -168,9 +169,7 @@ pub fn Dimmer.show_into(edit self, frame: [u32], limits: Limits, edit output: Ou
     fails WrongFrameSize {
   claim fails == (frame.size != (old self).pixel_count())
   claim if fails { identical(self, old self) and identical(output, old output) }
-  claim if succeeds {
-    output.levels == @levels and obeys(old @levels, @levels, limits)
-  }
+  claim if succeeds { output.levels == @levels and @obeys(old @levels, limits) }
 
   claim if succeeds {
     @accounts_for(frame, output) and counts_match_view(frame, output)
@@ -194,6 +193,7 @@ pub fn Dimmer.show_into(edit self, frame: [u32], limits: Limits, edit output: Ou
   lower_needs(@curve, @chooser.full, edit @needs)
   wanted = @chooser.wanted_levels(@grid, @needs)
   @levels = power.next_levels(@levels, wanted, limits)
+  @wanted = proof_only(wanted)
 
   proof light_map.light_fits(@grid, @levels, @grid.glow.reach)
   @grid.draw(@levels, @grid.glow.reach, edit @light)
@@ -224,17 +224,11 @@ fn resize(edit image: List<u32>, size: Size) {
   if image.size != size { image = List.filled(size, u32(0)) }
 }
 
-// Whether a change of levels keeps to the budget and the fade limit. If even the fastest allowed
-// fade would break the budget, the lamps fade further, but only until they meet it.
-pub spec fn obeys(before: [u8], after: [u8], limits: Limits) -> Bool {
-  after.size == before.size
-    and after.sum() <= limits.budget
-    and if power.faded_total(before, limits.fade) <= limits.budget {
-      every i in 0..after.size { after[i] >= before[i] - Int(limits.fade) }
-    } else {
-      after.sum() == limits.budget
-        and every i in 0..after.size { after[i] <= max(before[i] - Int(limits.fade), 0) }
-    }
+// Whether the lamps got from `before` to their levels within the limits, and without a dip. Their
+// settled levels are the ones that they get when there's no limit on fading.
+pub spec fn Dimmer.obeys(self, before: [u8], limits: Limits) -> Bool {
+  settled = power.settled_levels(@wanted, limits.budget)
+  power.obeys(before, settled, @levels, limits) and if limits.fade == 255 { @levels == settled }
 }
 
 // Whether the light map is of this many lamps, with this glow.

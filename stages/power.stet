@@ -14,16 +14,12 @@ data Span { low: u8, high: u8 } where low <= high
 pub fn next_levels(previous: [u8], wanted: [u8], limits: Limits) -> List<u8> {
   require wanted.size == previous.size
 
-  spec faded = faded_total(previous, limits.fade)
+  claim obeys(previous, settled_levels(wanted, limits.budget), result, limits)
+  claim if limits.fade == 255 { result == settled_levels(wanted, limits.budget) }
 
-  claim result.size == previous.size
-  claim result.sum() <= limits.budget
-  claim if faded <= limits.budget {
+  // A budget that the last frame met never forces a fast fade.
+  claim if previous.sum() <= limits.budget {
     every i in 0..result.size { result[i] >= previous[i] - Int(limits.fade) }
-  } else {
-    // The budget forces a faster fade, so all of it goes to the lamps that are fading.
-    result.sum() == limits.budget
-      and every i in 0..result.size { result[i] <= max(previous[i] - Int(limits.fade), 0) }
   }
 
   // No lamp is brighter than it has a reason to be, and none goes short while there's power left.
@@ -48,9 +44,51 @@ pub fn next_levels(previous: [u8], wanted: [u8], limits: Limits) -> List<u8> {
   share(spans, limits.budget)
 }
 
-// What the lamps would add up to if each faded as fast as it's allowed to.
-pub spec fn faded_total(levels: [u8], fade: u8) -> Int {
-  levels.sum(level => max(level - Int(fade), 0))
+// The levels that the lamps would get if there were no limit on fading.
+pub fn settled_levels(wanted: [u8], budget: Size) -> List<u8> {
+  claim is_settled(wanted, budget, result)
+
+  share(wanted.map(high => Span { low: 0, high }), budget)
+}
+
+// The lamps get what they want, or else all of the budget under an even cap.
+pub spec fn is_settled(wanted: [u8], budget: Int, levels: [u8]) -> Bool {
+  levels.size == wanted.size
+    and levels.sum() <= budget
+    and (every i in 0..levels.size { levels[i] <= wanted[i] })
+    and every i in 0..levels.size {
+      if levels[i] < wanted[i] {
+        levels.sum() == budget and every j in 0..levels.size { is_not_ahead(levels, j, i) }
+      }
+    }
+}
+
+// A lamp is no brighter than another, apart from the one level that a tie gives to the earlier.
+spec fn is_not_ahead(levels: [u8], lamp: Int, other: Int) -> Bool {
+  (levels.get(lamp) else 0) <= (levels.get(other) else 0) + if lamp < other { 1 } else { 0 }
+}
+
+// Whether a change of levels keeps to the limits, and leaves no lamp below both its last level and
+// its settled one. If the budget can't pay for that and for the allowed fade, the lamps fade
+// further, but only until they meet it.
+pub spec fn obeys(before: [u8], settled: [u8], after: [u8], limits: Limits) -> Bool {
+  lowest = floors(before, settled, limits.fade)
+  settled.size == before.size
+    and after.size == before.size
+    and after.sum() <= limits.budget
+    and (every i in 0..after.size { after[i] >= min(before[i], settled[i]) })
+    and if lowest.sum() <= limits.budget {
+      every i in 0..after.size { after[i] >= before[i] - Int(limits.fade) }
+    } else {
+      after.sum() == limits.budget and every i in 0..after.size { after[i] <= lowest[i] }
+    }
+}
+
+// The least that each lamp could have if it neither dipped nor faded faster than allowed.
+spec fn floors(before: [u8], settled: [u8], fade: u8) -> List<Int> {
+  range_list(0, before.size).map(i => {
+    max(Int(min(before[i], settled.get(i) else 0)), before[i] - Int(fade))
+  })
 }
 
 fn total(levels: [u8]) -> Int { levels.sum(level => Int(level)) }
@@ -64,6 +102,11 @@ fn share(spans: [Span], budget: Size) -> List<u8> {
   claim every i in 0..spans.size { spans[i].low <= result[i] <= spans[i].high }
   claim result.sum() <= budget
   claim result.sum() == budget or every i in 0..spans.size { result[i] == spans[i].high }
+  claim every i in 0..spans.size {
+    every j in 0..spans.size {
+      if result[i] < spans[i].high and result[j] > spans[j].low { is_not_ahead(result, j, i) }
+    }
+  }
 
   if total_at(spans, 255) <= budget { return spans.map(span => span.at(255)) }
 
@@ -82,6 +125,11 @@ fn share(spans: [Span], budget: Size) -> List<u8> {
     invariant levels.size == i
     invariant levels.sum() + total_at(spans[i..], cap) + spare == budget
     invariant spare == 0 or spare < total_at(spans[i..], too_high) - total_at(spans[i..], cap)
+    invariant every j in 0..i { spans[j].at(cap) <= levels[j] <= spans[j].at(too_high) }
+    invariant every j in 0..i {
+      levels[j] == spans[j].at(too_high)
+        or (spare == 0 and every later in j..i { levels[later] == spans[later].at(cap) })
+    }
 
     level = span.at(if spare > 0 { too_high } else { cap })
     spare -= level - span.at(cap)

@@ -22,10 +22,19 @@ test "a lowered budget first takes the light that the picture doesn't want" {
 
 test "no lamps need no power" { expect step([], [], 0, 0).is_empty() }
 
-// Hands out the budget one level at a time, each to the dimmest lamp with the best reason for it.
+// Each lamp starts with the lesser of its last level and the one that it would get from the dark.
 fn plain_levels(previous: [u8], wanted: [u8], budget: Int, fade: Int) -> List<u8> {
-  var levels = List.filled(previous.size, u8(0))
-  for _ in 0..budget {
+  dark = List.filled(previous.size, u8(0))
+  settled = hand_out(dark, dark, wanted, budget, fade)
+  first = List.filled_by(previous.size, i => min(previous[i], settled[i]))
+  hand_out(first, previous, wanted, budget, fade)
+}
+
+// Hands out the rest of the budget one level at a time, each to the dimmest lamp with the best
+// reason for it.
+fn hand_out(first: [u8], previous: [u8], wanted: [u8], budget: Int, fade: Int) -> List<u8> {
+  var levels = copy first
+  for _ in first.sum(level => Int(level))..budget {
     var offers = List<(Int, u8, Int)>()
     for i, level in levels {
       is_owed = level < previous[i] - fade

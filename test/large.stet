@@ -9,6 +9,7 @@ const panel = Panel { width: 3841, height: 2161, columns: 48, rows: 27, contrast
 
 fn main() {
   var dimmer = Dimmer.new(panel, Glow.bell(1.0, 2.0))
+  var unfaded = copy dimmer
   var output = Output {}, rng = random.new(1)
   for budget in [255 * 48 * 27, 40_000, 40_000] {
     // Noise, in patches of different brightness.
@@ -18,18 +19,26 @@ fn main() {
       u32(rng.below(1 << 24) & ((255 >> shift) * 0x010101))
     })
 
-    floors = dimmer.levels.map(level => max(Int(level) - 8, 0))
-    dimmer.show_into(frame, Limits { budget, fade: 8 }, edit output)
-    check_levels(output.levels, floors, budget)
+    (limits, before) = (Limits { budget, fade: 8 }, dimmer.levels)
+    unfaded.show_into(frame, Limits { budget, fade: 255 }, edit output)
+    dimmer.show_into(frame, limits, edit output)
+    check_levels(before, unfaded.levels, output.levels, limits)
     check_pixels(frame, output)
   }
 }
 
-fn check_levels(levels: [u8], floors: [Int], budget: Int) {
-  if levels.sum(level => Int(level)) > budget { fail Broken { rule: "budget" } }
-  var faded_early = 0
-  for i, floor in floors { faded_early += max(floor - levels[i], 0) }
-  if faded_early != max(floors.sum() - budget, 0) { fail Broken { rule: "fade" } }
+fn check_levels(before: [u8], settled: [u8], after: [u8], limits: Limits) {
+  if after.sum(level => Int(level)) > limits.budget { fail Broken { rule: "budget" } }
+  var owed = 0, faded_early = 0
+  for i, level in after {
+    kept = Int(min(before[i], settled[i]))
+    if level < kept { fail Broken { rule: "no lamp dips" } }
+    floor = max(Int(before[i]) - limits.fade, kept)
+    owed += floor
+    faded_early += max(floor - level, 0)
+  }
+
+  if faded_early != max(owed - limits.budget, 0) { fail Broken { rule: "fade" } }
 }
 
 fn check_pixels(frame: [u32], output: Output) {

@@ -205,13 +205,9 @@ test "in any clip, the limits hold and the pixels and counts match the lamps" (s
   for _ in 0..4 {
     frame = generate.any_frame(edit rng, panel.width * panel.height)
     limits = any_limits(edit rng, panel)
-    floors = dimmer.levels.map(level => max(Int(level) - limits.fade, 0))
+    before = dimmer.levels
     output = dimmer.show(frame, limits)
-
-    expect output.levels.sum(level => Int(level)) <= limits.budget
-    var faded_early = 0
-    for i, floor in floors { faded_early += max(floor - output.levels[i], 0) }
-    expect faded_early == max(floors.sum() - limits.budget, 0)
+    expect_within_limits(before, settled_levels(panel, lamp, frame, limits), output.levels, limits)
 
     light = plain.light_map(panel.columns, panel.rows, lamp, output.levels)
     var too_dim = 0, too_bright = 0
@@ -227,6 +223,29 @@ test "in any clip, the limits hold and the pixels and counts match the lamps" (s
     }
 
     expect (output.too_dim, output.too_bright) == (too_dim, too_bright)
+  }
+}
+
+fn settled_levels(panel: Panel, lamp: Glow, frame: [u32], limits: Limits) -> List<u8> {
+  var fresh = Dimmer.new(panel, lamp)
+  fresh.show(frame, Limits { ..limits, fade: 255 }).levels
+}
+
+// No lamp dips, and the lamps fade early by just as much as the budget falls short.
+fn expect_within_limits(before: [u8], settled: [u8], after: [u8], limits: Limits) {
+  expect after.sum(level => Int(level)) <= limits.budget
+  var owed = 0, faded_early = 0
+  for i, level in after {
+    kept = Int(min(before[i], settled[i]))
+    expect level >= kept
+    floor = max(Int(before[i]) - limits.fade, kept)
+    owed += floor
+    faded_early += max(floor - level, 0)
+  }
+
+  expect faded_early == max(owed - limits.budget, 0)
+  if owed > limits.budget {
+    for i, level in after { expect level <= before[i] }
   }
 }
 
@@ -246,6 +265,20 @@ test "with power to spare and lamps that can light white, no pixel is ever too d
     frame = generate.any_frame(edit rng, panel.width * panel.height)
     expect dimmer.show(frame, Limits { ..no_limits, fade: generate.any_byte(edit rng) }).too_dim
       == 0
+  }
+}
+
+test "however the budget is cut, a still picture looks as it does on a new dimmer" (seed: u32) {
+  var rng = random.new(seed)
+  (panel, lamp) = (any_panel(edit rng), generate.any_glow(edit rng))
+  still = generate.any_frame(edit rng, panel.width * panel.height)
+  var dimmer = Dimmer.new(panel, lamp)
+  _ = dimmer.show(still, no_limits)
+  for _ in 0..3 {
+    budget = rng.below(dimmer.levels.sum(level => Int(level)) + 1)
+    limits = Limits { budget, fade: generate.any_byte(edit rng) }
+    var fresh = Dimmer.new(panel, lamp)
+    expect dimmer.show(still, limits) == fresh.show(still, limits)
   }
 }
 
