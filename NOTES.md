@@ -1,13 +1,6 @@
 # Notes
 
 ## Open questions
-- **When does the budget "force" a fast fade?** We take the strict reading: only when the lamps
-  would exceed the budget even if all of them faded as fast as allowed, which takes a lowered
-  budget. So fading lamps have first call on power. When it's short, a new highlight waits for them,
-  and a sharp cut in the budget takes light from dim lamps that the new budget could afford. With a
-  white window on dark gray and a fade of 8, a cut of 35% turns 79% of the screen black for a frame,
-  and the gray takes ten frames to come back. A gradual cut avoids that.
-  The other reading would serve the picture first, and let fading lamps drop visibly to pay for it.
 - **Is a pixel that can't get dark enough one that "can't reach its intended brightness"?** We count
   those too, but apart from the ones that can't get bright enough.
 - **How close is "looks as it was meant to"?** A pixel is counted by its brightest channel alone, so
@@ -25,8 +18,10 @@
 
 ## Rules that must always hold
 1. The lamp levels never add up to more than the power budget.
-2. No lamp fades faster than allowed unless the budget forces it, and then the lamps lose no more
-   than they must.
+2. A lamp is never dimmer than both its last level and its *settled level*, which is the level that
+   it would get for this frame and budget with no fade limit. So a budget cut causes no flash.
+   No lamp fades faster than allowed unless the budget can't pay for both that and the allowed fade.
+   The levels then add up to exactly the budget, and no lamp rises.
 3. When the budget has room, a lamp brightens at once to what the picture needs. A spot that's too
    bright for the lamps still looks as bright as they can make it.
 4. Every pixel that can't reach its intended brightness is counted, and no other is.
@@ -43,9 +38,11 @@
 - A spot that all the lamps together couldn't light is lit for the brightest code that they could
   show there, and takes the same lamps and power as that code would. No sample is given extra light
   to make up for a weak one beside it, so a pixel between the two may be counted as too dim.
-- Once fading lamps have their power, a shortage caps the brightest lamps and spares the dim ones.
-  Power that's left over from an even cap goes, one level each, to the first lamps in row order.
-- When the budget forces a fast fade, light that the picture no longer wants goes first.
+- Each lamp first gets the lesser of its last level and its settled level. The rest of the power
+  goes to fading light that the picture still wants, then to the rest of the fade, and last to
+  brightening. So when it's short, a new highlight waits for the fading lamps.
+- Wherever the power runs out, it caps the brightest lamps and spares the dim ones. Power that's
+  left over from an even cap goes, one level each, to the first lamps in row order.
 - A pixel's brightness is its brightest channel's. One that's too dim opens fully and keeps its hue.
 - A pixel can't pass less than 1 / contrast of its light, rounded to a whole code. The view stops at
   white.

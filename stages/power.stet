@@ -1,4 +1,5 @@
 // Holds the lamps to the power budget and the fade limit, whatever the picture asks for.
+part proofs/power
 
 pub data Limits {
   // The most that the lamps' levels may add up to. A lamp's level is from 0 to 255.
@@ -29,19 +30,32 @@ pub fn next_levels(previous: [u8], wanted: [u8], limits: Limits) -> List<u8> {
 
   claim result.sum() == limits.budget or every i in 0..result.size { result[i] >= wanted[i] }
 
-  // Power goes first to light that's both wanted and owed to the fade, then to the rest of the
-  // fade, and last to brightening.
-  owed = previous.map(level => level.saturating_sub(limits.fade))
-  useful = List.filled_by(owed.size, i => min(owed[i], wanted[i]))
+  // Power goes first to light that the lamps have and would settle at, so that the picture doesn't
+  // dip. It then goes to fading light that's still wanted, to the rest of the fade, and last to
+  // brightening.
+  settled = settled_levels(wanted, limits.budget)
+  kept = List.filled_by(previous.size, i => min(previous[i], settled[i]))
+  owed = List.filled_by(kept.size, i => max(kept[i], previous[i].saturating_sub(limits.fade)))
+  useful = List.filled_by(kept.size, i => min(owed[i], wanted[i]))
+  proof sums_keep_order(kept, settled)
+  proof sums_keep_order(useful, owed)
+  prove floors(previous, settled, limits.fade).sum() == owed.sum()
   spans = if limits.budget < total(useful) {
-    useful.map(high => Span { low: 0, high })
+    List.filled_by(kept.size, i => Span { low: kept[i], high: useful[i] })
   } else if limits.budget < total(owed) {
-    List.filled_by(owed.size, i => Span { low: useful[i], high: owed[i] })
+    List.filled_by(kept.size, i => Span { low: useful[i], high: owed[i] })
   } else {
-    List.filled_by(owed.size, i => Span { low: owed[i], high: max(owed[i], wanted[i]) })
+    List.filled_by(kept.size, i => Span { low: owed[i], high: max(owed[i], wanted[i]) })
   }
 
-  share(spans, limits.budget)
+  prove if limits.budget < owed.sum() { spans.sum(span => Int(span.high)) > limits.budget }
+  levels = share(spans, limits.budget)
+  prove if limits.budget < owed.sum() { levels.sum() == limits.budget }
+  prove if limits.fade == 255 { levels == settled } by {
+    even_share_is_settled(wanted, limits.budget, settled, levels)
+  }
+
+  levels
 }
 
 // The levels that the lamps would get if there were no limit on fading.

@@ -15,7 +15,7 @@ test "a new highlight waits for the power that a fading lamp holds" {
 }
 
 test "a lowered budget first takes the light that the picture doesn't want" {
-  expect step([200, 200], [0, 200], 250, 10) == [60, 190]
+  expect step([200, 200], [0, 200], 250, 10) == [50, 200]
   expect step([200, 200], [0, 200], 100, 10) == [0, 100]
   expect step([200, 200], [0, 200], 0, 10) == [0, 0]
 }
