@@ -133,6 +133,40 @@ test "white that no lamps could light doesn't turn on distant ones for less than
   expect output.view[2] == 0xbbbbbb and output.levels[0] == 0 and output.levels[4] == 0
 }
 
+// Shows one white pixel in the middle of five by five, each with a lamp that has this table.
+fn show_spot(values: [u16], budget: Size) -> Output {
+  var dimmer =
+    Dimmer.new(Panel { width: 5, height: 5, columns: 5, rows: 5 }, Glow.new(1, 1, values))
+  var frame = [u32(0); 25]
+  frame[12] = 0xffffff
+  dimmer.show(frame, Limits { budget, fade: 8 })
+}
+
+// The index and the level of each lamp that's on.
+fn lit_lamps(output: Output) -> List<(Int, Int)> {
+  List
+    .filled_by(output.levels.size, i => (Int(i), Int(output.levels[i])))
+    .filter(lamp => lamp.1 > 0)
+}
+
+test "a glow that spreads up and down lights a spot with the lamps above and below it" {
+  output = show_spot([0, 1024, 0, 0, 2048, 0, 0, 1024, 0], 765)
+  expect lit_lamps(output) == [(7, 254), (12, 255), (17, 254)]
+  expect output.view[12] == 0xffffff
+}
+
+test "a glow that spreads to the right lights a spot with the lamp to its left" {
+  output = show_spot([0, 0, 0, 0, 2048, 2048, 0, 0, 0], 510)
+  expect lit_lamps(output) == [(11, 254), (12, 255)]
+  expect output.view[12] == 0xffffff
+}
+
+test "a lamp that doesn't shine on its own zone stays out for a spot there" {
+  output = show_spot([0, 0, 0, 0, 0, 0, 0, 4096, 0], 255)
+  expect lit_lamps(output) == [(7, 255)]
+  expect output.view[12] == 0xffffff
+}
+
 test "a frame of the wrong size is refused, and the lamps stay as they were" {
   var dimmer = Dimmer.new(pair, boxed_lamp())
   _ = dimmer.show([0xff, 0], no_limits)
