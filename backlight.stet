@@ -300,7 +300,8 @@ pub spec fn Dimmer.can_light_white(self) -> Bool {
   every sample in 0..@light.size { @grid.full_light(@grid.glow.reach, sample) >= 255 * white }
 }
 
-// Each lamp is out, or is fading as fast as it may, or lights a spot that nearer lamps couldn't.
+// Each lamp is out, or is fading as fast as it may, or shines on the zone of a spot that nearer
+// lamps couldn't light.
 pub spec fn Dimmer.wastes_no_lamp(self, frame: [u32], before: [u8], limits: Limits) -> Bool {
   before.size == @levels.size and every lamp, level in @levels {
     level <= max(before[lamp] - Int(limits.fade), 0)

@@ -214,12 +214,14 @@ pub spec fn owed(grid: Grid, needs: [u32], ring: Int, at: Int) -> Int {
   min(Int(needs.get(at) else 0), grid.full_light(ring, at))
 }
 
-// Some sample in this lamp's reach needs more than all its nearer lamps could give it.
+// This lamp shines on a zone where some sample needs more than all its nearer lamps could give it.
 pub spec fn is_called_for(grid: Grid, needs: [u32], lamp: Int) -> Bool {
   opaque
 
   any at in 0..needs.size {
     ring = grid.ring(lamp, at)
-    ring <= grid.glow.reach and needs[at] > grid.full_light(ring - 1, at)
+    ring <= grid.glow.reach
+      and grid.shines_on(lamp, grid.lamp_of(at))
+      and needs[at] > grid.full_light(ring - 1, at)
   }
 }

@@ -79,6 +79,21 @@ test "every need that the lamps can meet is met" (seed: u32) {
   }
 }
 
+test "every lamp that's raised for one spot casts some light on its zone" (seed: u32) {
+  var rng = random.new(seed)
+  grid = generate.any_grid(edit rng)
+  var needs = grid.dark_map()
+  spot = rng.below(needs.size)
+  needs[spot] = u32(rng.below(255 * 4096))
+
+  (zone, width) = (grid.glow.samples_per_zone, grid.map_width())
+  spot_zone = spot / width / zone * grid.columns + spot % width / zone
+  for lamp, level in wanted(grid, needs) {
+    expect level == 0
+      or plain.zones_shone_on(grid.columns, grid.rows, grid.glow, lamp).has(spot_zone)
+  }
+}
+
 test "the choice agrees with working out one lamp at a time" (seed: u32) {
   var rng = random.new(seed)
   grid = generate.any_grid(edit rng)

@@ -165,7 +165,16 @@ pub spec fn Glow.sample(self, x: Int, y: Int, row: Int, column: Int) -> Int {
   if is_inside and 0 <= at < @values.size { @values[at] } else { 0 }
 }
 
-// That sample, added up over the first zones of a row.
+// Whether one of the table's zones has any light in it.
+pub spec fn Glow.has_light(self, row: Int, column: Int) -> Bool {
+  opaque
+
+  any y in 0..@samples_per_zone {
+    any x in 0..@samples_per_zone { @sample(x, y, row, column) > 0 }
+  }
+}
+
+// A sample, added up over the first zones of a row.
 pub spec fn Glow.row_total(self, x: Int, y: Int, row: Int, columns: Int) -> Int {
   claim result >= 0
 

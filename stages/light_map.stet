@@ -193,6 +193,14 @@ pub spec fn Grid.distance(self, lamp: Int, other: Int) -> Int {
   max((lamp % @columns - other % @columns).abs(), (lamp / @columns - other / @columns).abs())
 }
 
+// Whether a lamp casts any light on the zone of another lamp, or on its own.
+pub spec fn Grid.shines_on(self, lamp: Int, zone: Int) -> Bool {
+  @glow.has_light(
+    row: zone / @columns - lamp / @columns + @glow.reach,
+    column: zone % @columns - lamp % @columns + @glow.reach,
+  )
+}
+
 // The light that each level of a lamp casts on a sample, or 0 if it's farther than `reach`.
 pub spec fn Grid.cast(self, lamp: Int, reach: Int, at: Int) -> Int {
   opaque

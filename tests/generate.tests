@@ -12,7 +12,8 @@ pub fn any_byte(edit rng: Rng) -> u8 {
   }
 }
 
-// A bell, or a lopsided table with holes in it. Its lamps add up to less than four times white.
+// A bell, or a lopsided table with holes in it, which may be whole zones. Its lamps add up to less
+// than four times white.
 pub fn any_glow(edit rng: Rng) -> Glow {
   samples_per_zone = 1 + rng.below(4)
   if rng.below(2) == 0 {
@@ -21,7 +22,11 @@ pub fn any_glow(edit rng: Rng) -> Glow {
 
   reach = rng.below(3)
   zones = (2 * reach + 1).pow(2)
-  values = List.filled_by(zones * samples_per_zone.pow(2), _ => {
+  (side, darkness) = ((2 * reach + 1) * samples_per_zone, rng.below(3))
+  is_dark = List.filled_by(zones, _ => rng.below(3) < darkness)
+  values = List.filled_by(side * side, at => {
+    zone = at / side / samples_per_zone * (2 * reach + 1) + at % side / samples_per_zone
+    if is_dark[zone] { return u16(0) }
     u16(Int(any_byte(edit rng)) * (4 * white - 1) / zones / 255)
   })
 

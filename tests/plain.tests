@@ -27,12 +27,13 @@ pub fn wanted_levels(columns: Int, rows: Int, glow: Glow, needs: [Int]) -> List<
     left = levels.map(level => 255 - level)
     room = if step == 0 { full } else { light_map(columns, rows, cropped(glow, ring), left) }
     for lamp, edit level in levels {
+      shone_on = zones_shone_on(columns, rows, glow, lamp)
       var lift = 0
       for at, need in needs {
         x = at % (columns * glow.samples_per_zone) / glow.samples_per_zone
         y = at / (columns * glow.samples_per_zone) / glow.samples_per_zone
         is_near = (x - lamp % columns).abs() <= ring and (y - lamp / columns).abs() <= ring
-        if is_near and room[at] > 0 {
+        if is_near and shone_on.has(y * columns + x) and room[at] > 0 {
           lift = max(lift, min((256 * (need - light[at])).ceil_div(room[at]), 256))
         }
       }
@@ -42,6 +43,20 @@ pub fn wanted_levels(columns: Int, rows: Int, glow: Glow, needs: [Int]) -> List<
   }
 
   levels
+}
+
+// The zones that get some light when just this lamp is on.
+pub fn zones_shone_on(columns: Int, rows: Int, glow: Glow, lamp: Int) -> Set<Int> {
+  zone = glow.samples_per_zone
+  side = (2 * glow.reach + 1) * zone
+  var zones = Set<Int>()
+  for at, value in glow.values {
+    x = lamp % columns - glow.reach + at % side / zone
+    y = lamp / columns - glow.reach + at / side / zone
+    if value > 0 and 0 <= x < columns and 0 <= y < rows { zones.add(y * columns + x) }
+  }
+
+  zones
 }
 
 // The middle of a glow's table, as far as `reach` zones from its lamp.
