@@ -8,10 +8,6 @@
   steps are too coarse to hit every code, so it's rounded up, by at most three codes, and isn't
   counted for that. The leak is rounded to a whole code too, so under the strongest light, a halo of
   up to two codes can go uncounted.
-- **Should a ring's lamps be raised by how much they help?** We raise them all by the same share,
-  even one that casts no light on the spot. With a glow that only spreads up and down, a white pixel
-  turns on nine lamps where three would do, and under a budget of three lamps it shows as gray
-  (code 155). Weighing the lamps would save power and halo for such glows, but slow each frame.
 - **Is white near an edge worth its power?** Where the lamps can't reach it, we light it as brightly
   as they can, which with a wide glow takes many of them. The alternative is a ceiling on every code
   there, which would darken the edges.
@@ -28,12 +24,14 @@
 5. A pixel that isn't counted looks as it was meant to, however uneven the light behind it.
 6. A still picture doesn't make the lamps pump: they settle, and stay there.
 7. A frame that's refused changes nothing.
-8. A lamp is only raised for a spot that the nearer lamps couldn't light.
+8. A lamp is only raised for a spot that the nearer lamps couldn't light, and never for a zone over
+   which its glow's table is all zeros, even its own.
 9. No input makes the package panic, or its sums wrap.
 
 ## Other rules
 - Lamps start at 0, and a lamp's light and power are both in proportion to its level.
-- A highlight is lit by its own zone's lamp first, and then by rings of lamps around it. The levels
+- A highlight is lit by its own zone's lamp first, and then by rings of lamps around it. The lamps of
+  a ring that shine on the zone are raised by equal shares, however little they help. So the levels
   are enough, but not always the least that would do.
 - A spot that all the lamps together couldn't light is lit for the brightest code that they could
   show there, and takes the same lamps and power as that code would. No sample is given extra light

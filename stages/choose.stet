@@ -3,6 +3,7 @@
 // Each lamp starts at the level that would light its zone if every other lamp matched it. A zone
 // that's still short then raises its own lamp, then the ring of lamps around it, and so on outward,
 // so that extra light, and the halo that comes with it, stays as close to a highlight as it can.
+// A lamp that casts no light on a zone is never raised for it, even if the zone is its own.
 // All zones take each step together, so the result doesn't depend on the order of the lamps.
 part proofs/choose
 
@@ -46,8 +47,9 @@ pub fn Chooser.wanted_levels(edit self, grid: Grid, needs: [u32]) -> List<u8> {
   var levels = List.filled(grid.lamp_count(), u8(0))
   proof light_map.lamps_off_give_no_light(grid, levels, grid.glow.reach)
   maps = Shortfall { needs, light: @light, room: @full }
-  guesses = zone_lifts(grid, maps)
-  proof guesses_are_called_for(grid, maps, guesses)
+  lifts = zone_lifts(grid, maps)
+  guesses = spread(grid, lifts, 0)
+  proof guesses_are_called_for(grid, maps, lifts, guesses)
   @raise(grid, guesses, edit levels)
 
   for ring in 0..grid.glow.reach + 1 {
@@ -162,9 +164,9 @@ inline fn zone_lift(grid: Grid, maps: Shortfall, row: Size, column: Size) -> Lif
   lift
 }
 
-// Gives each lamp the largest lift that a zone within `ring` of it asks for.
+// Gives each lamp the largest lift that's asked for by a zone that it shines on, within `ring`.
 fn spread(grid: Grid, lifts: [Lift], ring: Size) -> List<Lift> {
-  require lifts.size == grid.lamp_count()
+  require lifts.size == grid.lamp_count(), ring <= grid.glow.reach
 
   claim is_spread(grid, lifts, ring, result, lifts.size)
 
@@ -177,11 +179,10 @@ fn spread(grid: Grid, lifts: [Lift], ring: Size) -> List<Lift> {
 }
 
 inline fn lift_around(grid: Grid, zone: Size, ring: Size, lift: Lift, edit lamps: [Lift]) {
-  require lamps.size == grid.lamp_count(), zone < lamps.size
+  require lamps.size == grid.lamp_count(), zone < lamps.size, ring <= grid.glow.reach
 
   claim every i in 0..lamps.size {
-    lamps[i]
-      == if grid.distance(i, zone) <= ring { max((old lamps)[i], lift) } else { (old lamps)[i] }
+    lamps[i] == if serves(grid, i, zone, ring) { max((old lamps)[i], lift) } else { (old lamps)[i] }
   }
 
   (column, row) = (zone % grid.columns, zone / grid.columns)
@@ -190,7 +191,7 @@ inline fn lift_around(grid: Grid, zone: Size, ring: Size, lift: Lift, edit lamps
     invariant every i in 0..lamps.size {
       is_done = i / grid.columns < y
       lamps[i]
-        == if is_done and grid.distance(i, zone) <= ring {
+        == if is_done and serves(grid, i, zone, ring) {
           max((old lamps)[i], lift)
         } else {
           (old lamps)[i]
@@ -199,7 +200,7 @@ inline fn lift_around(grid: Grid, zone: Size, ring: Size, lift: Lift, edit lamps
 
     for x in max(column - ring, 0)..min(column + ring + 1, grid.columns) {
       edit lamp = lamps[y * grid.columns + x]
-      lamp = max(lamp, lift)
+      if grid.casts_light(row - y, column - x) { lamp = max(lamp, lift) }
     }
   }
 }

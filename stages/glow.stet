@@ -130,6 +130,31 @@ fn Glow.overlap_at(self, x: Size, y: Size) -> Int {
   total
 }
 
+// Whether each of the table's zones has any light in it, row by row.
+pub fn Glow.lit_zones(self) -> List<Bool> {
+  claim @has_lit_zones(result)
+
+  zones = 2 * @reach + 1
+  List.filled_by(zones * zones, at => @is_lit(at / zones, at % zones))
+}
+
+fn Glow.is_lit(self, row: Size, column: Size) -> Bool {
+  require row <= 2 * @reach, column <= 2 * @reach
+
+  claim result == @has_light(row, column)
+
+  zone = @samples_per_zone
+  for y in 0..zone {
+    for x in 0..zone {
+      value = @values[(row * zone + y) * @side() + column * zone + x]
+      prove value == @sample(x, y, row, column)
+      if value > 0 { return true }
+    }
+  }
+
+  false
+}
+
 // The number of items in a grid, or none if no list could hold that many.
 pub fn area(width: Int, height: Int) -> Size? {
   claim (result is not none) == (0 <= width * height <= 1 << 48)
@@ -172,6 +197,12 @@ pub spec fn Glow.has_light(self, row: Int, column: Int) -> Bool {
   any y in 0..@samples_per_zone {
     any x in 0..@samples_per_zone { @sample(x, y, row, column) > 0 }
   }
+}
+
+pub spec fn Glow.has_lit_zones(self, lit: [Bool]) -> Bool {
+  zones = 2 * @reach + 1
+  lit.size == zones * zones
+    and every at, is_lit in lit { is_lit == @has_light(at / zones, at % zones) }
 }
 
 // A sample, added up over the first zones of a row.

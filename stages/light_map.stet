@@ -14,14 +14,18 @@ pub type Grid {
   pub readonly glow: Glow,
   // The most that a sample of the map can hold.
   pub readonly most_light: u32,
+  // Whether each zone of the glow's table has any light in it.
+  lit_zones: List<Bool>,
 }
   where columns <= 1 << 48
     and rows <= 1 << 48
+    and lit_zones.size == (2 * glow.reach + 1) * (2 * glow.reach + 1)
     and columns * rows <= 1 << 48
     and columns * glow.samples_per_zone <= 1 << 48
     and rows * glow.samples_per_zone <= 1 << 48
     and columns * glow.samples_per_zone * (rows * glow.samples_per_zone) <= 1 << 48
   claim @glow.overlaps_at_most(@most_light / 255)
+  claim @glow.has_lit_zones(@lit_zones)
 
 pub type GridError = map_too_large | light_overflows
 
@@ -33,7 +37,7 @@ pub fn Grid.new(columns: Positive, rows: Positive, take glow: Glow) -> Grid fail
   lamps = area(columns, rows) else fail :map_too_large
   if area(lamps, glow.samples_per_zone * glow.samples_per_zone) is none { fail :map_too_large }
   most_light = u32.of(glow.overlap())?.checked_mul(255) else fail :light_overflows
-  Grid { columns, rows, glow, most_light }
+  Grid { columns, rows, lit_zones: glow.lit_zones(), glow, most_light }
 }
 
 pub fn Grid.lamp_count(self) -> Size { @columns * @rows }
@@ -43,6 +47,17 @@ pub fn Grid.map_width(self) -> Size { @columns * @glow.samples_per_zone }
 pub fn Grid.map_height(self) -> Size { @rows * @glow.samples_per_zone }
 
 pub fn Grid.sample_count(self) -> Size { @map_width() * @map_height() }
+
+// Whether a lamp casts any light on the zone that's this far below its own and to the right.
+pub inline fn Grid.casts_light(self, down: Int, right: Int) -> Bool {
+  require -@glow.reach <= down <= @glow.reach, -@glow.reach <= right <= @glow.reach
+
+  claim result == @glow.has_light(down + @glow.reach, right + @glow.reach)
+
+  (row, column, zones) = (down + @glow.reach, right + @glow.reach, 2 * @glow.reach + 1)
+  proof index_splits(row, column, zones)
+  @lit_zones[row * zones + column]
+}
 
 pub fn Grid.dark_map(self) -> List<u32> {
   claim result.size == @sample_count()

@@ -26,15 +26,20 @@ spec fn is_lift_for(grid: Grid, maps: Shortfall, zone: Int, lift: Int) -> Bool {
     and (lift == 0 or has_short_sample(grid, maps, zone))
 }
 
-// Each lamp has the largest lift of the zones before `end` that are within `ring` of it.
+// A lamp serves the zones within `ring` that it shines on.
+spec fn serves(grid: Grid, lamp: Int, zone: Int, ring: Int) -> Bool {
+  grid.distance(lamp, zone) <= ring and grid.shines_on(lamp, zone)
+}
+
+// Each lamp has the largest lift of the zones before `end` that it serves.
 spec fn is_spread(grid: Grid, lifts: [Lift], ring: Int, lamps: [Lift], end: Int) -> Bool {
   lamps.size == lifts.size
     and end <= lifts.size
     and (every lamp, lift in lamps {
-      every zone in 0..end { grid.distance(lamp, zone) > ring or lift >= lifts[zone] }
+      every zone in 0..end { not serves(grid, lamp, zone, ring) or lift >= lifts[zone] }
     })
     and every lamp, lift in lamps {
-      lift == 0 or any zone in 0..end { grid.distance(lamp, zone) <= ring and lift == lifts[zone] }
+      lift == 0 or any zone in 0..end { serves(grid, lamp, zone, ring) and lift == lifts[zone] }
     }
 }
 
@@ -84,20 +89,24 @@ spec fn has_done_ring(grid: Grid, needs: [u32], levels: [u8], ring: Int) -> Bool
   }) and every lamp, level in levels { level == 0 or is_called_for(grid, needs, lamp) }
 }
 
-// A first guess only lights the lamp of a zone that needs some light.
-proof fn guesses_are_called_for(grid: Grid, maps: Shortfall, guesses: [Lift]) {
-  require maps.needs.size == grid.sample_count()
-  require every zone, lift in guesses { is_lift_for(grid, maps, zone, lift) }
+// A first guess only lights a lamp that shines on its own zone, if that needs some light.
+proof fn guesses_are_called_for(grid: Grid, maps: Shortfall, lifts: [Lift], guesses: [Lift]) {
+  require maps.needs.size == grid.sample_count(), is_spread(grid, lifts, 0, guesses, lifts.size)
+  require every zone, lift in lifts { is_lift_for(grid, maps, zone, lift) }
 
   claim every at in 0..maps.needs.size { owed(grid, maps.needs, -1, at) == 0 }
 
   claim every lamp, lift in guesses { lift == 0 or is_called_for(grid, maps.needs, lamp) }
 
-  prove every at in 0..maps.needs.size {
-    if is_short(maps, at) { is_called_for(grid, maps.needs, grid.lamp_of(at)) }
+  prove every lamp in 0..guesses.size {
+    every at in 0..maps.needs.size {
+      if is_short(maps, at) and serves(grid, lamp, grid.lamp_of(at), 0) {
+        is_called_for(grid, maps.needs, lamp)
+      }
+    }
   } by {
     light_map.no_lamps_give_no_light(grid, at)
-    prove grid.ring(grid.lamp_of(at), at) == 0
+    light_map.sample_is_in_zone(grid, at)
   }
 }
 
@@ -144,7 +153,7 @@ proof fn ring_is_done(step: Step, after: [u8]) {
 
   prove every lamp in 0..after.size {
     every at in 0..needs.size {
-      if is_short(step.maps, at) and grid.distance(lamp, grid.lamp_of(at)) <= step.ring {
+      if is_short(step.maps, at) and serves(grid, lamp, grid.lamp_of(at), step.ring) {
         is_called_for(grid, needs, lamp)
       }
     }
@@ -153,8 +162,8 @@ proof fn ring_is_done(step: Step, after: [u8]) {
   }
 }
 
-// Each lamp in the ring rises by at least the zone's lift, so the light rises by that share of the
-// room.
+// Each lamp in the ring that shines on the zone rises by at least the zone's lift, so the light
+// rises by that share of the room.
 proof fn sample_gets_its_due(step: Step, after: [u8], at: Int) {
   require step.leads_to(after), 0 <= at < step.maps.needs.size
 
@@ -171,9 +180,11 @@ proof fn sample_gets_its_due(step: Step, after: [u8], at: Int) {
       and step.lamp_lifts[lamp] * step.left[lamp] <= whole_lift * rises[lamp]
   }
 
-  // Spreading gave each lamp in the ring at least this zone's lift.
+  // Spreading gave at least this zone's lift to each lamp in the ring that lights this sample.
   prove every lamp in 0..after.size {
-    grid.ring(lamp, at) > step.ring or lift * step.left[lamp] <= whole_lift * rises[lamp]
+    grid.cast(lamp, step.ring, at) == 0 or lift * step.left[lamp] <= whole_lift * rises[lamp]
+  } by {
+    light_map.cast_shines_on_zone(grid, lamp, step.ring, at)
   }
 
   light_map.light_keeps_order(grid, step.left, lift, step.ring, rises, whole_lift, reach, at)
@@ -188,7 +199,7 @@ proof fn short_sample_calls_for(step: Step, after: [u8], lamp: Int, at: Int) {
   spec grid = step.grid
 
   require step.leads_to(after), is_short(step.maps, at)
-  require grid.distance(lamp, grid.lamp_of(at)) <= step.ring
+  require serves(grid, lamp, grid.lamp_of(at), step.ring)
 
   claim is_called_for(grid, step.maps.needs, lamp)
 

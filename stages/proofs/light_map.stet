@@ -217,7 +217,17 @@ pub proof fn sample_is_in_zone(grid: Grid, at: Int) {
   claim grid.lamp_of(at) % grid.columns == grid.zone_column(at)
 }
 
-// If each lamp within `near` of a sample is in some proportion to its other level, so is the light.
+// A lamp that casts light on a sample shines on its zone.
+pub proof fn cast_shines_on_zone(grid: Grid, lamp: Int, reach: Int, at: Int) {
+  require 0 <= at < grid.sample_count()
+
+  claim grid.cast(lamp, reach, at) == 0 or grid.shines_on(lamp, grid.lamp_of(at))
+
+  sample_is_in_zone(grid, at)
+}
+
+// If each lamp that lights a sample from within `near` is in some proportion to its other level, so
+// is the light.
 pub proof fn light_keeps_order(
   grid: Grid,
   less: [u8],
@@ -234,7 +244,7 @@ pub proof fn light_keeps_order(
     0 <= other_scale,
     near <= far
   require every lamp in 0..less.size {
-    grid.ring(lamp, at) > near or scale * less[lamp] <= other_scale * more[lamp]
+    grid.cast(lamp, near, at) == 0 or scale * less[lamp] <= other_scale * more[lamp]
   }
 
   claim scale * grid.light(less, near, at) <= other_scale * grid.light(more, far, at)
