@@ -206,6 +206,30 @@ test "a panel that makes no sense is refused" {
   expect Dimmer.new(pair, Glow.new(1, 8, [65_535; 289])) fails :glow_too_strong
 }
 
+// A panel of one row of pixels and lamps, or of one column.
+fn strip(pixels: Int, lamps: Int, is_upright: Bool) -> Panel {
+  if is_upright {
+    return Panel { width: 1, height: pixels, columns: 1, rows: lamps }
+  }
+
+  Panel { width: pixels, height: 1, columns: lamps, rows: 1 }
+}
+
+test "a panel may be 65,536 pixels and 8,192 samples across, and no more" {
+  (lamp, is_upright) = (Glow.bell(0.6, 2.0), each(false, true))
+  expect Dimmer.new(strip(65_536, 1024, is_upright), lamp).pixel_count() == 65_536
+  expect Dimmer.new(strip(65_537, 1024, is_upright), lamp) fails :too_large
+  expect Dimmer.new(strip(65_536, 1025, is_upright), lamp) fails :too_large
+  expect Dimmer.new(strip(4_294_967_295, 1024, is_upright), lamp) fails :too_large
+  expect Dimmer.new(Panel { ..pair, columns: 65_535, rows: 65_535 }, lamp) fails :too_large
+}
+
+test "a glow's table may be 8,192 samples across, and no more" {
+  expect Glow.new(8192, 0, []) fails :wrong_size(67_108_864)
+  expect Glow.new(8193, 0, []) fails :too_large
+  expect Glow.bell(0.6, 2.0, 100_000) fails :too_large
+}
+
 fn any_panel(edit rng: Rng) -> Panel {
   Panel {
     width: 1 + rng.below(50),
