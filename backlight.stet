@@ -107,10 +107,17 @@ pub fn Dimmer.new(panel: Panel, take lamp: Glow) -> Dimmer fails PanelError {
 
   claim if succeeds { result.has_lamps(panel.columns, panel.rows, old lamp) }
 
-  // No screen is too large until it's over 16 million pixels or samples across.
-  claim if fails :too_large {
-    max(panel.width, panel.height) > 1 << 24
-      or max(panel.columns, panel.rows) * (old lamp).samples_per_zone > 1 << 24
+  // A panel is too large just if it's over these limits, and is then refused before any of its maps
+  // or tables are made.
+  spec is_too_large = max(panel.width, panel.height) > 65_536
+    or max(panel.columns, panel.rows) * (old lamp).samples_per_zone > 8192
+
+  claim if fails :too_large { is_too_large }
+  claim if is_too_large {
+    (fails :too_large or fails :empty or fails :bad_gamma or fails :bad_contrast)
+      and Sampling.new never called
+      and Chooser.new never called
+      and Grid.dark_map never called
   }
 
   if min(panel.width, panel.height) < 1 or min(panel.columns, panel.rows) < 1 { fail :empty }

@@ -50,10 +50,8 @@ pub fn Glow.new(samples_per_zone: Int, reach: Int, values: [u16]) -> Glow fails 
   spec length = (2 * reach + 1) * samples_per_zone
 
   claim succeeds
-    == (samples_per_zone >= 1
-      and reach >= 0
-      and length <= 1 << 23
-      and values.size == length * length)
+    == (samples_per_zone >= 1 and reach >= 0 and length <= 8192 and values.size == length * length)
+  claim (fails :too_large) == (samples_per_zone >= 1 and reach >= 0 and length > 8192)
   claim if succeeds {
     result.samples_per_zone == samples_per_zone
       and result.reach == reach
@@ -70,6 +68,8 @@ pub fn Glow.new(samples_per_zone: Int, reach: Int, values: [u16]) -> Glow fails 
 // average. A corner gets less than half of that, since light that passes the edge is lost.
 // A bell is refused if it's so wide or faint that rounding would cut off its tails.
 pub fn Glow.bell(spread: F64, strength: F64, samples_per_zone: Int = 8) -> Glow fails GlowError {
+  claim if succeeds { result.side() <= 8192 }
+
   if not (spread > 0.0 and strength > 0.0) { fail :bad_bell }
 
   // The table's edge is then at least three deviations from the lamp.
