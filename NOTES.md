@@ -26,7 +26,8 @@
 7. A frame that's refused changes nothing.
 8. A lamp is only raised for a spot that the nearer lamps couldn't light, and never for a zone over
    which its glow's table is all zeros, even its own.
-9. No input makes the package panic, or its sums wrap.
+9. No input makes the package panic, or its sums wrap. A panel or a glow that's over README.md's
+   size limits is refused before its memory is taken.
 
 ## Other rules
 - Lamps start at 0, and a lamp's light and power are both in proportion to its level.
@@ -49,3 +50,5 @@
 - Between the light map's samples, the gamma-encoded light is interpolated linearly.
 - A glow is refused if a full grid of its lamps, however large, would make a code look four times as
   high (21 times white's light at gamma 2.2), or give over 4,112 times white's light.
+- A panel that's too large, and is also empty or has a bad gamma or contrast, gets that other error.
+  So does a bell that's too large, if its spread or strength isn't positive.

@@ -17,7 +17,7 @@ import ./stages/glow
 import ./stages/light_map { Grid }
 import ./stages/pixels
 import ./stages/power
-import ./stages/sampling { Sampling }
+import ./stages/sampling { Sampling, max_pixels }
 
 pub type Glow = glow.Glow
 pub type GlowError = glow.GlowError
@@ -45,7 +45,7 @@ PanelError is Shown {
   fn text(self) -> Text {
     match self {
       :empty => "a panel needs at least one pixel and one lamp"
-      :too_large => "the panel is too large to address"
+      :too_large => "the panel is over {max_pixels} pixels or {glow.max_side} samples across"
       :bad_gamma => "gamma must be finite and at least 1"
       :bad_contrast => "contrast must be at least 1"
       :glow_too_strong => "the lamps together give more light than pixels can be corrected for"
@@ -123,6 +123,7 @@ pub fn Dimmer.new(panel: Panel, take lamp: Glow) -> Dimmer fails PanelError {
   if min(panel.width, panel.height) < 1 or min(panel.columns, panel.rows) < 1 { fail :empty }
   gamma = Gamma.of(panel.gamma) else fail :bad_gamma
   if not (panel.contrast >= 1.0) { fail :bad_contrast }
+  if max(panel.width, panel.height) > max_pixels { fail :too_large }
 
   grid = Grid.new(panel.columns, panel.rows, lamp) catch e {
     fail match e {
@@ -133,7 +134,6 @@ pub fn Dimmer.new(panel: Panel, take lamp: Glow) -> Dimmer fails PanelError {
 
   tone = Curve.new(gamma, grid.most_light) else fail :glow_too_strong
   screen = Sampling.new(panel.width, panel.height, grid.map_width(), grid.map_height())
-    else fail :too_large
 
   levels = List.filled(grid.lamp_count(), u8(0))
   proof light_map.lamps_off_give_no_light(grid, levels, grid.glow.reach)

@@ -5,8 +5,8 @@ pub const white = 4096
 
 pub type Positive = Int where it >= 1
 
-// A table this wide takes 128 TiB, which is all that a process can address.
-const max_side = 1 << 23
+// The most samples across a table or a light map. A table this wide takes 128 MiB.
+pub const max_side = 8192
 
 // Under a lower peak, a bell loses 1% or more of its light in tails that round to zero.
 const least_bell_peak = 40.0
@@ -38,7 +38,7 @@ GlowError is Shown {
       :no_samples => "a zone needs at least one sample"
       :negative_reach => "a glow's reach can't be negative"
       :wrong_size(needed) => "the glow's table needs {needed} values"
-      :too_large => "the glow's table is too large to address"
+      :too_large => "the glow's table is over {max_side} samples across"
       :bad_bell => "a bell needs a positive spread and strength, and a peak under 16 times white"
       :too_faint => "the bell is too wide or too faint for a table's whole numbers"
     }
@@ -68,8 +68,6 @@ pub fn Glow.new(samples_per_zone: Int, reach: Int, values: [u16]) -> Glow fails 
 // average. A corner gets less than half of that, since light that passes the edge is lost.
 // A bell is refused if it's so wide or faint that rounding would cut off its tails.
 pub fn Glow.bell(spread: F64, strength: F64, samples_per_zone: Int = 8) -> Glow fails GlowError {
-  claim if succeeds { result.side() <= 8192 }
-
   if not (spread > 0.0 and strength > 0.0) { fail :bad_bell }
 
   // The table's edge is then at least three deviations from the lamp.
@@ -83,7 +81,6 @@ pub fn Glow.bell(spread: F64, strength: F64, samples_per_zone: Int = 8) -> Glow 
   mean_overlap = profile.sum() / F64(samples_per_zone)
   scale = strength * F64(white) / (mean_overlap * mean_overlap)
 
-  // This comes before the table is made, since a very wide one may not fit in memory.
   peak = scale * profile[side / 2] * profile[side / 2]
   if side > 1 and peak < least_bell_peak { fail :too_faint }
 
@@ -153,15 +150,6 @@ fn Glow.is_lit(self, row: Size, column: Size) -> Bool {
   }
 
   false
-}
-
-// The number of items in a grid, or none if no list could hold that many.
-pub fn area(width: Int, height: Int) -> Size? {
-  claim (result is not none) == (0 <= width * height <= 1 << 48)
-  claim if result is some(count) { count == width * height and count <= 1 << 48 }
-
-  count = try width.checked_mul(height)
-  if 0 <= count <= 1 << 48 { count } else { none }
 }
 
 fn side_of(samples_per_zone: Int, reach: Int) -> Size fails GlowError {

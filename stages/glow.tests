@@ -7,9 +7,8 @@ test "a table has to cover whole zones around its lamp" {
   expect Glow.new(0, 1, []) fails :no_samples
   expect Glow.new(1, -1, [1]) fails :negative_reach
   expect Glow.new(each(1, Int.max_value()), each(1 << 30, Int.max_value()), []) fails :too_large
-  expect Glow.new(1 << 23, 0, []) fails :wrong_size(0x4000_0000_0000)
-  expect Glow.new((1 << 23) + 1, 0, []) fails :too_large
-  expect Glow.new(1, 1 << 22, []) fails :too_large
+  expect Glow.new(1, 4095, []) fails :wrong_size(8191 * 8191)
+  expect Glow.new(1, 4096, []) fails :too_large
 }
 
 test "overlap adds up the values that land on the same sample" {
@@ -70,11 +69,12 @@ test "a bell that no table can hold is refused" {
   expect Glow.bell(each(0.0, -1.0, 0.0 / 0.0, 1e-300), 1.0) fails :bad_bell
   expect Glow.bell(0.5, each(0.0, -1.0, 0.0 / 0.0, 100.0, F64.infinity())) fails :bad_bell
   expect Glow.bell(each(1e12, F64.infinity()), 1.0) fails :too_large
+  expect Glow.bell(each(1365.2, 1e5), 1.0, 1) fails :too_large
   expect Glow.bell(0.5, 1.0, 0) fails :no_samples
 }
 
 test "a bell that's too wide for a table's whole numbers is refused, and doesn't come out dark" {
-  expect Glow.bell(each(20.0, 40.0, 1e5), 1.0, 1) fails :too_faint
+  expect Glow.bell(each(20.0, 40.0, 1365.0), 1.0, 1) fails :too_faint
   expect Glow.bell(4.0, 1.0).reach == 12
   expect Glow.bell(4.1, 1.0) fails :too_faint
 

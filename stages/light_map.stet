@@ -5,7 +5,7 @@
 part proofs/light_map
 
 import parallel
-import ./glow { Glow, Positive, area }
+import ./glow { Glow, Positive, max_side }
 
 // A grid of lamps that all have the same glow. Levels and maps are stored row by row.
 pub type Grid {
@@ -17,13 +17,11 @@ pub type Grid {
   // Whether each zone of the glow's table has any light in it.
   lit_zones: List<Bool>,
 }
-  where columns <= 1 << 48
-    and rows <= 1 << 48
+  where columns <= max_side
+    and rows <= max_side
+    and columns * glow.samples_per_zone <= max_side
+    and rows * glow.samples_per_zone <= max_side
     and lit_zones.size == (2 * glow.reach + 1) * (2 * glow.reach + 1)
-    and columns * rows <= 1 << 48
-    and columns * glow.samples_per_zone <= 1 << 48
-    and rows * glow.samples_per_zone <= 1 << 48
-    and columns * glow.samples_per_zone * (rows * glow.samples_per_zone) <= 1 << 48
   claim @glow.overlaps_at_most(@most_light / 255)
   claim @glow.has_lit_zones(@lit_zones)
 
@@ -34,8 +32,7 @@ pub fn Grid.new(columns: Positive, rows: Positive, take glow: Glow) -> Grid fail
     result.columns == columns and result.rows == rows and identical(result.glow, glow)
   }
 
-  lamps = area(columns, rows) else fail :map_too_large
-  if area(lamps, glow.samples_per_zone * glow.samples_per_zone) is none { fail :map_too_large }
+  if max(columns, rows) > max_side / glow.samples_per_zone { fail :map_too_large }
   most_light = u32.of(glow.overlap())?.checked_mul(255) else fail :light_overflows
   Grid { columns, rows, lit_zones: glow.lit_zones(), glow, most_light }
 }

@@ -19,6 +19,8 @@ test "a grid whose light or size wouldn't fit is refused" {
   expect Grid.new(1, 1, Glow.new(1, 7, [65_535; 225])).most_light == 255 * 225 * 65_535
   expect Grid.new(1, 1, Glow.new(1, 8, [65_535; 289])) fails :light_overflows
   expect Grid.new(1 << 40, 1 << 40, Glow.new(1, 0, [1])) fails :map_too_large
+  expect Grid.new(2730, 2730, Glow.new(3, 0, [1; 9])).map_width() == 8190
+  expect Grid.new(1, 2731, Glow.new(3, 0, [1; 9])) fails :map_too_large
 }
 
 test "the map is the sum of every lamp's glow" (seed: u32) {

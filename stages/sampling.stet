@@ -6,8 +6,11 @@ part proofs/sampling
 
 import parallel
 import ./curve { Curve }
-import ./glow { Positive, area }
+import ./glow { Positive, max_side }
 import ./pixels { Gain, Misses, dim_count, halo_count, is_corrected }
+
+// The most pixels across a screen.
+pub const max_pixels = 65_536
 
 // A pixel's place between two samples. The second one's weight is in 256ths.
 data Tap { first: u32, second: u32, weight: u8 }
@@ -39,23 +42,17 @@ pub type Sampling {
 // Each parallel pass corrects this many rows of pixels.
 const band_height = 16
 
-// Returns none if the screen or the map is too large to address.
 pub fn Sampling.new(
   width: Positive,
   height: Positive,
   map_width: Positive,
   map_height: Positive,
-) -> Sampling? {
-  claim if result is some(sampling) {
-    sampling.pixel_count() == width * height and sampling.sample_count() == map_width * map_height
-  }
+) -> Sampling {
+  require max(width, height) <= max_pixels, max(map_width, map_height) <= max_side
 
-  claim result is not none or max(max(width, height), max(map_width, map_height)) > 1 << 24
+  claim result.pixel_count() == width * height and result.sample_count() == map_width * map_height
 
-  if area(width, height) is none or max(map_width, map_height) > u32.max_value() { return none }
-  if area(map_width, map_height) is none { return none }
-  if area(width, map_width) is none or area(height, map_height) is none { return none }
-  stretched = List.filled(try area(width, map_height), Gain(0))
+  stretched = List.filled(width * map_height, Gain(0))
   Sampling { across: Axis.new(width, map_width), down: Axis.new(height, map_height), stretched }
 }
 

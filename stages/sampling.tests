@@ -10,7 +10,6 @@ fn test_curve() -> Curve {
 
 fn sampling_of(sizes: Sizes) -> Sampling {
   Sampling.new(sizes.width, sizes.height, sizes.map_width, sizes.map_height)
-    else panic("the screen is too large")
 }
 
 // The map may have more samples than the screen has pixels.
@@ -36,9 +35,6 @@ test "with a sample for each pixel, a pixel needs light from its own alone" {
   sampling.find_needs([0, 0xff00, 0, 0, 0, 0xff00_0000], test_curve(), edit needs)
   expect needs == [0, test_curve().need(255), 0, 0, 0, 0]
 }
-
-expect Sampling.new(1 << 40, 1 << 40, 1, 1) is none
-expect Sampling.new(1, 1, 1 << 32, 1) is none
 
 test "a sample needs what the brightest pixel that depends on it does" (seed: u32) {
   var rng = random.new(seed)
