@@ -4,18 +4,25 @@ import random
 
 data Broken { rule: Text }
 
-// Neither side is a multiple of the lamps, of a block or of a band.
-const panel = Panel { width: 3841, height: 2161, columns: 48, rows: 27, contrast: F64.infinity() }
-
 fn main() {
+  // Neither side is a multiple of the lamps, of a block or of a band.
+  check_clip(Panel { width: 3841, height: 2161, columns: 48, rows: 27, contrast: F64.infinity() })
+
+  // These are as wide and as high as a panel and its light map may be.
+  check_clip(Panel { width: 65_536, height: 64, columns: 1024, rows: 2, contrast: F64.infinity() })
+  check_clip(Panel { width: 64, height: 65_536, columns: 2, rows: 1024, contrast: F64.infinity() })
+}
+
+fn check_clip(panel: Panel) {
   var dimmer = Dimmer.new(panel, Glow.bell(1.0, 2.0))
   var unfaded = copy dimmer
   var output = Output {}, rng = random.new(1)
-  for budget in [255 * 48 * 27, 40_000, 40_000] {
+  for budget in [255 * panel.columns * panel.rows, 40_000, 40_000] {
     // Noise, in patches of different brightness.
     shifts = List.filled_by(100, _ => rng.below(6))
     frame = List.filled_by(dimmer.pixel_count(), at => {
-      shift = shifts[at / panel.width / 220 * 10 + at % panel.width / 390]
+      shift =
+        shifts[at / panel.width * 10 / panel.height * 10 + at % panel.width * 10 / panel.width]
       u32(rng.below(1 << 24) & ((255 >> shift) * 0x010101))
     })
 
