@@ -1,16 +1,7 @@
 # Notes
 
 ## Open questions
-- **Is a pixel that can't get dark enough one that "can't reach its intended brightness"?** We count
-  those too, but apart from the ones that can't get bright enough.
-- **How close is "looks as it was meant to"?** A pixel is counted by its brightest channel alone, so
-  pure red whose green and blue leak isn't counted. And under more than white's light, a pixel's
-  steps are too coarse to hit every code, so it's rounded up, by at most three codes, and isn't
-  counted for that. The leak is rounded to a whole code too, so under the strongest light, a halo of
-  up to two codes can go uncounted.
-- **Is white near an edge worth its power?** Where the lamps can't reach it, we light it as brightly
-  as they can, which with a wide glow takes many of them. The alternative is a ceiling on every code
-  there, which would darken the edges.
+None.
 
 ## Rules that must always hold
 1. The lamp levels never add up to more than the power budget.
@@ -20,8 +11,10 @@
    The levels then add up to exactly the budget, and no lamp rises.
 3. When the budget has room, a lamp brightens at once to what the picture needs. A spot that's too
    bright for the lamps still looks as bright as they can make it.
-4. Every pixel that can't reach its intended brightness is counted, and no other is.
-5. A pixel that isn't counted looks as it was meant to, however uneven the light behind it.
+4. Every pixel whose brightest channel can't reach its intended brightness is counted, and no other
+   is. Those that can't get dark enough are counted apart from those that can't get bright enough.
+5. A pixel that isn't counted looks as it was meant to, however uneven the light behind it, apart
+   from the leak and the rounding that are described below.
 6. A still picture doesn't make the lamps pump: they settle, and stay there.
 7. A frame that's refused changes nothing.
 8. A lamp is only raised for a spot that the nearer lamps couldn't light, and never for a zone over
@@ -35,14 +28,19 @@
   a ring that shine on the zone are raised by equal shares, however little they help. So the levels
   are enough, but not always the least that would do.
 - A spot that all the lamps together couldn't light is lit for the brightest code that they could
-  show there, and takes the same lamps and power as that code would. No sample is given extra light
-  to make up for a weak one beside it, so a pixel between the two may be counted as too dim.
+  show there, and takes the same lamps and power as that code would. So white near an edge gets its
+  power, even if that takes many lamps. No sample is given extra light to make up for a weak one
+  beside it, so a pixel between the two may be counted as too dim.
 - Each lamp first gets the lesser of its last level and its settled level. The rest of the power
   goes to fading light that the picture still wants, then to the rest of the fade, and last to
   brightening. So when it's short, a new highlight waits for the fading lamps.
 - Wherever the power runs out, it caps the brightest lamps and spares the dim ones. Power that's
   left over from an even cap goes, one level each, to the first lamps in row order.
 - A pixel's brightness is its brightest channel's. One that's too dim opens fully and keeps its hue.
+- Leak in a pixel's other channels isn't counted, so pure red whose green and blue leak isn't.
+- Rounding isn't counted either. Under more than white's light, a pixel's steps are too coarse to
+  hit every code, so it's rounded up, by at most three codes. The leak is rounded to a whole code
+  too, so under the strongest light, a halo of up to two codes can go uncounted.
 - A pixel can't pass less than 1 / contrast of its light, rounded to a whole code. The view stops at
   white.
 - Gamma is a pure power law, of at least 1. It has no linear toe, as sRGB's does.
