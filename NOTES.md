@@ -24,9 +24,9 @@ None.
 
 ## Other rules
 - Lamps start at 0, and a lamp's light and power are both in proportion to its level.
-- A highlight is lit by its own zone's lamp first, and then by rings of lamps around it. The lamps of
-  a ring that shine on the zone are raised by equal shares, however little they help. So the levels
-  are enough, but not always the least that would do.
+- A highlight is lit by its own zone's lamp first, and then by rings of lamps around it. The lamps
+  of a ring that shine on the zone are raised by equal shares, however little they help. So the
+  levels are enough, but not always the least that would do.
 - A spot that all the lamps together couldn't light is lit for the brightest code that they could
   show there, and takes the same lamps and power as that code would. So white near an edge gets its
   power, even if that takes many lamps. No sample is given extra light to make up for a weak one
