@@ -52,7 +52,6 @@ pub inline fn Grid.casts_light(self, down: Int, right: Int) -> Bool {
   claim result == @glow.has_light(down + @glow.reach, right + @glow.reach)
 
   (row, column, zones) = (down + @glow.reach, right + @glow.reach, 2 * @glow.reach + 1)
-  proof index_splits(row, column, zones)
   @lit_zones[row * zones + column]
 }
 

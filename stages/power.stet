@@ -139,7 +139,6 @@ fn share(spans: [Span], budget: Size) -> List<u8> {
     invariant levels.size == i
     invariant levels.sum() + total_at(spans[i..], cap) + spare == budget
     invariant spare == 0 or spare < total_at(spans[i..], too_high) - total_at(spans[i..], cap)
-    invariant every j in 0..i { spans[j].at(cap) <= levels[j] <= spans[j].at(too_high) }
     invariant every j in 0..i {
       levels[j] == spans[j].at(too_high)
         or (spare == 0 and every later in j..i { levels[later] == spans[later].at(cap) })

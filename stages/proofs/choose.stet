@@ -58,7 +58,6 @@ proof fn zone_has_rows(grid: Grid, row: Int, column: Int) {
     light_map.sample_is_in_zone(grid, at)
     index_splits(row, column, grid.columns)
     quotient_bound(at / width, zone, row + 1)
-    quotient_bound(at, width, row * zone)
   }
 }
 
@@ -74,7 +73,6 @@ proof fn zone_has_run(grid: Grid, row: Int, column: Int, y: Int) {
     (grid.lamp_of(at) == row * grid.columns + column)
       == (column * zone <= at - y * width < (column + 1) * zone)
   } by {
-    index_splits(y, at - y * width, width)
     index_splits(row, y - row * zone, zone)
     quotient_bound(at - y * width, zone, column)
   }

@@ -99,9 +99,7 @@ proof fn far_rows_add_nothing(grid: Grid, levels: [u8], reach: Int, row: Int) {
     prove grid.zone_row(at) == row
 
     // The lamps in the rows before the first are out of reach.
-    prove every lamp in 0..first * grid.columns { grid.ring(lamp, at) > reach } by {
-      quotient_bound(lamp, grid.columns, first)
-    }
+    prove every lamp in 0..first * grid.columns { grid.ring(lamp, at) > reach }
 
     far_lamps_add_nothing(grid, 0, first * grid.columns, levels, reach, at)
     far_lamps_add_nothing(grid, end * grid.columns, grid.lamp_count(), levels, reach, at)

@@ -14,6 +14,8 @@ proof fn even_share_is_settled(wanted: [u8], budget: Int, settled: [u8], levels:
 
   claim levels == settled
 
+  // Both shares are even, so if one lamp is above its settled level, none is below. The totals then
+  // leave no room for a difference either way.
   if any j in 0..levels.size { levels[j] > settled[j] } {
     sums_keep_order(settled, levels)
   } else {
