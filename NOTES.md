@@ -4,6 +4,9 @@
 None.
 
 ## Rules that must always hold
+Each frame is first *rolled* to its ceiling, which changes nothing at 255. Rules 2, 3, 5 and 8, and
+the other rules about lamps and pixels, are judged by the rolled frame.
+
 1. The lamp levels never add up to more than the power budget.
 2. A lamp is never dimmer than both its last level and its *settled level*, which is the level that
    it would get for this frame and budget with no fade limit. So a budget cut causes no flash.
@@ -11,16 +14,25 @@ None.
    The levels then add up to exactly the budget, and no lamp rises.
 3. When the budget has room, a lamp brightens at once to what the picture needs. A spot that's too
    bright for the lamps still looks as bright as they can make it.
-4. Every pixel whose brightest channel can't reach its intended brightness is counted, and no other
-   is. Those that can't get dark enough are counted apart from those that can't get bright enough.
+4. Every pixel whose brightest channel can't reach its brightness in the frame as it was given is
+   counted, and no other is. Those that can't get dark enough are counted apart from those that look
+   too dim, whether they were rolled or are short of light. Those that look darker than in the
+   rolled frame are also counted as clipped, and are fully open.
 5. A pixel that isn't counted looks as it was meant to, however uneven the light behind it, apart
    from the leak and the rounding that are described below.
-6. A still picture doesn't make the lamps pump: they settle, and stay there.
-7. A frame that's refused changes nothing.
+6. Under a still picture and steady limits, the ceiling and the lamps don't pump: they settle, and
+   stay there.
+7. A frame that's refused changes nothing, not even the ceiling.
 8. A lamp is only raised for a spot that the nearer lamps couldn't light, and never for a zone over
    which its glow's table is all zeros, even its own.
 9. No input makes the package panic, or its sums wrap. A panel or a glow that's over README.md's
    size limits is refused before its memory is taken.
+10. While the ceiling is above the lowest allowed, the levels that the rolled frame wants fit the
+    budget, so only fading or weak lamps can clip a pixel.
+11. Rolling never brightens a pixel, swaps the order of two brightnesses, or merges two that are
+    three or more codes apart.
+12. The ceiling is never under the lowest allowed, and rises by no more than the recovery in a
+    frame, unless it takes more to reach the lowest.
 
 ## Other rules
 - Lamps start at 0, and a lamp's light and power are both in proportion to its level.
@@ -30,13 +42,15 @@ None.
 - A spot that all the lamps together couldn't light is lit for the brightest code that they could
   show there, and takes the same lamps and power as that code would. So white near an edge gets its
   power, even if that takes many lamps. No sample is given extra light to make up for a weak one
-  beside it, so a pixel between the two may be counted as too dim.
+  beside it, so a pixel between the two may be clipped.
 - Each lamp first gets the lesser of its last level and its settled level. The rest of the power
   goes to fading light that the picture still wants, then to the rest of the fade, and last to
   brightening. So when it's short, a new highlight waits for the fading lamps.
 - Wherever the power runs out, it caps the brightest lamps and spares the dim ones. Power that's
   left over from an even cap goes, one level each, to the first lamps in row order.
-- A pixel's brightness is its brightest channel's. One that's too dim opens fully and keeps its hue.
+- A pixel's brightness is its brightest channel's. One that's clipped opens fully and keeps its hue.
+- A rolled pixel isn't too dim if leak or rounding brings it back up to the brightness that it was
+  given. Its other channels still follow the rolled frame.
 - Leak in a pixel's other channels isn't counted, so pure red whose green and blue leak isn't.
 - Rounding isn't counted either. Under more than white's light, a pixel's steps are too coarse to
   hit every code, so it's rounded up, by at most three codes. The leak is rounded to a whole code
