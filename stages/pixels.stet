@@ -176,7 +176,7 @@ inline fn divide(code: u32, reciprocal: u32) -> u32 {
   min((code *% reciprocal +% bias) >> fraction_bits, 255)
 }
 
-inline fn with_channels(pixel: u32, red: u32, green: u32, blue: u32) -> u32 {
+pub inline fn with_channels(pixel: u32, red: u32, green: u32, blue: u32) -> u32 {
   require red <= 255, green <= 255, blue <= 255
 
   claim channel(result, 0) == blue and channel(result, 1) == green and channel(result, 2) == red

@@ -74,6 +74,22 @@ pub fn channels(pixel: u32) -> List<Int> { [16, 8, 0].map(shift => Int(pixel >> 
 
 pub fn peak(pixel: u32) -> Int { channels(pixel).max() else 0 }
 
+// Lowers each pixel's brightness toward the ceiling, and its channels in proportion.
+pub fn rolled(frame: [u32], ceiling: Int) -> List<u32> {
+  frame.map(pixel => {
+    given = peak(pixel)
+    if given == 0 { return pixel }
+    kept = min(given, ceiling - (255 - given) / 3)
+    var result = pixel >> 24
+    for code in channels(pixel) {
+      is_half_or_more = 2 * (code * kept % given) >= given
+      result = result * 256 + u32(code * kept / given + Int(is_half_or_more))
+    }
+
+    result
+  })
+}
+
 // The code that a channel appears to have. A gain of 4096 leaves it as it is.
 pub fn seen(code: Int, gain: Int) -> Int { min((2 * code * gain + 4096) / 8192, 255) }
 

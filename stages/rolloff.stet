@@ -1,0 +1,115 @@
+// Squeezes a frame's highlights under a ceiling, and leaves its shadows alone.
+import ./pixels { brightness, channel }
+
+// The code that white is shown as. Under 85, the darkest codes would be rolled below black.
+pub type Ceiling = u8 where it >= 85
+
+// The brightness that a pixel of brightness `code` is rolled to.
+pub inline fn rolled_code(code: u8, ceiling: Ceiling) -> u8 {
+  claim result == rolled_brightness(code, ceiling)
+
+  min(code, ceiling - (255 - code) / 3)
+}
+
+const fraction_bits = 23
+
+// Rolls pixels to one ceiling.
+pub type Roll {
+  pub readonly ceiling: Ceiling,
+  // For each brightness, the share of it that's kept, rounded up.
+  shares: [u32; 256],
+}
+  claim every code in 0..256 { @shares[code] == share_of(code, @ceiling) }
+
+pub fn Roll.new(ceiling: Ceiling) -> Roll {
+  claim result.ceiling == ceiling
+
+  var shares = [u32(0); 256]
+  for code in 1..256 {
+    shares[code] = u32((Int(rolled_code(u8(code), ceiling)) << fraction_bits).ceil_div(code))
+  }
+
+  Roll { ceiling, shares }
+}
+
+simd fn Roll.roll_row(self, frame: [u32]) -> List<u32> {
+  claim result == rolled_frame(frame, @ceiling)
+
+  // As with reciprocals, the lookups get a loop of their own, so that the others can use vectors.
+  var row = frame.map(pixel => u32(pixels.peak_of(pixel)))
+  for edit item in row { item = @shares[item & 255] }
+  for x in 0..frame.size { row[x] = scaled_pixel(frame[x], row[x]) }
+  row
+}
+
+inline fn scaled_pixel(pixel: u32, share: u32) -> u32 {
+  proved require share <= 1 << fraction_bits
+
+  red = scaled((pixel >> 16) & 255, share)
+  green = scaled((pixel >> 8) & 255, share)
+  pixels.with_channels(pixel, red, green, scaled(pixel & 255, share))
+}
+
+inline fn scaled(code: u32, share: u32) -> u32 {
+  require code <= 255
+  proved require share <= 1 << fraction_bits
+
+  (code * share + (1 << (fraction_bits - 1))) >> fraction_bits
+}
+
+spec fn share_of(code: Int, ceiling: Ceiling) -> Int {
+  if code <= 0 {
+    0
+  } else {
+    (rolled_brightness(code, ceiling) * (1 << 23)).ceil_div(code)
+  }
+}
+
+pub spec fn rolled_brightness(code: Int, ceiling: Int) -> Int {
+  min(code, ceiling - (255 - code) / 3)
+}
+
+// A channel keeps its proportion to the pixel's brightness, to the nearest code with halves up.
+spec fn rolled_channel(code: Int, peak: Int, ceiling: Int) -> Int {
+  if peak <= 0 {
+    0
+  } else {
+    (2 * code * rolled_brightness(peak, ceiling) + peak) / (2 * peak)
+  }
+}
+
+pub spec fn rolled_pixel(pixel: u32, ceiling: Ceiling) -> u32 {
+  opaque
+
+  claim brightness(result) == rolled_brightness(brightness(pixel), ceiling)
+  claim channel(result, 3) == channel(pixel, 3)
+  claim every c in 0..3 {
+    channel(result, c) == rolled_channel(channel(pixel, c), brightness(pixel), ceiling)
+  }
+
+  claim if ceiling == 255 { result == pixel }
+
+  blue = rolled_channel(channel(pixel, 0), brightness(pixel), ceiling)
+  green = rolled_channel(channel(pixel, 1), brightness(pixel), ceiling)
+  red = rolled_channel(channel(pixel, 2), brightness(pixel), ceiling)
+  u32(channel(pixel, 3) * 0x100_0000 + red * 0x1_0000 + green * 0x100 + blue)
+}
+
+pub spec fn rolled_frame(frame: [u32], ceiling: Ceiling) -> List<u32> {
+  claim result.size == frame.size
+  claim every at in 0..frame.size { result[at] == rolled_pixel(frame[at], ceiling) }
+
+  frame.map(pixel => rolled_pixel(pixel, ceiling))
+}
+
+// Rolling never brightens a channel, swaps the order of two brightnesses, or merges two that are
+// three or more codes apart.
+pub proof fn rolling_does_no_harm(pixel: u32, other: u32, ceiling: Ceiling) {
+  spec rolled = rolled_pixel(pixel, ceiling)
+  spec gap = brightness(other) - brightness(pixel)
+  spec rolled_gap = brightness(rolled_pixel(other, ceiling)) - brightness(rolled)
+
+  claim every c in 0..3 { channel(rolled, c) <= channel(pixel, c) }
+  claim if gap >= 0 { rolled_gap >= 0 }
+  claim if gap >= 3 { rolled_gap > 0 }
+}
