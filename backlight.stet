@@ -206,7 +206,8 @@ pub fn Dimmer.show_into(edit self, frame: [u32], limits: Limits, edit output: Ou
   @grid.draw(@levels, @grid.glow.reach, edit @light)
   resize(edit output.corrected, frame.size)
   resize(edit output.view, frame.size)
-  misses = @sampling.correct(frame, @light, @curve, @leak, edit output.corrected, edit output.view)
+  misses =
+    @sampling.correct(frame, 255, @light, @curve, @leak, edit output.corrected, edit output.view)
 
   output.levels = @levels
   output.too_dim = misses.too_dim

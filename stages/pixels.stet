@@ -15,12 +15,18 @@ pub const gain_limit = 4 * unit_gain
 pub type Gain = u16 where it < gain_limit
 
 // The pixels that can't reach their intended brightness, which is that of their brightest channel.
-pub data Misses { too_dim: Size = 0, too_bright: Size = 0 }
+// Those that are short of light are clipped, and a roll-off can make others too dim as well.
+pub data Misses { too_dim: Size = 0, too_bright: Size = 0, clipped: Size = 0 }
 
 pub fn Misses.plus(self, other: Misses) -> Misses {
   proved require max(@too_dim + other.too_dim, @too_bright + other.too_bright) <= 1 << 56
+  proved require @clipped + other.clipped <= 1 << 56
 
-  Misses { too_dim: @too_dim + other.too_dim, too_bright: @too_bright + other.too_bright }
+  Misses {
+    too_dim: @too_dim + other.too_dim,
+    too_bright: @too_bright + other.too_bright,
+    clipped: @clipped + other.clipped,
+  }
 }
 
 const fraction_bits = 23
@@ -56,12 +62,12 @@ pub simd fn correct_row(
     is_corrected(frame[x], gains[x], leak, corrected[x], view[x])
   }
 
-  claim result.too_dim == dim_count(frame, gains, frame.size)
+  claim result.too_dim == dim_count(frame, gains, frame.size) and result.clipped == result.too_dim
   claim result.too_bright == halo_count(frame, gains, leak, frame.size)
 
   var misses = Misses {}, divisors = [Gain(0); block_size], factors = [u32(0); block_size]
   for start in 0..frame.size by block_size {
-    invariant misses.too_dim == dim_count(frame, gains, start)
+    invariant misses.too_dim == dim_count(frame, gains, start) and misses.clipped == misses.too_dim
     invariant misses.too_bright == halo_count(frame, gains, leak, start)
 
     size = min(frame.size - start, block_size)
@@ -87,7 +93,7 @@ inline fn find_divisors(frame: [u32], gains: [Gain], leak: u8, edit divisors: [G
   require gains.size == frame.size, frame.size <= divisors.size, frame.size <= block_size
 
   claim every x in 0..frame.size { divisors[x] == divisor_for(frame[x], gains[x]) }
-  claim result.too_dim == dim_count(frame, gains, frame.size)
+  claim result.too_dim == dim_count(frame, gains, frame.size) and result.clipped == result.too_dim
   claim result.too_bright == halo_count(frame, gains, leak, frame.size)
 
   var too_dim: u16 = 0, too_bright: u16 = 0
@@ -102,7 +108,7 @@ inline fn find_divisors(frame: [u32], gains: [Gain], leak: u8, edit divisors: [G
     divisors[x] = Gain(if is_dim { peak * (unit_gain / 256) } else { gain })
   }
 
-  Misses { too_dim, too_bright }
+  Misses { too_dim, too_bright, clipped: too_dim }
 }
 
 inline fn rewrite(

@@ -13,7 +13,7 @@ test "under half the gain, a pixel opens twice as far and looks the same" {
 }
 
 test "a pixel that's short of light keeps its hue, and is counted" {
-  expect correct(0xc86400, 2048) == (0xff8000, 0x804000, Misses { too_dim: 1 })
+  expect correct(0xc86400, 2048) == (0xff8000, 0x804000, Misses { too_dim: 1, clipped: 1 })
 }
 
 // The plain version divides as the code does, so this compares with the channels' true proportion.
@@ -29,7 +29,7 @@ test "every pixel that's short of light keeps its hue to within a code and a hal
 
 test "with no light, only black is shown as intended" {
   expect correct(0, 0, 11) == (0, 0, Misses {})
-  expect correct(1, 0, 11) == (0xff, 0, Misses { too_dim: 1 })
+  expect correct(1, 0, 11) == (0xff, 0, Misses { too_dim: 1, clipped: 1 })
 }
 
 test "light that leaks through black is counted as a halo" {
@@ -69,7 +69,7 @@ test "every code under every gain is divided exactly, and is counted just if it 
       }
     }
 
-    expect misses == Misses { too_dim: dim }
+    expect misses == Misses { too_dim: dim, clipped: dim }
   }
 }
 

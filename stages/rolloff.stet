@@ -1,5 +1,5 @@
 // Squeezes a frame's highlights under a ceiling, and leaves its shadows alone.
-import ./pixels { brightness, channel }
+import ./pixels { Gain, Misses, brightness, channel }
 
 // The code that white is shown as. Under 85, the darkest codes would be rolled below black.
 pub type Ceiling = u8 where it >= 85
@@ -30,6 +30,55 @@ pub fn Roll.new(ceiling: Ceiling) -> Roll {
   }
 
   Roll { ceiling, shares }
+}
+
+// Rolls a row of pixels, and rewrites them for their gains. Only the count of clipped pixels is
+// judged by the rolled row.
+pub fn Roll.correct_row(
+  self,
+  frame: [u32],
+  gains: [Gain],
+  leak: u8,
+  edit corrected: [u32],
+  edit view: [u32],
+) -> Misses {
+  require gains.size == frame.size, corrected.size == frame.size, view.size == frame.size
+  require frame.size <= u32.max_value()
+
+  spec rolled = rolled_frame(frame, @ceiling)
+
+  claim every x in 0..frame.size {
+    pixels.is_corrected(rolled[x], gains[x], leak, corrected[x], view[x])
+  }
+
+  claim result.too_dim == pixels.darker_count(frame, view, frame.size)
+  claim result.too_bright == pixels.halo_count(frame, gains, leak, frame.size)
+  claim result.clipped == pixels.dim_count(rolled, gains, frame.size)
+
+  if @ceiling == 255 {
+    return pixels.correct_row(frame, gains, leak, edit corrected, edit view)
+  }
+
+  clipped = pixels.correct_row(@roll_row(frame), gains, leak, edit corrected, edit view).clipped
+  Misses { ..count_misses(frame, gains, leak, view), clipped }
+}
+
+simd fn count_misses(frame: [u32], gains: [Gain], leak: u8, view: [u32]) -> Misses {
+  require gains.size == frame.size, view.size == frame.size, frame.size <= u32.max_value()
+
+  claim result.too_dim == pixels.darker_count(frame, view, frame.size)
+  claim result.too_bright == pixels.halo_count(frame, gains, leak, frame.size)
+
+  var too_dim: u32 = 0, too_bright: u32 = 0
+  for x in 0..frame.size {
+    invariant too_dim <= x and too_bright <= x
+
+    peak = u32(pixels.peak_of(frame[x]))
+    too_dim += u32(peak > u32(pixels.peak_of(view[x])))
+    too_bright += u32(peak < pixels.seen(u32(leak), u32(gains[x])))
+  }
+
+  Misses { too_dim, too_bright }
 }
 
 simd fn Roll.roll_row(self, frame: [u32]) -> List<u32> {

@@ -34,3 +34,10 @@ test "a gray ramp ends at the ceiling, gets no brighter, and rises at least ever
     }
   }
 }
+
+test "a rolled pixel is too dim only if it looks darker than it was given" {
+  // Both are rolled to 20 or 21, and then leak up to 60.
+  var corrected = [u32(0); 2], view = [u32(0); 2]
+  misses = Roll.new(85).correct_row([60, 63], [4096; 2], 60, edit corrected, edit view)
+  expect corrected == [20, 21] and view == [0x3c3c3c; 2] and misses == Misses { too_dim: 1 }
+}

@@ -7,7 +7,8 @@ part proofs/sampling
 import parallel
 import ./curve { Curve }
 import ./glow { Positive, max_side }
-import ./pixels { Gain, Misses, dim_count, halo_count, is_corrected }
+import ./pixels { Gain, Misses, darker_count, dim_count, halo_count, is_corrected }
+import ./rolloff { Ceiling, Roll, rolled_frame }
 
 // The most pixels across a screen.
 pub const max_pixels = 65_536
@@ -36,6 +37,7 @@ pub type Sampling {
   stretched: List<Gain>,
 }
   where stretched.size == across.taps.size * down.runs.size
+    and across.taps.size <= max_pixels
     and across.taps.size * down.taps.size <= 1 << 48
     and across.runs.size * down.runs.size <= 1 << 48
 
@@ -163,10 +165,11 @@ inline fn raise_peaks(row: [u32], edit peaks: [u8]) {
   for x in 0..row.size { peaks[x] = max(peaks[x], pixels.peak_of(row[x])) }
 }
 
-// Divides a frame by a light map.
+// Rolls a frame to a ceiling, and divides it by a light map.
 pub fn Sampling.correct(
   edit self,
   frame: [u32],
+  ceiling: Ceiling,
   light: [u32],
   curve: Curve,
   leak: u8,
@@ -178,29 +181,34 @@ pub fn Sampling.correct(
   proved require every sample in light { sample <= curve.most_light }
 
   spec gains = (old self).gains(light, curve)
+  spec rolled = rolled_frame(frame, ceiling)
 
   claim identical(@across, old @across) and identical(@down, old @down)
   claim every at in 0..frame.size {
-    is_corrected(frame[at], gains[at], leak, corrected[at], view[at])
+    is_corrected(rolled[at], gains[at], leak, corrected[at], view[at])
   }
 
-  claim result.too_dim == dim_count(frame, gains, frame.size)
+  claim result.too_dim == darker_count(frame, view, frame.size)
   claim result.too_bright == halo_count(frame, gains, leak, frame.size)
+  claim result.clipped == dim_count(rolled, gains, frame.size)
 
   stretch_rows(light, curve, @across, @down.runs.size, edit @stretched)
   proof stretched_rows_give_gains(self, light, curve)
 
-  band_size = band_height * @across.taps.size
+  (roll, band_size) = (Roll.new(ceiling), band_height * @across.taps.size)
   var bands = List.filled(@down.taps.size.ceil_div(band_height), Misses {})
   parallel.each_index(bands.size, band => {
     invariant bands[..band].sum(misses => misses.too_dim)
-      == dim_count(frame, gains, min(band * band_size, frame.size))
+      == darker_count(frame, view, min(band * band_size, frame.size))
     invariant bands[..band].sum(misses => misses.too_bright)
       == halo_count(frame, gains, leak, min(band * band_size, frame.size))
+    invariant bands[..band].sum(misses => misses.clipped)
+      == dim_count(rolled, gains, min(band * band_size, frame.size))
 
     bands[band] = @correct_band(
       band * band_height,
       frame,
+      roll,
       leak,
       edit corrected.chunk_up_to(band, band_size),
       edit view.chunk_up_to(band, band_size),
@@ -213,10 +221,11 @@ pub fn Sampling.correct(
 fn add_up(bands: [Misses]) -> Misses {
   spec too_dim = bands.sum(band => band.too_dim)
   spec too_bright = bands.sum(band => band.too_bright)
+  spec clipped = bands.sum(band => band.clipped)
 
-  proved require max(too_dim, too_bright) <= 1 << 56
+  proved require max(max(too_dim, too_bright), clipped) <= 1 << 56
 
-  claim result.too_dim == too_dim and result.too_bright == too_bright
+  claim result.too_dim == too_dim and result.too_bright == too_bright and result.clipped == clipped
 
   var misses = Misses {}
   for band in bands { misses = misses.plus(band) }
@@ -229,11 +238,13 @@ fn Sampling.correct_band(
   self,
   top: Size,
   frame: [u32],
+  roll: Roll,
   leak: u8,
   edit corrected: [u32],
   edit view: [u32],
 ) -> Misses {
   spec gains = @blended_gains()
+  spec rolled = rolled_frame(frame, roll.ceiling)
   spec start = top * @across.taps.size
   spec end = start + corrected.size
 
@@ -241,18 +252,20 @@ fn Sampling.correct_band(
   require corrected.size == min(@down.taps.size - top, band_height) * @across.taps.size
 
   claim every at in start..end {
-    is_corrected(frame[at], gains[at], leak, corrected[at - start], view[at - start])
+    is_corrected(rolled[at], gains[at], leak, corrected[at - start], view[at - start])
   }
 
-  claim result.too_dim == dim_count(frame, gains, end) - dim_count(frame, gains, start)
+  claim result.too_dim == darker_count(frame[start..end], view, view.size)
+  claim result.clipped == dim_count(rolled, gains, end) - dim_count(rolled, gains, start)
   claim result.too_bright
     == halo_count(frame, gains, leak, end) - halo_count(frame, gains, leak, start)
 
   width = @across.taps.size
   var row_gains = List.filled(width, Gain(0)), misses = Misses {}
   for y in 0..min(@down.taps.size - top, band_height) {
-    invariant misses.too_dim
-      == dim_count(frame, gains, start + y * width) - dim_count(frame, gains, start)
+    invariant misses.too_dim == darker_count(frame[start..end], view, y * width)
+    invariant misses.clipped
+      == dim_count(rolled, gains, start + y * width) - dim_count(rolled, gains, start)
     invariant misses.too_bright
       == halo_count(frame, gains, leak, start + y * width) - halo_count(frame, gains, leak, start)
 
@@ -263,7 +276,7 @@ fn Sampling.correct_band(
     row = frame.chunk(top + y, width)
     proof pixels.counts_add_up(frame, gains, leak, start + y * width, row, row_gains)
     misses = misses.plus(
-      pixels.correct_row(
+      roll.correct_row(
         row,
         row_gains,
         leak,

@@ -25,8 +25,8 @@ fn any_sizes(edit rng: Rng) -> Sizes {
 test "a pixel between two samples gets a share of each" {
   var sampling = sampling_of(Sizes { width: 4, height: 1, map_width: 2, map_height: 1 })
   var corrected = [u32(0); 4], view = [u32(0); 4]
-  misses = sampling.correct([0xff; 4], [0, white], test_curve(), 0, edit corrected, edit view)
-  expect view == [0, 64, 191, 255] and misses == Misses { too_dim: 3 }
+  misses = sampling.correct([0xff; 4], 255, [0, white], test_curve(), 0, edit corrected, edit view)
+  expect view == [0, 64, 191, 255] and misses == Misses { too_dim: 3, clipped: 3 }
 }
 
 test "with a sample for each pixel, a pixel needs light from its own alone" {
@@ -45,8 +45,9 @@ test "a sample needs what the brightest pixel that depends on it does" (seed: u3
   expect needs == plain.sample_peaks(sizes, frame).map(peak => tone.need(u8(peak)))
 }
 
-test "a frame is corrected as if one pixel at a time" (seed: u32, leak: u8) {
+test "a frame is rolled and corrected as if one pixel at a time" (seed: u32, leak: u8) {
   var rng = random.new(seed)
+  ceiling = each(Ceiling(255), Ceiling(85 + rng.below(170)))
   sizes = any_sizes(edit rng)
   frame = generate.any_frame(edit rng, sizes.width * sizes.height)
   light = List.filled_by(sizes.map_width * sizes.map_height, _ => {
@@ -55,13 +56,15 @@ test "a frame is corrected as if one pixel at a time" (seed: u32, leak: u8) {
 
   var sampling = sampling_of(sizes)
   var corrected = List.filled(frame.size, u32(9)), view = List.filled(frame.size, u32(9))
-  misses = sampling.correct(frame, light, test_curve(), leak, edit corrected, edit view)
+  misses = sampling.correct(frame, ceiling, light, test_curve(), leak, edit corrected, edit view)
 
+  rolled = plain.rolled(frame, ceiling)
   var expected = Misses {}
   for at, gain in plain.pixel_gains(sizes, light.map(sample => Int(sample)), 2.0) {
-    expect (corrected[at], view[at]) == plain.correct(frame[at], gain, leak)
+    expect (corrected[at], view[at]) == plain.correct(rolled[at], gain, leak)
     expected.too_dim += Int(plain.peak(view[at]) < plain.peak(frame[at]))
     expected.too_bright += Int(plain.seen(leak, gain) > plain.peak(frame[at]))
+    expected.clipped += Int(plain.peak(view[at]) < plain.peak(rolled[at]))
   }
 
   expect misses == expected
