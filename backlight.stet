@@ -17,6 +17,7 @@ import ./stages/glow
 import ./stages/light_map { Grid }
 import ./stages/pixels
 import ./stages/power
+import ./stages/rolloff { Ceiling, rolled_code }
 import ./stages/sampling { Sampling, max_pixels }
 
 pub type Glow = glow.Glow
@@ -89,12 +90,12 @@ pub type Dimmer {
   // The light map of those levels.
   light: List<u32>,
   // This is kept only to save allocating it for each frame.
-  needs: List<u32>,
+  peaks: List<u8>,
 }
   where levels.size == grid.lamp_count()
-    and needs.size == grid.sample_count()
-    and light.size == needs.size
-    and sampling.sample_count() == needs.size
+    and peaks.size == grid.sample_count()
+    and light.size == peaks.size
+    and sampling.sample_count() == peaks.size
     and curve.most_light == grid.most_light
   claim @grid.is_map_of(@levels, @grid.glow.reach, @light)
   claim @chooser.is_for(@grid)
@@ -142,7 +143,7 @@ pub fn Dimmer.new(panel: Panel, take lamp: Glow) -> Dimmer fails PanelError {
     wanted: proof_only(levels),
     leak: curve.leak_code(gamma, panel.contrast),
     chooser: Chooser.new(grid),
-    needs: grid.dark_map(),
+    peaks: List.filled(grid.sample_count(), u8(0)),
     light: grid.dark_map(),
     grid,
     curve: tone,
@@ -195,10 +196,9 @@ pub fn Dimmer.show_into(edit self, frame: [u32], limits: Limits, edit output: Ou
     fail WrongFrameSize { expected: @pixel_count(), given: frame.size }
   }
 
-  @sampling.find_needs(frame, @curve, edit @needs)
+  @sampling.find_peaks(frame, edit @peaks)
   proof light_map.light_fits(@grid, repeated_byte(255, @levels.size), @grid.glow.reach)
-  lower_needs(@curve, @chooser.full, edit @needs)
-  wanted = @chooser.wanted_levels(@grid, @needs)
+  wanted = @chooser.wanted_levels(@grid, find_aims(@curve, @chooser.full, @peaks, 255))
   @levels = power.next_levels(@levels, wanted, limits)
   @wanted = proof_only(wanted)
 
@@ -216,14 +216,20 @@ pub fn Dimmer.show_into(edit self, frame: [u32], limits: Limits, edit output: Ou
   proof wanted_levels_light_frame(self, frame, wanted, output)
 }
 
-// Where even the `full` light can't show a code, the lamps aim for the brightest one that it can.
-fn lower_needs(curve: Curve, full: [u32], edit needs: [u32]) {
-  require full.size == needs.size
+// The light that each sample's peak needs, once it's rolled. Where even the `full` light can't show
+// that code, the lamps aim for the brightest one that it can.
+fn find_aims(curve: Curve, full: [u32], peaks: [u8], ceiling: Ceiling) -> List<u32> {
+  require full.size == peaks.size
   proved require every light in full { light <= curve.most_light }
 
-  claim needs == lowered_needs(curve, full, old needs)
+  claim result.size == peaks.size
+  claim every at, peak in peaks {
+    result[at] == curve.need_within(curve.need(rolled_code(peak, ceiling)), full[at])
+  }
 
-  for at, edit need in needs { need = curve.need_within(need, full[at]) }
+  List.filled_by(peaks.size, at => {
+    curve.need_within(curve.need(rolled_code(peaks[at], ceiling)), full[at])
+  })
 }
 
 fn resize(edit image: List<u32>, size: Size) {

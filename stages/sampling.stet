@@ -112,28 +112,28 @@ pub fn Sampling.pixel_count(self) -> Size { @across.taps.size * @down.taps.size 
 
 pub fn Sampling.sample_count(self) -> Size { @across.runs.size * @down.runs.size }
 
-// Sets each sample to the light that the brightest pixel depending on it needs. An interpolated
-// gain is never below all of its samples', so meeting these needs lights every pixel.
-pub fn Sampling.find_needs(self, frame: [u32], curve: Curve, edit needs: [u32]) {
-  require frame.size == @pixel_count(), needs.size == @sample_count()
+// Sets each sample to the brightness of the brightest pixel depending on it. An interpolated gain
+// is never below all of its samples', so meeting the needs of these peaks lights every pixel.
+pub fn Sampling.find_peaks(self, frame: [u32], edit peaks: [u8]) {
+  require frame.size == @pixel_count(), peaks.size == @sample_count()
 
-  claim needs == @needs(frame, curve)
+  claim every at in 0..peaks.size { peaks[at] == @peak_at(frame, at) }
 
   map_width = @across.runs.size
   parallel.each_index(@down.runs.size, y => {
-    invariant every at in 0..y * map_width { needs[at] == curve.need(@peak_at(frame, at)) }
+    invariant every at in 0..y * map_width { peaks[at] == @peak_at(frame, at) }
 
-    find_row_needs(frame, @down.runs[y], @across, curve, edit needs.chunk(y, map_width))
+    find_row_peaks(frame, @down.runs[y], @across, edit peaks.chunk(y, map_width))
   })
 }
 
-simd fn find_row_needs(frame: [u32], rows: Run, across: Axis, curve: Curve, edit needs: [u32]) {
-  require needs.size == across.runs.size, rows.end <= frame.size / across.taps.size
+simd fn find_row_peaks(frame: [u32], rows: Run, across: Axis, edit samples: [u8]) {
+  require samples.size == across.runs.size, rows.end <= frame.size / across.taps.size
 
   spec width = across.taps.size
 
   claim every x, run in across.runs {
-    needs[x] == curve.need(patch_peak(frame, width, rows, run.start, run.end))
+    samples[x] == patch_peak(frame, width, rows, run.start, run.end)
   }
 
   var peaks = List.filled(across.taps.size, u8(0))
@@ -151,7 +151,7 @@ simd fn find_row_needs(frame: [u32], rows: Run, across: Axis, curve: Curve, edit
       peak = max(peak, code)
     }
 
-    needs[x] = curve.need(peak)
+    samples[x] = peak
   }
 }
 
@@ -400,7 +400,7 @@ pub spec fn Sampling.needs(self, frame: [u32], curve: Curve) -> List<u32> {
 }
 
 // The brightness of the brightest pixel that depends on a sample.
-spec fn Sampling.peak_at(self, frame: [u32], sample: Int) -> u8 {
+pub spec fn Sampling.peak_at(self, frame: [u32], sample: Int) -> u8 {
   columns = @across.runs.get(sample % @across.runs.size) else return 0
   rows = @down.runs.get(sample / @across.runs.size) else return 0
   patch_peak(frame, @across.taps.size, rows, columns.start, columns.end)

@@ -31,18 +31,18 @@ test "a pixel between two samples gets a share of each" {
 
 test "with a sample for each pixel, a pixel needs light from its own alone" {
   sampling = sampling_of(Sizes { width: 3, height: 2, map_width: 3, map_height: 2 })
-  var needs = [u32(9); 6]
-  sampling.find_needs([0, 0xff00, 0, 0, 0, 0xff00_0000], test_curve(), edit needs)
-  expect needs == [0, test_curve().need(255), 0, 0, 0, 0]
+  var peaks = [u8(9); 6]
+  sampling.find_peaks([0, 0xff00, 0, 0, 0, 0xff00_0000], edit peaks)
+  expect peaks == [0, 255, 0, 0, 0, 0]
 }
 
 test "a sample needs what the brightest pixel that depends on it does" (seed: u32) {
   var rng = random.new(seed)
-  (sizes, tone) = (any_sizes(edit rng), test_curve())
+  sizes = any_sizes(edit rng)
   frame = generate.any_frame(edit rng, sizes.width * sizes.height)
-  var needs = List.filled(sizes.map_width * sizes.map_height, u32(9))
-  sampling_of(sizes).find_needs(frame, tone, edit needs)
-  expect needs == plain.sample_peaks(sizes, frame).map(peak => tone.need(u8(peak)))
+  var peaks = List.filled(sizes.map_width * sizes.map_height, u8(9))
+  sampling_of(sizes).find_peaks(frame, edit peaks)
+  expect peaks == plain.sample_peaks(sizes, frame).map(peak => u8(peak))
 }
 
 test "a frame is rolled and corrected as if one pixel at a time" (seed: u32, leak: u8) {
