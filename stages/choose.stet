@@ -18,76 +18,81 @@ type Lift = Int where 0 <= it <= whole_lift
 pub type Chooser {
   // The light map with every lamp at full.
   pub readonly full: List<u32>,
-  // Scratch space: the light so far, and what the lamps in a ring could add to it.
-  light: List<u32>,
-  room: List<u32>,
-} where light.size == full.size and room.size == full.size
+}
 
 pub fn Chooser.new(grid: Grid) -> Chooser {
   claim result.is_for(grid)
 
   var full = grid.dark_map()
   grid.draw(List.filled(grid.lamp_count(), u8(255)), grid.glow.reach, edit full)
-  Chooser { full, light: grid.dark_map(), room: grid.dark_map() }
+  Chooser { full }
 }
 
 // Returns levels that meet the need of every sample whose need the lamps can meet.
-pub fn Chooser.wanted_levels(edit self, grid: Grid, needs: [u32]) -> List<u8> {
+pub fn Chooser.wanted_levels(self, grid: Grid, needs: [u32]) -> List<u8> {
   require needs.size == grid.sample_count(), needs.size == @full.size
   proved require @is_for(grid)
 
-  claim @is_for(grid) and result.size == grid.lamp_count()
+  claim result.size == grid.lamp_count()
   claim every at in 0..needs.size {
     grid.light(result, grid.glow.reach, at) >= owed(grid, needs, grid.glow.reach, at)
   }
 
   claim every lamp, level in result { level == 0 or is_called_for(grid, needs, lamp) }
 
-  @light.fill(0)
+  // The light so far, and what the lamps in a ring could add to it.
+  var light = grid.dark_map(), room = grid.dark_map()
   var levels = List.filled(grid.lamp_count(), u8(0))
   proof light_map.lamps_off_give_no_light(grid, levels, grid.glow.reach)
-  maps = Shortfall { needs, light: @light, room: @full }
+  maps = Shortfall { needs, light, room: @full }
   lifts = zone_lifts(grid, maps)
   guesses = spread(grid, lifts, 0)
   proof guesses_are_called_for(grid, maps, lifts, guesses)
-  @raise(grid, guesses, edit levels)
+  raise(grid, guesses, edit levels, edit light)
 
   for ring in 0..grid.glow.reach + 1 {
     invariant has_done_ring(grid, needs, levels, ring - 1)
 
-    @lift_ring(grid, needs, ring, edit levels)
+    lift_ring(grid, needs, ring, edit levels, edit light, edit room)
   }
 
   levels
 }
 
 // Lifts the lamps within `ring` of each zone that's still short.
-fn Chooser.lift_ring(edit self, grid: Grid, needs: [u32], ring: Size, edit levels: [u8]) {
-  require needs.size == grid.sample_count(), needs.size == @full.size
+fn lift_ring(
+  grid: Grid,
+  needs: [u32],
+  ring: Size,
+  edit levels: [u8],
+  edit light: [u32],
+  edit room: [u32],
+) {
+  require needs.size == grid.sample_count(), light.size == needs.size, room.size == needs.size
   require levels.size == grid.lamp_count(), ring <= grid.glow.reach
-  proved require @is_for(grid), grid.is_map_of(levels, grid.glow.reach, @light)
+  proved require grid.is_map_of(levels, grid.glow.reach, light)
   proved require has_done_ring(grid, needs, levels, ring - 1)
 
-  claim @is_for(grid) and grid.is_map_of(levels, grid.glow.reach, @light)
+  claim grid.is_map_of(levels, grid.glow.reach, light)
   claim has_done_ring(grid, needs, levels, ring)
 
   left = levels.map(level => 255 - level)
-  grid.draw(left, ring, edit @room)
-  maps = Shortfall { needs, light: @light, room: @room }
+  grid.draw(left, ring, edit room)
+  maps = Shortfall { needs, light, room }
   lifts = zone_lifts(grid, maps)
   lamp_lifts = spread(grid, lifts, ring)
   spec step = Step { grid, maps, ring, before: levels, left, lifts, lamp_lifts }
-  @raise(grid, lamp_lifts, edit levels)
+  raise(grid, lamp_lifts, edit levels, edit light)
   proof ring_is_done(step, levels)
 }
 
 // Lifts the lamps, rounding up, and adds what they gain to the light so far.
-fn Chooser.raise(edit self, grid: Grid, lifts: [Lift], edit levels: [u8]) {
+fn raise(grid: Grid, lifts: [Lift], edit levels: [u8], edit light: [u32]) {
   require levels.size == grid.lamp_count(), lifts.size == levels.size
-  require @light.size == grid.sample_count()
-  proved require grid.is_map_of(levels, grid.glow.reach, @light)
+  require light.size == grid.sample_count()
+  proved require grid.is_map_of(levels, grid.glow.reach, light)
 
-  claim grid.is_map_of(levels, grid.glow.reach, @light)
+  claim grid.is_map_of(levels, grid.glow.reach, light)
   claim every lamp, level in levels { level == lifted((old levels)[lamp], lifts[lamp]) }
 
   var rises = List<u8>()
@@ -104,7 +109,7 @@ fn Chooser.raise(edit self, grid: Grid, lifts: [Lift], edit levels: [u8]) {
 
   proof light_map.light_adds(grid, old levels, rises, levels, grid.glow.reach)
   proof light_map.light_fits(grid, levels, grid.glow.reach)
-  grid.stamp(rises, grid.glow.reach, edit @light)
+  grid.stamp(rises, grid.glow.reach, edit light)
 }
 
 // Three maps of the same size.

@@ -3,10 +3,7 @@ import /tests/generate
 import /tests/plain
 import ./glow { Glow }
 
-fn wanted(grid: Grid, needs: [u32]) -> List<u8> {
-  var chooser = Chooser.new(grid)
-  chooser.wanted_levels(grid, needs)
-}
+fn wanted(grid: Grid, needs: [u32]) -> List<u8> { Chooser.new(grid).wanted_levels(grid, needs) }
 
 // One row of five lamps. Each casts 100 on its own zone, 50 on the next and 10 on the one after.
 fn strip() -> Grid {
@@ -115,7 +112,7 @@ test "the choice doesn't depend on earlier pictures" (seed: u32) {
   var rng = random.new(seed)
   grid = generate.any_grid(edit rng)
   count = grid.map_width() * grid.map_height()
-  var chooser = Chooser.new(grid)
+  chooser = Chooser.new(grid)
   _ = chooser.wanted_levels(grid, any_needs(edit rng, count))
   needs = any_needs(edit rng, count)
   expect chooser.wanted_levels(grid, needs) == wanted(grid, needs)
