@@ -6,6 +6,10 @@ pub data Limits {
   budget: Size,
   // How many levels a lamp may drop in one frame. 255 lets it go out at once.
   fade: u8,
+  // How far white may be lowered to fit the budget. Under 85 acts as 85, and 255 means no roll-off.
+  lowest_ceiling: u8 = 255,
+  // How far the ceiling may rise in one frame.
+  recovery: u8 = 255,
 }
 
 // The levels that one lamp may be given.
@@ -105,7 +109,7 @@ spec fn floors(before: [u8], settled: [u8], fade: u8) -> List<Int> {
   })
 }
 
-fn total(levels: [u8]) -> Int { levels.sum(level => Int(level)) }
+pub fn total(levels: [u8]) -> Int { levels.sum(level => Int(level)) }
 
 // Raises the lamps together until the budget is spent. A shortage then costs only the brightest
 // parts of the picture, where scaling every lamp down would flatten the shadows too.

@@ -161,3 +161,16 @@ pub fn sample_peaks(sizes: Sizes, frame: [u32]) -> List<Int> {
 
   peaks
 }
+
+// The ceilings that the rules let a frame take, given which of the codes from 0 to 255 would fit.
+pub fn ceilings(last: Int, lowest_ceiling: Int, recovery: Int, fits: [Bool]) -> List<Int> {
+  lowest = max(lowest_ceiling, 85)
+  var allowed = List.filled_by(256, code => Int(code)).filter(c => lowest <= c <= last + recovery)
+  if allowed.is_empty() { allowed.push(lowest) }
+
+  highest = allowed[allowed.size - 1]
+  if fits[highest] { return [highest] }
+  start = if allowed.has(last) and fits[last] { last } else { lowest }
+  if not fits[start] { return [start] }
+  allowed.filter(c => c >= start and fits[c] and not fits[c + 1])
+}

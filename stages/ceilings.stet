@@ -1,0 +1,82 @@
+// Chooses a frame's ceiling, from the power that it would want under each one that's tried.
+import ./power { Limits }
+import ./rolloff { Ceiling }
+
+// A ceiling, the levels that the frame wants when it's rolled to that, and their sum.
+pub data Choice { ceiling: Ceiling, wanted: List<u8>, power: Size }
+
+// `last` is the last frame's ceiling. Each call of `wanted_at` is slow, so few ceilings are tried.
+pub fn choose(last: Ceiling, limits: Limits, wanted_at: pure fn(Ceiling) -> List<u8>) -> Choice {
+  claim result.wanted == wanted_at(result.ceiling)
+  claim is_chosen(
+    result.ceiling,
+    last,
+    limits,
+    ceiling => wanted_at(ceiling).sum() <= limits.budget,
+  )
+
+  lowest = Ceiling(max(limits.lowest_ceiling, 85))
+  highest = max(lowest, last.saturating_add(limits.recovery))
+  var high = attempt(highest, wanted_at)
+  if high.power <= limits.budget or highest == lowest { return high }
+
+  if lowest < last < highest {
+    kept = attempt(last, wanted_at)
+    if kept.power <= limits.budget { return narrow(kept, high, limits.budget, wanted_at) }
+    high = kept
+  }
+
+  low = attempt(lowest, wanted_at)
+  if low.power <= limits.budget { narrow(low, high, limits.budget, wanted_at) } else { low }
+}
+
+fn attempt(ceiling: Ceiling, wanted_at: pure fn(Ceiling) -> List<u8>) -> Choice {
+  claim result.ceiling == ceiling and result.wanted == wanted_at(ceiling)
+  claim result.power == result.wanted.sum()
+
+  wanted = wanted_at(ceiling)
+  Choice { ceiling, power: power.total(wanted), wanted }
+}
+
+// Between a ceiling that fits and a higher one that doesn't, finds one that fits while the next
+// doesn't. There always is one, even where a higher ceiling wants less power.
+fn narrow(
+  take fitting: Choice,
+  take too_high: Choice,
+  budget: Size,
+  wanted_at: pure fn(Ceiling) -> List<u8>,
+) -> Choice {
+  var low = fitting, high = too_high
+  while high.ceiling - low.ceiling > 1 {
+    decreases high.ceiling - low.ceiling
+
+    next = attempt(low.ceiling + (high.ceiling - low.ceiling) / 2, wanted_at)
+    if next.power <= budget { low = next } else { high = next }
+  }
+
+  low
+}
+
+pub spec fn lowest_allowed(limits: Limits) -> Ceiling { max(limits.lowest_ceiling, 85) }
+
+pub spec fn highest_allowed(last: Ceiling, limits: Limits) -> Ceiling {
+  Ceiling(max(Int(lowest_allowed(limits)), min(Int(last) + limits.recovery, 255)))
+}
+
+// Whether the rules allow this choice of ceiling, given which ones fit the budget.
+pub spec fn is_chosen(
+  ceiling: Ceiling,
+  last: Ceiling,
+  limits: Limits,
+  fits: pure fn(Ceiling) -> Bool,
+) -> Bool {
+  (lowest, highest) = (lowest_allowed(limits), highest_allowed(last, limits))
+  start = if lowest <= last <= highest and fits(last) { last } else { lowest }
+  if fits(highest) {
+    ceiling == highest
+  } else if not fits(start) {
+    ceiling == start
+  } else {
+    start <= ceiling < highest and fits(ceiling) and not fits(ceiling + 1)
+  }
+}
