@@ -1,5 +1,6 @@
 // Local dimming for a screen with a grid of backlight lamps. For each frame it chooses the lamps'
 // levels under a power limit, stamps their glow into a light map, and divides the picture by it.
+// When power is short, it can first roll off the highlights, until the picture fits the limit.
 //
 // A pixel is a u32 with three gamma-encoded 8-bit channels in its low bytes, such as 0xRRGGBB. The
 // channels may be in any order, and the top byte is passed through. Pixels and lamps are listed row
@@ -11,14 +12,17 @@ part proofs/backlight
 
 must not panic
 
+import ./stages/ceilings { lowest_allowed }
 import ./stages/choose { Chooser }
 import ./stages/curve { Curve, Gamma }
 import ./stages/glow
 import ./stages/light_map { Grid }
 import ./stages/pixels
 import ./stages/power
-import ./stages/rolloff { Ceiling, rolled_code }
+import ./stages/rolloff { rolled_code, rolled_frame }
 import ./stages/sampling { Sampling, max_pixels }
+
+pub type Ceiling = rolloff.Ceiling
 
 pub type Glow = glow.Glow
 pub type GlowError = glow.GlowError
@@ -70,16 +74,22 @@ pub data Output {
   corrected: List<u32> = [],
   // How those pixels look in front of those lamps, encoded as the frame was.
   view: List<u32> = [],
-  // The pixels whose brightest channel is short of light, even when fully open.
+  // The pixels whose brightest channel looks darker than it was given, whether rolled or clipped.
   too_dim: Int = 0,
   // The pixels that leak more light than their brightest channel should show. They make up halos.
   too_bright: Int = 0,
+  // The code that white was rolled to. At 255, the frame wasn't changed.
+  ceiling: u8 = 255,
+  // The pixels that are short of light for the rolled frame, even when fully open.
+  clipped: Int = 0,
 }
 
-// Drives one screen. It remembers the lamps' levels from one frame to the next.
+// Drives one screen. It remembers the lamps' levels and the ceiling from one frame to the next.
 pub type Dimmer {
   // The lamps' levels in the last frame. They start at 0.
   pub readonly levels: List<u8>,
+  // The last frame's ceiling. It starts at 255.
+  pub readonly ceiling: Ceiling,
   // The levels that the last frame wanted, before any limit on power or fading.
   wanted: ProofOnly<List<u8>>,
   grid: Grid,
@@ -104,6 +114,7 @@ pub fn Dimmer.new(panel: Panel, take lamp: Glow) -> Dimmer fails PanelError {
   claim if succeeds {
     result.pixel_count() == panel.width * panel.height
       and result.levels == repeated_byte(0, panel.columns * panel.rows)
+      and result.ceiling == 255
   }
 
   claim if succeeds { result.has_lamps(panel.columns, panel.rows, old lamp) }
@@ -140,6 +151,7 @@ pub fn Dimmer.new(panel: Panel, take lamp: Glow) -> Dimmer fails PanelError {
   proof light_map.lamps_off_give_no_light(grid, levels, grid.glow.reach)
   Dimmer {
     levels,
+    ceiling: 255,
     wanted: proof_only(levels),
     leak: curve.leak_code(gamma, panel.contrast),
     chooser: Chooser.new(grid),
@@ -158,12 +170,19 @@ pub fn Dimmer.show(edit self, frame: [u32], limits: Limits) -> Output fails Wron
   claim fails == (frame.size != (old self).pixel_count())
   claim if fails { identical(self, old self) }
   claim if succeeds { result.levels == @levels and @obeys(old @levels, limits) }
+  claim if succeeds {
+    result.ceiling == @ceiling and @rolls(frame, old @ceiling, limits)
+  }
 
   claim if succeeds {
     @accounts_for(frame, result) and counts_match_view(frame, result)
   }
 
   claim if succeeds and @levels.sum() < limits.budget { @lights(frame, result) }
+  claim if succeeds and @ceiling > lowest_allowed(limits) and not @is_fading() {
+    @lights(frame, result)
+  }
+
   claim if succeeds { @wastes_no_lamp(frame, old @levels, limits) }
   claim @has_lamps(old @grid.columns, old @grid.rows, old @grid.glow)
 
@@ -178,12 +197,19 @@ pub fn Dimmer.show_into(edit self, frame: [u32], limits: Limits, edit output: Ou
   claim fails == (frame.size != (old self).pixel_count())
   claim if fails { identical(self, old self) and identical(output, old output) }
   claim if succeeds { output.levels == @levels and @obeys(old @levels, limits) }
+  claim if succeeds {
+    output.ceiling == @ceiling and @rolls(frame, old @ceiling, limits)
+  }
 
   claim if succeeds {
     @accounts_for(frame, output) and counts_match_view(frame, output)
   }
 
   claim if succeeds and @levels.sum() < limits.budget { @lights(frame, output) }
+  claim if succeeds and @ceiling > lowest_allowed(limits) and not @is_fading() {
+    @lights(frame, output)
+  }
+
   claim if succeeds { @wastes_no_lamp(frame, old @levels, limits) }
   claim @has_lamps(old @grid.columns, old @grid.rows, old @grid.glow)
 
@@ -198,22 +224,35 @@ pub fn Dimmer.show_into(edit self, frame: [u32], limits: Limits, edit output: Ou
 
   @sampling.find_peaks(frame, edit @peaks)
   proof light_map.light_fits(@grid, repeated_byte(255, @levels.size), @grid.glow.reach)
-  wanted = @chooser.wanted_levels(@grid, find_aims(@curve, @chooser.full, @peaks, 255))
-  @levels = power.next_levels(@levels, wanted, limits)
-  @wanted = proof_only(wanted)
+  choice = ceilings.choose(@ceiling, limits, ceiling => {
+    @chooser.wanted_levels(@grid, find_aims(@curve, @chooser.full, @peaks, ceiling))
+  })
+
+  @levels = power.next_levels(@levels, choice.wanted, limits)
+  @wanted = proof_only(choice.wanted)
+  @ceiling = choice.ceiling
 
   proof light_map.light_fits(@grid, @levels, @grid.glow.reach)
   @grid.draw(@levels, @grid.glow.reach, edit @light)
   resize(edit output.corrected, frame.size)
   resize(edit output.view, frame.size)
-  misses =
-    @sampling.correct(frame, 255, @light, @curve, @leak, edit output.corrected, edit output.view)
+  misses = @sampling.correct(
+    frame,
+    @ceiling,
+    @light,
+    @curve,
+    @leak,
+    edit output.corrected,
+    edit output.view,
+  )
 
   output.levels = @levels
   output.too_dim = misses.too_dim
   output.too_bright = misses.too_bright
+  output.ceiling = @ceiling
+  output.clipped = misses.clipped
   proof pixels.counts_show_in_view(frame, @gains(), @leak, output.corrected, output.view)
-  proof wanted_levels_light_frame(self, frame, wanted, output)
+  proof wanted_levels_light_frame(self, frame, choice.wanted, output)
 }
 
 // The light that each sample's peak needs, once it's rolled. Where even the `full` light can't show
@@ -245,6 +284,31 @@ pub spec fn Dimmer.obeys(self, before: [u8], limits: Limits) -> Bool {
   power.obeys(before, settled, @levels, limits) and if limits.fade == 255 { @levels == settled }
 }
 
+// Whether the ceiling is one that the rules allow after `last`, and the lamps' settled levels are
+// those of the frame that's rolled to it.
+pub spec fn Dimmer.rolls(self, frame: [u32], last: Ceiling, limits: Limits) -> Bool {
+  lowest = lowest_allowed(limits)
+  ceilings.is_chosen(
+    @ceiling,
+    last,
+    limits,
+    ceiling => @wants(frame, ceiling).sum() <= limits.budget,
+  )
+    and @wanted == @wants(frame, @ceiling)
+    and lowest <= @ceiling <= max(Int(last) + limits.recovery, Int(lowest))
+    and (@ceiling == lowest or @wanted.sum() <= limits.budget)
+}
+
+// The levels that a frame wants once it's rolled to a ceiling.
+pub spec fn Dimmer.wants(self, frame: [u32], ceiling: Ceiling) -> List<u8> {
+  @chooser.wanted_levels(@grid, @aims(rolled_frame(frame, ceiling)))
+}
+
+// Whether the limit on fading holds some lamp above the level that the picture wants.
+pub spec fn Dimmer.is_fading(self) -> Bool {
+  any lamp, level in @levels { level > (@wanted.get(lamp) else 0) }
+}
+
 // Whether the light map is of this many lamps, with this glow.
 pub spec fn Dimmer.has_lamps(self, columns: Int, rows: Int, lamp: Glow) -> Bool {
   @grid.columns == columns and @grid.rows == rows and identical(@grid.glow, lamp)
@@ -265,42 +329,46 @@ spec fn lowered_needs(curve: Curve, full: [u32], needs: [u32]) -> List<u32> {
   })
 }
 
-// Whether every pixel is corrected for the light that the lamps now give it, and the counts are of
-// just the pixels that can't reach their intended brightness in that light.
+// Whether every rolled pixel is corrected for the light that the lamps now give it, and the counts
+// are of just the pixels that it clips, or that leak more than they were given.
 pub spec fn Dimmer.accounts_for(self, frame: [u32], output: Output) -> Bool {
-  gains = @gains()
+  (gains, rolled) = (@gains(), rolled_frame(frame, @ceiling))
   frame.size == gains.size
     and output.corrected.size == frame.size
     and output.view.size == frame.size
-    and output.too_dim == pixels.dim_count(frame, gains, frame.size)
+    and output.clipped == pixels.dim_count(rolled, gains, frame.size)
     and output.too_bright == pixels.halo_count(frame, gains, @leak, frame.size)
     and every at in 0..frame.size {
-      pixels.is_corrected(frame[at], gains[at], @leak, output.corrected[at], output.view[at])
+      pixels.is_corrected(rolled[at], gains[at], @leak, output.corrected[at], output.view[at])
     }
 }
 
-// What a caller can check from the frame and the view alone. No pixel is darker than intended
+// What a caller can check from the frame and the view alone. No pixel is darker than it was given
 // without being counted, or brighter by more than rounding.
 pub spec fn counts_match_view(frame: [u32], output: Output) -> Bool {
   view = output.view
   view.size == frame.size
     and output.too_dim == pixels.darker_count(frame, view, frame.size)
+    and output.ceiling >= 85
+    and output.clipped == pixels.darker_count(rolled_frame(frame, output.ceiling), view, frame.size)
+    and (if output.ceiling == 255 { output.clipped == output.too_dim })
     and pixels.brighter_count(frame, view, 3, frame.size) <= output.too_bright
     and output.too_bright <= pixels.brighter_count(frame, view, 0, frame.size)
 }
 
-// Whether each pixel looks as bright as it's meant to, or else as the brightest code that the lamps
-// could show there, whatever the other pixels are.
+// Whether each pixel looks as bright as in the rolled frame, or else as the brightest code that the
+// lamps could show there, whatever the other pixels are.
 pub spec fn Dimmer.lights(self, frame: [u32], output: Output) -> Bool {
-  aims = @aims(frame)
+  rolled = rolled_frame(frame, @ceiling)
+  aims = @aims(rolled)
   output.view.size == frame.size
     and (every sample, light in @light { light >= aims[sample] })
     and (every at in 0..frame.size {
-      every code in 0..pixels.brightness(frame[at]) + 1 {
+      every code in 0..pixels.brightness(rolled[at]) + 1 {
         if @can_show(u8(code), at) { pixels.brightness(output.view[at]) >= code }
       }
     })
-    and if @can_light_white() { output.too_dim == 0 }
+    and if @can_light_white() { output.clipped == 0 }
 }
 
 // With every lamp at full, the samples around this pixel would have the light that shows the code.
@@ -319,6 +387,6 @@ pub spec fn Dimmer.can_light_white(self) -> Bool {
 pub spec fn Dimmer.wastes_no_lamp(self, frame: [u32], before: [u8], limits: Limits) -> Bool {
   before.size == @levels.size and every lamp, level in @levels {
     level <= max(before[lamp] - Int(limits.fade), 0)
-      or choose.is_called_for(@grid, @aims(frame), lamp)
+      or choose.is_called_for(@grid, @aims(rolled_frame(frame, @ceiling)), lamp)
   }
 }

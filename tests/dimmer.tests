@@ -183,7 +183,16 @@ test "a refused frame's message gives both sizes" {
 
 test "a reused output is overwritten, whatever it held" {
   stale = List.filled(each(0, 2, 5), u32(7))
-  var output = Output { levels: [7], corrected: stale, view: stale, too_dim: 7, too_bright: 7 }
+  var output = Output {
+    levels: [7],
+    corrected: stale,
+    view: stale,
+    too_dim: 7,
+    too_bright: 7,
+    ceiling: 7,
+    clipped: 7,
+  }
+
   var dimmer = Dimmer.new(pair, boxed_lamp()), other = Dimmer.new(pair, boxed_lamp())
   dimmer.show_into([0x402000, 0], no_limits, edit output)
   expect output == other.show([0x402000, 0], no_limits)
@@ -281,6 +290,7 @@ test "in any clip, the limits hold and the pixels and counts match the lamps" (s
     }
 
     expect (output.too_dim, output.too_bright) == (too_dim, too_bright)
+    expect output.ceiling == 255 and output.clipped == too_dim
   }
 }
 

@@ -1,0 +1,127 @@
+// Tests the roll-off as the package's users see it.
+import backlight { Dimmer, Glow, Limits, Output, Panel, WrongFrameSize, white }
+
+fn rolling(budget: Size) -> Limits { Limits { budget, fade: 255, lowest_ceiling: 85 } }
+
+// One row of pixels. A lamp wants its brightest pixel's code as its level, or one more.
+fn strip(width: Int, columns: Int, contrast: F64 = 1000.0) -> Dimmer {
+  panel = Panel { width, height: 1, columns, rows: 1, gamma: 1.0, contrast }
+  Dimmer.new(panel, Glow.new(1, 0, [white]))
+}
+
+fn grays(codes: [u32]) -> List<u32> { codes.map(code => code * 0x010101) }
+
+const highlights = grays([255, 225, 195, 60])
+
+fn show_highlights(limits: Limits) -> Output {
+  var dimmer = strip(4, 4)
+  dimmer.show(highlights, limits)
+}
+
+fn dim_and_clipped(output: Output) -> (Int, Int) { (output.too_dim, output.clipped) }
+
+test "a short budget squeezes the highlights, and leaves the shadows alone" {
+  output = show_highlights(rolling(each(603, 605)))
+  expect output.ceiling == 190 and output.levels == [191, 181, 171, 60]
+  expect output.view == grays([190, 180, 170, 60]) and dim_and_clipped(output) == (3, 0)
+}
+
+test "the roll-off begins just when the picture doesn't fit" {
+  enough = show_highlights(rolling(737))
+  expect enough.ceiling == 255 and enough.too_dim == 0
+
+  short = show_highlights(rolling(736))
+  expect short.ceiling == 253 and short.view == grays([253, 225, 195, 60])
+}
+
+test "with neither setting, the highlights clip" {
+  output = show_highlights(Limits { budget: 603, fade: 255 })
+  expect output.ceiling == 255 and output.view == grays([181, 181, 181, 60])
+  expect dim_and_clipped(output) == (3, 3)
+}
+
+test "if even the lowest ceiling doesn't fit, the even cap shares the power" {
+  high = show_highlights(Limits { ..rolling(603), lowest_ceiling: 200 })
+  expect high.ceiling == 200 and high.levels == [181, 181, 181, 60]
+  expect high.view == grays([181, 181, 180, 60]) and dim_and_clipped(high) == (3, 2)
+
+  low = show_highlights(Limits { ..rolling(200), lowest_ceiling: 0 })
+  expect low.ceiling == 85 and low.levels == [60, 60, 60, 20]
+  expect low.view == grays([60, 60, 60, 20]) and dim_and_clipped(low) == (4, 3)
+}
+
+test "the ceiling falls at once, and rises by the recovery, whatever is refused meanwhile" {
+  has_refusals = each(false, true)
+  var dimmer = strip(4, 4), outputs = List<Output>()
+  for budget in [603, 1000, 1000, 1000, 1000, 603] {
+    limits = Limits { ..rolling(budget), recovery: 20 }
+    if has_refusals { expect dimmer.show([0], limits) fails WrongFrameSize { .. } }
+    outputs.push(dimmer.show(highlights, limits))
+  }
+
+  expect outputs.map(output => output.ceiling) == [190, 210, 230, 250, 255, 190]
+  expect outputs[1].view == grays([210, 200, 190, 60])
+
+  held = Limits { ..rolling(1000), recovery: 0 }
+  for _ in 0..2 { expect dimmer.show(highlights, held).ceiling == 190 }
+  expect dimmer.show(highlights, Limits { ..held, lowest_ceiling: 255 }).ceiling == 255
+}
+
+test "fading light doesn't lower the ceiling, though it may clip a pixel" {
+  (limits, turned) = (Limits { ..rolling(603), fade: 8 }, highlights.reversed())
+  var dimmer = strip(4, 4)
+  first = dimmer.show(highlights, limits)
+  second = dimmer.show(turned, limits)
+  third = dimmer.show(turned, limits)
+  expect (first.ceiling, second.ceiling, third.ceiling) == (190, 190, 190)
+  expect first.levels == [191, 181, 171, 60] and second.levels == [183, 173, 171, 76]
+  expect third.levels == [175, 171, 171, 86]
+  expect second.view == grays([60, 170, 171, 76]) and dim_and_clipped(second) == (3, 2)
+}
+
+test "a rolled color keeps its hue and its top byte" {
+  (pixel, budget, ceiling, view) =
+    each((u32(0xaaff8040), 191, 190, u32(0xaabe5f30)), (u32(0xc86400), 152, 169, u32(0x974c00)))
+  var dimmer = strip(1, 1)
+  output = dimmer.show([pixel], rolling(budget))
+  expect output.ceiling == ceiling and output.view == [view]
+}
+
+test "a pixel that leaks past its rolled brightness, but not its given one, is too dim" {
+  var dimmer = strip(2, 1, contrast: 2.0)
+  output = dimmer.show(grays([255, 60]), rolling(85))
+  expect output.ceiling == 85 and output.levels == [85] and output.view == grays([85, 43])
+  expect dim_and_clipped(output) == (2, 0) and output.too_bright == 0
+}
+
+fn show_on_screen(frame: [u32], limits: Limits) -> Output {
+  panel = Panel { width: 960, height: 540, columns: 32, rows: 18 }
+  var dimmer = Dimmer.new(panel, Glow.bell(0.6, 2.0))
+  dimmer.show(frame, limits)
+}
+
+fn power_of(output: Output) -> Int { output.levels.sum(level => Int(level)) }
+
+test "a gray ramp keeps its shape on a short budget" {
+  ramp = grays(List.filled_by(960 * 540, at => u32(at % 960 * 256 / 960)))
+  output = show_on_screen(ramp, rolling(12_000))
+  expect output.ceiling == 144 and power_of(output) == 11_826
+  expect dim_and_clipped(output) == (335_880, 0)
+
+  row = output.view.chunk(270, 960)
+  expect row.is_sorted() and row[959] == 144 * 0x010101
+
+  clipped = show_on_screen(ramp, Limits { budget: 12_000, fade: 255 })
+  flat = clipped.view.chunk(270, 960)
+  expect flat.max() == 134 * 0x010101 and flat[959] == 102 * 0x010101
+}
+
+test "white stays even out to the corners on a short budget" {
+  frame = List.filled(960 * 540, u32(0xffffff))
+  output = show_on_screen(frame, rolling(34_560))
+  expect output.ceiling == 168 and power_of(output) == 34_468
+  expect output.view.all(pixel => pixel == 168 * 0x010101)
+
+  uneven = show_on_screen(frame, Limits { budget: 34_560, fade: 255 }).view
+  expect uneven[270 * 960 + 480] == 181 * 0x010101 and uneven[0] == 105 * 0x010101
+}
