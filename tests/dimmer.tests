@@ -264,10 +264,14 @@ fn sizes_of(panel: Panel, lamp: Glow) -> Sizes {
   }
 }
 
+fn leak_of(panel: Panel) -> Int {
+  (255.0 / panel.contrast.pow(1.0 / panel.gamma)).round().to_int_clamped(0, 255)
+}
+
 test "in any clip, the limits hold and the pixels and counts match the lamps" (seed: u32) {
   var rng = random.new(seed)
   (panel, lamp) = (any_panel(edit rng), generate.any_glow(edit rng))
-  leak = (255.0 / panel.contrast.pow(1.0 / panel.gamma)).round().to_int_clamped(0, 255)
+  leak = leak_of(panel)
   var dimmer = Dimmer.new(panel, lamp)
   for _ in 0..4 {
     frame = generate.any_frame(edit rng, panel.width * panel.height)
@@ -385,4 +389,99 @@ test "the view is what the physics gives, to within a code" (seed: u32) {
       expect (F64(plain.channels(output.view[at])[i]) - expected).abs() < 1.0
     }
   }
+}
+
+fn any_rolling_limits(edit rng: Rng, panel: Panel) -> Limits {
+  Limits {
+    budget: rng.below(100 * panel.columns * panel.rows),
+    fade: generate.any_byte(edit rng),
+    lowest_ceiling: generate.any_byte(edit rng) >> rng.below(2),
+    recovery: generate.any_byte(edit rng) >> rng.below(4),
+  }
+}
+
+test "in any clip, a roll-off gives just what the rolled frames get without one" (seed: u32) {
+  var rng = random.new(seed)
+  (panel, lamp) = (any_panel(edit rng), generate.any_glow(edit rng))
+  var dimmer = Dimmer.new(panel, lamp), twin = Dimmer.new(panel, lamp)
+  for _ in 0..4 {
+    frame = generate.any_frame(edit rng, panel.width * panel.height)
+    limits = any_rolling_limits(edit rng, panel)
+    output = dimmer.show(frame, limits)
+    expected =
+      twin.show(plain.rolled(frame, output.ceiling), Limits { ..limits, lowest_ceiling: 255 })
+    expect output.levels == expected.levels and output.clipped == expected.too_dim
+    expect output.corrected == expected.corrected and output.view == expected.view
+
+    light = plain.light_map(panel.columns, panel.rows, lamp, output.levels)
+    var too_dim = 0, too_bright = 0
+    for at, gain in plain.pixel_gains(sizes_of(panel, lamp), light, panel.gamma) {
+      too_dim += Int(plain.peak(output.view[at]) < plain.peak(frame[at]))
+      too_bright += Int(plain.seen(leak_of(panel), gain) > plain.peak(frame[at]))
+    }
+
+    expect (output.too_dim, output.too_bright) == (too_dim, too_bright)
+  }
+}
+
+// The power that a frame wants under each ceiling, from rolling it by hand. Under 85 is as 85.
+fn powers_wanted(panel: Panel, lamp: Glow, frame: [u32]) -> List<Int> {
+  var dimmer = Dimmer.new(panel, lamp), powers = List<Int>()
+  for ceiling in 85..256 {
+    levels = dimmer.show(plain.rolled(frame, ceiling), no_limits).levels
+    powers.push(levels.sum(level => Int(level)))
+  }
+
+  List.filled(85, powers[0]) + powers
+}
+
+test "under any limits, the ceiling is one that the rules allow" (seed: u32) {
+  set_time_limit(120s)
+  var rng = random.new(seed)
+  panel = Panel { ..any_panel(edit rng), width: 1 + rng.below(8), height: 1 + rng.below(6) }
+  lamp = generate.any_glow(edit rng)
+  frame = generate.any_frame(edit rng, panel.width * panel.height)
+  powers = powers_wanted(panel, lamp, frame)
+  var dimmer = Dimmer.new(panel, lamp), last = 255
+  for _ in 0..12 {
+    budget = max(powers[rng.below(256)] - rng.below(2), 0)
+    limits = Limits { ..any_rolling_limits(edit rng, panel), budget }
+    ceiling = dimmer.show(frame, limits).ceiling
+    fits = powers.map(wanted => wanted <= budget)
+    expect plain.ceilings(last, limits.lowest_ceiling, limits.recovery, fits).has(ceiling)
+    last = ceiling
+  }
+}
+
+test "above the lowest ceiling, strong lamps that needn't fade clip no pixel" (seed: u32) {
+  var rng = random.new(seed)
+  panel = Panel { ..any_panel(edit rng), gamma: 2.2 }
+  var dimmer = Dimmer.new(panel, Glow.bell(0.5 + 0.3 * rng.float(), 8.0, 1 + rng.below(4)))
+  for _ in 0..4 {
+    limits = Limits { ..any_rolling_limits(edit rng, panel), fade: 255 }
+    output = dimmer.show(generate.any_frame(edit rng, panel.width * panel.height), limits)
+    expect output.clipped == 0 or output.ceiling == max(limits.lowest_ceiling, 85)
+  }
+}
+
+test "under a still picture the ceiling only rises, until it and the lamps settle" (seed: u32) {
+  var rng = random.new(seed)
+  (panel, lamp) = (any_panel(edit rng), generate.any_glow(edit rng))
+  var dimmer = Dimmer.new(panel, lamp)
+  earlier = generate.any_frame(edit rng, panel.width * panel.height)
+  _ = dimmer.show(earlier, any_rolling_limits(edit rng, panel))
+
+  still = generate.any_frame(edit rng, earlier.size)
+  limits = Limits { ..any_rolling_limits(edit rng, panel), fade: u8(32 + rng.below(224)) }
+  var output = dimmer.show(still, limits)
+  loop {
+    last = output.ceiling
+    output = dimmer.show(still, limits)
+    expect last <= output.ceiling <= Int(last) + limits.recovery
+    if output.ceiling == last { break }
+  }
+
+  for _ in 0..8 { expect dimmer.show(still, limits).ceiling == output.ceiling }
+  settled = dimmer.show(still, limits)
+  for _ in 0..3 { expect dimmer.show(still, limits) == settled }
 }
