@@ -11,30 +11,42 @@ fn main() {
     Panel { width: 3840, height: 2160, columns: 48, rows: 27 },
     Panel { width: 7680, height: 4320, columns: 128, rows: 72 },
   ] {
-    time("scene", panel, [0.3, 0.6].map(moment => scene.draw(panel.width, panel.height, moment)))
+    scenes = [0.3, 0.6].map(moment => scene.draw(panel.width, panel.height, moment))
+    steady = Limits { budget: 100 * panel.columns * panel.rows, fade: 8 }
+    time("scene", panel, scenes, [steady])
 
     var rng = random.new(1)
     noise = List.filled_by(2, _ => {
       List.filled_by(panel.width * panel.height, _ => u32(rng.below(1 << 24)))
     })
 
-    time("noise", panel, noise)
+    time("noise", panel, noise, [steady])
+
+    // A ceiling that has to jump in every frame takes the longest search.
+    time("scene, rolled", panel, scenes, [rolling(panel, 10)])
+    time("noise, rolled", panel, noise, [rolling(panel, 60)])
+    time("noise, jumping", panel, noise, [90, 20, 70, 30, 110].map(share => rolling(panel, share)))
   }
 }
 
+fn rolling(panel: Panel, budget_per_lamp: Int) -> Limits {
+  Limits { budget: budget_per_lamp * panel.columns * panel.rows, fade: 8, lowest_ceiling: 85 }
+}
+
 // Prints the median time of a frame.
-fn time(name: Str, panel: Panel, frames: [List<u32>]) {
-  limits = Limits { budget: 100 * panel.columns * panel.rows, fade: 8 }
+fn time(name: Str, panel: Panel, frames: [List<u32>], limits: [Limits]) {
   var dimmer = Dimmer.new(panel, Glow.bell(1.0, 2.0))
   var output = Output {}, times = List<Duration>()
   for round in 0..rounds {
     start = Clock.monotonic()
-    dimmer.show_into(frames[round % frames.size], limits, edit output)
+    dimmer.show_into(frames[round % frames.size], limits[round % limits.size], edit output)
     times.push(Clock.monotonic() - start)
   }
 
   times.sort()
   milliseconds = (1000.0 * times[rounds / 2].float_seconds()).to_fixed(2)
   size = "{panel.width}x{panel.height}, {panel.columns * panel.rows} lamps"
-  Console.print("{size}, {name}: {milliseconds} ms, {output.too_dim} too dim")
+  Console.print(
+    "{size}, {name}: {milliseconds} ms, ceiling {output.ceiling}, {output.too_dim} too dim"
+  )
 }
