@@ -46,7 +46,7 @@ const reciprocals = Reciprocals.new()
 
 // A row is worked on in blocks, so that looking up reciprocals, which vectors do badly, can have a
 // loop of its own between two that they do well.
-const block_size = 256
+pub const block_size = 256
 
 // Rewrites a row of pixels for their gains. `leak` is the code that a closed pixel acts as.
 pub simd fn correct_row(

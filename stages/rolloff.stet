@@ -1,5 +1,5 @@
 // Squeezes a frame's highlights under a ceiling, and leaves its shadows alone.
-import ./pixels { Gain, Misses, brightness, channel }
+import ./pixels { Gain, Misses, block_size, brightness, channel }
 
 // The code that white is shown as. Under 85, the darkest codes would be rolled below black.
 pub type Ceiling = u8 where it >= 85
@@ -13,20 +13,22 @@ pub inline fn rolled_code(code: u8, ceiling: Ceiling) -> u8 {
 
 const fraction_bits = 23
 
+type Share = u32 where it <= 1 << fraction_bits
+
 // Rolls pixels to one ceiling.
 pub type Roll {
   pub readonly ceiling: Ceiling,
   // For each brightness, the share of it that's kept, rounded up.
-  shares: [u32; 256],
+  shares: [Share; 256],
 }
   claim every code in 0..256 { @shares[code] == share_of(code, @ceiling) }
 
 pub fn Roll.new(ceiling: Ceiling) -> Roll {
   claim result.ceiling == ceiling
 
-  var shares = [u32(0); 256]
+  var shares = [Share(0); 256]
   for code in 1..256 {
-    shares[code] = u32((Int(rolled_code(u8(code), ceiling)) << fraction_bits).ceil_div(code))
+    shares[code] = Share((Int(rolled_code(u8(code), ceiling)) << fraction_bits).ceil_div(code))
   }
 
   Roll { ceiling, shares }
@@ -85,23 +87,27 @@ simd fn Roll.roll_row(self, frame: [u32]) -> List<u32> {
   claim result == rolled_frame(frame, @ceiling)
 
   // As with reciprocals, the lookups get a loop of their own, so that the others can use vectors.
-  var row = frame.map(pixel => u32(pixels.peak_of(pixel)))
-  for edit item in row { item = @shares[item & 255] }
-  for x in 0..frame.size { row[x] = scaled_pixel(frame[x], row[x]) }
+  var row = List.filled(frame.size, u32(0))
+  var peaks = [u8(0); block_size], shares = [Share(0); block_size]
+  for start in 0..frame.size by block_size {
+    size = min(frame.size - start, block_size)
+    block = frame[start..start + size]
+    for x in 0..size { peaks[x] = pixels.peak_of(block[x]) }
+    for x in 0..size { shares[x] = @shares[peaks[x]] }
+    for x in 0..size { row[start + x] = scaled_pixel(block[x], shares[x]) }
+  }
+
   row
 }
 
-inline fn scaled_pixel(pixel: u32, share: u32) -> u32 {
-  proved require share <= 1 << fraction_bits
-
+inline fn scaled_pixel(pixel: u32, share: Share) -> u32 {
   red = scaled((pixel >> 16) & 255, share)
   green = scaled((pixel >> 8) & 255, share)
   pixels.with_channels(pixel, red, green, scaled(pixel & 255, share))
 }
 
-inline fn scaled(code: u32, share: u32) -> u32 {
+inline fn scaled(code: u32, share: Share) -> u32 {
   require code <= 255
-  proved require share <= 1 << fraction_bits
 
   (code * share + (1 << (fraction_bits - 1))) >> fraction_bits
 }
