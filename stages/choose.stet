@@ -53,10 +53,23 @@ pub fn Chooser.wanted_levels(self, grid: Grid, needs: [u32]) -> List<u8> {
   for ring in 0..grid.glow.reach + 1 {
     invariant has_done_ring(grid, needs, levels, ring - 1)
 
+    if are_met(needs, light) { break }
     lift_ring(grid, needs, ring, edit levels, edit light, edit room)
   }
 
   levels
+}
+
+simd fn are_met(needs: [u32], light: [u32]) -> Bool {
+  require light.size == needs.size
+
+  claim result == every at in 0..needs.size { needs[at] <= light[at] }
+
+  for at in 0..needs.size {
+    if needs[at] > light[at] { return false }
+  }
+
+  true
 }
 
 // Lifts the lamps within `ring` of each zone that's still short.
