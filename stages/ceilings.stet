@@ -46,11 +46,23 @@ fn narrow(
   budget: Size,
   wanted_at: pure fn(Ceiling) -> List<u8>,
 ) -> Choice {
-  var low = fitting, high = too_high
+  require fitting.ceiling < too_high.ceiling, fitting.power <= budget < too_high.power
+
+  var low = fitting, high = too_high, guesses_left = 3
   while high.ceiling - low.ceiling > 1 {
     decreases high.ceiling - low.ceiling
 
-    next = attempt(low.ceiling + (high.ceiling - low.ceiling) / 2, wanted_at)
+    // Power is usually close to a straight line, and then a guess or two finds the ceiling. Halving
+    // takes over where it isn't.
+    gap = Int(high.ceiling - low.ceiling)
+    var step = gap / 2
+    if guesses_left > 0 {
+      guesses_left -= 1
+      slope = (high.power - low.power).ceil_div(gap)
+      step = max((budget - low.power) / slope, 1)
+    }
+
+    next = attempt(Ceiling(low.ceiling + step), wanted_at)
     if next.power <= budget { low = next } else { high = next }
   }
 
