@@ -1,6 +1,6 @@
 // Plays a short clip through a Dimmer, prints what happens in each frame, and saves a picture with
 // a row for every fourth frame. Its columns are the frame, the lamps, the corrected pixels and the
-// simulated view. The power budget is cut for the last four frames.
+// simulated view. The power budget is cut for the last four frames, and the highlights roll off.
 import backlight { Dimmer, Glow, Limits, Output, Panel }
 import io
 import ./scene
@@ -16,10 +16,10 @@ fn main() -> u8 {
 
   var dimmer = Dimmer.new(panel, Glow.bell(spread: 0.6, strength: 2.0))
   var output = Output {}, sheet = List<u32>()
-  Console.print("frame  power  budget  too dim  too bright")
+  Console.print("frame  power  budget  ceiling  too dim  clipped  too bright")
   for number in 1..=frame_count {
     frame = scene.draw(panel.width, panel.height, F64(number) / F64(frame_count + 2))
-    limits = Limits { budget: if number <= 12 { 12_000 } else { 2_000 }, fade: 24 }
+    limits = limits_for(number)
     dimmer.show_into(frame, limits, edit output)
 
     power = output.levels.sum(level => Int(level))
@@ -27,7 +27,9 @@ fn main() -> u8 {
       cell(number, 5)
         + cell(power, 7)
         + cell(limits.budget, 8)
+        + cell(output.ceiling, 9)
         + cell(output.too_dim, 9)
+        + cell(output.clipped, 9)
         + cell(output.too_bright, 12)
     )
 
@@ -39,6 +41,11 @@ fn main() -> u8 {
 
   io.save("{path}", bmp(4 * (panel.width + 1), sheet))
   0
+}
+
+fn limits_for(number: Int) -> Limits {
+  budget = if number <= 12 { 12_000 } else { 2_000 }
+  Limits { budget, fade: 24, lowest_ceiling: 85, recovery: 8 }
 }
 
 fn cell(number: Int, width: Size) -> Text { "{number}".pad_start(width) }

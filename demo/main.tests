@@ -13,3 +13,14 @@ test "the scene is fully lit for a quarter of the power of an undimmed backlight
   expect output.too_dim == 0
   expect output.levels.sum(level => Int(level)) <= undimmed / 4
 }
+
+test "the budget cut rolls off the highlights, and by the last frame clips none of them" {
+  var dimmer = Dimmer.new(panel, Glow.bell(0.6, 2.0)), output = Output {}
+  for number in 12..=frame_count {
+    frame = scene.draw(panel.width, panel.height, F64(number) / F64(frame_count + 2))
+    dimmer.show_into(frame, limits_for(number), edit output)
+    expect (output.ceiling < 255) == (number > 12)
+  }
+
+  expect output.clipped == 0
+}
