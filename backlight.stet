@@ -12,6 +12,7 @@ part proofs/backlight
 
 must not panic
 
+import parallel
 import ./stages/ceilings { lowest_allowed }
 import ./stages/choose { Chooser }
 import ./stages/curve { Curve, Gamma }
@@ -266,7 +267,7 @@ fn find_aims(curve: Curve, full: [u32], peaks: [u8], ceiling: Ceiling) -> List<u
     result[at] == curve.need_within(curve.need(rolled_code(peak, ceiling)), full[at])
   }
 
-  List.filled_by(peaks.size, at => {
+  parallel.filled_by(peaks.size, at => {
     curve.need_within(curve.need(rolled_code(peaks[at], ceiling)), full[at])
   })
 }
