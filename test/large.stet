@@ -15,7 +15,7 @@ fn main() {
 
 fn check_clip(panel: Panel) {
   var dimmer = Dimmer.new(panel, Glow.bell(1.0, 2.0))
-  var unfaded = copy dimmer
+  var unfaded = copy dimmer, rolling = copy dimmer, twin = copy dimmer
   var output = Output {}, rng = random.new(1)
   for budget in [255 * panel.columns * panel.rows, 40_000, 40_000] {
     // Noise, in patches of different brightness.
@@ -31,6 +31,30 @@ fn check_clip(panel: Panel) {
     dimmer.show_into(frame, limits, edit output)
     check_levels(before, unfaded.levels, output.levels, limits)
     check_pixels(frame, output)
+
+    rolled_limits = Limits { ..limits, budget: budget / 2, lowest_ceiling: 85 }
+    rolling.show_into(frame, rolled_limits, edit output)
+    if budget == 40_000 and output.ceiling == 255 { fail Broken { rule: "a short budget rolls" } }
+    check_roll_off(frame, output, rolled_limits, edit twin)
+  }
+}
+
+// The twin has no roll-off, and is given frames that are rolled here.
+fn check_roll_off(frame: [u32], output: Output, limits: Limits, edit twin: Dimmer) {
+  rolled = frame.map(pixel => {
+    given = max(peak(pixel), 1)
+    kept = min(given, output.ceiling - (255 - given) / 3)
+    u32(
+      [0, 8, 16].sum(shift => ((2 * channel(pixel, shift) * kept + given) / (2 * given)) << shift)
+    )
+  })
+
+  var too_dim = 0
+  for at, pixel in frame { too_dim += Int(peak(output.view[at]) < peak(pixel)) }
+
+  expected = twin.show(rolled, Limits { ..limits, lowest_ceiling: 255 })
+  if output != (Output { ..expected, ceiling: output.ceiling, too_dim }) {
+    fail Broken { rule: "a roll-off shows the rolled frame" }
   }
 }
 
