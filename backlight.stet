@@ -180,7 +180,7 @@ pub fn Dimmer.show(edit self, frame: [u32], limits: Limits) -> Output fails Wron
   }
 
   claim if succeeds and @levels.sum() < limits.budget { @lights(frame, result) }
-  claim if succeeds and @ceiling > lowest_allowed(limits) and not @is_fading() {
+  claim if succeeds and @ceiling > lowest_allowed(limits) and not @is_fading(old @levels, limits) {
     @lights(frame, result)
   }
 
@@ -207,7 +207,7 @@ pub fn Dimmer.show_into(edit self, frame: [u32], limits: Limits, edit output: Ou
   }
 
   claim if succeeds and @levels.sum() < limits.budget { @lights(frame, output) }
-  claim if succeeds and @ceiling > lowest_allowed(limits) and not @is_fading() {
+  claim if succeeds and @ceiling > lowest_allowed(limits) and not @is_fading(old @levels, limits) {
     @lights(frame, output)
   }
 
@@ -224,11 +224,7 @@ pub fn Dimmer.show_into(edit self, frame: [u32], limits: Limits, edit output: Ou
   }
 
   @sampling.find_peaks(frame, edit @peaks)
-  proof light_map.light_fits(@grid, repeated_byte(255, @levels.size), @grid.glow.reach)
-  choice = ceilings.choose(@ceiling, limits, ceiling => {
-    @chooser.wanted_levels(@grid, find_aims(@curve, @chooser.full, @peaks, ceiling))
-  })
-
+  choice = ceilings.choose(@ceiling, limits, ceiling => @wanted_at(ceiling))
   @levels = power.next_levels(@levels, choice.wanted, limits)
   @wanted = proof_only(choice.wanted)
   @ceiling = choice.ceiling
@@ -252,24 +248,23 @@ pub fn Dimmer.show_into(edit self, frame: [u32], limits: Limits, edit output: Ou
   output.too_bright = misses.too_bright
   output.ceiling = @ceiling
   output.clipped = misses.clipped
-  proof pixels.counts_show_in_view(frame, @gains(), @leak, output.corrected, output.view)
+  proof counts_show_in_view(self, frame, output)
+  proof peaks_give_aims(self, frame)
   proof wanted_levels_light_frame(self, frame, choice.wanted, output)
 }
 
-// The light that each sample's peak needs, once it's rolled. Where even the `full` light can't show
-// that code, the lamps aim for the brightest one that it can.
-fn find_aims(curve: Curve, full: [u32], peaks: [u8], ceiling: Ceiling) -> List<u32> {
-  require full.size == peaks.size
-  proved require every light in full { light <= curve.most_light }
+// The levels that the frame's peaks want once they're rolled. Where even the lamps at full can't
+// show a code, they aim for the brightest one that they can.
+fn Dimmer.wanted_at(self, ceiling: Ceiling) -> List<u8> {
+  claim result == @chooser.wanted_levels(@grid, rolled_aims(@curve, @chooser.full, @peaks, ceiling))
 
-  claim result.size == peaks.size
-  claim every at, peak in peaks {
-    result[at] == curve.need_within(curve.need(rolled_code(peak, ceiling)), full[at])
-  }
-
-  parallel.filled_by(peaks.size, at => {
-    curve.need_within(curve.need(rolled_code(peaks[at], ceiling)), full[at])
+  proof light_map.light_fits(@grid, repeated_byte(255, @levels.size), @grid.glow.reach)
+  aims = parallel.filled_by(@peaks.size, at => {
+    @curve.need_within(@curve.need(rolled_code(@peaks[at], ceiling)), @chooser.full[at])
   })
+
+  prove identical(aims, rolled_aims(@curve, @chooser.full, @peaks, ceiling))
+  @chooser.wanted_levels(@grid, aims)
 }
 
 fn resize(edit image: List<u32>, size: Size) {
@@ -306,8 +301,8 @@ pub spec fn Dimmer.wants(self, frame: [u32], ceiling: Ceiling) -> List<u8> {
 }
 
 // Whether the limit on fading holds some lamp above the level that the picture wants.
-pub spec fn Dimmer.is_fading(self) -> Bool {
-  any lamp, level in @levels { level > (@wanted.get(lamp) else 0) }
+pub spec fn Dimmer.is_fading(self, before: [u8], limits: Limits) -> Bool {
+  any lamp, level in before { level - Int(limits.fade) > (@wanted.get(lamp) else 0) }
 }
 
 // Whether the light map is of this many lamps, with this glow.

@@ -1,10 +1,51 @@
 // Joins the stages' claims, from the levels that were chosen to how the pixels look.
 part of backlight
 
+spec fn rolled_aims(curve: Curve, full: [u32], peaks: [u8], ceiling: Ceiling) -> List<u32> {
+  lowered_needs(curve, full, peaks.map(peak => curve.need(rolled_code(peak, ceiling))))
+}
+
+// Rolling a frame's peaks gives the same aims as rolling the frame.
+proof fn peaks_give_aims(dimmer: Dimmer, frame: [u32]) {
+  require every at, peak in dimmer.peaks { peak == dimmer.sampling.peak_at(frame, at) }
+
+  claim every ceiling: Ceiling {
+    identical(
+      rolled_aims(dimmer.curve, dimmer.chooser.full, dimmer.peaks, ceiling),
+      dimmer.aims(rolled_frame(frame, ceiling)),
+    )
+  } by {
+    prove every at, peak in dimmer.peaks {
+      rolled_code(peak, ceiling) == dimmer.sampling.peak_at(rolled_frame(frame, ceiling), at)
+    } by {
+      sampling.peaks_roll(dimmer.sampling, frame, ceiling, at)
+    }
+  }
+}
+
+proof fn counts_show_in_view(dimmer: Dimmer, frame: [u32], output: Output) {
+  require dimmer.accounts_for(frame, output), output.ceiling == dimmer.ceiling
+  require output.too_dim == pixels.darker_count(frame, output.view, frame.size)
+
+  claim counts_match_view(frame, output)
+
+  spec rolled = rolled_frame(frame, dimmer.ceiling)
+  pixels.counts_show_in_view(rolled, dimmer.gains(), dimmer.leak, output.corrected, output.view)
+  pixels.halos_show_in_view(
+    frame,
+    rolled,
+    dimmer.gains(),
+    dimmer.leak,
+    output.corrected,
+    output.view,
+  )
+}
+
 proof fn wanted_levels_light_frame(dimmer: Dimmer, frame: [u32], wanted: [u8], output: Output) {
   spec grid = dimmer.grid
   spec reach = grid.glow.reach
-  spec aims = dimmer.aims(frame)
+  spec rolled = rolled_frame(frame, dimmer.ceiling)
+  spec aims = dimmer.aims(rolled)
 
   require dimmer.accounts_for(frame, output), wanted.size == grid.lamp_count()
   require every at in 0..aims.size {
@@ -21,7 +62,7 @@ proof fn wanted_levels_light_frame(dimmer: Dimmer, frame: [u32], wanted: [u8], o
     }
 
     prove every at in 0..frame.size {
-      every code in 0..pixels.brightness(frame[at]) + 1 {
+      every code in 0..pixels.brightness(rolled[at]) + 1 {
         if dimmer.can_show(u8(code), at) { pixels.brightness(output.view[at]) >= code }
       }
     } by {
@@ -29,19 +70,20 @@ proof fn wanted_levels_light_frame(dimmer: Dimmer, frame: [u32], wanted: [u8], o
     }
 
     prove every at in 0..frame.size {
-      if dimmer.can_light_white() { not pixels.is_too_dim(frame[at], dimmer.gains()[at]) }
+      if dimmer.can_light_white() { not pixels.is_too_dim(rolled[at], dimmer.gains()[at]) }
     } by {
-      met_aims_show_code(dimmer, frame, output, at, pixels.peak_of(frame[at]))
+      met_aims_show_code(dimmer, frame, output, at, pixels.peak_of(rolled[at]))
     }
   }
 }
 
 proof fn met_aims_show_code(dimmer: Dimmer, frame: [u32], output: Output, at: Int, code: u8) {
   spec grid = dimmer.grid
-  spec aims = dimmer.aims(frame)
+  spec rolled = rolled_frame(frame, dimmer.ceiling)
+  spec aims = dimmer.aims(rolled)
 
   require dimmer.accounts_for(frame, output), 0 <= at < frame.size
-  require code <= pixels.brightness(frame[at])
+  require code <= pixels.brightness(rolled[at])
   require every sample, light in dimmer.light { light >= aims[sample] }
 
   spec gain = dimmer.gains()[at]
@@ -51,15 +93,15 @@ proof fn met_aims_show_code(dimmer: Dimmer, frame: [u32], output: Output, at: In
   }
 
   light_map.light_fits(grid, dimmer.levels, grid.glow.reach)
-  sampling.pixel_is_lit(dimmer.sampling, frame, dimmer.light, dimmer.curve, at, code)
+  sampling.pixel_is_lit(dimmer.sampling, rolled, dimmer.light, dimmer.curve, at, code)
   prove every sample in dimmer.sampling.samples_of(at) {
     dimmer.curve.need(code) > grid.full_light(grid.glow.reach, sample)
       or dimmer.curve.need(code) <= aims[sample]
   } by {
-    aim_covers_code(dimmer, frame, sample, code)
+    aim_covers_code(dimmer, rolled, sample, code)
   }
 
-  pixels.miss_shows_in_view(frame[at], gain, dimmer.leak, output.corrected[at], output.view[at])
+  pixels.miss_shows_in_view(rolled[at], gain, dimmer.leak, output.corrected[at], output.view[at])
 }
 
 proof fn aim_covers_code(dimmer: Dimmer, frame: [u32], sample: Int, code: u8) {

@@ -3,7 +3,7 @@ import ./power { Limits }
 import ./rolloff { Ceiling }
 
 // A ceiling, the levels that the frame wants when it's rolled to that, and their sum.
-pub data Choice { ceiling: Ceiling, wanted: List<u8>, power: Size }
+pub data Choice { ceiling: Ceiling, wanted: List<u8>, power: Int }
 
 // `last` is the last frame's ceiling. Each call of `wanted_at` is slow, so few ceilings are tried.
 pub fn choose(last: Ceiling, limits: Limits, wanted_at: pure fn(Ceiling) -> List<u8>) -> Choice {
@@ -31,8 +31,7 @@ pub fn choose(last: Ceiling, limits: Limits, wanted_at: pure fn(Ceiling) -> List
 }
 
 fn attempt(ceiling: Ceiling, wanted_at: pure fn(Ceiling) -> List<u8>) -> Choice {
-  claim result.ceiling == ceiling and result.wanted == wanted_at(ceiling)
-  claim result.power == result.wanted.sum()
+  claim result.ceiling == ceiling and result.is_from(wanted_at)
 
   wanted = wanted_at(ceiling)
   Choice { ceiling, power: power.total(wanted), wanted }
@@ -46,10 +45,17 @@ fn narrow(
   budget: Size,
   wanted_at: pure fn(Ceiling) -> List<u8>,
 ) -> Choice {
-  require fitting.ceiling < too_high.ceiling, fitting.power <= budget < too_high.power
+  require fitting.ceiling < too_high.ceiling, 0 <= fitting.power <= budget < too_high.power
+  proved require fitting.is_from(wanted_at), too_high.is_from(wanted_at)
+
+  claim result.is_from(wanted_at) and fitting.ceiling <= result.ceiling < too_high.ceiling
+  claim result.power <= budget < wanted_at(result.ceiling + 1).sum()
 
   var low = fitting, high = too_high, guesses_left = 3
   while high.ceiling - low.ceiling > 1 {
+    invariant low.is_from(wanted_at) and high.is_from(wanted_at)
+    invariant old fitting.ceiling <= low.ceiling < high.ceiling <= old too_high.ceiling
+    invariant 0 <= low.power <= budget < high.power
     decreases high.ceiling - low.ceiling
 
     // Power is usually close to a straight line, and then a guess or two finds the ceiling. Halving
@@ -67,6 +73,10 @@ fn narrow(
   }
 
   low
+}
+
+spec fn Choice.is_from(self, wanted_at: pure fn(Ceiling) -> List<u8>) -> Bool {
+  @wanted == wanted_at(@ceiling) and @power == @wanted.sum() and @power >= 0
 }
 
 pub spec fn lowest_allowed(limits: Limits) -> Ceiling { max(limits.lowest_ceiling, 85) }

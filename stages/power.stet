@@ -34,6 +34,13 @@ pub fn next_levels(previous: [u8], wanted: [u8], limits: Limits) -> List<u8> {
 
   claim result.sum() == limits.budget or every i in 0..result.size { result[i] >= wanted[i] }
 
+  // If the budget can pay for the picture, only a fading lamp can leave another short.
+  claim if wanted.sum() <= limits.budget and every i in 0..result.size { result[i] <= wanted[i] } {
+    result == wanted
+  } by {
+    sums_keep_order(result, wanted)
+  }
+
   // Power goes first to light that the lamps have and would settle at, so that the picture doesn't
   // dip. It then goes to fading light that's still wanted, to the rest of the fade, and last to
   // brightening.

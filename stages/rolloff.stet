@@ -1,4 +1,6 @@
 // Squeezes a frame's highlights under a ceiling, and leaves its shadows alone.
+part proofs/rolloff
+
 import ./pixels { Gain, Misses, block_size, brightness, channel }
 
 // The code that white is shown as. Under 85, the darkest codes would be rolled below black.
@@ -58,7 +60,9 @@ pub fn Roll.correct_row(
   claim result.clipped == pixels.dim_count(rolled, gains, frame.size)
 
   if @ceiling == 255 {
-    return pixels.correct_row(frame, gains, leak, edit corrected, edit view)
+    misses = pixels.correct_row(frame, gains, leak, edit corrected, edit view)
+    proof pixels.counts_show_in_view(frame, gains, leak, corrected, view)
+    return misses
   }
 
   clipped = pixels.correct_row(@roll_row(frame), gains, leak, edit corrected, edit view).clipped
@@ -90,17 +94,28 @@ simd fn Roll.roll_row(self, frame: [u32]) -> List<u32> {
   var row = List.filled(frame.size, u32(0))
   var peaks = [u8(0); block_size], shares = [Share(0); block_size]
   for start in 0..frame.size by block_size {
+    invariant every at in 0..start { row[at] == rolled_pixel(frame[at], @ceiling) }
+
     size = min(frame.size - start, block_size)
     block = frame[start..start + size]
     for x in 0..size { peaks[x] = pixels.peak_of(block[x]) }
     for x in 0..size { shares[x] = @shares[peaks[x]] }
-    for x in 0..size { row[start + x] = scaled_pixel(block[x], shares[x]) }
+    for x in 0..size { row[start + x] = @roll_pixel(block[x], shares[x]) }
   }
 
   row
 }
 
-inline fn scaled_pixel(pixel: u32, share: Share) -> u32 {
+inline fn Roll.roll_pixel(self, pixel: u32, share: Share) -> u32 {
+  proved require share == share_of(brightness(pixel), @ceiling)
+
+  claim result == rolled_pixel(pixel, @ceiling) by {
+    share_is_exact(channel(pixel, 0), brightness(pixel), @ceiling)
+    share_is_exact(channel(pixel, 1), brightness(pixel), @ceiling)
+    share_is_exact(channel(pixel, 2), brightness(pixel), @ceiling)
+    channels_make_pixel(result, rolled_pixel(pixel, @ceiling))
+  }
+
   red = scaled((pixel >> 16) & 255, share)
   green = scaled((pixel >> 8) & 255, share)
   pixels.with_channels(pixel, red, green, scaled(pixel & 255, share))
@@ -109,15 +124,9 @@ inline fn scaled_pixel(pixel: u32, share: Share) -> u32 {
 inline fn scaled(code: u32, share: Share) -> u32 {
   require code <= 255
 
-  (code * share + (1 << (fraction_bits - 1))) >> fraction_bits
-}
+  claim result == (code * share + (1 << 22)) / (1 << 23)
 
-spec fn share_of(code: Int, ceiling: Ceiling) -> Int {
-  if code <= 0 {
-    0
-  } else {
-    (rolled_brightness(code, ceiling) * (1 << 23)).ceil_div(code)
-  }
+  (code * share + (1 << (fraction_bits - 1))) >> fraction_bits
 }
 
 pub spec fn rolled_brightness(code: Int, ceiling: Int) -> Int {
@@ -125,7 +134,15 @@ pub spec fn rolled_brightness(code: Int, ceiling: Int) -> Int {
 }
 
 // A channel keeps its proportion to the pixel's brightness, to the nearest code with halves up.
-spec fn rolled_channel(code: Int, peak: Int, ceiling: Int) -> Int {
+spec fn rolled_channel(code: Int, peak: Int, ceiling: Ceiling) -> Int {
+  opaque
+
+  require 0 <= code <= peak <= 255
+
+  claim 0 <= result <= min(code, rolled_brightness(peak, ceiling))
+  claim if code == peak { result == rolled_brightness(peak, ceiling) }
+  claim if ceiling == 255 { result == code }
+
   if peak <= 0 {
     0
   } else {
@@ -142,17 +159,18 @@ pub spec fn rolled_pixel(pixel: u32, ceiling: Ceiling) -> u32 {
     channel(result, c) == rolled_channel(channel(pixel, c), brightness(pixel), ceiling)
   }
 
-  claim if ceiling == 255 { result == pixel }
+  claim if ceiling == 255 { result == pixel } by { channels_make_pixel(result, pixel) }
 
   blue = rolled_channel(channel(pixel, 0), brightness(pixel), ceiling)
   green = rolled_channel(channel(pixel, 1), brightness(pixel), ceiling)
   red = rolled_channel(channel(pixel, 2), brightness(pixel), ceiling)
-  u32(channel(pixel, 3) * 0x100_0000 + red * 0x1_0000 + green * 0x100 + blue)
+  packed(channel(pixel, 3), red, green, blue)
 }
 
 pub spec fn rolled_frame(frame: [u32], ceiling: Ceiling) -> List<u32> {
   claim result.size == frame.size
   claim every at in 0..frame.size { result[at] == rolled_pixel(frame[at], ceiling) }
+  claim if ceiling == 255 { result == frame }
 
   frame.map(pixel => rolled_pixel(pixel, ceiling))
 }

@@ -205,6 +205,7 @@ pub fn Sampling.correct(
     invariant bands[..band].sum(misses => misses.clipped)
       == dim_count(rolled, gains, min(band * band_size, frame.size))
 
+    spec before = view
     bands[band] = @correct_band(
       band * band_height,
       frame,
@@ -212,6 +213,15 @@ pub fn Sampling.correct(
       leak,
       edit corrected.chunk_up_to(band, band_size),
       edit view.chunk_up_to(band, band_size),
+    )
+
+    spec start = band * band_size
+    proof pixels.darker_counts_add_up(
+      frame,
+      before,
+      view,
+      start,
+      min(start + band_size, frame.size),
     )
   })
 
@@ -275,6 +285,15 @@ fn Sampling.correct_band(
 
     row = frame.chunk(top + y, width)
     proof pixels.counts_add_up(frame, gains, leak, start + y * width, row, row_gains)
+    proof pixels.counts_add_up(
+      rolled,
+      gains,
+      leak,
+      start + y * width,
+      rolled_frame(row, roll.ceiling),
+      row_gains,
+    )
+    spec before = view
     misses = misses.plus(
       roll.correct_row(
         row,
@@ -284,6 +303,8 @@ fn Sampling.correct_band(
         edit view.chunk(y, width),
       )
     )
+
+    proof pixels.darker_counts_add_up(frame[start..end], before, view, y * width, y * width + width)
   }
 
   misses

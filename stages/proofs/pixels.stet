@@ -95,17 +95,25 @@ pub proof fn counts_add_up(
   }
 }
 
+// So can the count of darker pixels, and writing a row of the view leaves the earlier ones alone.
+pub proof fn darker_counts_add_up(frame: [u32], before: [u32], view: [u32], start: Int, end: Int) {
+  require 0 <= start <= end <= frame.size, before.size == frame.size, view.size == frame.size
+  require every at in 0..start { view[at] == before[at] }
+
+  claim darker_count(frame, view, start) == darker_count(frame, before, start)
+  claim every x in 0..end - start + 1 {
+    darker_count(frame, view, start + x)
+      == darker_count(frame, view, start) + darker_count(frame[start..end], view[start..end], x)
+  }
+}
+
 // The view shows whether a pixel was counted.
 pub proof fn miss_shows_in_view(pixel: u32, gain: Gain, leak: u8, corrected: u32, view: u32) {
   require is_corrected(pixel, gain, leak, corrected, view)
 
   claim is_too_dim(pixel, gain) == (brightness(view) < brightness(pixel))
   claim brightness(view) >= min(brightness(pixel), appears(255, gain))
-  claim if is_too_bright(pixel, gain, leak) {
-    brightness(view) > brightness(pixel)
-  } else {
-    brightness(view) <= brightness(pixel) + 3
-  }
+  claim appears(leak, gain) <= brightness(view) <= max(brightness(pixel), appears(leak, gain)) + 3
 }
 
 pub proof fn counts_show_in_view(
@@ -123,15 +131,39 @@ pub proof fn counts_show_in_view(
   }
 
   claim dim_count(frame, gains, size) == darker_count(frame, view, size)
+
+  prove every x in 0..size {
+    is_too_dim(frame[x], gains[x]) == (brightness(view[x]) < brightness(frame[x]))
+  }
+}
+
+// Halos are judged by the frame as it was given, and rolling it only made it darker.
+pub proof fn halos_show_in_view(
+  frame: [u32],
+  rolled: [u32],
+  gains: [Gain],
+  leak: u8,
+  corrected: [u32],
+  view: [u32],
+) {
+  spec size = frame.size
+
+  require rolled.size == size, gains.size == size, corrected.size == size, view.size == size
+  require every x in 0..size {
+    brightness(rolled[x]) <= brightness(frame[x])
+      and is_corrected(rolled[x], gains[x], leak, corrected[x], view[x])
+  }
+
   claim brighter_count(frame, view, 3, size) <= halo_count(frame, gains, leak, size)
   claim halo_count(frame, gains, leak, size) <= brighter_count(frame, view, 0, size)
 
   prove every x in 0..size {
-    is_too_dim(frame[x], gains[x]) == (brightness(view[x]) < brightness(frame[x]))
-      and if is_too_bright(frame[x], gains[x], leak) {
-        brightness(view[x]) > brightness(frame[x])
-      } else {
-        brightness(view[x]) <= brightness(frame[x]) + 3
-      }
+    if is_too_bright(frame[x], gains[x], leak) {
+      brightness(view[x]) > brightness(frame[x])
+    } else {
+      brightness(view[x]) <= brightness(frame[x]) + 3
+    }
+  } by {
+    miss_shows_in_view(rolled[x], gains[x], leak, corrected[x], view[x])
   }
 }

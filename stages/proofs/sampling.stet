@@ -132,3 +132,50 @@ proof fn patch_peak_is_highest(frame: [u32], width: Int, rows: Run, left: Int, r
     patch_peak_is_highest(frame, width, rows, left, right - 1, x)
   }
 }
+
+// Rolling keeps brightnesses in order, so a sample's peak in the rolled frame is its rolled peak.
+pub proof fn peaks_roll(sampling: Sampling, frame: [u32], ceiling: Ceiling, sample: Int) {
+  claim sampling.peak_at(rolled_frame(frame, ceiling), sample)
+    == rolloff.rolled_brightness(sampling.peak_at(frame, sample), ceiling)
+
+  spec map_width = sampling.across.runs.size
+  if sampling.across.runs.get(sample % map_width) is some(columns)
+      and sampling.down.runs.get(sample / map_width) is some(rows) {
+    patch_peak_rolls(frame, ceiling, sampling.across.taps.size, rows, columns.start, columns.end)
+  }
+}
+
+proof fn patch_peak_rolls(
+  frame: [u32],
+  ceiling: Ceiling,
+  width: Int,
+  rows: Run,
+  left: Int,
+  right: Int,
+) {
+  decreases right - left
+
+  claim patch_peak(rolled_frame(frame, ceiling), width, rows, left, right)
+    == rolloff.rolled_brightness(patch_peak(frame, width, rows, left, right), ceiling)
+
+  if left < right {
+    patch_peak_rolls(frame, ceiling, width, rows, left, right - 1)
+    column_peak_rolls(frame, ceiling, width, right - 1, rows.start, rows.end)
+  }
+}
+
+proof fn column_peak_rolls(
+  frame: [u32],
+  ceiling: Ceiling,
+  width: Int,
+  x: Int,
+  top: Int,
+  bottom: Int,
+) {
+  decreases bottom - top
+
+  claim column_peak(rolled_frame(frame, ceiling), width, x, top, bottom)
+    == rolloff.rolled_brightness(column_peak(frame, width, x, top, bottom), ceiling)
+
+  if top < bottom { column_peak_rolls(frame, ceiling, width, x, top, bottom - 1) }
+}
