@@ -175,6 +175,8 @@ pub fn Dimmer.show(edit self, frame: [u32], limits: Limits) -> Output fails Wron
     result.ceiling == @ceiling and @rolls(frame, old @ceiling, limits)
   }
 
+  claim if succeeds and (old self).ceiling_suits(frame, limits) { @ceiling >= old @ceiling }
+
   claim if succeeds {
     @accounts_for(frame, result) and counts_match_view(frame, result)
   }
@@ -202,6 +204,8 @@ pub fn Dimmer.show_into(edit self, frame: [u32], limits: Limits, edit output: Ou
     output.ceiling == @ceiling and @rolls(frame, old @ceiling, limits)
   }
 
+  claim if succeeds and (old self).ceiling_suits(frame, limits) { @ceiling >= old @ceiling }
+
   claim if succeeds {
     @accounts_for(frame, output) and counts_match_view(frame, output)
   }
@@ -224,6 +228,7 @@ pub fn Dimmer.show_into(edit self, frame: [u32], limits: Limits, edit output: Ou
   }
 
   @sampling.find_peaks(frame, edit @peaks)
+  proof peaks_give_aims(self, frame)
   choice = ceilings.choose(@ceiling, limits, ceiling => @wanted_at(ceiling))
   @levels = power.next_levels(@levels, choice.wanted, limits)
   @wanted = proof_only(choice.wanted)
@@ -283,7 +288,6 @@ pub spec fn Dimmer.obeys(self, before: [u8], limits: Limits) -> Bool {
 // Whether the ceiling is one that the rules allow after `last`, and the lamps' settled levels are
 // those of the frame that's rolled to it.
 pub spec fn Dimmer.rolls(self, frame: [u32], last: Ceiling, limits: Limits) -> Bool {
-  lowest = lowest_allowed(limits)
   ceilings.is_chosen(
     @ceiling,
     last,
@@ -291,8 +295,15 @@ pub spec fn Dimmer.rolls(self, frame: [u32], last: Ceiling, limits: Limits) -> B
     ceiling => @wants(frame, ceiling).sum() <= limits.budget,
   )
     and @wanted == @wants(frame, @ceiling)
-    and lowest <= @ceiling <= max(Int(last) + limits.recovery, Int(lowest))
-    and (@ceiling == lowest or @wanted.sum() <= limits.budget)
+    and @ceiling <= max(Int(last) + limits.recovery, Int(lowest_allowed(limits)))
+    and @ceiling_suits(frame, limits)
+}
+
+// Whether the ceiling is the lowest allowed, or is above that and fits. Showing a frame makes this
+// true, and then the ceiling can't fall until the frame or the limits change.
+pub spec fn Dimmer.ceiling_suits(self, frame: [u32], limits: Limits) -> Bool {
+  lowest = lowest_allowed(limits)
+  @ceiling == lowest or (@ceiling > lowest and @wants(frame, @ceiling).sum() <= limits.budget)
 }
 
 // The levels that a frame wants once it's rolled to a ceiling.
