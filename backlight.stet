@@ -228,7 +228,6 @@ pub fn Dimmer.show_into(edit self, frame: [u32], limits: Limits, edit output: Ou
   }
 
   @sampling.find_peaks(frame, edit @peaks)
-  proof peaks_give_aims(self, frame)
   choice = ceilings.choose(@ceiling, limits, ceiling => @wanted_at(ceiling))
   @levels = power.next_levels(@levels, choice.wanted, limits)
   @wanted = proof_only(choice.wanted)

@@ -149,6 +149,8 @@ fn share(spans: [Span], budget: Size) -> List<u8> {
   for i, span in spans {
     invariant levels.size == i
     invariant levels.sum() + total_at(spans[i..], cap) + spare == budget
+
+    // The lamps that are left can take all that's spare, so the whole budget gets spent.
     invariant spare == 0 or spare < total_at(spans[i..], too_high) - total_at(spans[i..], cap)
     invariant every j in 0..i {
       levels[j] == spans[j].at(too_high)

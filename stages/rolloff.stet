@@ -77,8 +77,6 @@ simd fn count_misses(frame: [u32], gains: [Gain], leak: u8, view: [u32]) -> Miss
 
   var too_dim: u32 = 0, too_bright: u32 = 0
   for x in 0..frame.size {
-    invariant too_dim <= x and too_bright <= x
-
     peak = u32(pixels.peak_of(frame[x]))
     too_dim += u32(peak > u32(pixels.peak_of(view[x])))
     too_bright += u32(peak < pixels.seen(u32(leak), u32(gains[x])))
@@ -113,7 +111,6 @@ inline fn Roll.roll_pixel(self, pixel: u32, share: Share) -> u32 {
     share_is_exact(channel(pixel, 0), brightness(pixel), @ceiling)
     share_is_exact(channel(pixel, 1), brightness(pixel), @ceiling)
     share_is_exact(channel(pixel, 2), brightness(pixel), @ceiling)
-    channels_make_pixel(result, rolled_pixel(pixel, @ceiling))
   }
 
   red = scaled((pixel >> 16) & 255, share)

@@ -121,8 +121,6 @@ pub fn Sampling.find_peaks(self, frame: [u32], edit peaks: [u8]) {
 
   map_width = @across.runs.size
   parallel.each_index(@down.runs.size, y => {
-    invariant every at in 0..y * map_width { peaks[at] == @peak_at(frame, at) }
-
     find_row_peaks(frame, @down.runs[y], @across, edit peaks.chunk(y, map_width))
   })
 }

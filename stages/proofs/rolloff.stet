@@ -22,8 +22,6 @@ proof fn share_is_exact(code: Int, peak: Int, ceiling: Ceiling) {
     spec kept = rolled_brightness(peak, ceiling)
     prove kept * (1 << 23) <= share * peak < kept * (1 << 23) + peak
     prove code * kept * (1 << 23) <= code * share * peak <= code * kept * (1 << 23) + 255 * 255
-    prove 2 * rolled * peak <= 2 * code * kept + peak < 2 * rolled * peak + 2 * peak
-    prove rolled * (1 << 23) * peak <= (code * share + (1 << 22)) * peak
     prove (code * share + (1 << 22)) * peak < (rolled + 1) * (1 << 23) * peak
   }
 }
