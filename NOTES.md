@@ -48,8 +48,8 @@ the other rules about lamps and pixels, are judged by the rolled frame.
   brightening. So when it's short, a new highlight waits for the fading lamps.
 - Wherever the power runs out, it caps the brightest lamps and spares the dim ones. Power that's
   left over from an even cap goes, one level each, to the first lamps in row order.
-- Where several ceilings qualify, the search takes the first that it closes in on, which needn't be
-  the highest. If the last ceiling is above the lowest and no longer fits, it only looks below that.
+- Where several ceilings fit while the next doesn't, the one that's taken needn't be the highest. If
+  the last ceiling is allowed and no longer fits, it's one below that.
 - A pixel's brightness is its brightest channel's. One that's clipped opens fully and keeps its hue.
 - A rolled pixel isn't too dim if leak or rounding brings it back up to the brightness that it was
   given. Its other channels still follow the rolled frame.
