@@ -1,7 +1,13 @@
 # Notes
 
 ## Open questions
-None.
+The idle level's ticket says that no lamp is ever under it, but not what gives way when power is
+short. Rules 1 and 2 were kept, so rule 13 has two exceptions. Are they what the owner wants?
+- **A budget that's under the idle level times the lamps.** The budget holds, and the lamps settle at
+  even shares of it, under the idle level.
+- **A raise that the budget can't pay for while other lamps fade.** The fade limit holds, and the
+  raise waits for the power, for good at a fade of 0. After 200, 0, 0, 0, a black frame at budget
+  200, fade 8 and idle level 16 gets 192, 3, 3, 2. Hurrying the fade would give 152, 16, 16, 16.
 
 ## Rules that must always hold
 Each frame is first *rolled* to its ceiling, which changes nothing at 255. Rules 2, 3, 5 and 8, and
@@ -9,9 +15,9 @@ the other rules about lamps and pixels, are judged by the rolled frame.
 
 1. The lamp levels never add up to more than the power budget.
 2. A lamp is never dimmer than both its last level and its *settled level*, which is the level that
-   it would get for this frame and budget with no fade limit. So a budget cut causes no flash.
-   No lamp fades faster than allowed unless the budget can't pay for both that and the allowed fade.
-   The levels then add up to exactly the budget, and no lamp rises.
+   it would get for this frame, budget and idle level with no fade limit. So a budget cut causes no
+   flash. No lamp fades faster than allowed unless the budget can't pay for both that and the allowed
+   fade. The levels then add up to exactly the budget, and no lamp rises.
 3. When the budget has room, a lamp brightens at once to what the picture needs. A spot that's too
    bright for the lamps still looks as bright as they can make it.
 4. Every pixel whose brightest channel can't reach its brightness in the frame as it was given is
@@ -23,16 +29,19 @@ the other rules about lamps and pixels, are judged by the rolled frame.
 6. Under a still picture and steady limits, the ceiling and the lamps don't pump: they settle, and
    stay there.
 7. A frame that's refused changes nothing, not even the ceiling.
-8. A lamp is only raised for a spot that the nearer lamps couldn't light, and never for a zone over
-   which its glow's table is all zeros, even its own.
+8. A lamp is only raised above the idle level for a spot that the nearer lamps couldn't light, and
+   never for a zone over which its glow's table is all zeros, even its own.
 9. No input makes the package panic, or its sums wrap. A panel or a glow that's over README.md's
    size limits is refused before its memory is taken.
 10. While the ceiling is above the lowest allowed, the levels that the rolled frame wants fit the
-    budget, so only fading or weak lamps can clip a pixel.
+    budget, idling lamps included, so only fading or weak lamps can clip a pixel.
 11. Rolling never brightens a pixel, swaps the order of two brightnesses, or merges two that are
     three or more codes apart.
 12. The ceiling is never under the lowest allowed, and rises by no more than the recovery in a
     frame, unless it takes more to reach the lowest.
+13. No lamp is under the idle level, unless the budget can't pay for that as well as rule 2. The
+    levels then add up to exactly the budget. No lamp is lowered for the light of idling neighbors.
+14. An idle level of 0 changes nothing.
 
 ## Other rules
 - Lamps start at 0, and a lamp's light and power are both in proportion to its level.
@@ -45,9 +54,13 @@ the other rules about lamps and pixels, are judged by the rolled frame.
   beside it, so a pixel between the two may be clipped.
 - Each lamp first gets the lesser of its last level and its settled level. The rest of the power
   goes to fading light that the picture still wants, then to the rest of the fade, and last to
-  brightening. So when it's short, a new highlight waits for the fading lamps.
+  brightening, dimmest lamps first. So when it's short, a new highlight waits for the fading lamps,
+  and for those that are under the idle level.
 - Wherever the power runs out, it caps the brightest lamps and spares the dim ones. Power that's
   left over from an even cap goes, one level each, to the first lamps in row order.
+- If the budget can't pay for the idle level, each lamp idles at its even share of the budget. A
+  ceiling then fits if those shares are all that its rolled frame wants, so a dark picture isn't
+  rolled for nothing.
 - Where several ceilings fit while the next doesn't, the one that's taken needn't be the highest. If
   the last ceiling is allowed and no longer fits, it's one below that.
 - A pixel's brightness is its brightest channel's. One that's clipped opens fully and keeps its hue.
