@@ -6,8 +6,8 @@ short. Rules 1 and 2 were kept, so rule 13 has two exceptions. Are they what the
 - **A budget that's under the idle level times the lamps.** The budget holds, and the lamps settle at
   even shares of it, under the idle level.
 - **A raise that the budget can't pay for while other lamps fade.** The fade limit holds, and the
-  raise waits for the power, for good at a fade of 0. After 200, 0, 0, 0, a black frame at budget
-  200, fade 8 and idle level 16 gets 192, 3, 3, 2. Hurrying the fade would give 152, 16, 16, 16.
+  raise waits for the power, for good at a fade of 0. After 100, 0, 0, 0, a black frame at budget
+  100, fade 8 and idle level 16 gets 92, 3, 3, 2. Hurrying the fade would give 52, 16, 16, 16.
 
 ## Rules that must always hold
 Each frame is first *rolled* to its ceiling, which changes nothing at 255. Rules 2, 3, 5 and 8, and

@@ -91,7 +91,7 @@ pub type Dimmer {
   pub readonly levels: List<u8>,
   // The last frame's ceiling. It starts at 255.
   pub readonly ceiling: Ceiling,
-  // The levels that the last frame wanted, before any limit on power or fading.
+  // The levels that the last frame wanted, idling lamps included, before the power was shared.
   wanted: ProofOnly<List<u8>>,
   grid: Grid,
   curve: Curve,
@@ -228,7 +228,8 @@ pub fn Dimmer.show_into(edit self, frame: [u32], limits: Limits, edit output: Ou
   }
 
   @sampling.find_peaks(frame, edit @peaks)
-  choice = ceilings.choose(@ceiling, limits, ceiling => @wanted_at(ceiling))
+  choice =
+    ceilings.choose(@ceiling, limits, ceiling => power.with_idle(@wanted_at(ceiling), limits))
   @levels = power.next_levels(@levels, choice.wanted, limits)
   @wanted = proof_only(choice.wanted)
   @ceiling = choice.ceiling
@@ -291,9 +292,9 @@ pub spec fn Dimmer.rolls(self, frame: [u32], last: Ceiling, limits: Limits) -> B
     @ceiling,
     last,
     limits,
-    ceiling => @wants(frame, ceiling).sum() <= limits.budget,
+    ceiling => @wants(frame, ceiling, limits).sum() <= limits.budget,
   )
-    and @wanted == @wants(frame, @ceiling)
+    and @wanted == @wants(frame, @ceiling, limits)
     and @ceiling <= max(Int(last) + limits.recovery, Int(lowest_allowed(limits)))
     and @ceiling_suits(frame, limits)
 }
@@ -302,11 +303,17 @@ pub spec fn Dimmer.rolls(self, frame: [u32], last: Ceiling, limits: Limits) -> B
 // true, and then the ceiling can't fall until the frame or the limits change.
 pub spec fn Dimmer.ceiling_suits(self, frame: [u32], limits: Limits) -> Bool {
   lowest = lowest_allowed(limits)
-  @ceiling == lowest or (@ceiling > lowest and @wants(frame, @ceiling).sum() <= limits.budget)
+  @ceiling == lowest
+    or (@ceiling > lowest and @wants(frame, @ceiling, limits).sum() <= limits.budget)
 }
 
-// The levels that a frame wants once it's rolled to a ceiling.
-pub spec fn Dimmer.wants(self, frame: [u32], ceiling: Ceiling) -> List<u8> {
+// The levels that a frame wants once it's rolled to a ceiling, idling lamps included.
+pub spec fn Dimmer.wants(self, frame: [u32], ceiling: Ceiling, limits: Limits) -> List<u8> {
+  power.with_idle(@picture_wants(frame, ceiling), limits)
+}
+
+// The same, for the picture alone.
+pub spec fn Dimmer.picture_wants(self, frame: [u32], ceiling: Ceiling) -> List<u8> {
   @chooser.wanted_levels(@grid, @aims(rolled_frame(frame, ceiling)))
 }
 
@@ -388,11 +395,11 @@ pub spec fn Dimmer.can_light_white(self) -> Bool {
   every sample in 0..@light.size { @grid.full_light(@grid.glow.reach, sample) >= 255 * white }
 }
 
-// Each lamp is out, or is fading as fast as it may, or shines on the zone of a spot that nearer
-// lamps couldn't light.
+// Each lamp is at the idle level at most, or is fading as fast as it may, or shines on the zone of
+// a spot that nearer lamps couldn't light.
 pub spec fn Dimmer.wastes_no_lamp(self, frame: [u32], before: [u8], limits: Limits) -> Bool {
   before.size == @levels.size and every lamp, level in @levels {
-    level <= max(before[lamp] - Int(limits.fade), 0)
+    level <= max(before[lamp] - Int(limits.fade), Int(limits.idle_level))
       or choose.is_called_for(@grid, @aims(rolled_frame(frame, @ceiling)), lamp)
   }
 }

@@ -10,10 +10,21 @@ pub data Limits {
   lowest_ceiling: u8 = 255,
   // How far the ceiling may rise in one frame.
   recovery: u8 = 255,
+  // The level that lamps keep burning at, however dark the picture. The budget and the fade limit
+  // come first.
+  idle_level: u8 = 0,
 }
 
 // The levels that one lamp may be given.
 data Span { low: u8, high: u8 } where low <= high
+
+// Raises the levels that a picture wants to the idle level. That comes before the ceiling is chosen
+// and the power is shared, so that both allow for what the idling lamps take.
+pub fn with_idle(wanted: [u8], limits: Limits) -> List<u8> {
+  claim result.size == wanted.size
+
+  wanted.map(level => max(level, limits.idle_level))
+}
 
 // Returns the levels for this frame, given the last frame's and those that the picture wants.
 pub fn next_levels(previous: [u8], wanted: [u8], limits: Limits) -> List<u8> {

@@ -1,0 +1,138 @@
+// Tests the idle level as the package's users see it.
+import backlight { Dimmer, Glow, Limits, Output, Panel, WrongFrameSize, white }
+
+fn idling(idle_level: u8, budget: Size = 2000, fade: u8 = 255) -> Limits {
+  Limits { budget, fade, idle_level }
+}
+
+// Four pixels, each with a lamp of its own, which wants the pixel's code as its level, or one more.
+fn four_lamps(contrast: F64 = 1000.0) -> Dimmer {
+  panel = Panel { width: 4, height: 1, columns: 4, rows: 1, gamma: 1.0, contrast }
+  Dimmer.new(panel, Glow.new(1, 0, [white]))
+}
+
+fn grays(codes: [u32]) -> List<u32> { codes.map(code => code * 0x010101) }
+
+const black = grays([0, 0, 0, 0])
+const highlights = grays([255, 225, 195, 60])
+
+fn show_first(frame: [u32], limits: Limits) -> Output {
+  var dimmer = four_lamps()
+  dimmer.show(frame, limits)
+}
+
+test "dim lamps are raised to the idle level, and their pixels still look as they should" {
+  frame = grays([0, 4, 16, 100])
+  output = show_first(frame, idling(16))
+  expect output.levels == [16, 16, 16, 100] and output.corrected == grays([0, 64, 255, 255])
+  expect output.view == frame and (output.too_dim, output.too_bright) == (0, 0)
+  expect show_first(frame, Limits { budget: 2000, fade: 255 }).levels == [0, 4, 16, 100]
+}
+
+test "the lamps burn behind a black frame" {
+  level = each(u8(16), u8(255))
+  output = show_first(black, idling(level))
+  expect output.levels == [level; 4] and output.view == black
+}
+
+test "a fade stops at the idle level, which is lowered by fading and raised at once" {
+  var dimmer = four_lamps()
+  expect dimmer.show(grays([40, 0, 0, 0]), idling(16, fade: 8)).levels == [40, 16, 16, 16]
+  for first in [u8(32), 24, 16, 16] {
+    expect dimmer.show(black, idling(16, fade: 8)).levels == [first, 16, 16, 16]
+  }
+
+  expect dimmer.show([0], idling(200, fade: 8)) fails WrongFrameSize { .. }
+  expect dimmer.levels == [16; 4]
+  expect dimmer.show(black, idling(0, fade: 8)).levels == [8; 4]
+  expect dimmer.show(black, idling(0, fade: 8)).levels == [0; 4]
+  expect dimmer.show(black, idling(30, fade: 8)).levels == [30; 4]
+}
+
+test "pixels that leak an idling lamp's light are too bright" {
+  var dimmer = four_lamps(contrast: 2.0)
+  output = dimmer.show(grays([0, 40, 60, 100]), idling(100))
+  expect output.levels == [100; 4] and output.view == grays([50, 50, 60, 100])
+  expect (output.too_dim, output.too_bright) == (0, 2)
+}
+
+test "a rolled frame is corrected for idling lamps" {
+  var dimmer = four_lamps()
+  first = dimmer.show(highlights, Limits { ..idling(40, budget: 603), lowest_ceiling: 85 })
+  expect first.ceiling == 190 and first.levels == [191, 181, 171, 60]
+
+  second = dimmer.show(highlights, Limits { ..idling(180), lowest_ceiling: 85, recovery: 0 })
+  expect second.ceiling == 190 and second.levels == [191, 181, 180, 180]
+  expect second.view == grays([190, 180, 170, 60]) and (second.too_dim, second.clipped) == (3, 0)
+}
+
+fn show_on_screen(frame: [u32], idle_level: u8) -> Output {
+  panel = Panel { width: 960, height: 540, columns: 32, rows: 18 }
+  var dimmer = Dimmer.new(panel, Glow.bell(0.6, 2.0))
+  dimmer.show(frame, idling(idle_level, budget: 20_000))
+}
+
+test "a dark gray looks the same in front of idling lamps" {
+  frame = List.filled(960 * 540, u32(0x101010))
+  output = show_on_screen(frame, 8)
+  expect output.levels == [8; 576] and output.view == frame
+}
+
+test "a highlight's lamps aren't lowered for the light of idling neighbors" {
+  var frame = List.filled(960 * 540, u32(0))
+  spot = 255 * 960 + 465
+  frame[spot] = 0xffffff
+  output = show_on_screen(frame, 8)
+  for lamp, level in output.levels {
+    ring = max((lamp % 32 - 15).abs(), (lamp / 32 - 8).abs())
+    expect level == if ring == 0 { 255 } else if ring == 1 { 28 } else { 8 }
+  }
+
+  expect output.levels.sum(level => Int(level)) == 5015 and output.view[spot] == 0xffffff
+  expect (output.too_dim, output.too_bright) == (0, 518_399)
+}
+
+test "a lamp that lights nothing idles too" {
+  var dimmer = Dimmer.new(Panel { width: 1, height: 1, columns: 2, rows: 1 }, Glow.new(1, 0, [0]))
+  expect dimmer.show([0xffffff], idling(16)).levels == [16, 16]
+}
+
+test "on a short budget, the brightest lamps pay for the idling ones" {
+  (budget, first) = each((200, u8(152)), (64, u8(16)))
+  expect show_first(grays([200, 0, 0, 0]), idling(16, budget)).levels == [first, 16, 16, 16]
+}
+
+test "the ceiling allows for the power of idling lamps, so nothing is clipped" {
+  output = show_first(highlights, Limits { ..idling(90, budget: 603), lowest_ceiling: 85 })
+  expect output.ceiling == 180 and output.levels == [181, 171, 161, 90]
+  expect output.view == grays([180, 170, 160, 60]) and output.clipped == 0
+}
+
+test "a budget that can't pay for the idle level still holds, and is shared evenly" {
+  frame = each(black, highlights)
+  expect show_first(frame, idling(16, budget: 63)).levels == [16, 16, 16, 15]
+  expect show_first(frame, idling(255, budget: 50)).levels == [13, 13, 12, 12]
+  expect show_first(frame, idling(16, budget: 0)).levels == [0; 4]
+}
+
+test "a raised idle level waits for the power that a fading lamp holds" {
+  var dimmer = four_lamps()
+  _ = dimmer.show(grays([100, 0, 0, 0]), idling(0))
+  limits = idling(16, budget: 100, fade: 8)
+  expect dimmer.show(black, limits).levels == [92, 3, 3, 2]
+  for _ in 0..4 { _ = dimmer.show(black, limits) }
+  expect dimmer.show(black, limits).levels == [52, 16, 16, 16]
+}
+
+test "a raised idle level gets its power before a new highlight does" {
+  var dimmer = four_lamps()
+  _ = dimmer.show(grays([100, 0, 0, 0]), idling(0))
+  limits = idling(16, budget: 140, fade: 8)
+  expect dimmer.show(grays([0, 200, 0, 0]), limits).levels == [92, 16, 16, 16]
+}
+
+test "a budget cut hurries a fade before it takes a lamp under the idle level" {
+  var dimmer = four_lamps()
+  _ = dimmer.show(grays([200, 0, 0, 0]), idling(16))
+  expect dimmer.show(black, idling(16, budget: 70, fade: 8)).levels == [22, 16, 16, 16]
+}
