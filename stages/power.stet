@@ -23,7 +23,14 @@ data Span { low: u8, high: u8 } where low <= high
 pub fn with_idle(wanted: [u8], limits: Limits) -> List<u8> {
   claim result.size == wanted.size
 
-  wanted.map(level => max(level, limits.idle_level))
+  idle = idle_levels(wanted.size, limits)
+  List.filled_by(wanted.size, i => max(wanted[i], idle[i]))
+}
+
+// The idle level for each lamp, or even shares of a budget that can't pay for that. If they asked
+// for more, no ceiling would fit, and even a picture that these shares can light would be rolled.
+pub fn idle_levels(lamp_count: Size, limits: Limits) -> List<u8> {
+  settled_levels(List.filled(lamp_count, limits.idle_level), limits.budget)
 }
 
 // Returns the levels for this frame, given the last frame's and those that the picture wants.

@@ -115,6 +115,17 @@ test "a budget that can't pay for the idle level still holds, and is shared even
   expect show_first(frame, idling(16, budget: 0)).levels == [0; 4]
 }
 
+test "an idle level that's over the budget rolls a picture only as far as its shares need" {
+  (limits, dark) =
+    (Limits { ..idling(101, budget: 400), lowest_ceiling: 85 }, grays([0, 16, 60, 100]))
+  lit = show_first(dark, limits)
+  expect lit.ceiling == 255 and lit.levels == [100; 4] and lit.view == dark
+
+  rolled = show_first(highlights, limits)
+  expect rolled.ceiling == 100 and rolled.levels == [100; 4]
+  expect rolled.view == grays([100, 90, 80, 35]) and rolled.clipped == 0
+}
+
 test "a raised idle level waits for the power that a fading lamp holds" {
   var dimmer = four_lamps()
   _ = dimmer.show(grays([100, 0, 0, 0]), idling(0))
