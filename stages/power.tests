@@ -1,5 +1,8 @@
-fn step(previous: [u8], wanted: [u8], budget: Size, fade: u8) -> List<u8> {
-  next_levels(previous, wanted, Limits { budget, fade })
+import /tests/plain
+
+fn step(previous: [u8], wanted: [u8], budget: Size, fade: u8, idle_level: u8 = 0) -> List<u8> {
+  limits = Limits { budget, fade, idle_level }
+  next_levels(previous, with_idle(wanted, limits), limits)
 }
 
 test "lamps brighten at once and fade by the limit" {
@@ -20,7 +23,7 @@ test "a lowered budget first takes the light that the picture doesn't want" {
   expect step([200, 200], [0, 200], 0, 10) == [0, 0]
 }
 
-test "no lamps need no power" { expect step([], [], 0, 0).is_empty() }
+test "no lamps need no power" { expect step([], [], 0, 0, each(u8(0), u8(16))).is_empty() }
 
 // Each lamp starts with the lesser of its last level and the one that it would get from the dark.
 fn plain_levels(previous: [u8], wanted: [u8], budget: Int, fade: Int) -> List<u8> {
@@ -60,6 +63,18 @@ test "it agrees with handing out one level at a time" (
   previous = lamps.map(lamp => lamp.0)
   wanted = lamps.map(lamp => lamp.1)
   expect step(previous, wanted, budget, fade) == plain_levels(previous, wanted, budget, fade)
+}
+
+test "with an idle level, it agrees too" (
+  lamps: [(u8, u8); 5],
+  budget: SmallBudget,
+  fade: u8,
+  idle_level: u8,
+) {
+  previous = lamps.map(lamp => lamp.0)
+  wanted = lamps.map(lamp => lamp.1)
+  expect step(previous, wanted, budget, fade, idle_level)
+    == plain_levels(previous, plain.with_idle(wanted, idle_level, budget), budget, fade)
 }
 
 test "the lamps settle under a still picture, wherever they start" (

@@ -252,7 +252,11 @@ fn any_panel(edit rng: Rng) -> Panel {
 
 fn any_limits(edit rng: Rng, panel: Panel) -> Limits {
   budget = rng.below(300 * panel.columns * panel.rows)
-  Limits { budget, fade: generate.any_byte(edit rng) }
+  Limits {
+    budget,
+    fade: generate.any_byte(edit rng),
+    idle_level: generate.any_idle_level(edit rng),
+  }
 }
 
 fn sizes_of(panel: Panel, lamp: Glow) -> Sizes {
@@ -303,15 +307,17 @@ fn settled_levels(panel: Panel, lamp: Glow, frame: [u32], limits: Limits) -> Lis
   fresh.show(frame, Limits { ..limits, fade: 255 }).levels
 }
 
-// No lamp dips, and the lamps fade early by just as much as the budget falls short.
+// No lamp dips, and the lamps fade early by just as much as the budget falls short. One is under
+// the idle level just if the budget can't pay for it, or has nothing left to raise it with.
 fn expect_within_limits(before: [u8], settled: [u8], after: [u8], limits: Limits) {
   expect after.sum(level => Int(level)) <= limits.budget
-  var owed = 0, faded_early = 0
+  var owed = 0, owed_with_idle = 0, faded_early = 0
   for i, level in after {
     kept = Int(min(before[i], settled[i]))
     expect level >= kept
     floor = max(Int(before[i]) - limits.fade, kept)
     owed += floor
+    owed_with_idle += max(floor, Int(limits.idle_level))
     faded_early += max(floor - level, 0)
   }
 
@@ -319,6 +325,15 @@ fn expect_within_limits(before: [u8], settled: [u8], after: [u8], limits: Limits
   if owed > limits.budget {
     for i, level in after { expect level <= before[i] }
   }
+
+  is_short = if owed > limits.budget {
+    limits.budget < after.size * limits.idle_level or before.any(level => level < limits.idle_level)
+  } else {
+    limits.budget < owed_with_idle
+  }
+
+  expect after.any(level => level < limits.idle_level) == is_short
+  if is_short { expect after.sum(level => Int(level)) == limits.budget }
 }
 
 // Each channel is exact up to white's light, and at most three codes over in the strongest light.
@@ -337,6 +352,21 @@ test "with power to spare and lamps that can light white, no pixel is ever too d
     frame = generate.any_frame(edit rng, panel.width * panel.height)
     expect dimmer.show(frame, Limits { ..no_limits, fade: generate.any_byte(edit rng) }).too_dim
       == 0
+  }
+}
+
+test "with power to spare, the idle level changes only the lamps that would be under it" (
+  seed: u32,
+) {
+  var rng = random.new(seed)
+  (panel, lamp) = (any_panel(edit rng), generate.any_glow(edit rng))
+  var dimmer = Dimmer.new(panel, lamp)
+  for _ in 0..4 {
+    frame = generate.any_frame(edit rng, panel.width * panel.height)
+    limits = Limits { ..any_limits(edit rng, panel), budget: no_limits.budget }
+    var twin = copy dimmer
+    usual = twin.show(frame, Limits { ..limits, idle_level: 0 }).levels
+    expect dimmer.show(frame, limits).levels == usual.map(level => max(level, limits.idle_level))
   }
 }
 
@@ -397,6 +427,7 @@ fn any_rolling_limits(edit rng: Rng, panel: Panel) -> Limits {
     fade: generate.any_byte(edit rng),
     lowest_ceiling: generate.any_byte(edit rng) >> rng.below(2),
     recovery: generate.any_byte(edit rng) >> rng.below(4),
+    idle_level: generate.any_idle_level(edit rng),
   }
 }
 
@@ -424,15 +455,18 @@ test "in any clip, a roll-off gives just what the rolled frames get without one"
   }
 }
 
-// The power that a frame wants under each ceiling, from rolling it by hand. Under 85 is as 85.
-fn powers_wanted(panel: Panel, lamp: Glow, frame: [u32]) -> List<Int> {
-  var dimmer = Dimmer.new(panel, lamp), powers = List<Int>()
+// The levels that a frame wants under each ceiling, from rolling it by hand. Under 85 is as 85.
+fn levels_wanted(panel: Panel, lamp: Glow, frame: [u32]) -> List<List<u8>> {
+  var dimmer = Dimmer.new(panel, lamp), wanted = List<List<u8>>()
   for ceiling in 85..256 {
-    levels = dimmer.show(plain.rolled(frame, ceiling), no_limits).levels
-    powers.push(levels.sum(level => Int(level)))
+    wanted.push(dimmer.show(plain.rolled(frame, ceiling), no_limits).levels)
   }
 
-  List.filled(85, powers[0]) + powers
+  List.filled(85, wanted[0]) + wanted
+}
+
+fn power_with_idle(levels: [u8], limits: Limits) -> Int {
+  plain.with_idle(levels, limits.idle_level, limits.budget).sum(level => Int(level))
 }
 
 test "under any limits, the ceiling is one that the rules allow" (seed: u32) {
@@ -441,13 +475,14 @@ test "under any limits, the ceiling is one that the rules allow" (seed: u32) {
   panel = Panel { ..any_panel(edit rng), width: 1 + rng.below(8), height: 1 + rng.below(6) }
   lamp = generate.any_glow(edit rng)
   frame = generate.any_frame(edit rng, panel.width * panel.height)
-  powers = powers_wanted(panel, lamp, frame)
+  wanted = levels_wanted(panel, lamp, frame)
   var dimmer = Dimmer.new(panel, lamp), last = 255
   for _ in 0..12 {
-    budget = max(powers[rng.below(256)] - rng.below(2), 0)
-    limits = Limits { ..any_rolling_limits(edit rng, panel), budget }
+    drawn = any_rolling_limits(edit rng, panel)
+    budget = max(power_with_idle(wanted[rng.below(256)], drawn) - rng.below(2), 0)
+    limits = Limits { ..drawn, budget }
     ceiling = dimmer.show(frame, limits).ceiling
-    fits = powers.map(wanted => wanted <= budget)
+    fits = wanted.map(levels => power_with_idle(levels, limits) <= budget)
     expect plain.ceilings(last, limits.lowest_ceiling, limits.recovery, fits).has(ceiling)
     last = ceiling
   }

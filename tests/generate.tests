@@ -12,6 +12,9 @@ pub fn any_byte(edit rng: Rng) -> u8 {
   }
 }
 
+// Often 0, and otherwise mostly low enough for a short budget to pay for.
+pub fn any_idle_level(edit rng: Rng) -> u8 { any_byte(edit rng) >> rng.below(5) }
+
 // A bell, or a lopsided table with holes in it, which may be whole zones. Its lamps add up to less
 // than four times white.
 pub fn any_glow(edit rng: Rng) -> Glow {

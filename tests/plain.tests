@@ -45,6 +45,13 @@ pub fn wanted_levels(columns: Int, rows: Int, glow: Glow, needs: [Int]) -> List<
   levels
 }
 
+// Deals the budget to the lamps in turn, up to the idle level, and raises any that want less.
+pub fn with_idle(wanted: [u8], idle_level: Int, budget: Int) -> List<u8> {
+  var dealt = List.filled(wanted.size, u8(0))
+  for turn in 0..min(idle_level * wanted.size, budget) { dealt[turn % wanted.size] += 1 }
+  List.filled_by(wanted.size, i => max(wanted[i], dealt[i]))
+}
+
 // The zones that get some light when just this lamp is on.
 pub fn zones_shone_on(columns: Int, rows: Int, glow: Glow, lamp: Int) -> Set<Int> {
   zone = glow.samples_per_zone
