@@ -14,6 +14,7 @@ fn main() {
     scenes = [0.3, 0.6].map(moment => scene.draw(panel.width, panel.height, moment))
     steady = Limits { budget: 100 * panel.columns * panel.rows, fade: 8 }
     time("scene", panel, scenes, [steady])
+    time("scene, idling", panel, scenes, [Limits { ..steady, idle_level: 8 }])
 
     var rng = random.new(1)
     noise = List.filled_by(2, _ => {

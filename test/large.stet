@@ -15,7 +15,7 @@ fn main() {
 
 fn check_clip(panel: Panel) {
   var dimmer = Dimmer.new(panel, Glow.bell(1.0, 2.0))
-  var unfaded = copy dimmer, rolling = copy dimmer, twin = copy dimmer
+  var unfaded = copy dimmer, rolling = copy dimmer, twin = copy dimmer, idling = copy dimmer
   var output = Output {}, rng = random.new(1)
   for budget in [255 * panel.columns * panel.rows, 40_000, 40_000] {
     // Noise, in patches of different brightness.
@@ -30,6 +30,12 @@ fn check_clip(panel: Panel) {
     unfaded.show_into(frame, Limits { budget, fade: 255 }, edit output)
     dimmer.show_into(frame, limits, edit output)
     check_levels(before, unfaded.levels, output.levels, limits)
+    check_pixels(frame, output)
+
+    // This dimmer's budget has room, or else can only just pay for the idle level.
+    idle_limits = Limits { budget, fade: 8, idle_level: u8(40_000 / before.size) }
+    idling.show_into(frame, idle_limits, edit output)
+    check_idle(output.levels, idle_limits)
     check_pixels(frame, output)
 
     rolled_limits = Limits { ..limits, budget: budget / 2, lowest_ceiling: 85 }
@@ -70,6 +76,11 @@ fn check_levels(before: [u8], settled: [u8], after: [u8], limits: Limits) {
   }
 
   if faded_early != max(owed - limits.budget, 0) { fail Broken { rule: "fade" } }
+}
+
+fn check_idle(levels: [u8], limits: Limits) {
+  if levels.sum(level => Int(level)) > limits.budget { fail Broken { rule: "budget" } }
+  if levels.any(level => level < limits.idle_level) { fail Broken { rule: "idle level" } }
 }
 
 fn check_pixels(frame: [u32], output: Output) {
