@@ -187,6 +187,7 @@ pub fn Dimmer.show(edit self, frame: [u32], limits: Limits) -> Output fails Wron
   }
 
   claim if succeeds { @wastes_no_lamp(frame, old @levels, limits) }
+  claim if succeeds { @idles(frame, old @levels, limits) }
   claim @has_lamps(old @grid.columns, old @grid.rows, old @grid.glow)
 
   var output = Output {}
@@ -216,6 +217,7 @@ pub fn Dimmer.show_into(edit self, frame: [u32], limits: Limits, edit output: Ou
   }
 
   claim if succeeds { @wastes_no_lamp(frame, old @levels, limits) }
+  claim if succeeds { @idles(frame, old @levels, limits) }
   claim @has_lamps(old @grid.columns, old @grid.rows, old @grid.glow)
 
   // A budget that the last frame met never forces a fast fade.
@@ -230,7 +232,9 @@ pub fn Dimmer.show_into(edit self, frame: [u32], limits: Limits, edit output: Ou
   @sampling.find_peaks(frame, edit @peaks)
   choice =
     ceilings.choose(@ceiling, limits, ceiling => power.with_idle(@wanted_at(ceiling), limits))
+  spec picture = @wanted_at(choice.ceiling)
   @levels = power.next_levels(@levels, choice.wanted, limits)
+  proof power.lamps_idle(old @levels, picture, choice.wanted, @levels, limits)
   @wanted = proof_only(choice.wanted)
   @ceiling = choice.ceiling
 
@@ -255,7 +259,7 @@ pub fn Dimmer.show_into(edit self, frame: [u32], limits: Limits, edit output: Ou
   output.clipped = misses.clipped
   proof counts_show_in_view(self, frame, output)
   proof peaks_give_aims(self, frame)
-  proof wanted_levels_light_frame(self, frame, choice.wanted, output)
+  proof wanted_levels_light_frame(self, frame, picture, output)
 }
 
 // The levels that the frame's peaks want once they're rolled. Where even the lamps at full can't
@@ -283,6 +287,18 @@ fn resize(edit image: List<u32>, size: Size) {
 pub spec fn Dimmer.obeys(self, before: [u8], limits: Limits) -> Bool {
   settled = power.settled_levels(@wanted, limits.budget)
   power.obeys(before, settled, @levels, limits) and if limits.fade == 255 { @levels == settled }
+}
+
+// Whether the lamps keep to the idle level as far as the other limits let them. At an idle level of
+// 0, the picture alone says what's wanted under each ceiling.
+pub spec fn Dimmer.idles(self, frame: [u32], before: [u8], limits: Limits) -> Bool {
+  settled = power.settled_levels(@wanted, limits.budget)
+  power.idles(before, @picture_wants(frame, @ceiling), settled, @levels, limits)
+    and if limits.idle_level == 0 {
+      every ceiling: Ceiling {
+        @wants(frame, ceiling, limits) == @picture_wants(frame, ceiling)
+      }
+    }
 }
 
 // Whether the ceiling is one that the rules allow after `last`, and the lamps' settled levels are

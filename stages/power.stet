@@ -21,16 +21,39 @@ data Span { low: u8, high: u8 } where low <= high
 // Raises the levels that a picture wants to the idle level. That comes before the ceiling is chosen
 // and the power is shared, so that both allow for what the idling lamps take.
 pub fn with_idle(wanted: [u8], limits: Limits) -> List<u8> {
-  claim result.size == wanted.size
+  claim is_idled(wanted, result, limits)
+  claim if limits.idle_level == 0 { result == wanted }
 
   idle = idle_levels(wanted.size, limits)
-  List.filled_by(wanted.size, i => max(wanted[i], idle[i]))
+  raised = List.filled_by(wanted.size, i => max(wanted[i], idle[i]))
+  proof sums_keep_order(idle, raised)
+  raised
 }
 
 // The idle level for each lamp, or even shares of a budget that can't pay for that. If they asked
 // for more, no ceiling would fit, and even a picture that these shares can light would be rolled.
-pub fn idle_levels(lamp_count: Size, limits: Limits) -> List<u8> {
-  settled_levels(List.filled(lamp_count, limits.idle_level), limits.budget)
+fn idle_levels(lamp_count: Size, limits: Limits) -> List<u8> {
+  claim result.size == lamp_count
+  claim every level in result { paid_idle(lamp_count, limits) <= level <= limits.idle_level }
+  claim result.sum() == limits.budget or every level in result { level == limits.idle_level }
+
+  asked = List.filled(lamp_count, limits.idle_level)
+  proof settled_lamps_idle(asked, limits)
+  settled_levels(asked, limits.budget)
+}
+
+// The idle level, or if it's lower, the highest level that the budget can give to every lamp.
+spec fn paid_idle(lamp_count: Int, limits: Limits) -> Int {
+  min(Int(limits.idle_level), limits.budget / max(lamp_count, 1))
+}
+
+// Lamps are only raised, and only to the idle level. They all reach it unless that spends the
+// budget.
+pub spec fn is_idled(wanted: [u8], raised: [u8], limits: Limits) -> Bool {
+  raised.size == wanted.size
+    and (every i, level in raised { wanted[i] <= level <= max(wanted[i], limits.idle_level) })
+    and (every level in raised { level >= paid_idle(raised.size, limits) })
+    and (raised.sum() >= limits.budget or every level in raised { level >= limits.idle_level })
 }
 
 // Returns the levels for this frame, given the last frame's and those that the picture wants.
@@ -51,6 +74,11 @@ pub fn next_levels(previous: [u8], wanted: [u8], limits: Limits) -> List<u8> {
   }
 
   claim result.sum() == limits.budget or every i in 0..result.size { result[i] >= wanted[i] }
+
+  // Lamps that want the idle level get it before any other lamp is brightened past it.
+  claim if every level in wanted { level >= limits.idle_level } {
+    reaches_idle(previous, settled_levels(wanted, limits.budget), result, limits)
+  }
 
   // If the budget can pay for the picture, only a fading lamp can leave another short.
   claim if wanted.sum() <= limits.budget and every i in 0..result.size { result[i] <= wanted[i] } {
@@ -82,6 +110,14 @@ pub fn next_levels(previous: [u8], wanted: [u8], limits: Limits) -> List<u8> {
   prove if limits.budget < owed.sum() { levels.sum() == limits.budget }
   prove if limits.fade == 255 { levels == settled } by {
     even_share_is_settled(wanted, limits.budget, settled, levels)
+  }
+
+  spec idling = idle_floors(previous, settled, limits)
+  proof sums_keep_order(owed, idling)
+  prove if idling.sum() <= limits.budget and every level in wanted { level >= limits.idle_level } {
+    every level in levels { level >= limits.idle_level }
+  } by {
+    if any level in levels { level < limits.idle_level } { sums_keep_order(levels, idling) }
   }
 
   levels
@@ -132,6 +168,39 @@ spec fn floors(before: [u8], settled: [u8], fade: u8) -> List<Int> {
   range_list(0, before.size).map(i => {
     max(Int(min(before[i], settled.get(i) else 0)), before[i] - Int(fade))
   })
+}
+
+// Whether the lamps keep to the idle level as far as the budget and the fade limit let them.
+// `picture` is the levels that would be wanted without it.
+pub spec fn idles(before: [u8], picture: [u8], settled: [u8], after: [u8], limits: Limits) -> Bool {
+  (idle, paid) = (limits.idle_level, paid_idle(after.size, limits))
+  before.size == after.size
+    and picture.size == after.size
+    and reaches_idle(before, settled, after, limits)
+    and (every level in settled { level >= paid })
+    // A lamp that's burning doesn't drop out, whatever the picture or the other lamps want.
+    and (every i, level in after { level >= min(Int(before[i]), paid) })
+    // A raise is immediate if the budget can pay for it on top of the last levels.
+    and (if before.map(level => max(level, idle)).sum() <= limits.budget {
+      every level in after { level >= idle }
+    })
+    // With power left, a lamp's level doesn't depend on whether its neighbors idle.
+    and if after.sum() < limits.budget {
+      every i, level in after {
+        level == max(Int(max(picture[i], idle)), before[i] - Int(limits.fade))
+      }
+    }
+}
+
+// No lamp is under the idle level, if the budget can pay for that with no dip and no fast fade.
+spec fn reaches_idle(before: [u8], settled: [u8], after: [u8], limits: Limits) -> Bool {
+  if idle_floors(before, settled, limits).sum() <= limits.budget {
+    every level in after { level >= limits.idle_level }
+  }
+}
+
+spec fn idle_floors(before: [u8], settled: [u8], limits: Limits) -> List<u8> {
+  floors(before, settled, limits.fade).map(floor => u8(max(floor, Int(limits.idle_level))))
 }
 
 pub fn total(levels: [u8]) -> Int { levels.sum(level => Int(level)) }
