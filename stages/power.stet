@@ -25,9 +25,7 @@ pub fn with_idle(wanted: [u8], limits: Limits) -> List<u8> {
   claim if limits.idle_level == 0 { result == wanted }
 
   idle = idle_levels(wanted.size, limits)
-  raised = List.filled_by(wanted.size, i => max(wanted[i], idle[i]))
-  proof sums_keep_order(idle, raised)
-  raised
+  List.filled_by(wanted.size, i => max(wanted[i], idle[i]))
 }
 
 // The idle level for each lamp, or even shares of a budget that can't pay for that. If they asked

@@ -55,8 +55,6 @@ pub proof fn lamps_idle(before: [u8], picture: [u8], wanted: [u8], after: [u8], 
     sums_keep_order(repeated_byte(limits.idle_level, before.size), idling)
     prove paid_idle(before.size, limits) == limits.idle_level or before.size == 0
   }
-
-  if after.sum() < limits.budget { sums_keep_order(wanted, after) }
 }
 
 proof fn sums_keep_order(less: [u8], more: [u8]) {
