@@ -78,6 +78,14 @@ test "a dark gray looks the same in front of idling lamps" {
   expect output.levels == [8; 576] and output.view == frame
 }
 
+test "the idle level costs what the README says in black" {
+  (idle_level, code) =
+    each((u8(0), u32(0)), (u8(1), u32(1)), (u8(8), u32(3)), (u8(16), u32(4)), (u8(32), u32(6)))
+  output = show_on_screen(List.filled(960 * 540, u32(0)), idle_level)
+  expect output.view[270 * 960 + 480] == code * 0x010101
+  expect output.too_bright == if idle_level == 0 { 0 } else { 960 * 540 }
+}
+
 test "a highlight's lamps aren't lowered for the light of idling neighbors" {
   var frame = List.filled(960 * 540, u32(0))
   spot = 255 * 960 + 465
