@@ -3,8 +3,8 @@
 ## Open questions
 The idle level's ticket says that no lamp is ever under it, but not what gives way when power is
 short. Rules 1 and 2 were kept, so rule 13 has two exceptions. Are they what the owner wants?
-- **A budget that's under the idle level times the lamps.** The budget holds, and the lamps settle at
-  even shares of it, under the idle level.
+- **A budget that's under the idle level times the lamps.** The budget holds, and the lamps settle
+  at even shares of it, under the idle level.
 - **A raise that the budget can't pay for while other lamps fade.** The fade limit holds, and the
   raise waits for the power, for good at a fade of 0. After 100, 0, 0, 0, a black frame at budget
   100, fade 8 and idle level 16 gets 92, 3, 3, 2. Hurrying the fade would give 52, 16, 16, 16.
@@ -16,8 +16,8 @@ the other rules about lamps and pixels, are judged by the rolled frame.
 1. The lamp levels never add up to more than the power budget.
 2. A lamp is never dimmer than both its last level and its *settled level*, which is the level that
    it would get for this frame, budget and idle level with no fade limit. So a budget cut causes no
-   flash. No lamp fades faster than allowed unless the budget can't pay for both that and the allowed
-   fade. The levels then add up to exactly the budget, and no lamp rises.
+   flash. No lamp fades faster than allowed unless the budget can't pay for both that and the
+   allowed fade. The levels then add up to exactly the budget, and no lamp rises.
 3. When the budget has room, a lamp brightens at once to what the picture needs. A spot that's too
    bright for the lamps still looks as bright as they can make it.
 4. Every pixel whose brightest channel can't reach its brightness in the frame as it was given is

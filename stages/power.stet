@@ -73,7 +73,7 @@ pub fn next_levels(previous: [u8], wanted: [u8], limits: Limits) -> List<u8> {
 
   claim result.sum() == limits.budget or every i in 0..result.size { result[i] >= wanted[i] }
 
-  // Lamps that want the idle level get it before any other lamp is brightened past it.
+  // Brightening never takes the power that a lamp needs to reach the idle level.
   claim if every level in wanted { level >= limits.idle_level } {
     reaches_idle(previous, settled_levels(wanted, limits.budget), result, limits)
   }
