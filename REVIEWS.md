@@ -58,3 +58,62 @@ is `Glow.bell(0.6, 2.0)`, the frame is black, the fade is 255 and the dimmer is 
    on the zone to the right. At budget 510, a flat 100 looks 0, 0, 13, 37, 63, 87, 100, 100, and
    takes 100. White shows that the fifth and sixth pixels could reach 159 and 223. They are counted.
    Should a sample get extra light for a weak one beside it?
+
+## 2027-01-09, a second look
+**No bug was found.** Six more cases are for the owner. In 7 and 8, a sentence of NOTES.md or
+README.md promises more than the package does, though it follows their more exact rules.
+
+### What was tried
+- 5,996 random frames gave the same answers with AVX-512, without it, with every guard kept, in
+  JavaScript and in Wasm. So did a copied dimmer, channels in another order, an `Output` that other
+  panels had used, and a view that was fed back as the frame. ARM couldn't be built here.
+- Eight dimmers on eight Python threads answered as they did one at a time.
+- Moving objects, every gray in turn, frames made from the light of known lamps, and the view
+  against an unsampled Gaussian. These gave the cases below.
+- An 8K frame at idle level 0 takes as long as before the idle level, on one core and on four.
+- Wide and long-tailed glows on up to 32,400 lamps took 10 s at most for a rolled 4K frame. The
+  largest light maps took 2.3 to 3.6 GiB besides their frames. On 8,192 x 8,192 lamps, a rolled
+  frame took 29 s.
+- README.md's example as a release, and the demo, with its picture and bad paths.
+
+### For the owner to decide
+The panel, the glow and the other defaults are those of the first review.
+
+7. **Lamps that cast no light on a spot's zone still light up for it, once a zone has several
+   pixels.** A pixel's light is blended from four samples, and each is lit in full, even one in the
+   next zone that counts for 2%. Rule 8 of NOTES.md holds for the samples' zones, but not for the
+   pixel's. This is the closest to a bug, since it's the symptom of an earlier ticket's second
+   fault.
+   - Take that ticket's 5 x 5 lamps, and its table of one sample to a zone, with the rows
+     0, 1024, 0 / 0, 2048, 0 / 0, 1024, 0. On 5 x 5 pixels at budget 765, a white pixel in the
+     middle takes three lamps and looks white. On 150 x 150 pixels, one at (75, 75) takes eight, at
+     95 or 96, and looks 164. Five of them have only zeros over its zone.
+   - Take walled zones: 8 samples to a zone, a reach of 0 and 4096 throughout. A white 30 x 30 box
+     at (450, 240) fills just one zone, but takes nine lamps at 255. At budget 255, it looks 93.
+
+   Should a pixel be lit only from its own zone's samples?
+8. **A picture that the idling lamps show exactly is still rolled.** With `Glow.bell(1.0, 2.0)`,
+   budget 4,608 and idle level 8, show a gray of 16 with one pixel of 68 at (465, 255). It looks 68,
+   and no pixel is too dim. With a lowest ceiling of 85, the lamps are the same, but the ceiling is
+   101 and the pixel looks 39. At budget 4,000 it's 68 and 38, though README.md says that a picture
+   is then "rolled only as far as the lamps' even shares need". Unlike in case 2, nothing was
+   clipped. Should a ceiling fit when the idling lamps' light is enough for it?
+9. **A picture can want several times the power that would show it.** On 256 x 144 pixels, make each
+   pixel the gray that the lamp in column 15, row 8 would show there at 255, rounded down. That lamp
+   alone would light it, but it wants 687, and at budget 255 its peak of 239 looks 117. With
+   `Glow.bell(2.0, 2.0)`, it wants 1,485. README.md says that thrift isn't proved. Is this too much?
+10. **Near an edge, one code more can make the lamps jump.** A pixel of 253 at (20, 5) takes four
+    lamps, and one of 254 takes nine, and its halo grows from 11,440 pixels to 17,909. With
+    `Glow.bell(1.0, 2.0)`, flat grays of 240, 241, 244 and 245 put the lamp in column 28, row 14 at
+    112, 233, 231 and 117. It makes that jump under a still white too, as the ceiling recovers by 1
+    a frame. Should a lamp that adds so little be raised as far as its ring?
+11. **With less than one level to a lamp, the top of the screen gets all the power.** At budget
+    12,000 and fade 1, show a white 240 x 240 box at (360, 150), and then a flat gray of 16. The
+    bottom two thirds are black, and the gray wipes down over five frames. At budget 300, a
+    120 x 20 box of 100 at (420, 450) looks 100. At idle level 8 it's black for good, while the top
+    300 lamps idle behind black. Should the leftover levels be spread, or go to the picture first?
+12. **The screen's rim is darker than the view says, and isn't counted.** Beyond the outermost
+    samples, the light is taken to stay level, though it's still falling. A flat gray of 160 looks
+    160 in the view, with none too dim. Under the Gaussian itself, the corner pixel would look 151.
+    With one sample to a zone it would look 106, and the top row 130. Mid-screen is within a code.
+    Should the light map have samples past the edge?
