@@ -187,6 +187,7 @@ pub fn Dimmer.show(edit self, frame: [u32], limits: Limits) -> Output fails Wron
   }
 
   claim if succeeds { @wastes_no_lamp(frame, old @levels, limits) }
+  claim if succeeds { @serves_nearest_first(frame, limits) }
   claim if succeeds { @idles(frame, old @levels, limits) }
   claim @has_lamps(old @grid.columns, old @grid.rows, old @grid.glow)
 
@@ -217,6 +218,7 @@ pub fn Dimmer.show_into(edit self, frame: [u32], limits: Limits, edit output: Ou
   }
 
   claim if succeeds { @wastes_no_lamp(frame, old @levels, limits) }
+  claim if succeeds { @serves_nearest_first(frame, limits) }
   claim if succeeds { @idles(frame, old @levels, limits) }
   claim @has_lamps(old @grid.columns, old @grid.rows, old @grid.glow)
 
@@ -416,6 +418,13 @@ pub spec fn Dimmer.can_light_white(self) -> Bool {
 pub spec fn Dimmer.wastes_no_lamp(self, frame: [u32], before: [u8], limits: Limits) -> Bool {
   before.size == @levels.size and every lamp, level in @levels {
     level <= max(before[lamp] - Int(limits.fade), Int(limits.idle_level))
-      or choose.is_called_for(@grid, @aims(rolled_frame(frame, @ceiling)), lamp)
+      or choose.is_called_for(@grid, @aims(rolled_frame(frame, @ceiling)), lamp, @grid.glow.reach)
   }
+}
+
+// In the settled levels, no ring past the first has power while any spot's nearer lamps go short.
+pub spec fn Dimmer.serves_nearest_first(self, frame: [u32], limits: Limits) -> Bool {
+  (aims, settled) =
+    (@aims(rolled_frame(frame, @ceiling)), power.settled_levels(@wanted, limits.budget))
+  choose.serves_nearest_first(@grid, aims, settled, limits.idle_level)
 }

@@ -38,7 +38,9 @@ pub fn Chooser.wanted_levels(self, grid: Grid, needs: [u32]) -> List<u8> {
     grid.light(result, grid.glow.reach, at) >= owed(grid, needs, grid.glow.reach, at)
   }
 
-  claim every lamp, level in result { level == 0 or is_called_for(grid, needs, lamp) }
+  claim every lamp, level in result {
+    level == 0 or is_called_for(grid, needs, lamp, grid.glow.reach)
+  }
 
   // The light so far, and what the lamps in a ring could add to it.
   var light = grid.dark_map(), room = grid.dark_map()
@@ -233,14 +235,31 @@ pub spec fn owed(grid: Grid, needs: [u32], ring: Int, at: Int) -> Int {
   min(Int(needs.get(at) else 0), grid.full_light(ring, at))
 }
 
-// This lamp shines on a zone where some sample needs more than all its nearer lamps could give it.
-pub spec fn is_called_for(grid: Grid, needs: [u32], lamp: Int) -> Bool {
+// This lamp shines on a zone, at most `farthest` rings away, where some sample needs more than all
+// its nearer lamps could give it.
+pub spec fn is_called_for(grid: Grid, needs: [u32], lamp: Int, farthest: Int) -> Bool {
   opaque
 
   any at in 0..needs.size {
     ring = grid.ring(lamp, at)
-    ring <= grid.glow.reach
+    ring <= farthest
       and grid.shines_on(lamp, grid.lamp_of(at))
       and needs[at] > grid.full_light(ring - 1, at)
+  }
+}
+
+// From the first ring on, either every sample has what the lamps within the ring owe it, or no lamp
+// is above the idle level for a sample that's farther away.
+pub spec fn serves_nearest_first(grid: Grid, needs: [u32], levels: [u8], idle_level: u8) -> Bool {
+  every ring in 1..grid.glow.reach {
+    gives_what_is_owed(grid, needs, levels, ring) or every lamp, level in levels {
+      level <= idle_level or is_called_for(grid, needs, lamp, ring)
+    }
+  }
+}
+
+pub spec fn gives_what_is_owed(grid: Grid, needs: [u32], levels: [u8], ring: Int) -> Bool {
+  every at in 0..needs.size {
+    grid.light(levels, grid.glow.reach, at) >= owed(grid, needs, ring, at)
   }
 }

@@ -95,8 +95,8 @@ test "the choice agrees with working out one lamp at a time" (seed: u32) {
   var rng = random.new(seed)
   grid = generate.any_grid(edit rng)
   needs = any_needs(edit rng, grid.map_width() * grid.map_height())
-  expect wanted(grid, needs)
-    == plain.wanted_levels(grid.columns, grid.rows, grid.glow, needs.map(need => Int(need)))
+  rings = plain.ring_levels(grid.columns, grid.rows, grid.glow, needs.map(need => Int(need)))
+  expect wanted(grid, needs) == rings[grid.glow.reach]
 }
 
 test "turning the picture and the glow around turns the lamps around" (seed: u32) {

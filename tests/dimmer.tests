@@ -370,6 +370,33 @@ test "with power to spare, the idle level changes only the lamps that would be u
   }
 }
 
+// The light that each sample needs.
+fn needs_of(panel: Panel, lamp: Glow, frame: [u32]) -> List<Int> {
+  all_on = List.filled(panel.columns * panel.rows, u8(255))
+  full = plain.light_map(panel.columns, panel.rows, lamp, all_on)
+  peaks = plain.sample_peaks(sizes_of(panel, lamp), frame)
+  List.filled_by(full.size, at => plain.need(peaks[at], full[at], panel.gamma))
+}
+
+test "wherever the power runs out, the rings past the first get only what's left" (seed: u32) {
+  var rng = random.new(seed)
+  panel = Panel { ..any_panel(edit rng), width: 1 + rng.below(12), height: 1 + rng.below(10) }
+  lamp = generate.any_glow(edit rng)
+  frame = generate.any_frame(edit rng, panel.width * panel.height)
+  rings = plain.ring_levels(panel.columns, panel.rows, lamp, needs_of(panel, lamp, frame))
+  idle_level = generate.any_idle_level(edit rng)
+  var nearer = 0
+  for levels in rings {
+    cost = levels.sum(level => Int(max(level, idle_level)))
+    for budget in [nearer + rng.below(cost - nearer + 1), max(cost - 1, 0), cost] {
+      expect settled_levels(panel, lamp, frame, Limits { budget, fade: 255, idle_level })
+        == plain.settled(plain.rationed(rings, idle_level, budget), budget)
+    }
+
+    nearer = cost
+  }
+}
+
 test "however the budget is cut, a still picture looks as it does on a new dimmer" (seed: u32) {
   var rng = random.new(seed)
   (panel, lamp) = (any_panel(edit rng), generate.any_glow(edit rng))

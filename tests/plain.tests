@@ -17,9 +17,10 @@ pub fn light_map(columns: Int, rows: Int, glow: Glow, levels: [u8]) -> List<Int>
   })
 }
 
-// Gives the lamps a first guess, and then lifts them for zones that are ever farther away.
-pub fn wanted_levels(columns: Int, rows: Int, glow: Glow, needs: [Int]) -> List<u8> {
-  var levels = List.filled(columns * rows, u8(0))
+// Gives the lamps a first guess, and then lifts them for zones that are ever farther away. Returns
+// the levels after each ring, from a zone's own lamp to the glow's reach.
+pub fn ring_levels(columns: Int, rows: Int, glow: Glow, needs: [Int]) -> List<List<u8>> {
+  var levels = List.filled(columns * rows, u8(0)), rings = List<List<u8>>()
   full = light_map(columns, rows, glow, levels.map(_ => 255))
   for step in 0..=glow.reach + 1 {
     ring = max(step - 1, 0)
@@ -40,6 +41,33 @@ pub fn wanted_levels(columns: Int, rows: Int, glow: Glow, needs: [Int]) -> List<
 
       level += u8((lift * left[lamp]).ceil_div(256))
     }
+
+    if step > 0 { rings.push(levels) }
+  }
+
+  rings
+}
+
+// The idling lamps and the first ring are wanted at any cost, and each later ring is dealt what's
+// left.
+pub fn rationed(rings: [List<u8>], idle_level: Int, budget: Int) -> List<u8> {
+  var levels = with_idle(rings[min(1, rings.size - 1)], idle_level, budget)
+  for ring in 2..rings.size { levels = dealt(levels, rings[ring], budget) }
+  levels
+}
+
+pub fn settled(wanted: [u8], budget: Int) -> List<u8> { dealt(wanted.map(_ => 0), wanted, budget) }
+
+// Deals what's left of the budget one level at a time, to the dimmest lamps that want more.
+fn dealt(start: [u8], wanted: [u8], budget: Int) -> List<u8> {
+  var levels = copy start, left = budget - start.sum(level => Int(level))
+  for dimmest in 0..255 {
+    for lamp, edit level in levels {
+      if left > 0 and level == dimmest and level < wanted[lamp] {
+        level += 1
+        left -= 1
+      }
+    }
   }
 
   levels
@@ -47,9 +75,9 @@ pub fn wanted_levels(columns: Int, rows: Int, glow: Glow, needs: [Int]) -> List<
 
 // Deals the budget to the lamps in turn, up to the idle level, and raises any that want less.
 pub fn with_idle(wanted: [u8], idle_level: Int, budget: Int) -> List<u8> {
-  var dealt = List.filled(wanted.size, u8(0))
-  for turn in 0..min(idle_level * wanted.size, budget) { dealt[turn % wanted.size] += 1 }
-  List.filled_by(wanted.size, i => max(wanted[i], dealt[i]))
+  var idle = List.filled(wanted.size, u8(0))
+  for turn in 0..min(idle_level * wanted.size, budget) { idle[turn % wanted.size] += 1 }
+  List.filled_by(wanted.size, i => max(wanted[i], idle[i]))
 }
 
 // The zones that get some light when just this lamp is on.
@@ -127,6 +155,18 @@ pub fn gain(light: Int, gamma: F64) -> Int {
   while light / step >= 2048 { step *= 2 }
   share = F64(light / step * step) / F64(255 * 4096)
   (4096.0 * share.pow(1.0 / gamma)).round().to_int() else panic("a gain is finite")
+}
+
+// The least light that shows the code, or the brightest code that the light `most` can show.
+pub fn need(code: Int, most: Int, gamma: F64) -> Int {
+  shown = min(code, seen(255, gain(most, gamma)))
+  var too_little = -1, enough = most
+  while enough - too_little > 1 {
+    middle = (too_little + enough) / 2
+    if seen(255, gain(middle, gamma)) >= shown { enough = middle } else { too_little = middle }
+  }
+
+  enough
 }
 
 // The samples that a pixel's center lies between along one axis, with their weights in 256ths.

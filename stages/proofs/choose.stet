@@ -82,9 +82,8 @@ spec fn lifted(level: Int, lift: Int) -> Int { level + (lift * (255 - level)).ce
 
 // Every sample has what the lamps within `ring` owe it, and no lamp is lit for nothing.
 spec fn has_done_ring(grid: Grid, needs: [u32], levels: [u8], ring: Int) -> Bool {
-  (every at in 0..needs.size {
-    grid.light(levels, grid.glow.reach, at) >= owed(grid, needs, ring, at)
-  }) and every lamp, level in levels { level == 0 or is_called_for(grid, needs, lamp) }
+  gives_what_is_owed(grid, needs, levels, ring)
+    and every lamp, level in levels { level == 0 or is_called_for(grid, needs, lamp, max(ring, 0)) }
 }
 
 // A first guess only lights a lamp that shines on its own zone, if that needs some light.
@@ -94,12 +93,12 @@ proof fn guesses_are_called_for(grid: Grid, maps: Shortfall, lifts: [Lift], gues
 
   claim every at in 0..maps.needs.size { owed(grid, maps.needs, -1, at) == 0 }
 
-  claim every lamp, lift in guesses { lift == 0 or is_called_for(grid, maps.needs, lamp) }
+  claim every lamp, lift in guesses { lift == 0 or is_called_for(grid, maps.needs, lamp, 0) }
 
   prove every lamp in 0..guesses.size {
     every at in 0..maps.needs.size {
       if is_short(maps, at) and serves(grid, lamp, grid.lamp_of(at), 0) {
-        is_called_for(grid, maps.needs, lamp)
+        is_called_for(grid, maps.needs, lamp, 0)
       }
     }
   } by {
@@ -152,7 +151,7 @@ proof fn ring_is_done(step: Step, after: [u8]) {
   prove every lamp in 0..after.size {
     every at in 0..needs.size {
       if is_short(step.maps, at) and serves(grid, lamp, grid.lamp_of(at), step.ring) {
-        is_called_for(grid, needs, lamp)
+        is_called_for(grid, needs, lamp, step.ring)
       }
     }
   } by {
@@ -199,7 +198,7 @@ proof fn short_sample_calls_for(step: Step, after: [u8], lamp: Int, at: Int) {
   require step.leads_to(after), is_short(step.maps, at)
   require serves(grid, lamp, grid.lamp_of(at), step.ring)
 
-  claim is_called_for(grid, step.maps.needs, lamp)
+  claim is_called_for(grid, step.maps.needs, lamp, step.ring)
 
   spec all_on = repeated_byte(255, grid.lamp_count())
   light_map.more_gives_more(grid, all_on, grid.ring(lamp, at) - 1, all_on, step.ring - 1, at)
