@@ -42,6 +42,7 @@ the other rules about lamps and pixels, are judged by the rolled frame.
 13. No lamp is under the idle level, unless the budget can't pay for that as well as rule 2. The
     levels then add up to exactly the budget. No lamp is lowered for the light of idling neighbors.
 14. An idle level of 0 changes nothing.
+15. In the settled levels, no ring past the first gets power while any spot's nearer lamps go short.
 
 ## Other rules
 - Lamps start at 0, and a lamp's light and power are both in proportion to its level.
@@ -49,9 +50,9 @@ the other rules about lamps and pixels, are judged by the rolled frame.
   of a ring that shine on the zone are raised by equal shares, however little they help. So the
   levels are enough, but not always the least that would do.
 - A spot that all the lamps together couldn't light is lit for the brightest code that they could
-  show there, and takes the same lamps and power as that code would. So white near an edge gets its
-  power, even if that takes many lamps. No sample is given extra light to make up for a weak one
-  beside it, so a pixel between the two may be clipped.
+  show there, and takes the same lamps and power as that code would. So white near an edge may
+  take many lamps, if the budget has room for them. No sample is given extra light to make up for a
+  weak one beside it, so a pixel between the two may be clipped.
 - Each lamp first gets the lesser of its last level and its settled level. The rest of the power
   goes to fading light that the picture still wants, then to the rest of the fade, and last to
   brightening, dimmest lamps first. So when it's short, a new highlight waits for the fading lamps,

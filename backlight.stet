@@ -19,7 +19,7 @@ import ./stages/curve { Curve, Gamma }
 import ./stages/glow
 import ./stages/light_map { Grid }
 import ./stages/pixels
-import ./stages/power
+import ./stages/power { Demand }
 import ./stages/rolloff { rolled_code, rolled_frame }
 import ./stages/sampling { Sampling, max_pixels }
 
@@ -232,12 +232,12 @@ pub fn Dimmer.show_into(edit self, frame: [u32], limits: Limits, edit output: Ou
   }
 
   @sampling.find_peaks(frame, edit @peaks)
-  choice =
-    ceilings.choose(@ceiling, limits, ceiling => power.with_idle(@wanted_at(ceiling), limits))
-  spec picture = @wanted_at(choice.ceiling)
-  @levels = power.next_levels(@levels, choice.wanted, limits)
-  proof power.lamps_idle(old @levels, picture, choice.wanted, @levels, limits)
-  @wanted = proof_only(choice.wanted)
+  proof peaks_give_aims(self, frame)
+  choice = ceilings.choose(@ceiling, limits, ceiling => @demand_at(ceiling, limits))
+  spec picture = @picture_wants(frame, choice.ceiling)
+  @levels = power.next_levels(@levels, choice.demand.wanted, limits)
+  proof power.lamps_idle(old @levels, picture, choice.demand.wanted, @levels, limits)
+  @wanted = proof_only(choice.demand.wanted)
   @ceiling = choice.ceiling
 
   proof light_map.light_fits(@grid, @levels, @grid.glow.reach)
@@ -260,14 +260,14 @@ pub fn Dimmer.show_into(edit self, frame: [u32], limits: Limits, edit output: Ou
   output.ceiling = @ceiling
   output.clipped = misses.clipped
   proof counts_show_in_view(self, frame, output)
-  proof peaks_give_aims(self, frame)
+  proof rationing_serves_nearest_first(self, frame, limits)
   proof wanted_levels_light_frame(self, frame, picture, output)
 }
 
-// The levels that the frame's peaks want once they're rolled. Where even the lamps at full can't
+// What the frame's peaks ask of the lamps once they're rolled. Where even the lamps at full can't
 // show a code, they aim for the brightest one that they can.
-fn Dimmer.wanted_at(self, ceiling: Ceiling) -> List<u8> {
-  claim result == @chooser.wanted_levels(@grid, rolled_aims(@curve, @chooser.full, @peaks, ceiling))
+fn Dimmer.demand_at(self, ceiling: Ceiling, limits: Limits) -> Demand {
+  claim result == @demand_for(rolled_aims(@curve, @chooser.full, @peaks, ceiling), limits)
 
   proof light_map.light_fits(@grid, repeated_byte(255, @levels.size), @grid.glow.reach)
   aims = parallel.filled_by(@peaks.size, at => {
@@ -275,7 +275,7 @@ fn Dimmer.wanted_at(self, ceiling: Ceiling) -> List<u8> {
   })
 
   prove identical(aims, rolled_aims(@curve, @chooser.full, @peaks, ceiling))
-  @chooser.wanted_levels(@grid, aims)
+  power.demand(@chooser.levels_by_ring(@grid, aims), limits)
 }
 
 fn resize(edit image: List<u32>, size: Size) {
@@ -312,7 +312,7 @@ pub spec fn Dimmer.rolls(self, frame: [u32], last: Ceiling, limits: Limits) -> B
     limits,
     ceiling => @wants(frame, ceiling, limits).sum() <= limits.budget,
   )
-    and @wanted == @wants(frame, @ceiling, limits)
+    and @wanted == @demand_for(@aims(rolled_frame(frame, @ceiling)), limits).wanted
     and @ceiling <= max(Int(last) + limits.recovery, Int(lowest_allowed(limits)))
     and @ceiling_suits(frame, limits)
 }
@@ -325,14 +325,22 @@ pub spec fn Dimmer.ceiling_suits(self, frame: [u32], limits: Limits) -> Bool {
     or (@ceiling > lowest and @wants(frame, @ceiling, limits).sum() <= limits.budget)
 }
 
-// The levels that a frame wants once it's rolled to a ceiling, idling lamps included.
+// The levels that a frame wants once it's rolled to a ceiling, with all the rings and the idling
+// lamps.
 pub spec fn Dimmer.wants(self, frame: [u32], ceiling: Ceiling, limits: Limits) -> List<u8> {
   power.with_idle(@picture_wants(frame, ceiling), limits)
 }
 
 // The same, for the picture alone.
 pub spec fn Dimmer.picture_wants(self, frame: [u32], ceiling: Ceiling) -> List<u8> {
-  @chooser.wanted_levels(@grid, @aims(rolled_frame(frame, ceiling)))
+  rings = @chooser.levels_by_ring(@grid, @aims(rolled_frame(frame, ceiling)))
+  rings[rings.size - 1]
+}
+
+spec fn Dimmer.demand_for(self, aims: [u32], limits: Limits) -> Demand {
+  require aims.size == @grid.sample_count()
+
+  power.demand(@chooser.levels_by_ring(@grid, aims), limits)
 }
 
 // Whether the limit on fading holds some lamp above the level that the picture wants.

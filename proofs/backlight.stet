@@ -115,3 +115,14 @@ proof fn aim_covers_code(dimmer: Dimmer, frame: [u32], sample: Int, code: u8) {
 
   light_map.light_fits(grid, repeated_byte(255, grid.lamp_count()), grid.glow.reach)
 }
+
+proof fn rationing_serves_nearest_first(dimmer: Dimmer, frame: [u32], limits: Limits) {
+  spec aims = dimmer.aims(rolled_frame(frame, dimmer.ceiling))
+  spec rings = dimmer.chooser.levels_by_ring(dimmer.grid, aims)
+
+  require power.is_rationed(rings, dimmer.wanted, limits)
+
+  claim dimmer.serves_nearest_first(frame, limits)
+
+  choose.rationing_serves_nearest_first(dimmer.grid, aims, rings, dimmer.wanted, limits)
+}

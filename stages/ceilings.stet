@@ -1,40 +1,37 @@
 // Chooses a frame's ceiling, from the power that it would want under each one that's tried.
-import ./power { Limits }
+import ./power { Demand, Limits }
 import ./rolloff { Ceiling }
 
-// A ceiling, the levels that the frame wants when it's rolled to that, and their sum.
-pub data Choice { ceiling: Ceiling, wanted: List<u8>, power: Int }
+// A ceiling, and what the frame asks of the lamps when it's rolled to that.
+pub data Choice { ceiling: Ceiling, demand: Demand }
 
-// `last` is the last frame's ceiling. Each call of `wanted_at` is slow, so few ceilings are tried.
-pub fn choose(last: Ceiling, limits: Limits, wanted_at: pure fn(Ceiling) -> List<u8>) -> Choice {
-  claim result.wanted == wanted_at(result.ceiling)
+// `last` is the last frame's ceiling. Each call of `demand_at` is slow, so few ceilings are tried.
+pub fn choose(last: Ceiling, limits: Limits, demand_at: pure fn(Ceiling) -> Demand) -> Choice {
+  claim result.demand == demand_at(result.ceiling)
   claim is_chosen(
     result.ceiling,
     last,
     limits,
-    ceiling => wanted_at(ceiling).sum() <= limits.budget,
+    ceiling => demand_at(ceiling).power <= limits.budget,
   )
 
   lowest = Ceiling(max(limits.lowest_ceiling, 85))
   highest = max(lowest, last.saturating_add(limits.recovery))
-  var high = attempt(highest, wanted_at)
-  if high.power <= limits.budget or highest == lowest { return high }
+  var high = attempt(highest, demand_at)
+  if high.demand.power <= limits.budget or highest == lowest { return high }
 
   if lowest < last < highest {
-    kept = attempt(last, wanted_at)
-    if kept.power <= limits.budget { return narrow(kept, high, limits.budget, wanted_at) }
+    kept = attempt(last, demand_at)
+    if kept.demand.power <= limits.budget { return narrow(kept, high, limits.budget, demand_at) }
     high = kept
   }
 
-  low = attempt(lowest, wanted_at)
-  if low.power <= limits.budget { narrow(low, high, limits.budget, wanted_at) } else { low }
+  low = attempt(lowest, demand_at)
+  if low.demand.power <= limits.budget { narrow(low, high, limits.budget, demand_at) } else { low }
 }
 
-fn attempt(ceiling: Ceiling, wanted_at: pure fn(Ceiling) -> List<u8>) -> Choice {
-  claim result.ceiling == ceiling and result.is_from(wanted_at)
-
-  wanted = wanted_at(ceiling)
-  Choice { ceiling, power: power.total(wanted), wanted }
+fn attempt(ceiling: Ceiling, demand_at: pure fn(Ceiling) -> Demand) -> Choice {
+  Choice { ceiling, demand: demand_at(ceiling) }
 }
 
 // Between a ceiling that fits and a higher one that doesn't, finds one that fits while the next
@@ -43,19 +40,19 @@ fn narrow(
   take fitting: Choice,
   take too_high: Choice,
   budget: Size,
-  wanted_at: pure fn(Ceiling) -> List<u8>,
+  demand_at: pure fn(Ceiling) -> Demand,
 ) -> Choice {
-  require fitting.ceiling < too_high.ceiling, 0 <= fitting.power <= budget < too_high.power
-  proved require fitting.is_from(wanted_at), too_high.is_from(wanted_at)
+  require fitting.ceiling < too_high.ceiling, fitting.demand.power <= budget < too_high.demand.power
+  proved require fitting.is_from(demand_at), too_high.is_from(demand_at)
 
-  claim result.is_from(wanted_at) and fitting.ceiling <= result.ceiling < too_high.ceiling
-  claim result.power <= budget < wanted_at(result.ceiling + 1).sum()
+  claim result.is_from(demand_at) and fitting.ceiling <= result.ceiling < too_high.ceiling
+  claim result.demand.power <= budget < demand_at(result.ceiling + 1).power
 
   var low = fitting, high = too_high, guesses_left = 3
   while high.ceiling - low.ceiling > 1 {
-    invariant low.is_from(wanted_at) and high.is_from(wanted_at)
+    invariant low.is_from(demand_at) and high.is_from(demand_at)
     invariant old fitting.ceiling <= low.ceiling < high.ceiling <= old too_high.ceiling
-    invariant 0 <= low.power <= budget < high.power
+    invariant low.demand.power <= budget < high.demand.power
     decreases high.ceiling - low.ceiling
 
     // Power is usually close to a straight line, and then a guess or two finds the ceiling. Halving
@@ -64,19 +61,19 @@ fn narrow(
     var step = gap / 2
     if guesses_left > 0 {
       guesses_left -= 1
-      slope = (high.power - low.power).ceil_div(gap)
-      step = max((budget - low.power) / slope, 1)
+      slope = (high.demand.power - low.demand.power).ceil_div(gap)
+      step = max((budget - low.demand.power) / slope, 1)
     }
 
-    next = attempt(Ceiling(low.ceiling + step), wanted_at)
-    if next.power <= budget { low = next } else { high = next }
+    next = attempt(Ceiling(low.ceiling + step), demand_at)
+    if next.demand.power <= budget { low = next } else { high = next }
   }
 
   low
 }
 
-spec fn Choice.is_from(self, wanted_at: pure fn(Ceiling) -> List<u8>) -> Bool {
-  @wanted == wanted_at(@ceiling) and @power == @wanted.sum() and @power >= 0
+spec fn Choice.is_from(self, demand_at: pure fn(Ceiling) -> Demand) -> Bool {
+  @demand == demand_at(@ceiling)
 }
 
 pub spec fn lowest_allowed(limits: Limits) -> Ceiling { max(limits.lowest_ceiling, 85) }

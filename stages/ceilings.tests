@@ -4,9 +4,11 @@ import /tests/plain
 
 const rolling = Limits { budget: 100, fade: 255, lowest_ceiling: 0 }
 
+fn one_lamp(level: u8) -> Demand { Demand { wanted: [level], power: level } }
+
 // Chooses for a picture that fits the budget at just these ceilings.
 fn choose_among(fitting: [Int], last: Ceiling, limits: Limits = rolling) -> Int {
-  choose(last, limits, ceiling => [if fitting.has(ceiling) { 100 } else { 101 }]).ceiling
+  choose(last, limits, ceiling => one_lamp(if fitting.has(ceiling) { 100 } else { 101 })).ceiling
 }
 
 test "the highest allowed ceiling is taken if it fits, even if no other does" {
@@ -45,10 +47,10 @@ test "however the power varies with the ceiling, the choice is one that the rule
       recovery: generate.any_byte(edit rng) >> rng.below(6),
     }
 
-    choice = choose(last, limits, ceiling => [powers[ceiling]])
+    choice = choose(last, limits, ceiling => one_lamp(powers[ceiling]))
     fits = powers.map(cost => cost <= limits.budget)
     expect plain.ceilings(last, limits.lowest_ceiling, limits.recovery, fits).has(choice.ceiling)
-    expect choice.wanted == [powers[choice.ceiling]]
+    expect choice.demand.wanted == [powers[choice.ceiling]]
     last = choice.ceiling
   }
 }

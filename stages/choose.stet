@@ -9,6 +9,7 @@ part proofs/choose
 
 import parallel
 import ./light_map { Grid }
+import ./power { is_within }
 
 // A lift is a share of the levels that a lamp has left, in 256ths.
 const whole_lift = 256
@@ -28,23 +29,18 @@ pub fn Chooser.new(grid: Grid) -> Chooser {
   Chooser { full }
 }
 
-// Returns levels that meet the need of every sample whose need the lamps can meet.
-pub fn Chooser.wanted_levels(self, grid: Grid, needs: [u32]) -> List<u8> {
+// Returns the levels after the first ring, and after each later ring that's needed. The last ones
+// meet the need of every sample whose need the lamps can meet.
+pub fn Chooser.levels_by_ring(self, grid: Grid, needs: [u32]) -> List<List<u8>> {
   require needs.size == grid.sample_count(), needs.size == @full.size
   proved require @is_for(grid)
 
-  claim result.size == grid.lamp_count()
-  claim every at in 0..needs.size {
-    grid.light(result, grid.glow.reach, at) >= owed(grid, needs, grid.glow.reach, at)
-  }
-
-  claim every lamp, level in result {
-    level == 0 or is_called_for(grid, needs, lamp, grid.glow.reach)
-  }
+  claim result.size >= 1 and are_rings(grid, needs, result)
+  claim has_done_ring(grid, needs, result[result.size - 1], grid.glow.reach)
 
   // The light so far, and what the lamps in a ring could add to it.
   var light = grid.dark_map(), room = grid.dark_map()
-  var levels = List.filled(grid.lamp_count(), u8(0))
+  var levels = List.filled(grid.lamp_count(), u8(0)), rings = List<List<u8>>()
   proof light_map.lamps_off_give_no_light(grid, levels, grid.glow.reach)
   maps = Shortfall { needs, light, room: @full }
   lifts = zone_lifts(grid, maps)
@@ -54,12 +50,16 @@ pub fn Chooser.wanted_levels(self, grid: Grid, needs: [u32]) -> List<u8> {
 
   for ring in 0..grid.glow.reach + 1 {
     invariant has_done_ring(grid, needs, levels, ring - 1)
+    invariant rings.size == max(ring - 2, 0) and are_rings(grid, needs, rings)
+    invariant every earlier in rings { is_within(earlier, levels) }
 
     if are_met(needs, light) { break }
+    if ring > 1 { rings.push(levels) }
     lift_ring(grid, needs, ring, edit levels, edit light, edit room)
   }
 
-  levels
+  rings.push(levels)
+  rings
 }
 
 simd fn are_met(needs: [u32], light: [u32]) -> Bool {
@@ -89,7 +89,7 @@ fn lift_ring(
   proved require has_done_ring(grid, needs, levels, ring - 1)
 
   claim grid.is_map_of(levels, grid.glow.reach, light)
-  claim has_done_ring(grid, needs, levels, ring)
+  claim has_done_ring(grid, needs, levels, ring) and is_within(old levels, levels)
 
   left = levels.map(level => 255 - level)
   grid.draw(left, ring, edit room)

@@ -3,7 +3,10 @@ import /tests/generate
 import /tests/plain
 import ./glow { Glow }
 
-fn wanted(grid: Grid, needs: [u32]) -> List<u8> { Chooser.new(grid).wanted_levels(grid, needs) }
+fn wanted(grid: Grid, needs: [u32]) -> List<u8> {
+  rings = Chooser.new(grid).levels_by_ring(grid, needs)
+  rings[rings.size - 1]
+}
 
 // One row of five lamps. Each casts 100 on its own zone, 50 on the next and 10 on the one after.
 fn strip() -> Grid {
@@ -97,6 +100,9 @@ test "the choice agrees with working out one lamp at a time" (seed: u32) {
   needs = any_needs(edit rng, grid.map_width() * grid.map_height())
   rings = plain.ring_levels(grid.columns, grid.rows, grid.glow, needs.map(need => Int(need)))
   expect wanted(grid, needs) == rings[grid.glow.reach]
+  for i, levels in Chooser.new(grid).levels_by_ring(grid, needs) {
+    expect levels == rings[min(i + 1, grid.glow.reach)]
+  }
 }
 
 test "turning the picture and the glow around turns the lamps around" (seed: u32) {
@@ -113,7 +119,7 @@ test "the choice doesn't depend on earlier pictures" (seed: u32) {
   grid = generate.any_grid(edit rng)
   count = grid.map_width() * grid.map_height()
   chooser = Chooser.new(grid)
-  _ = chooser.wanted_levels(grid, any_needs(edit rng, count))
+  _ = chooser.levels_by_ring(grid, any_needs(edit rng, count))
   needs = any_needs(edit rng, count)
-  expect chooser.wanted_levels(grid, needs) == wanted(grid, needs)
+  expect chooser.levels_by_ring(grid, needs) == Chooser.new(grid).levels_by_ring(grid, needs)
 }

@@ -81,9 +81,17 @@ proof fn zone_has_run(grid: Grid, row: Int, column: Int, y: Int) {
 spec fn lifted(level: Int, lift: Int) -> Int { level + (lift * (255 - level)).ceil_div(whole_lift) }
 
 // Every sample has what the lamps within `ring` owe it, and no lamp is lit for nothing.
-spec fn has_done_ring(grid: Grid, needs: [u32], levels: [u8], ring: Int) -> Bool {
+pub spec fn has_done_ring(grid: Grid, needs: [u32], levels: [u8], ring: Int) -> Bool {
   gives_what_is_owed(grid, needs, levels, ring)
     and every lamp, level in levels { level == 0 or is_called_for(grid, needs, lamp, max(ring, 0)) }
+}
+
+// The levels after each ring, from the first.
+pub spec fn are_rings(grid: Grid, needs: [u32], rings: [List<u8>]) -> Bool {
+  power.only_rise(rings) and every i, levels in rings {
+    levels.size == grid.lamp_count()
+      and has_done_ring(grid, needs, levels, min(i + 1, grid.glow.reach))
+  }
 }
 
 // A first guess only lights a lamp that shines on its own zone, if that needs some light.
@@ -202,4 +210,57 @@ proof fn short_sample_calls_for(step: Step, after: [u8], lamp: Int, at: Int) {
 
   spec all_on = repeated_byte(255, grid.lamp_count())
   light_map.more_gives_more(grid, all_on, grid.ring(lamp, at) - 1, all_on, step.ring - 1, at)
+}
+
+// Levels that pay for a ring in full settle as they are, and any others want nothing past it.
+pub proof fn rationing_serves_nearest_first(
+  grid: Grid,
+  needs: [u32],
+  rings: [List<u8>],
+  wanted: [u8],
+  limits: power.Limits,
+) {
+  require are_rings(grid, needs, rings), power.is_rationed(rings, wanted, limits)
+
+  spec reach = grid.glow.reach
+  spec settled = power.settled_levels(wanted, limits.budget)
+
+  claim serves_nearest_first(grid, needs, settled, limits.idle_level)
+
+  power.paid_levels_settle(wanted, limits.budget)
+  prove every ring in 1..reach {
+    gives_what_is_owed(grid, needs, settled, ring) or every lamp, level in settled {
+      level <= limits.idle_level or is_called_for(grid, needs, lamp, ring)
+    }
+  } by {
+    spec i = min(ring, rings.size) - 1
+    spec levels = rings[i]
+    if ring <= rings.size and wanted.sum() <= limits.budget and is_within(levels, wanted) {
+      more_gives_what_is_owed(grid, needs, levels, settled, ring)
+    } else {
+      prove every lamp, level in settled { level <= max(levels[lamp], limits.idle_level) }
+      calls_reach_farther(grid, needs, i + 1, ring)
+    }
+  }
+}
+
+pub proof fn more_gives_what_is_owed(grid: Grid, needs: [u32], less: [u8], more: [u8], ring: Int) {
+  require less.size == grid.lamp_count(), is_within(less, more)
+  require gives_what_is_owed(grid, needs, less, ring)
+
+  claim gives_what_is_owed(grid, needs, more, ring)
+
+  prove every at in 0..needs.size {
+    grid.light(less, grid.glow.reach, at) <= grid.light(more, grid.glow.reach, at)
+  } by {
+    light_map.more_gives_more(grid, less, grid.glow.reach, more, grid.glow.reach, at)
+  }
+}
+
+proof fn calls_reach_farther(grid: Grid, needs: [u32], near: Int, far: Int) {
+  require near <= far
+
+  claim every lamp in 0..grid.lamp_count() {
+    if is_called_for(grid, needs, lamp, near) { is_called_for(grid, needs, lamp, far) }
+  }
 }

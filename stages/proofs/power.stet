@@ -23,6 +23,12 @@ proof fn even_share_is_settled(wanted: [u8], budget: Int, settled: [u8], levels:
   }
 }
 
+pub proof fn paid_levels_settle(wanted: [u8], budget: Size) {
+  claim if wanted.sum() <= budget { settled_levels(wanted, budget) == wanted }
+
+  sums_keep_order(settled_levels(wanted, budget), wanted)
+}
+
 // Under an even cap, one lamp can only be short of a level if none is above it. They'd then leave
 // some of a budget that can give that level to them all.
 proof fn settled_lamps_idle(wanted: [u8], limits: Limits) {
@@ -38,11 +44,11 @@ proof fn settled_lamps_idle(wanted: [u8], limits: Limits) {
   }
 }
 
-// Joins the claims of `with_idle` and `next_levels`.
+// Joins the claims of `demand` and `next_levels`.
 pub proof fn lamps_idle(before: [u8], picture: [u8], wanted: [u8], after: [u8], limits: Limits) {
   spec settled = settled_levels(wanted, limits.budget)
 
-  require is_idled(picture, wanted, limits), before.size == wanted.size
+  require is_asked_for(picture, wanted, limits), before.size == wanted.size
   require after == next_levels(before, wanted, limits)
 
   claim idles(before, picture, settled, after, limits)
