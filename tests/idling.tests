@@ -134,6 +134,29 @@ test "an idle level that's over the budget rolls a picture only as far as its sh
   expect rolled.view == grays([100, 90, 80, 35]) and rolled.clipped == 0
 }
 
+// A gray of 16 with one brighter pixel, on a budget that the idling lamps take all of.
+fn show_spot_on_gray(code: u32, budget: Size) -> Output {
+  panel = Panel { width: 960, height: 540, columns: 32, rows: 18 }
+  var dimmer = Dimmer.new(panel, Glow.bell(1.0, 2.0))
+  var frame = List.filled(960 * 540, u32(0x101010))
+  frame[255 * 960 + 465] = code * 0x010101
+  dimmer.show(frame, Limits { ..idling(8, budget), lowest_ceiling: 85 })
+}
+
+test "a picture that the idling lamps can show isn't rolled" {
+  budget = each(4608, 4000)
+  output = show_spot_on_gray(68, budget)
+  expect output.ceiling == 255 and output.too_dim == 0
+  if budget == 4608 { expect output.levels == [8; 576] }
+}
+
+test "a picture is rolled only until the idling lamps can show it" {
+  output = show_spot_on_gray(100, 4608)
+  expect output.ceiling == 123 and (output.too_dim, output.clipped) == (1, 0)
+  expect output.view[255 * 960 + 465] == 72 * 0x010101
+  expect output.view.count(pixel => pixel == 0x101010) == 960 * 540 - 1
+}
+
 test "a raised idle level waits for the power that a fading lamp holds" {
   var dimmer = four_lamps()
   _ = dimmer.show(grays([100, 0, 0, 0]), idling(0))
