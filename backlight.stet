@@ -306,12 +306,7 @@ pub spec fn Dimmer.idles(self, frame: [u32], before: [u8], limits: Limits) -> Bo
 // Whether the ceiling is one that the rules allow after `last`, and the lamps' settled levels are
 // those of the frame that's rolled to it.
 pub spec fn Dimmer.rolls(self, frame: [u32], last: Ceiling, limits: Limits) -> Bool {
-  ceilings.is_chosen(
-    @ceiling,
-    last,
-    limits,
-    ceiling => @wants(frame, ceiling, limits).sum() <= limits.budget,
-  )
+  ceilings.is_chosen(@ceiling, last, limits, ceiling => @fits(frame, ceiling, limits))
     and @wanted == @demand_for(@aims(rolled_frame(frame, @ceiling)), limits).wanted
     and @ceiling <= max(Int(last) + limits.recovery, Int(lowest_allowed(limits)))
     and @ceiling_suits(frame, limits)
@@ -321,8 +316,18 @@ pub spec fn Dimmer.rolls(self, frame: [u32], last: Ceiling, limits: Limits) -> B
 // true, and then the ceiling can't fall until the frame or the limits change.
 pub spec fn Dimmer.ceiling_suits(self, frame: [u32], limits: Limits) -> Bool {
   lowest = lowest_allowed(limits)
-  @ceiling == lowest
-    or (@ceiling > lowest and @wants(frame, @ceiling, limits).sum() <= limits.budget)
+  @ceiling == lowest or (@ceiling > lowest and @fits(frame, @ceiling, limits))
+}
+
+// Whether the budget can pay for the rolled frame, or the idling lamps alone can light it.
+pub spec fn Dimmer.fits(self, frame: [u32], ceiling: Ceiling, limits: Limits) -> Bool {
+  @wants(frame, ceiling, limits).sum() <= limits.budget
+    or @idling_meets(@aims(rolled_frame(frame, ceiling)), limits)
+}
+
+spec fn Dimmer.idling_meets(self, aims: [u32], limits: Limits) -> Bool {
+  idle = power.idle_levels(@grid.lamp_count(), limits)
+  every at, aim in aims { aim <= @grid.light(idle, @grid.glow.reach, at) }
 }
 
 // The levels that a frame wants once it's rolled to a ceiling, with all the rings and the idling

@@ -100,7 +100,7 @@ pub fn with_idle(wanted: [u8], limits: Limits) -> List<u8> {
 
 // The idle level for each lamp, or even shares of a budget that can't pay for that. If they asked
 // for more, no ceiling would fit, and even a picture that these shares can light would be rolled.
-fn idle_levels(lamp_count: Size, limits: Limits) -> List<u8> {
+pub fn idle_levels(lamp_count: Size, limits: Limits) -> List<u8> {
   claim result.size == lamp_count
   claim every level in result { paid_idle(lamp_count, limits) <= level <= limits.idle_level }
   claim result.sum() == limits.budget or every level in result { level == limits.idle_level }

@@ -496,6 +496,27 @@ fn power_with_idle(levels: [u8], limits: Limits) -> Int {
   plain.with_idle(levels, limits.idle_level, limits.budget).sum(level => Int(level))
 }
 
+// The brightest code that these levels can show at each sample.
+fn codes_shown(panel: Panel, lamp: Glow, levels: [u8]) -> List<Int> {
+  light = plain.light_map(panel.columns, panel.rows, lamp, levels)
+  light.map(sample => plain.seen(255, plain.gain(sample, panel.gamma)))
+}
+
+// Whether the idling lamps alone meet every sample's need, under each ceiling. Under 85 is as 85.
+fn lit_by_idling(panel: Panel, lamp: Glow, frame: [u32], limits: Limits) -> List<Bool> {
+  dark = List.filled(panel.columns * panel.rows, u8(0))
+  idle = codes_shown(panel, lamp, plain.with_idle(dark, limits.idle_level, limits.budget))
+  full = codes_shown(panel, lamp, dark.map(_ => 255))
+  peaks = plain.sample_peaks(sizes_of(panel, lamp), frame)
+  List.filled_by(256, ceiling => {
+    for at, peak in peaks {
+      if min(plain.rolled_code(peak, max(ceiling, 85)), full[at]) > idle[at] { return false }
+    }
+
+    true
+  })
+}
+
 test "under any limits, the ceiling is one that the rules allow" (seed: u32) {
   set_time_limit(120s)
   var rng = random.new(seed)
@@ -504,15 +525,37 @@ test "under any limits, the ceiling is one that the rules allow" (seed: u32) {
   frame = generate.any_frame(edit rng, panel.width * panel.height)
   wanted = levels_wanted(panel, lamp, frame)
   var dimmer = Dimmer.new(panel, lamp), last = 255
-  for _ in 0..12 {
+  for _ in 0..18 {
     drawn = any_rolling_limits(edit rng, panel)
-    budget = max(power_with_idle(wanted[rng.below(256)], drawn) - rng.below(2), 0)
+
+    // The budget is at the edge of what some ceiling wants, or else may be all spent on idling.
+    edge = max(power_with_idle(wanted[rng.below(256)], drawn) - rng.below(2), 0)
+    budget = if rng.below(3) > 0 { edge } else { rng.below(edge + 1) }
     limits = Limits { ..drawn, budget }
     ceiling = dimmer.show(frame, limits).ceiling
-    fits = wanted.map(levels => power_with_idle(levels, limits) <= budget)
+    is_lit = lit_by_idling(panel, lamp, frame, limits)
+    fits = List.filled_by(256, c => power_with_idle(wanted[c], limits) <= budget or is_lit[c])
     expect plain.ceilings(last, limits.lowest_ceiling, limits.recovery, fits).has(ceiling)
     last = ceiling
   }
+}
+
+test "the brightest picture that the idling lamps can show isn't rolled or dimmed" (seed: u32) {
+  var rng = random.new(seed)
+  (shape, lamp) = (any_panel(edit rng), generate.any_glow(edit rng))
+  panel = Panel {
+    ..shape,
+    width: shape.columns * lamp.samples_per_zone,
+    height: shape.rows * lamp.samples_per_zone,
+  }
+
+  (dark, idle_level) = (List.filled(panel.columns * panel.rows, u8(0)), u8(rng.below(256)))
+  budget = rng.below(2 * dark.size * idle_level + 1)
+  codes = codes_shown(panel, lamp, plain.with_idle(dark, idle_level, budget))
+  var dimmer = Dimmer.new(panel, lamp)
+  limits = Limits { budget, fade: 255, lowest_ceiling: 85, idle_level }
+  output = dimmer.show(codes.map(code => u32(code * 0x010101)), limits)
+  expect output.ceiling == 255 and output.too_dim == 0
 }
 
 test "above the lowest ceiling, strong lamps that needn't fade clip no pixel" (seed: u32) {

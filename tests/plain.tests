@@ -109,12 +109,14 @@ pub fn channels(pixel: u32) -> List<Int> { [16, 8, 0].map(shift => Int(pixel >> 
 
 pub fn peak(pixel: u32) -> Int { channels(pixel).max() else 0 }
 
+pub fn rolled_code(code: Int, ceiling: Int) -> Int { min(code, ceiling - (255 - code) / 3) }
+
 // Lowers each pixel's brightness toward the ceiling, and its channels in proportion.
 pub fn rolled(frame: [u32], ceiling: Int) -> List<u32> {
   frame.map(pixel => {
     given = peak(pixel)
     if given == 0 { return pixel }
-    kept = min(given, ceiling - (255 - given) / 3)
+    kept = rolled_code(given, ceiling)
     var result = pixel >> 24
     for code in channels(pixel) {
       is_half_or_more = 2 * (code * kept % given) >= given
