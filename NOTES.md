@@ -33,8 +33,7 @@ the other rules about lamps and pixels, are judged by the rolled frame.
    never for a zone over which its glow's table is all zeros, even its own.
 9. No input makes the package panic, or its sums wrap. A panel or a glow that's over README.md's
    size limits is refused before its memory is taken.
-10. While the ceiling is above the lowest allowed, the levels that the rolled frame wants fit the
-    budget, idling lamps included, so only fading or weak lamps can clip a pixel.
+10. While the ceiling is above the lowest allowed, only fading or weak lamps can clip a pixel.
 11. Rolling never brightens a pixel, swaps the order of two brightnesses, or merges two that are
     three or more codes apart.
 12. The ceiling is never under the lowest allowed, and rises by no more than the recovery in a
@@ -59,9 +58,9 @@ the other rules about lamps and pixels, are judged by the rolled frame.
   and for those that are under the idle level.
 - Wherever the power runs out, it caps the brightest lamps and spares the dim ones. Power that's
   left over from an even cap goes, one level each, to the first lamps in row order.
-- If the budget can't pay for the idle level, each lamp idles at its even share of the budget. A
-  ceiling then fits if those shares are all that its rolled frame wants, so a dark picture isn't
-  rolled for nothing.
+- If the budget can't pay for the idle level, each lamp idles at its even share of the budget.
+- A ceiling that fits only by the idling lamps' light still wants its usual levels, which share any
+  power that idling leaves.
 - Where several ceilings fit while the next doesn't, the one that's taken needn't be the highest. If
   the last ceiling is allowed and no longer fits, it's one below that.
 - A pixel's brightness is its brightest channel's. One that's clipped opens fully and keeps its hue.

@@ -232,7 +232,7 @@ pub fn Dimmer.show_into(edit self, frame: [u32], limits: Limits, edit output: Ou
   }
 
   @sampling.find_peaks(frame, edit @peaks)
-  proof peaks_give_aims(self, frame)
+  proof peaks_give_demands(self, frame, limits)
   choice = ceilings.choose(@ceiling, limits, ceiling => @demand_at(ceiling, limits))
   spec picture = @picture_wants(frame, choice.ceiling)
   @levels = power.next_levels(@levels, choice.demand.wanted, limits)
@@ -261,21 +261,31 @@ pub fn Dimmer.show_into(edit self, frame: [u32], limits: Limits, edit output: Ou
   output.clipped = misses.clipped
   proof counts_show_in_view(self, frame, output)
   proof rationing_serves_nearest_first(self, frame, limits)
-  proof wanted_levels_light_frame(self, frame, picture, output)
+  proof fitting_frame_is_lit(self, frame, limits, output)
 }
 
 // What the frame's peaks ask of the lamps once they're rolled. Where even the lamps at full can't
 // show a code, they aim for the brightest one that they can.
 fn Dimmer.demand_at(self, ceiling: Ceiling, limits: Limits) -> Demand {
-  claim result == @demand_for(rolled_aims(@curve, @chooser.full, @peaks, ceiling), limits)
+  spec needed = rolled_aims(@curve, @chooser.full, @peaks, ceiling)
+
+  claim result.wanted == @demand_for(needed, limits).wanted
+  claim result.power == @demand_for(needed, limits).power
+  claim result.fits(limits.budget)
+    == (result.power <= limits.budget or @idling_meets(needed, limits))
 
   proof light_map.light_fits(@grid, repeated_byte(255, @levels.size), @grid.glow.reach)
   aims = parallel.filled_by(@peaks.size, at => {
     @curve.need_within(@curve.need(rolled_code(@peaks[at], ceiling)), @chooser.full[at])
   })
 
-  prove identical(aims, rolled_aims(@curve, @chooser.full, @peaks, ceiling))
-  power.demand(@chooser.levels_by_ring(@grid, aims), limits)
+  prove identical(aims, needed)
+  demand = power.demand(@chooser.levels_by_ring(@grid, aims), limits)
+  if demand.power <= limits.budget or limits.idle_level == 0 { return demand }
+
+  // The levels are chosen as if no lamp idled, so they can ask for light that's already there.
+  idle = power.idle_levels(@levels.size, limits)
+  Demand { ..demand, is_met_by_idling: choose.meets_needs(@grid, idle, aims) }
 }
 
 fn resize(edit image: List<u32>, size: Size) {
@@ -327,7 +337,7 @@ pub spec fn Dimmer.fits(self, frame: [u32], ceiling: Ceiling, limits: Limits) ->
 
 spec fn Dimmer.idling_meets(self, aims: [u32], limits: Limits) -> Bool {
   idle = power.idle_levels(@grid.lamp_count(), limits)
-  every at, aim in aims { aim <= @grid.light(idle, @grid.glow.reach, at) }
+  limits.idle_level > 0 and every at, aim in aims { aim <= @grid.light(idle, @grid.glow.reach, at) }
 }
 
 // The levels that a frame wants once it's rolled to a ceiling, with all the rings and the idling
@@ -348,9 +358,9 @@ spec fn Dimmer.demand_for(self, aims: [u32], limits: Limits) -> Demand {
   power.demand(@chooser.levels_by_ring(@grid, aims), limits)
 }
 
-// Whether the limit on fading holds some lamp above the level that the picture wants.
+// Whether the limit on fading holds some lamp above its settled level.
 pub spec fn Dimmer.is_fading(self, before: [u8], limits: Limits) -> Bool {
-  any lamp, level in before { level - Int(limits.fade) > (@wanted.get(lamp) else 0) }
+  power.is_fading(before, power.settled_levels(@wanted, limits.budget), limits)
 }
 
 // Whether the light map is of this many lamps, with this glow.

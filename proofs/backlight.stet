@@ -23,6 +23,19 @@ proof fn peaks_give_aims(dimmer: Dimmer, frame: [u32]) {
   }
 }
 
+proof fn peaks_give_demands(dimmer: Dimmer, frame: [u32], limits: Limits) {
+  require every at, peak in dimmer.peaks { peak == dimmer.sampling.peak_at(frame, at) }
+
+  claim every ceiling: Ceiling {
+    demand = dimmer.demand_at(ceiling, limits)
+    demand.fits(limits.budget) == dimmer.fits(frame, ceiling, limits)
+      and demand.wanted
+        == dimmer.demand_for(dimmer.aims(rolled_frame(frame, ceiling)), limits).wanted
+  }
+
+  peaks_give_aims(dimmer, frame)
+}
+
 proof fn counts_show_in_view(dimmer: Dimmer, frame: [u32], output: Output) {
   require dimmer.accounts_for(frame, output), output.ceiling == dimmer.ceiling
   require output.too_dim == pixels.darker_count(frame, output.view, frame.size)
@@ -41,24 +54,49 @@ proof fn counts_show_in_view(dimmer: Dimmer, frame: [u32], output: Output) {
   )
 }
 
-proof fn wanted_levels_light_frame(dimmer: Dimmer, frame: [u32], wanted: [u8], output: Output) {
+// A frame that fits is lit by its own levels or by the idling lamps, and settling keeps those.
+proof fn fitting_frame_is_lit(dimmer: Dimmer, frame: [u32], limits: Limits, output: Output) {
+  spec picture = dimmer.picture_wants(frame, dimmer.ceiling)
+  spec settled = power.settled_levels(dimmer.wanted, limits.budget)
+
+  require dimmer.accounts_for(frame, output)
+  require dimmer.wanted
+    == dimmer.demand_for(dimmer.aims(rolled_frame(frame, dimmer.ceiling)), limits).wanted
+
+  claim if dimmer.levels.sum() < limits.budget and power.is_within(dimmer.wanted, dimmer.levels) {
+    dimmer.lights(frame, output)
+  }
+
+  claim if dimmer.fits(frame, dimmer.ceiling, limits) and dimmer.levels == settled {
+    dimmer.lights(frame, output)
+  }
+
+  if power.is_within(dimmer.wanted, dimmer.levels) {
+    power.sums_keep_order(dimmer.wanted, dimmer.levels)
+  }
+
+  power.paid_levels_settle(dimmer.wanted, limits.budget)
+  power.settling_spares_idle(dimmer.wanted, limits)
+  levels_light_frame(dimmer, frame, picture, output)
+  levels_light_frame(dimmer, frame, power.idle_levels(dimmer.levels.size, limits), output)
+}
+
+// The frame is lit if the lamps have at least some levels that are enough for it.
+proof fn levels_light_frame(dimmer: Dimmer, frame: [u32], enough: [u8], output: Output) {
   spec grid = dimmer.grid
   spec reach = grid.glow.reach
   spec rolled = rolled_frame(frame, dimmer.ceiling)
   spec aims = dimmer.aims(rolled)
+  spec has_enough =
+    choose.gives_what_is_owed(grid, aims, enough, reach) and power.is_within(enough, dimmer.levels)
 
-  require dimmer.accounts_for(frame, output), wanted.size == grid.lamp_count()
-  require every at in 0..aims.size {
-    grid.light(wanted, reach, at) >= choose.owed(grid, aims, reach, at)
-  }
+  require dimmer.accounts_for(frame, output)
 
-  claim if every lamp, level in wanted { dimmer.levels[lamp] >= level } {
-    dimmer.lights(frame, output)
-  }
+  claim if has_enough { dimmer.lights(frame, output) }
 
-  if every lamp, level in wanted { dimmer.levels[lamp] >= level } {
+  if has_enough {
     prove every at, light in dimmer.light { light >= aims[at] } by {
-      light_map.more_gives_more(grid, wanted, reach, dimmer.levels, reach, at)
+      light_map.more_gives_more(grid, enough, reach, dimmer.levels, reach, at)
     }
 
     prove every at in 0..frame.size {

@@ -8,26 +8,21 @@ pub data Choice { ceiling: Ceiling, demand: Demand }
 // `last` is the last frame's ceiling. Each call of `demand_at` is slow, so few ceilings are tried.
 pub fn choose(last: Ceiling, limits: Limits, demand_at: pure fn(Ceiling) -> Demand) -> Choice {
   claim result.demand == demand_at(result.ceiling)
-  claim is_chosen(
-    result.ceiling,
-    last,
-    limits,
-    ceiling => demand_at(ceiling).power <= limits.budget,
-  )
+  claim is_chosen(result.ceiling, last, limits, ceiling => demand_at(ceiling).fits(limits.budget))
 
   lowest = Ceiling(max(limits.lowest_ceiling, 85))
   highest = max(lowest, last.saturating_add(limits.recovery))
   var high = attempt(highest, demand_at)
-  if high.demand.power <= limits.budget or highest == lowest { return high }
+  if high.demand.fits(limits.budget) or highest == lowest { return high }
 
   if lowest < last < highest {
     kept = attempt(last, demand_at)
-    if kept.demand.power <= limits.budget { return narrow(kept, high, limits.budget, demand_at) }
+    if kept.demand.fits(limits.budget) { return narrow(kept, high, limits.budget, demand_at) }
     high = kept
   }
 
   low = attempt(lowest, demand_at)
-  if low.demand.power <= limits.budget { narrow(low, high, limits.budget, demand_at) } else { low }
+  if low.demand.fits(limits.budget) { narrow(low, high, limits.budget, demand_at) } else { low }
 }
 
 fn attempt(ceiling: Ceiling, demand_at: pure fn(Ceiling) -> Demand) -> Choice {
@@ -42,17 +37,19 @@ fn narrow(
   budget: Size,
   demand_at: pure fn(Ceiling) -> Demand,
 ) -> Choice {
-  require fitting.ceiling < too_high.ceiling, fitting.demand.power <= budget < too_high.demand.power
+  require fitting.ceiling < too_high.ceiling,
+    fitting.demand.fits(budget),
+    not too_high.demand.fits(budget)
   proved require fitting.is_from(demand_at), too_high.is_from(demand_at)
 
   claim result.is_from(demand_at) and fitting.ceiling <= result.ceiling < too_high.ceiling
-  claim result.demand.power <= budget < demand_at(result.ceiling + 1).power
+  claim result.demand.fits(budget) and not demand_at(result.ceiling + 1).fits(budget)
 
   var low = fitting, high = too_high, guesses_left = 3
   while high.ceiling - low.ceiling > 1 {
     invariant low.is_from(demand_at) and high.is_from(demand_at)
     invariant old fitting.ceiling <= low.ceiling < high.ceiling <= old too_high.ceiling
-    invariant low.demand.power <= budget < high.demand.power
+    invariant low.demand.fits(budget) and not high.demand.fits(budget)
     decreases high.ceiling - low.ceiling
 
     // Power is usually close to a straight line, and then a guess or two finds the ceiling. Halving
@@ -61,12 +58,14 @@ fn narrow(
     var step = gap / 2
     if guesses_left > 0 {
       guesses_left -= 1
-      slope = (high.demand.power - low.demand.power).ceil_div(gap)
-      step = max((budget - low.demand.power) / slope, 1)
+      spent = min(low.demand.power, budget)
+      slope = (high.demand.power - spent).ceil_div(gap)
+      step = max((budget - spent) / slope, 1)
+      prove step < gap by { quotient_bound(budget - spent, slope, gap) }
     }
 
     next = attempt(Ceiling(low.ceiling + step), demand_at)
-    if next.demand.power <= budget { low = next } else { high = next }
+    if next.demand.fits(budget) { low = next } else { high = next }
   }
 
   low

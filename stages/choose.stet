@@ -62,6 +62,17 @@ pub fn Chooser.levels_by_ring(self, grid: Grid, needs: [u32]) -> List<List<u8>> 
   rings
 }
 
+// Whether these levels give every sample its need.
+pub fn meets_needs(grid: Grid, levels: [u8], needs: [u32]) -> Bool {
+  require levels.size == grid.lamp_count(), needs.size == grid.sample_count()
+
+  claim result == every at, need in needs { need <= grid.light(levels, grid.glow.reach, at) }
+
+  var light = grid.dark_map()
+  grid.draw(levels, grid.glow.reach, edit light)
+  are_met(needs, light)
+}
+
 simd fn are_met(needs: [u32], light: [u32]) -> Bool {
   require light.size == needs.size
 

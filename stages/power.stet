@@ -24,7 +24,11 @@ pub data Demand {
   wanted: List<u8>,
   // The power that it would take with all the rings.
   power: Int where it >= 0,
+  // Whether that's over the budget, but the idling lamps alone give all the light that's needed.
+  is_met_by_idling: Bool = false,
 }
+
+pub fn Demand.fits(self, budget: Size) -> Bool { @power <= budget or @is_met_by_idling }
 
 // `rings` is a picture's levels after the first ring of lamps, and after each later one.
 pub fn demand(rings: [List<u8>], limits: Limits) -> Demand {
@@ -33,9 +37,10 @@ pub fn demand(rings: [List<u8>], limits: Limits) -> Demand {
 
   spec picture = rings[rings.size - 1]
 
-  claim result.power == with_idle(picture, limits).sum()
+  claim result.power == with_idle(picture, limits).sum() and not result.is_met_by_idling
   claim if result.power <= limits.budget { result.wanted == with_idle(picture, limits) }
   claim is_rationed(rings, result.wanted, limits)
+  claim is_within(idle_levels(picture.size, limits), result.wanted)
 
   whole = with_idle(rings[rings.size - 1], limits)
   power = total(whole)
@@ -48,7 +53,7 @@ fn ration(rings: [List<u8>], limits: Limits) -> List<u8> {
   require rings.size >= 1
   proved require only_rise(rings)
 
-  claim is_rationed(rings, result, limits)
+  claim is_rationed(rings, result, limits) and is_within(idle_levels(result.size, limits), result)
 
   var paid = with_idle(rings[0], limits)
   if total(paid) > limits.budget { return paid }
@@ -102,6 +107,7 @@ pub fn with_idle(wanted: [u8], limits: Limits) -> List<u8> {
 // for more, no ceiling would fit, and even a picture that these shares can light would be rolled.
 pub fn idle_levels(lamp_count: Size, limits: Limits) -> List<u8> {
   claim result.size == lamp_count
+  claim is_settled(repeated_byte(limits.idle_level, lamp_count), limits.budget, result)
   claim every level in result { paid_idle(lamp_count, limits) <= level <= limits.idle_level }
   claim result.sum() == limits.budget or every level in result { level == limits.idle_level }
 
@@ -140,7 +146,9 @@ pub fn next_levels(previous: [u8], wanted: [u8], limits: Limits) -> List<u8> {
   require wanted.size == previous.size
 
   claim obeys(previous, settled_levels(wanted, limits.budget), result, limits)
-  claim if limits.fade == 255 { result == settled_levels(wanted, limits.budget) }
+  claim if not is_fading(previous, settled_levels(wanted, limits.budget), limits) {
+    result == settled_levels(wanted, limits.budget)
+  }
 
   // A budget that the last frame met never forces a fast fade.
   claim if previous.sum() <= limits.budget {
@@ -187,7 +195,7 @@ pub fn next_levels(previous: [u8], wanted: [u8], limits: Limits) -> List<u8> {
   prove if limits.budget < owed.sum() { spans.sum(span => Int(span.high)) > limits.budget }
   levels = share(spans, limits.budget)
   prove if limits.budget < owed.sum() { levels.sum() == limits.budget }
-  prove if limits.fade == 255 { levels == settled } by {
+  prove if not is_fading(previous, settled, limits) { levels == settled } by {
     even_share_is_settled(wanted, limits.budget, settled, levels)
   }
 
@@ -240,6 +248,11 @@ pub spec fn obeys(before: [u8], settled: [u8], after: [u8], limits: Limits) -> B
     } else {
       after.sum() == limits.budget and every i in 0..after.size { after[i] <= lowest[i] }
     }
+}
+
+// Whether the limit on fading holds some lamp above its settled level.
+pub spec fn is_fading(before: [u8], settled: [u8], limits: Limits) -> Bool {
+  any lamp, level in before { level - Int(limits.fade) > (settled.get(lamp) else 0) }
 }
 
 // The least that each lamp could have if it neither dipped nor faded faster than allowed.

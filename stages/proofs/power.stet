@@ -63,7 +63,7 @@ pub proof fn lamps_idle(before: [u8], picture: [u8], wanted: [u8], after: [u8], 
   }
 }
 
-proof fn sums_keep_order(less: [u8], more: [u8]) {
+pub proof fn sums_keep_order(less: [u8], more: [u8]) {
   require less.size == more.size, every i in 0..less.size { less[i] <= more[i] }
   decreases less.size
 
@@ -73,4 +73,16 @@ proof fn sums_keep_order(less: [u8], more: [u8]) {
   if less.size > 0 {
     sums_keep_order(less[..less.size - 1], more[..less.size - 1])
   }
+}
+
+// An even cap takes nothing from the idling lamps' levels, since those are even themselves.
+pub proof fn settling_spares_idle(wanted: [u8], limits: Limits) {
+  spec idle = idle_levels(wanted.size, limits)
+  spec settled = settled_levels(wanted, limits.budget)
+
+  require is_within(idle, wanted)
+
+  claim is_within(idle, settled)
+
+  if any i in 0..idle.size { settled[i] < idle[i] } { sums_keep_order(settled, idle) }
 }
