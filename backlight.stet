@@ -21,7 +21,7 @@ import ./stages/light_map { Grid }
 import ./stages/pixels
 import ./stages/power { Demand }
 import ./stages/rolloff { rolled_code, rolled_frame }
-import ./stages/sampling { Sampling, max_pixels }
+import ./stages/sampling { Sampling, max_pixels, zone_of }
 
 pub type Ceiling = rolloff.Ceiling
 
@@ -119,6 +119,7 @@ pub fn Dimmer.new(panel: Panel, take lamp: Glow) -> Dimmer fails PanelError {
   }
 
   claim if succeeds { result.has_lamps(panel.columns, panel.rows, old lamp) }
+  claim if succeeds { result.has_pixels(panel.width, panel.height) }
 
   // A panel is too large just if it's over these limits, and is then refused before any of its maps
   // or tables are made.
@@ -188,8 +189,10 @@ pub fn Dimmer.show(edit self, frame: [u32], limits: Limits) -> Output fails Wron
 
   claim if succeeds { @wastes_no_lamp(frame, old @levels, limits) }
   claim if succeeds { @serves_nearest_first(frame, limits) }
+  claim if succeeds { @keeps_to_walls(frame, old @levels, limits) }
   claim if succeeds { @idles(frame, old @levels, limits) }
   claim @has_lamps(old @grid.columns, old @grid.rows, old @grid.glow)
+  claim @has_pixels((old @sampling).width(), (old @sampling).height())
 
   var output = Output {}
   @show_into(frame, limits, edit output)
@@ -219,8 +222,10 @@ pub fn Dimmer.show_into(edit self, frame: [u32], limits: Limits, edit output: Ou
 
   claim if succeeds { @wastes_no_lamp(frame, old @levels, limits) }
   claim if succeeds { @serves_nearest_first(frame, limits) }
+  claim if succeeds { @keeps_to_walls(frame, old @levels, limits) }
   claim if succeeds { @idles(frame, old @levels, limits) }
   claim @has_lamps(old @grid.columns, old @grid.rows, old @grid.glow)
+  claim @has_pixels((old @sampling).width(), (old @sampling).height())
 
   // A budget that the last frame met never forces a fast fade.
   claim if succeeds and (old @levels).sum() <= limits.budget {
@@ -368,6 +373,10 @@ pub spec fn Dimmer.has_lamps(self, columns: Int, rows: Int, lamp: Glow) -> Bool 
   @grid.columns == columns and @grid.rows == rows and identical(@grid.glow, lamp)
 }
 
+pub spec fn Dimmer.has_pixels(self, width: Int, height: Int) -> Bool {
+  @sampling.width() == width and @sampling.height() == height
+}
+
 // The gain that the lamps now give each pixel.
 spec fn Dimmer.gains(self) -> List<pixels.Gain> { @sampling.gains(@light, @curve) }
 
@@ -450,4 +459,27 @@ pub spec fn Dimmer.serves_nearest_first(self, frame: [u32], limits: Limits) -> B
   (aims, settled) =
     (@aims(rolled_frame(frame, @ceiling)), power.settled_levels(@wanted, limits.budget))
   choose.serves_nearest_first(@grid, aims, settled, limits.idle_level)
+}
+
+// No pixel takes or asks for light from a sample across a wall. A lamp with only black on its side
+// of the walls is at the idle level at most, or is fading as fast as it may.
+pub spec fn Dimmer.keeps_to_walls(self, frame: [u32], before: [u8], limits: Limits) -> Bool {
+  before.size == @levels.size
+    and (every at in 0..frame.size {
+      every sample in @sampling.samples_of(at) { not @is_across_wall(@grid.lamp_of(sample), at) }
+    })
+    and every lamp, level in @levels {
+      level <= max(before[lamp] - Int(limits.fade), Int(limits.idle_level))
+        or any at, pixel in frame {
+          pixels.brightness(pixel) > 0 and not @is_across_wall(lamp, at)
+        }
+    }
+}
+
+// Whether there's a wall between a lamp's zone and a pixel's.
+pub spec fn Dimmer.is_across_wall(self, lamp: Int, at: Int) -> Bool {
+  column = zone_of(at % @sampling.width(), @sampling.width(), @grid.columns)
+  row = zone_of(at / @sampling.width(), @sampling.height(), @grid.rows)
+  (@grid.glow.stays_in_column() and lamp % @grid.columns != column)
+    or (@grid.glow.stays_in_row() and lamp / @grid.columns != row)
 }

@@ -187,6 +187,20 @@ pub spec fn Glow.has_light(self, row: Int, column: Int) -> Bool {
   }
 }
 
+// Whether the table is all zeros outside the lamp's own column of zones. The borders between
+// columns are then walls.
+pub spec fn Glow.stays_in_column(self) -> Bool {
+  every row in 0..2 * @reach + 1 {
+    every column in 0..2 * @reach + 1 { column == @reach or not @has_light(row, column) }
+  }
+}
+
+pub spec fn Glow.stays_in_row(self) -> Bool {
+  every row in 0..2 * @reach + 1 {
+    every column in 0..2 * @reach + 1 { row == @reach or not @has_light(row, column) }
+  }
+}
+
 pub spec fn Glow.has_lit_zones(self, lit: [Bool]) -> Bool {
   zones = 2 * @reach + 1
   lit.size == zones * zones

@@ -402,6 +402,15 @@ spec fn mixed(first: Gain, second: Gain, weight: u8) -> Gain {
   Gain((Int(first) * (256 - Int(weight)) + Int(second) * Int(weight) + 128) / 256)
 }
 
+pub spec fn Sampling.width(self) -> Int { @across.taps.size }
+
+pub spec fn Sampling.height(self) -> Int { @down.taps.size }
+
+// Which of some equal zones holds a pixel's center. On a border, it's the later one.
+pub spec fn zone_of(pixel: Int, pixel_count: Int, zones: Int) -> Int {
+  (2 * pixel + 1) * zones / max(2 * pixel_count, 1)
+}
+
 // The four samples around a pixel, which needn't all be different.
 pub spec fn Sampling.samples_of(self, at: Int) -> List<Int> {
   across = @across.taps.get(at % @across.taps.size) else return []

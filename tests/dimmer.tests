@@ -260,11 +260,14 @@ fn any_limits(edit rng: Rng, panel: Panel) -> Limits {
 }
 
 fn sizes_of(panel: Panel, lamp: Glow) -> Sizes {
+  (has_column_walls, has_row_walls) = plain.walls(lamp)
   Sizes {
     width: panel.width,
     height: panel.height,
     map_width: panel.columns * lamp.samples_per_zone,
     map_height: panel.rows * lamp.samples_per_zone,
+    parts_across: if has_column_walls { panel.columns } else { 1 },
+    parts_down: if has_row_walls { panel.rows } else { 1 },
   }
 }
 
@@ -394,6 +397,22 @@ test "wherever the power runs out, the rings past the first get only what's left
     }
 
     nearer = cost
+  }
+}
+
+test "no lamp is raised for a pixel across a wall" (seed: u32) {
+  var rng = random.new(seed)
+  (panel, lamp) = (any_panel(edit rng), generate.any_glow(edit rng))
+  (x, y) = (rng.below(panel.width), rng.below(panel.height))
+  var frame = List.filled(panel.width * panel.height, u32(0))
+  frame[y * panel.width + x] = 0xffffff
+
+  (has_column_walls, has_row_walls) = plain.walls(lamp)
+  for at, level in settled_levels(panel, lamp, frame, no_limits) {
+    if level == 0 { continue }
+    expect not has_column_walls
+      or at % panel.columns == plain.part_of(x, panel.width, panel.columns)
+    expect not has_row_walls or at / panel.columns == plain.part_of(y, panel.height, panel.rows)
   }
 }
 

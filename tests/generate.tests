@@ -15,8 +15,8 @@ pub fn any_byte(edit rng: Rng) -> u8 {
 // Often 0, and otherwise mostly low enough for a short budget to pay for.
 pub fn any_idle_level(edit rng: Rng) -> u8 { any_byte(edit rng) >> rng.below(5) }
 
-// A bell, or a lopsided table with holes in it, which may be whole zones. Its lamps add up to less
-// than four times white.
+// A bell, or a lopsided table with holes in it, which may be whole zones, or all but its own
+// column or row of them. Its lamps add up to less than four times white.
 pub fn any_glow(edit rng: Rng) -> Glow {
   samples_per_zone = 1 + rng.below(4)
   if rng.below(2) == 0 {
@@ -26,7 +26,13 @@ pub fn any_glow(edit rng: Rng) -> Glow {
   reach = rng.below(3)
   zones = (2 * reach + 1).pow(2)
   (side, darkness) = ((2 * reach + 1) * samples_per_zone, rng.below(3))
-  is_dark = List.filled_by(zones, _ => rng.below(3) < darkness)
+  (stays_in_column, stays_in_row) = (rng.below(6) == 0, rng.below(6) == 0)
+  is_dark = List.filled_by(zones, zone => {
+    rng.below(3) < darkness
+      or (stays_in_column and zone % (2 * reach + 1) != reach)
+      or (stays_in_row and zone / (2 * reach + 1) != reach)
+  })
+
   values = List.filled_by(side * side, at => {
     zone = at / side / samples_per_zone * (2 * reach + 1) + at % side / samples_per_zone
     if is_dark[zone] { return u16(0) }

@@ -172,22 +172,48 @@ pub fn need(code: Int, most: Int, gamma: F64) -> Int {
 }
 
 // The samples that a pixel's center lies between along one axis, with their weights in 256ths.
-fn neighbors(pixel: Int, pixel_count: Int, sample_count: Int) -> List<(Int, Int)> {
+fn neighbors(pixel: Int, pixel_count: Int, sample_count: Int, parts: Int) -> List<(Int, Int)> {
   center = 256 * sample_count * (2 * pixel + 1) / (2 * pixel_count)
-  inside = center.clamp(128, 256 * sample_count - 128)
+  (part, length) = (part_of(pixel, pixel_count, parts), 256 * sample_count / parts)
+  inside = center.clamp(part * length + 128, (part + 1) * length - 128)
   List
     .filled_by(sample_count, sample => (sample, 256 - (256 * sample + 128 - inside).abs()))
     .filter(pair => pair.1 > 0)
 }
 
-pub data Sizes { width: Int, height: Int, map_width: Int, map_height: Int }
+// Counts the borders between some equal parts that a pixel's center is on or past.
+pub fn part_of(pixel: Int, pixel_count: Int, parts: Int) -> Int {
+  var passed = 0
+  for border in 1..parts {
+    passed += Int(2 * border * pixel_count <= (2 * pixel + 1) * parts)
+  }
+
+  passed
+}
+
+// Whether there are walls between the columns of zones, and between the rows.
+pub fn walls(glow: Glow) -> (Bool, Bool) {
+  zones = 2 * glow.reach + 1
+  lit = zones_shone_on(zones, zones, glow, zones * zones / 2)
+  (lit.all(zone => zone % zones == glow.reach), lit.all(zone => zone / zones == glow.reach))
+}
+
+pub data Sizes {
+  width: Int,
+  height: Int,
+  map_width: Int,
+  map_height: Int,
+  // How many parts walls divide the screen into.
+  parts_across: Int = 1,
+  parts_down: Int = 1,
+}
 
 // Each pixel's gain, interpolated across and then down.
 pub fn pixel_gains(sizes: Sizes, light: [Int], gamma: F64) -> List<Int> {
   gains = light.map(sample => gain(sample, gamma))
   List.filled_by(sizes.width * sizes.height, at => {
-    across = neighbors(at % sizes.width, sizes.width, sizes.map_width)
-    down = neighbors(at / sizes.width, sizes.height, sizes.map_height)
+    across = neighbors(at % sizes.width, sizes.width, sizes.map_width, sizes.parts_across)
+    down = neighbors(at / sizes.width, sizes.height, sizes.map_height, sizes.parts_down)
     total = down.sum(((y, y_weight)) => {
       row = across.sum(((x, x_weight)) => x_weight * gains[y * sizes.map_width + x])
       y_weight * ((row + 128) / 256)
@@ -201,8 +227,8 @@ pub fn pixel_gains(sizes: Sizes, light: [Int], gamma: F64) -> List<Int> {
 pub fn sample_peaks(sizes: Sizes, frame: [u32]) -> List<Int> {
   var peaks = List.filled(sizes.map_width * sizes.map_height, 0)
   for at, pixel in frame {
-    for (y, _) in neighbors(at / sizes.width, sizes.height, sizes.map_height) {
-      for (x, _) in neighbors(at % sizes.width, sizes.width, sizes.map_width) {
+    for (y, _) in neighbors(at / sizes.width, sizes.height, sizes.map_height, sizes.parts_down) {
+      for (x, _) in neighbors(at % sizes.width, sizes.width, sizes.map_width, sizes.parts_across) {
         peaks[y * sizes.map_width + x] = max(peaks[y * sizes.map_width + x], peak(pixel))
       }
     }
