@@ -30,7 +30,9 @@ the other rules about lamps and pixels, are judged by the rolled frame.
    stay there.
 7. A frame that's refused changes nothing, not even the ceiling.
 8. A lamp is only raised above the idle level for a spot that the nearer lamps couldn't light, and
-   never for a zone over which its glow's table is all zeros, even its own.
+   never for a zone over which its glow's table is all zeros, even its own. A spot is a sample of the
+   light map, which may be in the zone next to a pixel's, but no lamp is raised for a pixel across a
+   wall.
 9. No input makes the package panic, or its sums wrap. A panel or a glow that's over README.md's
    size limits is refused before its memory is taken.
 10. While the ceiling is above the lowest allowed, only fading or weak lamps can clip a pixel.
@@ -74,7 +76,8 @@ the other rules about lamps and pixels, are judged by the rolled frame.
   white.
 - Gamma is a pure power law, of at least 1. It has no linear toe, as sRGB's does.
 - Light that passes the screen's edge is lost, so edges and corners get less than the middle.
-- Between the light map's samples, the gamma-encoded light is interpolated linearly.
+- Between the light map's samples, the gamma-encoded light is interpolated linearly, unless there's
+  a wall between them.
 - A glow is refused if a full grid of its lamps, however large, would make a code look four times as
   high (21 times white's light at gamma 2.2), or give over 4,112 times white's light.
 - A panel that's too large, and is also empty or has a bad gamma or contrast, gets that other error.

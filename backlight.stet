@@ -110,6 +110,12 @@ pub type Dimmer {
     and curve.most_light == grid.most_light
   claim @grid.is_map_of(@levels, @grid.glow.reach, @light)
   claim @chooser.is_for(@grid)
+  claim @sampling.has_parts(
+    @grid.map_width(),
+    @grid.map_height(),
+    @grid.parts_across(),
+    @grid.parts_down(),
+  )
 
 pub fn Dimmer.new(panel: Panel, take lamp: Glow) -> Dimmer fails PanelError {
   claim if succeeds {
@@ -147,7 +153,14 @@ pub fn Dimmer.new(panel: Panel, take lamp: Glow) -> Dimmer fails PanelError {
   }
 
   tone = Curve.new(gamma, grid.most_light) else fail :glow_too_strong
-  screen = Sampling.new(panel.width, panel.height, grid.map_width(), grid.map_height())
+  screen = Sampling.new(
+    panel.width,
+    panel.height,
+    grid.map_width(),
+    grid.map_height(),
+    grid.parts_across(),
+    grid.parts_down(),
+  )
 
   levels = List.filled(grid.lamp_count(), u8(0))
   proof light_map.lamps_off_give_no_light(grid, levels, grid.glow.reach)
@@ -266,6 +279,7 @@ pub fn Dimmer.show_into(edit self, frame: [u32], limits: Limits, edit output: Ou
   output.clipped = misses.clipped
   proof counts_show_in_view(self, frame, output)
   proof rationing_serves_nearest_first(self, frame, limits)
+  proof walls_hold(self, frame, old @levels, limits)
   proof fitting_frame_is_lit(self, frame, limits, output)
 }
 
@@ -470,10 +484,17 @@ pub spec fn Dimmer.keeps_to_walls(self, frame: [u32], before: [u8], limits: Limi
     })
     and every lamp, level in @levels {
       level <= max(before[lamp] - Int(limits.fade), Int(limits.idle_level))
-        or any at, pixel in frame {
-          pixels.brightness(pixel) > 0 and not @is_across_wall(lamp, at)
-        }
+        or @has_pixel_inside_walls(frame, lamp)
     }
+}
+
+// Whether some pixel on a lamp's side of the walls isn't black.
+pub spec fn Dimmer.has_pixel_inside_walls(self, frame: [u32], lamp: Int) -> Bool {
+  opaque
+
+  any at, pixel in frame {
+    pixels.brightness(pixel) > 0 and not @is_across_wall(lamp, at)
+  }
 }
 
 // Whether there's a wall between a lamp's zone and a pixel's.

@@ -164,3 +164,92 @@ proof fn rationing_serves_nearest_first(dimmer: Dimmer, frame: [u32], limits: Li
 
   choose.rationing_serves_nearest_first(dimmer.grid, aims, rings, dimmer.wanted, limits)
 }
+
+proof fn walls_hold(dimmer: Dimmer, frame: [u32], before: [u8], limits: Limits) {
+  require frame.size == dimmer.pixel_count(), dimmer.wastes_no_lamp(frame, before, limits)
+
+  spec grid = dimmer.grid
+  spec aims = dimmer.aims(rolled_frame(frame, dimmer.ceiling))
+
+  claim dimmer.keeps_to_walls(frame, before, limits)
+
+  prove every at in 0..frame.size {
+    every sample in dimmer.sampling.samples_of(at) {
+      not dimmer.is_across_wall(grid.lamp_of(sample), at)
+    }
+  } by {
+    sample_is_inside_walls(dimmer, at, sample)
+  }
+
+  prove every lamp in 0..grid.lamp_count() {
+    if choose.is_called_for(grid, aims, lamp, grid.glow.reach) {
+      dimmer.has_pixel_inside_walls(frame, lamp)
+    }
+  } by {
+    prove every sample in 0..aims.size {
+      if aims[sample] > 0
+          and grid.ring(lamp, sample) <= grid.glow.reach
+          and grid.shines_on(lamp, grid.lamp_of(sample)) {
+        dimmer.has_pixel_inside_walls(frame, lamp)
+      }
+    } by {
+      aim_is_for_pixel_inside_walls(dimmer, frame, dimmer.ceiling, lamp, sample)
+    }
+  }
+}
+
+proof fn sample_is_inside_walls(dimmer: Dimmer, at: Int, sample: Int) {
+  require 0 <= at < dimmer.pixel_count(), dimmer.sampling.samples_of(at).has(sample)
+
+  spec grid = dimmer.grid
+
+  claim not dimmer.is_across_wall(grid.lamp_of(sample), at)
+
+  sampling.samples_are_in_part(
+    dimmer.sampling,
+    grid.map_width(),
+    grid.map_height(),
+    grid.parts_across(),
+    grid.parts_down(),
+    at,
+  )
+  light_map.sample_is_in_zone(grid, sample)
+  spec zone = grid.glow.samples_per_zone
+  spec column = zone_of(at % dimmer.sampling.width(), dimmer.sampling.width(), grid.columns)
+  spec row = zone_of(at / dimmer.sampling.width(), dimmer.sampling.height(), grid.rows)
+  prove grid.map_width() / grid.columns == zone and grid.map_height() / grid.rows == zone
+  prove if grid.glow.stays_in_column() { grid.zone_column(sample) == column } by {
+    index_splits(column, sample % grid.map_width() - column * zone, zone)
+  }
+
+  prove if grid.glow.stays_in_row() { grid.zone_row(sample) == row } by {
+    index_splits(row, sample / grid.map_width() - row * zone, zone)
+  }
+}
+
+// Only a pixel that isn't black gives a sample an aim, and a lamp only shines inside its walls.
+proof fn aim_is_for_pixel_inside_walls(
+  dimmer: Dimmer,
+  frame: [u32],
+  ceiling: Ceiling,
+  lamp: Int,
+  sample: Int,
+) {
+  spec grid = dimmer.grid
+
+  require frame.size == dimmer.pixel_count(), 0 <= sample < grid.sample_count()
+  require dimmer.aims(rolled_frame(frame, ceiling))[sample] > 0
+  require grid.ring(lamp, sample) <= grid.glow.reach, grid.shines_on(lamp, grid.lamp_of(sample))
+
+  claim dimmer.has_pixel_inside_walls(frame, lamp)
+
+  curve.need_is_exact(dimmer.curve, 0, 0)
+  sampling.peaks_roll(dimmer.sampling, frame, ceiling, sample)
+  sampling.peak_has_pixel(dimmer.sampling, frame, sample)
+  light_map.sample_is_in_zone(grid, sample)
+  prove every at in 0..frame.size {
+    if dimmer.sampling.samples_of(at).has(sample) { not dimmer.is_across_wall(lamp, at) }
+  } by {
+    sample_is_inside_walls(dimmer, at, sample)
+  }
+}

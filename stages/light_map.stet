@@ -55,6 +55,35 @@ pub inline fn Grid.casts_light(self, down: Int, right: Int) -> Bool {
   @lit_zones[row * zones + column]
 }
 
+// How many parts walls divide the screen's width into. No light passes from one to another.
+pub fn Grid.parts_across(self) -> Positive {
+  claim result == if @glow.stays_in_column() { @columns } else { 1 }
+
+  zones = 2 * @glow.reach + 1
+  for row in 0..zones {
+    for column in 0..zones {
+      prove @lit_zones[row * zones + column] == @glow.has_light(row, column)
+      if column != @glow.reach and @lit_zones[row * zones + column] { return 1 }
+    }
+  }
+
+  @columns
+}
+
+pub fn Grid.parts_down(self) -> Positive {
+  claim result == if @glow.stays_in_row() { @rows } else { 1 }
+
+  zones = 2 * @glow.reach + 1
+  for row in 0..zones {
+    for column in 0..zones {
+      prove @lit_zones[row * zones + column] == @glow.has_light(row, column)
+      if row != @glow.reach and @lit_zones[row * zones + column] { return 1 }
+    }
+  }
+
+  @rows
+}
+
 pub fn Grid.dark_map(self) -> List<u32> {
   claim result.size == @sample_count()
   claim every at in 0..result.size { result[at] == 0 }

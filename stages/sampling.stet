@@ -2,6 +2,7 @@
 //
 // Both grids cover the same rectangle, and neither size has to divide the other. A pixel's gain is
 // interpolated from the four samples around its center, or the nearest ones at the screen's edge.
+// Walls may divide the screen into equal parts, and each of those then has edges of its own.
 part proofs/sampling
 
 import parallel
@@ -49,22 +50,29 @@ pub fn Sampling.new(
   height: Positive,
   map_width: Positive,
   map_height: Positive,
+  parts_across: Positive,
+  parts_down: Positive,
 ) -> Sampling {
   require max(width, height) <= max_pixels, max(map_width, map_height) <= max_side
+  require map_width % parts_across == 0, map_height % parts_down == 0
 
   claim result.pixel_count() == width * height and result.sample_count() == map_width * map_height
+  claim result.has_parts(map_width, map_height, parts_across, parts_down)
 
   stretched = List.filled(width * map_height, Gain(0))
-  Sampling { across: Axis.new(width, map_width), down: Axis.new(height, map_height), stretched }
+  across = Axis.new(width, map_width, parts_across)
+  Sampling { across, down: Axis.new(height, map_height, parts_down), stretched }
 }
 
-fn Axis.new(pixel_count: Positive, sample_count: Positive) -> Axis {
+fn Axis.new(pixel_count: Positive, sample_count: Positive, parts: Positive) -> Axis {
   require sample_count <= u32.max_value(), pixel_count <= (1 << 48) / sample_count
+  require sample_count % parts == 0
 
   claim result.taps.size == pixel_count and result.runs.size == sample_count
+  claim result.has_parts(parts)
 
   taps = List.filled_by(pixel_count, pixel => {
-    place = place_of(pixel, pixel_count, sample_count)
+    place = place_of(pixel, pixel_count, sample_count, parts)
     Tap { first: u32(place / 256), second: u32(place.ceil_div(256)), weight: u8(place % 256) }
   })
 
@@ -73,20 +81,27 @@ fn Axis.new(pixel_count: Positive, sample_count: Positive) -> Axis {
       taps[i].first <= taps[j].first and taps[i].second <= taps[j].second
     }
   } by {
-    places_keep_order(i, j, pixel_count, sample_count)
+    places_keep_order(i, j, pixel_count, sample_count, parts)
   }
 
   runs = List.filled_by(sample_count, sample => run_of(sample, taps))
   Axis { taps, runs }
 }
 
-// A pixel's center, in 256ths of a sample from the first sample's center.
-fn place_of(pixel: Size, pixel_count: Positive, sample_count: Positive) -> Int {
-  require pixel < pixel_count, pixel_count <= (1 << 48) / sample_count
+// A pixel's center, in 256ths of a sample from the first sample's center. It's kept between the
+// outermost samples of the part that it's in.
+fn place_of(pixel: Size, pixel_count: Positive, sample_count: Positive, parts: Positive) -> Int {
+  require pixel < pixel_count, pixel_count <= (1 << 48) / sample_count, sample_count % parts == 0
+
+  spec start = part_start(pixel, pixel_count, sample_count, parts)
 
   claim 0 <= result <= (sample_count - 1) * 256
+  claim start * 256 <= result <= (start + sample_count / parts - 1) * 256
 
-  ((2 * pixel + 1) * sample_count * 128 / pixel_count - 128).clamp(0, (sample_count - 1) * 256)
+  part_size = sample_count / parts
+  first = (2 * pixel + 1) * parts / (2 * pixel_count) * part_size
+  center = (2 * pixel + 1) * sample_count * 128 / pixel_count - 128
+  center.clamp(first * 256, (first + part_size - 1) * 256)
 }
 
 fn run_of(sample: Size, taps: [Tap]) -> Run {
@@ -409,6 +424,32 @@ pub spec fn Sampling.height(self) -> Int { @down.taps.size }
 // Which of some equal zones holds a pixel's center. On a border, it's the later one.
 pub spec fn zone_of(pixel: Int, pixel_count: Int, zones: Int) -> Int {
   (2 * pixel + 1) * zones / max(2 * pixel_count, 1)
+}
+
+// Whether the map has this size, and each pixel's samples are in its own part of the screen.
+pub spec fn Sampling.has_parts(
+  self,
+  map_width: Int,
+  map_height: Int,
+  across: Positive,
+  down: Positive,
+) -> Bool {
+  @across.runs.size == map_width
+    and @down.runs.size == map_height
+    and @across.has_parts(across)
+    and @down.has_parts(down)
+}
+
+spec fn Axis.has_parts(self, parts: Positive) -> Bool {
+  every pixel, tap in @taps {
+    start = part_start(pixel, @taps.size, @runs.size, parts)
+    start <= tap.first <= tap.second < start + @runs.size / parts
+  }
+}
+
+// The first sample in a pixel's part of the screen.
+spec fn part_start(pixel: Int, pixel_count: Int, sample_count: Int, parts: Positive) -> Int {
+  zone_of(pixel, pixel_count, parts) * (sample_count / parts)
 }
 
 // The four samples around a pixel, which needn't all be different.

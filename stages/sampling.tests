@@ -9,16 +9,22 @@ fn test_curve() -> Curve {
 }
 
 fn sampling_of(sizes: Sizes) -> Sampling {
-  Sampling.new(sizes.width, sizes.height, sizes.map_width, sizes.map_height)
+  Sampling.new(
+    sizes.width, sizes.height, sizes.map_width, sizes.map_height, sizes.parts_across,
+    sizes.parts_down,
+  )
 }
 
 // The map may have more samples than the screen has pixels.
 fn any_sizes(edit rng: Rng) -> Sizes {
+  (map_width, map_height) = (1 + rng.below(12), 1 + rng.below(12))
   Sizes {
     width: 1 + rng.below(70),
     height: 1 + rng.below(40),
-    map_width: 1 + rng.below(12),
-    map_height: 1 + rng.below(12),
+    map_width,
+    map_height,
+    parts_across: map_width.gcd(1 + rng.below(12)),
+    parts_down: map_height.gcd(1 + rng.below(12)),
   }
 }
 

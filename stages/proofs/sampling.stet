@@ -1,10 +1,18 @@
 // Why meeting the samples' needs lights every pixel.
 part of sampling
 
-proof fn places_keep_order(left: Size, right: Size, pixel_count: Positive, sample_count: Positive) {
+proof fn places_keep_order(
+  left: Size,
+  right: Size,
+  pixel_count: Positive,
+  sample_count: Positive,
+  parts: Positive,
+) {
   require left <= right < pixel_count, pixel_count <= (1 << 48) / sample_count
+  require sample_count % parts == 0
 
-  claim place_of(left, pixel_count, sample_count) <= place_of(right, pixel_count, sample_count)
+  claim place_of(left, pixel_count, sample_count, parts)
+    <= place_of(right, pixel_count, sample_count, parts)
 }
 
 spec fn Sampling.blended_gains(self) -> List<Gain> {
@@ -178,4 +186,79 @@ proof fn column_peak_rolls(
     == rolloff.rolled_brightness(column_peak(frame, width, x, top, bottom), ceiling)
 
   if top < bottom { column_peak_rolls(frame, ceiling, width, x, top, bottom - 1) }
+}
+
+// A sample whose peak isn't black is one of the samples of a pixel that isn't black.
+pub proof fn peak_has_pixel(sampling: Sampling, frame: [u32], sample: Int) {
+  require frame.size == sampling.pixel_count(), 0 <= sample < sampling.sample_count()
+  require sampling.peak_at(frame, sample) > 0
+
+  claim any at, pixel in frame {
+    pixels.brightness(pixel) > 0 and sampling.samples_of(at).has(sample)
+  }
+
+  spec width = sampling.across.taps.size
+  spec map_width = sampling.across.runs.size
+  spec columns = sampling.across.runs[sample % map_width]
+  spec rows = sampling.down.runs[sample / map_width]
+  spec x = lit_column(frame, width, rows, columns.start, columns.end)
+  spec y = lit_row(frame, width, x, rows.start, rows.end)
+  index_splits(y, x, width)
+  prove pixels.brightness(frame[y * width + x]) > 0
+    and sampling.samples_of(y * width + x).has(sample)
+}
+
+spec fn lit_column(frame: [u32], width: Int, rows: Run, left: Int, right: Int) -> Int {
+  decreases right - left
+
+  claim if patch_peak(frame, width, rows, left, right) > 0 {
+    left <= result < right and column_peak(frame, width, result, rows.start, rows.end) > 0
+  }
+
+  if right <= left or column_peak(frame, width, right - 1, rows.start, rows.end) > 0 {
+    return right - 1
+  }
+
+  lit_column(frame, width, rows, left, right - 1)
+}
+
+spec fn lit_row(frame: [u32], width: Int, x: Int, top: Int, bottom: Int) -> Int {
+  decreases bottom - top
+
+  claim if column_peak(frame, width, x, top, bottom) > 0 {
+    top <= result < bottom and pixels.brightness(frame.get(result * width + x) else 0) > 0
+  }
+
+  if bottom <= top or pixels.brightness(frame.get((bottom - 1) * width + x) else 0) > 0 {
+    return bottom - 1
+  }
+
+  lit_row(frame, width, x, top, bottom - 1)
+}
+
+pub proof fn samples_are_in_part(
+  sampling: Sampling,
+  map_width: Positive,
+  map_height: Int,
+  across: Positive,
+  down: Positive,
+  at: Int,
+) {
+  require sampling.has_parts(map_width, map_height, across, down), 0 <= at < sampling.pixel_count()
+
+  spec left = zone_of(at % sampling.width(), sampling.width(), across) * (map_width / across)
+  spec top = zone_of(at / sampling.width(), sampling.height(), down) * (map_height / down)
+
+  claim every sample in sampling.samples_of(at) {
+    0 <= sample < sampling.sample_count()
+      and left <= sample % map_width < left + map_width / across
+      and top <= sample / map_width < top + map_height / down
+  }
+
+  spec x = sampling.across.taps[at % sampling.width()]
+  spec y = sampling.down.taps[at / sampling.width()]
+  index_splits(y.first, x.first, map_width)
+  index_splits(y.first, x.second, map_width)
+  index_splits(y.second, x.first, map_width)
+  index_splits(y.second, x.second, map_width)
 }
