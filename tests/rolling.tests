@@ -125,3 +125,27 @@ test "white stays even out to the corners on a short budget" {
   uneven = show_on_screen(frame, Limits { budget: 34_560, fade: 255 }).view
   expect uneven[270 * 960 + 480] == 181 * 0x010101 and uneven[0] == 105 * 0x010101
 }
+
+test "the ceiling recovers all the way, past ceilings that want more power than 255 does" {
+  panel = Panel { width: 480, height: 270, columns: 32, rows: 18 }
+  frame = grays(List.filled_by(480 * 270, at => {
+    (x, y) = (at % 480, at / 480)
+    if 237 <= x < 237 + 118 and 106 <= y < 106 + 47 { return u32(198) }
+    if 86 <= x < 86 + 204 and 161 <= y < 161 + 107 { 149 } else { 0 }
+  }))
+
+  var dimmer = Dimmer.new(panel, Glow.bell(1.5, 2.0)), output = Output {}
+  var fresh = copy dimmer
+  limits = Limits { ..rolling(22_232), recovery: 4 }
+  unrolled = fresh.show(frame, limits)
+  expect unrolled.ceiling == 255 and power_of(unrolled) == 22_232
+
+  expect dimmer.show(frame, Limits { ..limits, budget: 0 }).ceiling == 85
+  for shown in 1..=43 {
+    dimmer.show_into(frame, limits, edit output)
+    expect output.ceiling == min(85 + 4 * shown, 255) and output.clipped == 0
+    if output.ceiling is 209 | 213 { expect output.levels == unrolled.levels }
+  }
+
+  expect output == unrolled and output.too_dim == 0
+}
