@@ -190,6 +190,9 @@ pub fn Dimmer.show(edit self, frame: [u32], limits: Limits) -> Output fails Wron
   }
 
   claim if succeeds and (old self).ceiling_suits(frame, limits) { @ceiling >= old @ceiling }
+  claim if succeeds and @fits(frame, 255, limits) {
+    @ceiling == ceilings.highest_allowed(old @ceiling, limits)
+  }
 
   claim if succeeds {
     @accounts_for(frame, result) and counts_match_view(frame, result)
@@ -223,6 +226,9 @@ pub fn Dimmer.show_into(edit self, frame: [u32], limits: Limits, edit output: Ou
   }
 
   claim if succeeds and (old self).ceiling_suits(frame, limits) { @ceiling >= old @ceiling }
+  claim if succeeds and @fits(frame, 255, limits) {
+    @ceiling == ceilings.highest_allowed(old @ceiling, limits)
+  }
 
   claim if succeeds {
     @accounts_for(frame, output) and counts_match_view(frame, output)
@@ -324,7 +330,7 @@ pub spec fn Dimmer.obeys(self, before: [u8], limits: Limits) -> Bool {
 // 0, the picture alone says what's wanted under each ceiling.
 pub spec fn Dimmer.idles(self, frame: [u32], before: [u8], limits: Limits) -> Bool {
   settled = power.settled_levels(@wanted, limits.budget)
-  power.idles(before, @picture_wants(frame, @ceiling), settled, @levels, limits)
+  power.idles(before, @picture_wants(frame, @lit_for(frame, limits)), settled, @levels, limits)
     and if limits.idle_level == 0 {
       every ceiling: Ceiling {
         @wants(frame, ceiling, limits) == @picture_wants(frame, ceiling)
@@ -333,10 +339,10 @@ pub spec fn Dimmer.idles(self, frame: [u32], before: [u8], limits: Limits) -> Bo
 }
 
 // Whether the ceiling is one that the rules allow after `last`, and the lamps' settled levels are
-// those of the frame that's rolled to it.
+// those of the frame that they're lit for.
 pub spec fn Dimmer.rolls(self, frame: [u32], last: Ceiling, limits: Limits) -> Bool {
   ceilings.is_chosen(@ceiling, last, limits, ceiling => @fits(frame, ceiling, limits))
-    and @wanted == @demand_for(@aims(rolled_frame(frame, @ceiling)), limits).wanted
+    and @wanted == @demand_for(@aims(rolled_frame(frame, @lit_for(frame, limits))), limits).wanted
     and @ceiling <= max(Int(last) + limits.recovery, Int(lowest_allowed(limits)))
     and @ceiling_suits(frame, limits)
 }
@@ -348,10 +354,20 @@ pub spec fn Dimmer.ceiling_suits(self, frame: [u32], limits: Limits) -> Bool {
   @ceiling == lowest or (@ceiling > lowest and @fits(frame, @ceiling, limits))
 }
 
-// Whether the budget can pay for the rolled frame, or the idling lamps alone can light it.
+// Whether the budget can pay for the rolled frame or the given one, or the idling lamps alone can
+// light the rolled frame.
 pub spec fn Dimmer.fits(self, frame: [u32], ceiling: Ceiling, limits: Limits) -> Bool {
   @wants(frame, ceiling, limits).sum() <= limits.budget
+    or @wants(frame, 255, limits).sum() <= limits.budget
     or @idling_meets(@aims(rolled_frame(frame, ceiling)), limits)
+}
+
+// The ceiling of the frame that the lamps are lit for. That's the rolled frame, unless the budget
+// can pay only for the given one.
+pub spec fn Dimmer.lit_for(self, frame: [u32], limits: Limits) -> Ceiling {
+  is_given =
+    @wants(frame, 255, limits).sum() <= limits.budget < @wants(frame, @ceiling, limits).sum()
+  if is_given { 255 } else { @ceiling }
 }
 
 spec fn Dimmer.idling_meets(self, aims: [u32], limits: Limits) -> Bool {
@@ -462,9 +478,10 @@ pub spec fn Dimmer.can_light_white(self) -> Bool {
 // Each lamp is at the idle level at most, or is fading as fast as it may, or shines on the zone of
 // a spot that nearer lamps couldn't light.
 pub spec fn Dimmer.wastes_no_lamp(self, frame: [u32], before: [u8], limits: Limits) -> Bool {
+  aims = @aims(rolled_frame(frame, @lit_for(frame, limits)))
   before.size == @levels.size and every lamp, level in @levels {
     level <= max(before[lamp] - Int(limits.fade), Int(limits.idle_level))
-      or choose.is_called_for(@grid, @aims(rolled_frame(frame, @ceiling)), lamp, @grid.glow.reach)
+      or choose.is_called_for(@grid, aims, lamp, @grid.glow.reach)
   }
 }
 

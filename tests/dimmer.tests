@@ -485,19 +485,31 @@ test "in any clip, a roll-off gives just what the rolled frames get without one"
     frame = generate.any_frame(edit rng, panel.width * panel.height)
     limits = any_rolling_limits(edit rng, panel)
     output = dimmer.show(frame, limits)
+    rolled = plain.rolled(frame, output.ceiling)
+
+    // The exception is a rolled frame that takes the given frame's levels.
+    is_given = power_wanted(panel, lamp, frame, limits)
+      <= limits.budget
+      < power_wanted(panel, lamp, rolled, limits)
     expected =
-      twin.show(plain.rolled(frame, output.ceiling), Limits { ..limits, lowest_ceiling: 255 })
-    expect output.levels == expected.levels and output.clipped == expected.too_dim
-    expect output.corrected == expected.corrected and output.view == expected.view
+      twin.show(if is_given { frame } else { rolled }, Limits { ..limits, lowest_ceiling: 255 })
+    expect output.levels == expected.levels
+    if not is_given {
+      expect output.corrected == expected.corrected and output.view == expected.view
+      expect output.clipped == expected.too_dim
+    }
 
     light = plain.light_map(panel.columns, panel.rows, lamp, output.levels)
-    var too_dim = 0, too_bright = 0
+    var too_dim = 0, too_bright = 0, clipped = 0
     for at, gain in plain.pixel_gains(sizes_of(panel, lamp), light, panel.gamma) {
+      expect (output.corrected[at], output.view[at])
+        == plain.correct(rolled[at], gain, leak_of(panel))
+      clipped += Int(plain.peak(output.view[at]) < plain.peak(rolled[at]))
       too_dim += Int(plain.peak(output.view[at]) < plain.peak(frame[at]))
       too_bright += Int(plain.seen(leak_of(panel), gain) > plain.peak(frame[at]))
     }
 
-    expect (output.too_dim, output.too_bright) == (too_dim, too_bright)
+    expect (output.too_dim, output.too_bright, output.clipped) == (too_dim, too_bright, clipped)
   }
 }
 
@@ -513,6 +525,10 @@ fn levels_wanted(panel: Panel, lamp: Glow, frame: [u32]) -> List<List<u8>> {
 
 fn power_with_idle(levels: [u8], limits: Limits) -> Int {
   plain.with_idle(levels, limits.idle_level, limits.budget).sum(level => Int(level))
+}
+
+fn power_wanted(panel: Panel, lamp: Glow, frame: [u32], limits: Limits) -> Int {
+  power_with_idle(settled_levels(panel, lamp, frame, no_limits), limits)
 }
 
 // The brightest code that these levels can show at each sample.
@@ -553,9 +569,39 @@ test "under any limits, the ceiling is one that the rules allow" (seed: u32) {
     limits = Limits { ..drawn, budget }
     ceiling = dimmer.show(frame, limits).ceiling
     is_lit = lit_by_idling(panel, lamp, frame, limits)
-    fits = List.filled_by(256, c => power_with_idle(wanted[c], limits) <= budget or is_lit[c])
+    is_paid = wanted.map(levels => power_with_idle(levels, limits) <= budget)
+    fits = List.filled_by(256, c => is_paid[c] or is_paid[255] or is_lit[c])
     expect plain.ceilings(last, limits.lowest_ceiling, limits.recovery, fits).has(ceiling)
     last = ceiling
+  }
+}
+
+test "a picture that just fits the budget recovers as fast as allowed" (seed: u32) {
+  set_time_limit(120s)
+  var rng = random.new(seed)
+  panel = Panel { ..any_panel(edit rng), width: 1 + rng.below(8), height: 1 + rng.below(6) }
+  lamp = generate.any_glow(edit rng)
+  frame = generate.any_frame(edit rng, panel.width * panel.height)
+  idle_level = generate.any_idle_level(edit rng)
+  wanted =
+    levels_wanted(panel, lamp, frame).map(levels => levels.map(level => max(level, idle_level)))
+  budget = wanted[255].sum(level => Int(level))
+  limits = Limits {
+    budget,
+    fade: 255,
+    lowest_ceiling: 85,
+    recovery: u8(1 + rng.below(4)),
+    idle_level,
+  }
+
+  var dimmer = Dimmer.new(panel, lamp)
+  _ = dimmer.show(frame, Limits { ..limits, budget: 0 })
+  while dimmer.ceiling < 255 {
+    ceiling = dimmer.ceiling.saturating_add(limits.recovery)
+    output = dimmer.show(frame, limits)
+    is_paid = wanted[ceiling].sum(level => Int(level)) <= budget
+    expect output.ceiling == ceiling
+      and output.levels == wanted[if is_paid { ceiling } else { 255 }]
   }
 }
 
