@@ -11,7 +11,8 @@ short. Rules 1 and 2 were kept, so rule 13 has two exceptions. Are they what the
 
 ## Rules that must always hold
 Each frame is first *rolled* to its ceiling, which changes nothing at 255. Rules 2, 3, 5 and 8, and
-the other rules about lamps and pixels, are judged by the rolled frame.
+the other rules about lamps and pixels, are judged by the rolled frame. Where it takes the given
+frame's levels, rule 8 is judged by that frame.
 
 1. The lamp levels never add up to more than the power budget.
 2. A lamp is never dimmer than both its last level and its *settled level*, which is the level that
@@ -39,7 +40,7 @@ the other rules about lamps and pixels, are judged by the rolled frame.
 11. Rolling never brightens a pixel, swaps the order of two brightnesses, or merges two that are
     three or more codes apart.
 12. The ceiling is never under the lowest allowed, and rises by no more than the recovery in a
-    frame, unless it takes more to reach the lowest.
+    frame, unless it takes more to reach the lowest. If 255 fits, it rises by all that it may.
 13. No lamp is under the idle level, unless the budget can't pay for that as well as rule 2. The
     levels then add up to exactly the budget. No lamp is lowered for the light of idling neighbors.
 14. An idle level of 0 changes nothing.

@@ -257,10 +257,9 @@ pub fn Dimmer.show_into(edit self, frame: [u32], limits: Limits, edit output: Ou
 
   @sampling.find_peaks(frame, edit @peaks)
   proof peaks_give_demands(self, frame, limits)
+  proof rolling_lowers_aims(self, frame, ceilings.highest_allowed(@ceiling, limits))
   choice = ceilings.choose(@ceiling, limits, ceiling => @demand_at(ceiling, limits))
-  spec picture = @picture_wants(frame, choice.ceiling)
   @levels = power.next_levels(@levels, choice.demand.wanted, limits)
-  proof power.lamps_idle(old @levels, picture, choice.demand.wanted, @levels, limits)
   @wanted = proof_only(choice.demand.wanted)
   @ceiling = choice.ceiling
 
@@ -284,6 +283,8 @@ pub fn Dimmer.show_into(edit self, frame: [u32], limits: Limits, edit output: Ou
   output.ceiling = @ceiling
   output.clipped = misses.clipped
   proof counts_show_in_view(self, frame, output)
+  spec picture = @picture_wants(frame, @lit_for(frame, limits))
+  proof power.lamps_idle(old @levels, picture, @wanted, @levels, limits)
   proof rationing_serves_nearest_first(self, frame, limits)
   proof walls_hold(self, frame, old @levels, limits)
   proof fitting_frame_is_lit(self, frame, limits, output)

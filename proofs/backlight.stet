@@ -28,12 +28,26 @@ proof fn peaks_give_demands(dimmer: Dimmer, frame: [u32], limits: Limits) {
 
   claim every ceiling: Ceiling {
     demand = dimmer.demand_at(ceiling, limits)
-    demand.fits(limits.budget) == dimmer.fits(frame, ceiling, limits)
+    (demand.fits(limits.budget) or dimmer.demand_at(255, limits).power <= limits.budget)
+        == dimmer.fits(frame, ceiling, limits)
+      and demand.power == dimmer.wants(frame, ceiling, limits).sum()
       and demand.wanted
         == dimmer.demand_for(dimmer.aims(rolled_frame(frame, ceiling)), limits).wanted
   }
 
   peaks_give_aims(dimmer, frame)
+}
+
+// Rolling raises no sample's aim, so whatever lights the given frame lights the rolled one.
+proof fn rolling_lowers_aims(dimmer: Dimmer, frame: [u32], ceiling: Ceiling) {
+  spec given = dimmer.aims(rolled_frame(frame, 255))
+
+  claim every at, aim in dimmer.aims(rolled_frame(frame, ceiling)) { aim <= given[at] } by {
+    sampling.peaks_roll(dimmer.sampling, frame, ceiling, at)
+    sampling.peaks_roll(dimmer.sampling, frame, 255, at)
+    spec peak = dimmer.sampling.peak_at(frame, at)
+    curve.needs_keep_order(dimmer.curve, rolled_code(peak, ceiling), peak)
+  }
 }
 
 proof fn counts_show_in_view(dimmer: Dimmer, frame: [u32], output: Output) {
@@ -54,14 +68,16 @@ proof fn counts_show_in_view(dimmer: Dimmer, frame: [u32], output: Output) {
   )
 }
 
-// A frame that fits is lit by its own levels or by the idling lamps, and settling keeps those.
+// A frame that fits is lit by its own levels, the given frame's or the idling lamps, and settling
+// keeps those.
 proof fn fitting_frame_is_lit(dimmer: Dimmer, frame: [u32], limits: Limits, output: Output) {
-  spec picture = dimmer.picture_wants(frame, dimmer.ceiling)
+  spec lit_for = dimmer.lit_for(frame, limits)
+  spec picture = dimmer.picture_wants(frame, lit_for)
   spec settled = power.settled_levels(dimmer.wanted, limits.budget)
 
   require dimmer.accounts_for(frame, output)
   require dimmer.wanted
-    == dimmer.demand_for(dimmer.aims(rolled_frame(frame, dimmer.ceiling)), limits).wanted
+    == dimmer.demand_for(dimmer.aims(rolled_frame(frame, lit_for)), limits).wanted
 
   claim if dimmer.levels.sum() < limits.budget and power.is_within(dimmer.wanted, dimmer.levels) {
     dimmer.lights(frame, output)
@@ -77,6 +93,13 @@ proof fn fitting_frame_is_lit(dimmer: Dimmer, frame: [u32], limits: Limits, outp
 
   power.paid_levels_settle(dimmer.wanted, limits.budget)
   power.settling_spares_idle(dimmer.wanted, limits)
+  rolling_lowers_aims(dimmer, frame, dimmer.ceiling)
+  spec aims = dimmer.aims(rolled_frame(frame, dimmer.ceiling))
+  prove choose.gives_what_is_owed(dimmer.grid, aims, picture, dimmer.grid.glow.reach) by {
+    cases lit_for == 255
+  }
+
+  prove if dimmer.wanted.sum() < limits.budget { power.is_within(picture, dimmer.wanted) }
   levels_light_frame(dimmer, frame, picture, output)
   levels_light_frame(dimmer, frame, power.idle_levels(dimmer.levels.size, limits), output)
 }
@@ -155,21 +178,35 @@ proof fn aim_covers_code(dimmer: Dimmer, frame: [u32], sample: Int, code: u8) {
 }
 
 proof fn rationing_serves_nearest_first(dimmer: Dimmer, frame: [u32], limits: Limits) {
+  spec grid = dimmer.grid
   spec aims = dimmer.aims(rolled_frame(frame, dimmer.ceiling))
-  spec rings = dimmer.chooser.levels_by_ring(dimmer.grid, aims)
+  spec lit_for = dimmer.lit_for(frame, limits)
 
-  require power.is_rationed(rings, dimmer.wanted, limits)
+  require dimmer.wanted
+    == dimmer.demand_for(dimmer.aims(rolled_frame(frame, lit_for)), limits).wanted
 
   claim dimmer.serves_nearest_first(frame, limits)
 
-  choose.rationing_serves_nearest_first(dimmer.grid, aims, rings, dimmer.wanted, limits)
+  if lit_for == dimmer.ceiling {
+    spec rings = dimmer.chooser.levels_by_ring(grid, aims)
+    choose.rationing_serves_nearest_first(grid, aims, rings, dimmer.wanted, limits)
+  } else {
+    // The given frame's levels are paid for in full, so no spot goes short.
+    spec settled = power.settled_levels(dimmer.wanted, limits.budget)
+    spec picture = dimmer.picture_wants(frame, 255)
+    power.paid_levels_settle(dimmer.wanted, limits.budget)
+    rolling_lowers_aims(dimmer, frame, dimmer.ceiling)
+    choose.more_gives_what_is_owed(grid, aims, picture, settled, grid.glow.reach)
+    choose.all_rings_serve_nearest_first(grid, aims, settled, limits.idle_level)
+  }
 }
 
 proof fn walls_hold(dimmer: Dimmer, frame: [u32], before: [u8], limits: Limits) {
   require frame.size == dimmer.pixel_count(), dimmer.wastes_no_lamp(frame, before, limits)
 
   spec grid = dimmer.grid
-  spec aims = dimmer.aims(rolled_frame(frame, dimmer.ceiling))
+  spec lit_for = dimmer.lit_for(frame, limits)
+  spec aims = dimmer.aims(rolled_frame(frame, lit_for))
 
   claim dimmer.keeps_to_walls(frame, before, limits)
 
@@ -193,7 +230,7 @@ proof fn walls_hold(dimmer: Dimmer, frame: [u32], before: [u8], limits: Limits) 
         dimmer.has_pixel_inside_walls(frame, lamp)
       }
     } by {
-      aim_is_for_pixel_inside_walls(dimmer, frame, dimmer.ceiling, lamp, sample)
+      aim_is_for_pixel_inside_walls(dimmer, frame, lit_for, lamp, sample)
     }
   }
 }

@@ -2,17 +2,37 @@
 import ./power { Demand, Limits }
 import ./rolloff { Ceiling }
 
-// A ceiling, and what the frame asks of the lamps when it's rolled to that.
+// A ceiling, and what the frame asks of the lamps under it.
 pub data Choice { ceiling: Ceiling, demand: Demand }
 
 // `last` is the last frame's ceiling. Each call of `demand_at` is slow, so few ceilings are tried.
 pub fn choose(last: Ceiling, limits: Limits, demand_at: pure fn(Ceiling) -> Demand) -> Choice {
-  claim result.demand == demand_at(result.ceiling)
-  claim is_chosen(result.ceiling, last, limits, ceiling => demand_at(ceiling).fits(limits.budget))
+  spec given_is_paid = demand_at(255).power <= limits.budget
+
+  claim result.demand == demand_at(
+    if given_is_paid and demand_at(result.ceiling).power > limits.budget {
+      255
+    } else {
+      result.ceiling
+    }
+  )
+  claim is_chosen(
+    result.ceiling,
+    last,
+    limits,
+    ceiling => given_is_paid or demand_at(ceiling).fits(limits.budget),
+  )
 
   lowest = Ceiling(max(limits.lowest_ceiling, 85))
   highest = max(lowest, last.saturating_add(limits.recovery))
   var high = attempt(highest, demand_at)
+
+  // A rolled frame can want more power than the given one, whose levels are enough to light it.
+  if high.demand.power > limits.budget and highest < 255 {
+    given = demand_at(255)
+    if given.power <= limits.budget { return Choice { ceiling: highest, demand: given } }
+  }
+
   if high.demand.fits(limits.budget) or highest == lowest { return high }
 
   if lowest < last < highest {

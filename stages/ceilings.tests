@@ -13,7 +13,11 @@ fn choose_among(fitting: [Int], last: Ceiling, limits: Limits = rolling) -> Int 
 
 test "the highest allowed ceiling is taken if it fits, even if no other does" {
   expect choose_among([255], 100) == 255
-  expect choose_among([120, 255], 100, Limits { ..rolling, recovery: 20 }) == 120
+  expect choose_among([120], 100, Limits { ..rolling, recovery: 20 }) == 120
+}
+
+test "if 255 fits, so does the highest allowed ceiling" {
+  expect choose_among([100, 255], 100, Limits { ..rolling, recovery: 20 }) == 120
 }
 
 test "a last ceiling that fits is the start, even if the lowest doesn't fit" {
@@ -48,9 +52,10 @@ test "however the power varies with the ceiling, the choice is one that the rule
     }
 
     choice = choose(last, limits, ceiling => one_lamp(powers[ceiling]))
-    fits = powers.map(cost => cost <= limits.budget)
+    fits = powers.map(cost => min(cost, powers[255]) <= limits.budget)
     expect plain.ceilings(last, limits.lowest_ceiling, limits.recovery, fits).has(choice.ceiling)
-    expect choice.demand.wanted == [powers[choice.ceiling]]
+    is_given = powers[255] <= limits.budget < powers[choice.ceiling]
+    expect choice.demand.wanted == [powers[if is_given { 255 } else { choice.ceiling }]]
     last = choice.ceiling
   }
 }

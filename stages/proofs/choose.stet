@@ -244,6 +244,22 @@ pub proof fn rationing_serves_nearest_first(
   }
 }
 
+pub proof fn all_rings_serve_nearest_first(grid: Grid, needs: [u32], levels: [u8], idle_level: u8) {
+  require gives_what_is_owed(grid, needs, levels, grid.glow.reach)
+
+  spec all_on = repeated_byte(255, grid.lamp_count())
+
+  claim serves_nearest_first(grid, needs, levels, idle_level)
+
+  prove every ring in 1..grid.glow.reach {
+    every at in 0..needs.size {
+      grid.full_light(ring, at) <= grid.full_light(grid.glow.reach, at)
+    }
+  } by {
+    light_map.more_gives_more(grid, all_on, ring, all_on, grid.glow.reach, at)
+  }
+}
+
 pub proof fn more_gives_what_is_owed(grid: Grid, needs: [u32], less: [u8], more: [u8], ring: Int) {
   require less.size == grid.lamp_count(), is_within(less, more)
   require gives_what_is_owed(grid, needs, less, ring)
