@@ -27,6 +27,14 @@ fn main() {
     time("scene, rolled", panel, scenes, [rolling(panel, 10)])
     time("noise, rolled", panel, noise, [rolling(panel, 60)])
     time("noise, jumping", panel, noise, [90, 20, 70, 30, 110].map(share => rolling(panel, share)))
+
+    // A slow recovery also tries 255, and an idle level also draws the idling lamps' light.
+    slow = Limits { ..rolling(panel, 60), recovery: 4 }
+    time("noise, recovering", panel, noise, [slow])
+    time("noise, recovering, idling", panel, noise, [Limits { ..slow, idle_level: 8 }])
+    time("scene, rolled to the idle level", panel, scenes, [
+      Limits { ..rolling(panel, 30), idle_level: 30 },
+    ])
   }
 }
 

@@ -1,16 +1,35 @@
 // Checks the rules on full-sized frames in a built program, where the loops run on several threads.
-import backlight { Dimmer, Glow, Limits, Output, Panel }
+import backlight { Dimmer, Glow, Limits, Output, Panel, white }
 import random
 
 data Broken { rule: Text }
 
 fn main() {
-  // Neither side is a multiple of the lamps, of a block or of a band.
-  check_clip(Panel { width: 3841, height: 2161, columns: 48, rows: 27, contrast: F64.infinity() })
+  for panel in [
+    // Neither side is a multiple of the lamps, of a block or of a band.
+    Panel { width: 3841, height: 2161, columns: 48, rows: 27, contrast: F64.infinity() },
+    // These are as wide and as high as a panel and its light map may be.
+    Panel { width: 65_536, height: 64, columns: 1024, rows: 2, contrast: F64.infinity() },
+    Panel { width: 64, height: 65_536, columns: 2, rows: 1024, contrast: F64.infinity() },
+  ] {
+    check_clip(panel)
+    check_walls(panel)
+  }
+}
 
-  // These are as wide and as high as a panel and its light map may be.
-  check_clip(Panel { width: 65_536, height: 64, columns: 1024, rows: 2, contrast: F64.infinity() })
-  check_clip(Panel { width: 64, height: 65_536, columns: 2, rows: 1024, contrast: F64.infinity() })
+// A checkerboard of white zones takes just their own lamps, wherever the borders fall.
+fn check_walls(panel: Panel) {
+  frame = List.filled_by(panel.width * panel.height, at => {
+    column = (2 * (at % panel.width) + 1) * panel.columns / (2 * panel.width)
+    row = (2 * (at / panel.width) + 1) * panel.rows / (2 * panel.height)
+    u32((column + row) % 2 * 0xffffff)
+  })
+
+  var dimmer = Dimmer.new(panel, Glow.new(8, 0, [white; 64]))
+  output = dimmer.show(frame, Limits { budget: 255 * panel.columns * panel.rows / 2, fade: 8 })
+  if output.view != frame {
+    fail Broken { rule: "walled zones are lit by their own lamps" }
+  }
 }
 
 fn check_clip(panel: Panel) {
