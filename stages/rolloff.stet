@@ -1,4 +1,4 @@
-// Squeezes a frame's highlights under a ceiling, and leaves its shadows alone.
+// Squeezes a frame's highlights under a ceiling. The lower that is, the fewer codes are spared.
 part proofs/rolloff
 
 import ./pixels { Gain, Misses, block_size, brightness, channel }
@@ -182,4 +182,9 @@ pub proof fn rolling_does_no_harm(pixel: u32, other: u32, ceiling: Ceiling) {
   claim every c in 0..3 { channel(rolled, c) <= channel(pixel, c) }
   claim if gap >= 0 { rolled_gap >= 0 }
   claim if gap >= 3 { rolled_gap > 0 }
+}
+
+// The codes up to this limit are left as they are, and all the others are darkened.
+pub proof fn rolling_spares_shadows(code: u8, ceiling: Ceiling) {
+  claim (rolled_brightness(code, ceiling) == code) == (code <= (3 * ceiling - 253) / 2)
 }
