@@ -44,7 +44,6 @@ proof fn rolling_lowers_aims(dimmer: Dimmer, frame: [u32], ceiling: Ceiling) {
 
   claim every at, aim in dimmer.aims(rolled_frame(frame, ceiling)) { aim <= given[at] } by {
     sampling.peaks_roll(dimmer.sampling, frame, ceiling, at)
-    sampling.peaks_roll(dimmer.sampling, frame, 255, at)
     spec peak = dimmer.sampling.peak_at(frame, at)
     curve.needs_keep_order(dimmer.curve, rolled_code(peak, ceiling), peak)
   }
@@ -95,9 +94,7 @@ proof fn fitting_frame_is_lit(dimmer: Dimmer, frame: [u32], limits: Limits, outp
   power.settling_spares_idle(dimmer.wanted, limits)
   rolling_lowers_aims(dimmer, frame, dimmer.ceiling)
   spec aims = dimmer.aims(rolled_frame(frame, dimmer.ceiling))
-  prove choose.gives_what_is_owed(dimmer.grid, aims, picture, dimmer.grid.glow.reach) by {
-    cases lit_for == 255
-  }
+  prove choose.gives_what_is_owed(dimmer.grid, aims, picture, dimmer.grid.glow.reach)
 
   prove if dimmer.wanted.sum() < limits.budget { power.is_within(picture, dimmer.wanted) }
   levels_light_frame(dimmer, frame, picture, output)

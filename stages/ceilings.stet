@@ -67,7 +67,6 @@ fn narrow(
 
   var low = fitting, high = too_high, guesses_left = 3
   while high.ceiling - low.ceiling > 1 {
-    invariant low.is_from(demand_at) and high.is_from(demand_at)
     invariant old fitting.ceiling <= low.ceiling < high.ceiling <= old too_high.ceiling
     invariant low.demand.fits(budget) and not high.demand.fits(budget)
     decreases high.ceiling - low.ceiling

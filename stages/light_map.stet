@@ -76,7 +76,6 @@ pub fn Grid.parts_down(self) -> Positive {
   zones = 2 * @glow.reach + 1
   for row in 0..zones {
     for column in 0..zones {
-      prove @lit_zones[row * zones + column] == @glow.has_light(row, column)
       if row != @glow.reach and @lit_zones[row * zones + column] { return 1 }
     }
   }

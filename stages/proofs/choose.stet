@@ -227,7 +227,6 @@ pub proof fn rationing_serves_nearest_first(
 
   claim serves_nearest_first(grid, needs, settled, limits.idle_level)
 
-  power.paid_levels_settle(wanted, limits.budget)
   prove every ring in 1..reach {
     gives_what_is_owed(grid, needs, settled, ring) or every lamp, level in settled {
       level <= limits.idle_level or is_called_for(grid, needs, lamp, ring)
@@ -238,7 +237,6 @@ pub proof fn rationing_serves_nearest_first(
     if ring <= rings.size and wanted.sum() <= limits.budget and is_within(levels, wanted) {
       more_gives_what_is_owed(grid, needs, levels, settled, ring)
     } else {
-      prove every lamp, level in settled { level <= max(levels[lamp], limits.idle_level) }
       calls_reach_farther(grid, needs, i + 1, ring)
     }
   }
@@ -265,12 +263,6 @@ pub proof fn more_gives_what_is_owed(grid: Grid, needs: [u32], less: [u8], more:
   require gives_what_is_owed(grid, needs, less, ring)
 
   claim gives_what_is_owed(grid, needs, more, ring)
-
-  prove every at in 0..needs.size {
-    grid.light(less, grid.glow.reach, at) <= grid.light(more, grid.glow.reach, at)
-  } by {
-    light_map.more_gives_more(grid, less, grid.glow.reach, more, grid.glow.reach, at)
-  }
 }
 
 proof fn calls_reach_farther(grid: Grid, needs: [u32], near: Int, far: Int) {

@@ -25,8 +25,6 @@ proof fn even_share_is_settled(wanted: [u8], budget: Int, settled: [u8], levels:
 
 pub proof fn paid_levels_settle(wanted: [u8], budget: Size) {
   claim if wanted.sum() <= budget { settled_levels(wanted, budget) == wanted }
-
-  sums_keep_order(settled_levels(wanted, budget), wanted)
 }
 
 // Under an even cap, one lamp can only be short of a level if none is above it. They'd then leave
@@ -84,5 +82,6 @@ pub proof fn settling_spares_idle(wanted: [u8], limits: Limits) {
 
   claim is_within(idle, settled)
 
+  // If one lamp settled under its share, none could be above its own, and power would be left over.
   if any i in 0..idle.size { settled[i] < idle[i] } { sums_keep_order(settled, idle) }
 }
