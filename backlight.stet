@@ -91,7 +91,7 @@ pub type Dimmer {
   pub readonly levels: List<u8>,
   // The last frame's ceiling. It starts at 255.
   pub readonly ceiling: Ceiling,
-  // The levels that the last frame wanted, idling lamps included, before the power was shared.
+  // The levels that the last frame wanted, idling lamps included, before the even cap and the fade.
   wanted: ProofOnly<List<u8>>,
   grid: Grid,
   curve: Curve,

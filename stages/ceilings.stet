@@ -77,6 +77,8 @@ fn narrow(
     var step = gap / 2
     if guesses_left > 0 {
       guesses_left -= 1
+
+      // A ceiling that fits only by the idling lamps' light has no power to spare.
       spent = min(low.demand.power, budget)
       slope = (high.demand.power - spent).ceil_div(gap)
       step = max((budget - spent) / slope, 1)

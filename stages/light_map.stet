@@ -70,6 +70,7 @@ pub fn Grid.parts_across(self) -> Positive {
   @columns
 }
 
+// The same, for its height.
 pub fn Grid.parts_down(self) -> Positive {
   claim result == if @glow.stays_in_row() { @rows } else { 1 }
 

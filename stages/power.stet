@@ -103,8 +103,7 @@ pub fn with_idle(wanted: [u8], limits: Limits) -> List<u8> {
   List.filled_by(wanted.size, i => max(wanted[i], idle[i]))
 }
 
-// The idle level for each lamp, or even shares of a budget that can't pay for that. If they asked
-// for more, no ceiling would fit, and even a picture that these shares can light would be rolled.
+// The idle level for each lamp, or even shares of a budget that can't pay for that.
 pub fn idle_levels(lamp_count: Size, limits: Limits) -> List<u8> {
   claim result.size == lamp_count
   claim is_settled(repeated_byte(limits.idle_level, lamp_count), limits.budget, result)
