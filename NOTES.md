@@ -1,13 +1,10 @@
 # Notes
 
 ## Open questions
-The idle level's ticket says that no lamp is ever under it, but not what gives way when power is
-short. Rules 1 and 2 were kept, so rule 13 has two exceptions. Are they what the owner wants?
-- **A budget that's under the idle level times the lamps.** The budget holds, and the lamps settle
-  at even shares of it, under the idle level.
-- **A raise that the budget can't pay for while other lamps fade.** The fade limit holds, and the
-  raise waits for the power, for good at a fade of 0. After 100, 0, 0, 0, a black frame at budget
-  100, fade 8 and idle level 16 gets 92, 3, 3, 2. Hurrying the fade would give 52, 16, 16, 16.
+Does "the frame as given fits the budget" cover a frame that only the idling lamps' light makes fit?
+It's read as no. Every ceiling fits such a frame either way, but its own levels are over the budget,
+so a rolled frame doesn't take them. That only changes how the power that idling leaves is spent
+while the ceiling recovers.
 
 ## Rules that must always hold
 Each frame is first *rolled* to its ceiling, which changes nothing at 255. Rules 2, 3, 5 and 8, and
@@ -31,9 +28,9 @@ frame's levels, rule 8 is judged by that frame.
    stay there.
 7. A frame that's refused changes nothing, not even the ceiling.
 8. A lamp is only raised above the idle level for a spot that the nearer lamps couldn't light, and
-   never for a zone over which its glow's table is all zeros, even its own. A spot is a sample of the
-   light map, which may be in the zone next to a pixel's, but no lamp is raised for a pixel across a
-   wall.
+   never for a zone over which its glow's table is all zeros, even its own. A spot is a sample of
+   the light map, which may be in the zone next to a pixel's, but no lamp is raised for a pixel
+   across a wall.
 9. No input makes the package panic, or its sums wrap. A panel or a glow that's over README.md's
    size limits is refused before its memory is taken.
 10. While the ceiling is above the lowest allowed, only fading or weak lamps can clip a pixel.
@@ -42,7 +39,8 @@ frame's levels, rule 8 is judged by that frame.
 12. The ceiling is never under the lowest allowed, and rises by no more than the recovery in a
     frame, unless it takes more to reach the lowest. If 255 fits, it rises by all that it may.
 13. No lamp is under the idle level, unless the budget can't pay for that as well as rule 2. The
-    levels then add up to exactly the budget. No lamp is lowered for the light of idling neighbors.
+    levels then add up to exactly the budget. So the budget and the fade limit outrank the idle
+    level. No lamp is lowered for the light of idling neighbors.
 14. An idle level of 0 changes nothing.
 15. In the settled levels, no ring past the first gets power while any spot's nearer lamps go short.
 

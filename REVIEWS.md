@@ -1,4 +1,6 @@
 # Reviews
+The owner has decided cases 1 to 12. The rules have changed for 1, 5 and 8, and for walls in 7, so
+the figures there are those of the time. The others stand.
 
 ## 2027-01-09, after the idle level
 **No bug was found.** Six cases below follow the written rules, but could hurt a user.
