@@ -9,22 +9,22 @@ fn wanted(grid: Grid, needs: [u32]) -> List<u8> {
 }
 
 // One row of five lamps. Each casts 100 on its own zone, 50 on the next and 10 on the one after.
-fn strip() -> Grid {
+fn five_lamps() -> Grid {
   var values = [u16(0); 25]
   values[10..15].copy_from([10, 50, 100, 50, 10])
   Grid.new(5, 1, Glow.new(1, 2, values))
 }
 
-test "black wants no light" { expect wanted(strip(), [0; 5]) == [0; 5] }
+test "black wants no light" { expect wanted(five_lamps(), [0; 5]) == [0; 5] }
 
 test "a highlight is lit by the nearest lamps that can do it" {
-  expect wanted(strip(), [0, 0, 200 * 100, 0, 0]) == [0, 0, 201, 0, 0]
-  expect wanted(strip(), [0, 0, 255 * 150, 0, 0]) == [0, 128, 255, 128, 0]
-  expect wanted(strip(), [0, 0, 255 * 210, 0, 0]) == [128, 255, 255, 255, 128]
+  expect wanted(five_lamps(), [0, 0, 200 * 100, 0, 0]) == [0, 0, 201, 0, 0]
+  expect wanted(five_lamps(), [0, 0, 255 * 150, 0, 0]) == [0, 128, 255, 128, 0]
+  expect wanted(five_lamps(), [0, 0, 255 * 210, 0, 0]) == [128, 255, 255, 255, 128]
 }
 
 test "a need that the lamps can't meet gets all that they have" {
-  expect wanted(strip(), [0, 0, 255 * 221, 0, 0]) == [255; 5]
+  expect wanted(five_lamps(), [0, 0, 255 * 221, 0, 0]) == [255; 5]
 }
 
 // Seven lamps by seven. Each casts 100 on its own zone, 10 on the eight around it, and 1 on the 16
@@ -59,7 +59,7 @@ test "a ring stops at the screen's edge, and doesn't wrap onto another row" {
 }
 
 test "an even picture gets even lamps, away from the edges" {
-  grid = Grid.new(15, 1, strip().glow)
+  grid = Grid.new(15, 1, five_lamps().glow)
   expect wanted(grid, [220 * 51; 15])[4..11] == [52; 7]
 }
 

@@ -2,14 +2,8 @@
 import backlight { Dimmer, Glow, Limits, Output, Panel, WrongFrameSize, white }
 import random { Rng }
 import ./generate
+import ./helpers { boxed_lamp, four_lamps, grays, no_limits, pair, row_glow, screen }
 import ./plain { Sizes }
-
-const no_limits = Limits { budget: 1 << 40, fade: 255 }
-
-// Two pixels, each with a lamp of its own.
-const pair = Panel { width: 2, height: 1, columns: 2, rows: 1, gamma: 1.0, contrast: 255.0 }
-
-fn boxed_lamp() -> Glow { Glow.new(1, 0, [white]) }
 
 test "the README's example prints what the README says" {
   panel = Panel { width: 1920, height: 1080, columns: 32, rows: 18 }
@@ -50,14 +44,9 @@ test "a fading lamp leaves a halo, until a lowered budget puts it out" {
   expect dimmer.show([0, 0], Limits { budget: 0, fade: 10 }).levels == [0, 0]
 }
 
-// Four pixels, each with a lamp of its own, which wants the pixel's code as its level.
-fn four_lamps() -> Dimmer {
-  Dimmer.new(Panel { width: 4, height: 1, columns: 4, rows: 1, gamma: 1.0 }, boxed_lamp())
-}
-
 // Returns the levels, and how many pixels are too dim.
 fn show_grays(edit dimmer: Dimmer, codes: [u32], budget: Size) -> (List<u8>, Int) {
-  output = dimmer.show(codes.map(code => code * 0x010101), Limits { budget, fade: 8 })
+  output = dimmer.show(grays(codes), Limits { budget, fade: 8 })
   (output.levels, output.too_dim)
 }
 
@@ -86,13 +75,13 @@ test "under a short budget, a still gray doesn't dip when bright things move" {
 }
 
 test "a budget cut doesn't black out the gray around a white window" {
-  (panel, lamp) = (Panel { width: 960, height: 540, columns: 32, rows: 18 }, Glow.bell(0.6, 2.0))
+  lamp = Glow.bell(0.6, 2.0)
   (gray, spot) = (u32(0x303030), 60 * 960 + 100)
   frame = List.filled_by(960 * 540, at => {
     if 300 <= at % 960 < 660 and 150 <= at / 960 < 390 { u32(0xffffff) } else { gray }
   })
 
-  var dimmer = Dimmer.new(panel, lamp), fresh = Dimmer.new(panel, lamp)
+  var dimmer = Dimmer.new(screen, lamp), fresh = Dimmer.new(screen, lamp)
   expect dimmer.show(frame, Limits { ..no_limits, fade: 8 }).view[spot] == gray
 
   cut = Limits { budget: 15_000, fade: 8 }
@@ -126,9 +115,8 @@ test "white near an edge looks no darker than a gray there, and doesn't dim the 
 
 test "white that no lamps could light doesn't turn on distant ones for less than a code" {
   // The middle three lamps show code 187.3, and the faint outer two only make that 187.45.
-  var values = [u16(0); 25]
-  values[10..15].copy_from([1, 500, 2009, 500, 1])
-  var dimmer = Dimmer.new(Panel { ..pair, width: 5, columns: 5 }, Glow.new(1, 2, values))
+  lamp = row_glow([1, 500, 2009, 500, 1])
+  var dimmer = Dimmer.new(Panel { ..pair, width: 5, columns: 5 }, lamp)
   output = dimmer.show([0, 0, 0xffffff, 0, 0], no_limits)
   expect output.view[2] == 0xbbbbbb and output.levels[0] == 0 and output.levels[4] == 0
 }
@@ -216,7 +204,7 @@ test "a panel that makes no sense is refused" {
 }
 
 // A panel of one row of pixels and lamps, or of one column.
-fn strip(pixels: Int, lamps: Int, is_upright: Bool) -> Panel {
+fn thin_panel(pixels: Int, lamps: Int, is_upright: Bool) -> Panel {
   if is_upright {
     return Panel { width: 1, height: pixels, columns: 1, rows: lamps }
   }
@@ -226,10 +214,10 @@ fn strip(pixels: Int, lamps: Int, is_upright: Bool) -> Panel {
 
 test "a panel may be 65,536 pixels and 8,192 samples across, and no more" {
   (lamp, is_upright) = (Glow.bell(0.6, 2.0), each(false, true))
-  expect Dimmer.new(strip(65_536, 1024, is_upright), lamp).pixel_count() == 65_536
-  expect Dimmer.new(strip(65_537, 1024, is_upright), lamp) fails :too_large
-  expect Dimmer.new(strip(65_536, 1025, is_upright), lamp) fails :too_large
-  expect Dimmer.new(strip(4_294_967_295, 1024, is_upright), lamp) fails :too_large
+  expect Dimmer.new(thin_panel(65_536, 1024, is_upright), lamp).pixel_count() == 65_536
+  expect Dimmer.new(thin_panel(65_537, 1024, is_upright), lamp) fails :too_large
+  expect Dimmer.new(thin_panel(65_536, 1025, is_upright), lamp) fails :too_large
+  expect Dimmer.new(thin_panel(4_294_967_295, 1024, is_upright), lamp) fails :too_large
   expect Dimmer.new(Panel { ..pair, columns: 65_535, rows: 65_535 }, lamp) fails :too_large
 }
 

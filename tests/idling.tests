@@ -1,37 +1,24 @@
 // Tests the idle level as the package's users see it.
-import backlight { Dimmer, Glow, Limits, Output, Panel, WrongFrameSize, white }
+import backlight { Dimmer, Glow, Limits, Output, Panel, WrongFrameSize }
+import ./helpers { four_lamps, grays, highlights, power_of, show_on_four_lamps, show_on_screen }
 
 fn idling(idle_level: u8, budget: Size = 2000, fade: u8 = 255) -> Limits {
   Limits { budget, fade, idle_level }
 }
 
-// Four pixels, each with a lamp of its own, which wants the pixel's code as its level, or one more.
-fn four_lamps(contrast: F64 = 1000.0) -> Dimmer {
-  panel = Panel { width: 4, height: 1, columns: 4, rows: 1, gamma: 1.0, contrast }
-  Dimmer.new(panel, Glow.new(1, 0, [white]))
-}
-
-fn grays(codes: [u32]) -> List<u32> { codes.map(code => code * 0x010101) }
-
 const black = grays([0, 0, 0, 0])
-const highlights = grays([255, 225, 195, 60])
-
-fn show_first(frame: [u32], limits: Limits) -> Output {
-  var dimmer = four_lamps()
-  dimmer.show(frame, limits)
-}
 
 test "dim lamps are raised to the idle level, and their pixels still look as they should" {
   frame = grays([0, 4, 16, 100])
-  output = show_first(frame, idling(16))
+  output = show_on_four_lamps(frame, idling(16))
   expect output.levels == [16, 16, 16, 100] and output.corrected == grays([0, 64, 255, 255])
   expect output.view == frame and (output.too_dim, output.too_bright) == (0, 0)
-  expect show_first(frame, Limits { budget: 2000, fade: 255 }).levels == [0, 4, 16, 100]
+  expect show_on_four_lamps(frame, Limits { budget: 2000, fade: 255 }).levels == [0, 4, 16, 100]
 }
 
 test "the lamps burn behind a black frame" {
   level = each(u8(16), u8(255))
-  output = show_first(black, idling(level))
+  output = show_on_four_lamps(black, idling(level))
   expect output.levels == [level; 4] and output.view == black
 }
 
@@ -66,22 +53,16 @@ test "a rolled frame is corrected for idling lamps" {
   expect second.view == grays([190, 180, 170, 60]) and (second.too_dim, second.clipped) == (3, 0)
 }
 
-fn show_on_screen(frame: [u32], idle_level: u8) -> Output {
-  panel = Panel { width: 960, height: 540, columns: 32, rows: 18 }
-  var dimmer = Dimmer.new(panel, Glow.bell(0.6, 2.0))
-  dimmer.show(frame, idling(idle_level, budget: 20_000))
-}
-
 test "a dark gray looks the same in front of idling lamps" {
   frame = List.filled(960 * 540, u32(0x101010))
-  output = show_on_screen(frame, 8)
+  output = show_on_screen(frame, idling(8, budget: 20_000))
   expect output.levels == [8; 576] and output.view == frame
 }
 
 test "the idle level costs what the README says in black" {
   (idle_level, code) =
     each((u8(0), u32(0)), (u8(1), u32(1)), (u8(8), u32(3)), (u8(16), u32(4)), (u8(32), u32(6)))
-  output = show_on_screen(List.filled(960 * 540, u32(0)), idle_level)
+  output = show_on_screen(List.filled(960 * 540, u32(0)), idling(idle_level, budget: 20_000))
   expect output.view[270 * 960 + 480] == code * 0x010101
   expect output.too_bright == if idle_level == 0 { 0 } else { 960 * 540 }
 }
@@ -90,13 +71,13 @@ test "a highlight's lamps aren't lowered for the light of idling neighbors" {
   var frame = List.filled(960 * 540, u32(0))
   spot = 255 * 960 + 465
   frame[spot] = 0xffffff
-  output = show_on_screen(frame, 8)
+  output = show_on_screen(frame, idling(8, budget: 20_000))
   for lamp, level in output.levels {
     ring = max((lamp % 32 - 15).abs(), (lamp / 32 - 8).abs())
     expect level == if ring == 0 { 255 } else if ring == 1 { 28 } else { 8 }
   }
 
-  expect output.levels.sum(level => Int(level)) == 5015 and output.view[spot] == 0xffffff
+  expect power_of(output) == 5015 and output.view[spot] == 0xffffff
   expect (output.too_dim, output.too_bright) == (0, 518_399)
 }
 
@@ -107,40 +88,38 @@ test "a lamp that lights nothing idles too" {
 
 test "on a short budget, the brightest lamps pay for the idling ones" {
   (budget, first) = each((200, u8(152)), (64, u8(16)))
-  expect show_first(grays([200, 0, 0, 0]), idling(16, budget)).levels == [first, 16, 16, 16]
+  expect show_on_four_lamps(grays([200, 0, 0, 0]), idling(16, budget)).levels == [first, 16, 16, 16]
 }
 
 test "the ceiling allows for the power of idling lamps, so nothing is clipped" {
-  output = show_first(highlights, Limits { ..idling(90, budget: 603), lowest_ceiling: 85 })
+  output = show_on_four_lamps(highlights, Limits { ..idling(90, budget: 603), lowest_ceiling: 85 })
   expect output.ceiling == 180 and output.levels == [181, 171, 161, 90]
   expect output.view == grays([180, 170, 160, 60]) and output.clipped == 0
 }
 
 test "a budget that can't pay for the idle level still holds, and is shared evenly" {
   frame = each(black, highlights)
-  expect show_first(frame, idling(16, budget: 63)).levels == [16, 16, 16, 15]
-  expect show_first(frame, idling(255, budget: 50)).levels == [13, 13, 12, 12]
-  expect show_first(frame, idling(16, budget: 0)).levels == [0; 4]
+  expect show_on_four_lamps(frame, idling(16, budget: 63)).levels == [16, 16, 16, 15]
+  expect show_on_four_lamps(frame, idling(255, budget: 50)).levels == [13, 13, 12, 12]
+  expect show_on_four_lamps(frame, idling(16, budget: 0)).levels == [0; 4]
 }
 
 test "an idle level that's over the budget rolls a picture only as far as its shares need" {
   (limits, dark) =
     (Limits { ..idling(101, budget: 400), lowest_ceiling: 85 }, grays([0, 16, 60, 100]))
-  lit = show_first(dark, limits)
+  lit = show_on_four_lamps(dark, limits)
   expect lit.ceiling == 255 and lit.levels == [100; 4] and lit.view == dark
 
-  rolled = show_first(highlights, limits)
+  rolled = show_on_four_lamps(highlights, limits)
   expect rolled.ceiling == 100 and rolled.levels == [100; 4]
   expect rolled.view == grays([100, 90, 80, 35]) and rolled.clipped == 0
 }
 
 // A gray of 16 with one brighter pixel, on a budget that the idling lamps take all of.
 fn show_spot_on_gray(code: u32, budget: Size) -> Output {
-  panel = Panel { width: 960, height: 540, columns: 32, rows: 18 }
-  var dimmer = Dimmer.new(panel, Glow.bell(1.0, 2.0))
   var frame = List.filled(960 * 540, u32(0x101010))
   frame[255 * 960 + 465] = code * 0x010101
-  dimmer.show(frame, Limits { ..idling(8, budget), lowest_ceiling: 85 })
+  show_on_screen(frame, Limits { ..idling(8, budget), lowest_ceiling: 85 }, spread: 1.0)
 }
 
 test "a picture that the idling lamps can show isn't rolled" {

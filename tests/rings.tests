@@ -1,8 +1,7 @@
 // Tests how a short budget is spent on the rings of lamps, as the package's users see it.
 import backlight { Dimmer, Glow, Limits, Output, Panel }
+import ./helpers { power_of, row_glow, screen, show_on_screen }
 import ./plain
-
-fn power_of(output: Output) -> Int { output.levels.sum(level => Int(level)) }
 
 fn lit_count(output: Output) -> Int { output.levels.count(level => level > 0) }
 
@@ -14,24 +13,20 @@ test "the second ring gets only the power that the nearer and the idling lamps l
     (440, u8(0), [u8(200), 200, 0, 0, 0, 0, 40], 150),
   )
 
-  var values = [u16(0); 25]
-  values[10..15].copy_from([256, 1024, 2048, 1024, 256])
   panel = Panel { width: 7, height: 1, columns: 7, rows: 1, gamma: 1.0 }
-  var dimmer = Dimmer.new(panel, Glow.new(1, 2, values))
+  var dimmer = Dimmer.new(panel, row_glow([256, 1024, 2048, 1024, 256]))
   frame = [u32(0xffffff), 0, 0, 0, 0, 0, 0x141414]
   output = dimmer.show(frame, Limits { budget, fade: 255, idle_level })
   expect output.levels == levels
   expect plain.peak(output.view[0]) == first and output.view[6] == frame[6]
 }
 
-const screen = Panel { width: 960, height: 540, columns: 32, rows: 18 }
 const corner = 5 * 960 + 5
 
 fn show_corner(code: u32, fade: u8) -> Output {
-  var dimmer = Dimmer.new(screen, Glow.bell(2.0, 2.0))
-  var frame = List.filled(dimmer.pixel_count(), u32(0))
+  var frame = List.filled(960 * 540, u32(0))
   frame[corner] = code * 0x010101
-  dimmer.show(frame, Limits { budget: 5000, fade })
+  show_on_screen(frame, Limits { budget: 5000, fade }, spread: 2.0)
 }
 
 test "under a wide bell, white in a corner looks brighter than a gray there" {

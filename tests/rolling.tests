@@ -1,58 +1,46 @@
 // Tests the roll-off as the package's users see it.
-import backlight { Dimmer, Glow, Limits, Output, Panel, WrongFrameSize, white }
+import backlight { Dimmer, Glow, Limits, Output, Panel, WrongFrameSize }
+import ./helpers {
+  boxed_row, four_lamps, grays, highlights, power_of, show_on_four_lamps, show_on_screen,
+}
 
 fn rolling(budget: Size) -> Limits { Limits { budget, fade: 255, lowest_ceiling: 85 } }
-
-// One row of pixels. A lamp wants its brightest pixel's code as its level, or one more.
-fn strip(width: Int, columns: Int, contrast: F64 = 1000.0) -> Dimmer {
-  panel = Panel { width, height: 1, columns, rows: 1, gamma: 1.0, contrast }
-  Dimmer.new(panel, Glow.new(1, 0, [white]))
-}
-
-fn grays(codes: [u32]) -> List<u32> { codes.map(code => code * 0x010101) }
-
-const highlights = grays([255, 225, 195, 60])
-
-fn show_highlights(limits: Limits) -> Output {
-  var dimmer = strip(4, 4)
-  dimmer.show(highlights, limits)
-}
 
 fn dim_and_clipped(output: Output) -> (Int, Int) { (output.too_dim, output.clipped) }
 
 test "a short budget squeezes the highlights, and leaves the shadows alone" {
-  output = show_highlights(rolling(each(603, 605)))
+  output = show_on_four_lamps(highlights, rolling(each(603, 605)))
   expect output.ceiling == 190 and output.levels == [191, 181, 171, 60]
   expect output.view == grays([190, 180, 170, 60]) and dim_and_clipped(output) == (3, 0)
 }
 
 test "the roll-off begins just when the picture doesn't fit" {
-  enough = show_highlights(rolling(737))
+  enough = show_on_four_lamps(highlights, rolling(737))
   expect enough.ceiling == 255 and enough.too_dim == 0
 
-  short = show_highlights(rolling(736))
+  short = show_on_four_lamps(highlights, rolling(736))
   expect short.ceiling == 253 and short.view == grays([253, 225, 195, 60])
 }
 
 test "with neither setting, the highlights clip" {
-  output = show_highlights(Limits { budget: 603, fade: 255 })
+  output = show_on_four_lamps(highlights, Limits { budget: 603, fade: 255 })
   expect output.ceiling == 255 and output.view == grays([181, 181, 181, 60])
   expect dim_and_clipped(output) == (3, 3)
 }
 
 test "if even the lowest ceiling doesn't fit, the even cap shares the power" {
-  high = show_highlights(Limits { ..rolling(603), lowest_ceiling: 200 })
+  high = show_on_four_lamps(highlights, Limits { ..rolling(603), lowest_ceiling: 200 })
   expect high.ceiling == 200 and high.levels == [181, 181, 181, 60]
   expect high.view == grays([181, 181, 180, 60]) and dim_and_clipped(high) == (3, 2)
 
-  low = show_highlights(Limits { ..rolling(200), lowest_ceiling: 0 })
+  low = show_on_four_lamps(highlights, Limits { ..rolling(200), lowest_ceiling: 0 })
   expect low.ceiling == 85 and low.levels == [60, 60, 60, 20]
   expect low.view == grays([60, 60, 60, 20]) and dim_and_clipped(low) == (4, 3)
 }
 
 test "the ceiling falls at once, and rises by the recovery, whatever is refused meanwhile" {
   has_refusals = each(false, true)
-  var dimmer = strip(4, 4), outputs = List<Output>()
+  var dimmer = four_lamps(), outputs = List<Output>()
   for budget in [603, 1000, 1000, 1000, 1000, 603] {
     limits = Limits { ..rolling(budget), recovery: 20 }
     if has_refusals { expect dimmer.show([0], limits) fails WrongFrameSize { .. } }
@@ -69,7 +57,7 @@ test "the ceiling falls at once, and rises by the recovery, whatever is refused 
 
 test "fading light doesn't lower the ceiling, though it may clip a pixel" {
   (limits, turned) = (Limits { ..rolling(603), fade: 8 }, highlights.reversed())
-  var dimmer = strip(4, 4)
+  var dimmer = four_lamps()
   first = dimmer.show(highlights, limits)
   second = dimmer.show(turned, limits)
   third = dimmer.show(turned, limits)
@@ -82,25 +70,17 @@ test "fading light doesn't lower the ceiling, though it may clip a pixel" {
 test "a rolled color keeps its hue and its top byte" {
   (pixel, budget, ceiling, view) =
     each((u32(0xaaff8040), 191, 190, u32(0xaabe5f30)), (u32(0xc86400), 152, 169, u32(0x974c00)))
-  var dimmer = strip(1, 1)
+  var dimmer = boxed_row(1, 1)
   output = dimmer.show([pixel], rolling(budget))
   expect output.ceiling == ceiling and output.view == [view]
 }
 
 test "a pixel that leaks past its rolled brightness, but not its given one, is too dim" {
-  var dimmer = strip(2, 1, contrast: 2.0)
+  var dimmer = boxed_row(2, 1, contrast: 2.0)
   output = dimmer.show(grays([255, 60]), rolling(85))
   expect output.ceiling == 85 and output.levels == [85] and output.view == grays([85, 43])
   expect dim_and_clipped(output) == (2, 0) and output.too_bright == 0
 }
-
-fn show_on_screen(frame: [u32], limits: Limits) -> Output {
-  panel = Panel { width: 960, height: 540, columns: 32, rows: 18 }
-  var dimmer = Dimmer.new(panel, Glow.bell(0.6, 2.0))
-  dimmer.show(frame, limits)
-}
-
-fn power_of(output: Output) -> Int { output.levels.sum(level => Int(level)) }
 
 test "a gray ramp keeps its shape on a short budget" {
   ramp = grays(List.filled_by(960 * 540, at => u32(at % 960 * 256 / 960)))

@@ -1,11 +1,9 @@
 // Tests glows that stop at the borders of their zones, as the package's users see them.
 import backlight { Dimmer, Glow, Limits, Panel, white }
-
-const no_limits = Limits { budget: 1 << 40, fade: 255 }
+import ./helpers { boxed_lamp, no_limits, screen }
 
 test "a box that fills one walled zone takes just its own lamp" {
-  panel = Panel { width: 960, height: 540, columns: 32, rows: 18 }
-  var dimmer = Dimmer.new(panel, Glow.new(8, 0, [white; 64]))
+  var dimmer = Dimmer.new(screen, Glow.new(8, 0, [white; 64]))
   frame = List.filled_by(960 * 540, at => {
     if 450 <= at % 960 < 480 and 240 <= at / 960 < 270 { u32(0xffffff) } else { 0 }
   })
@@ -23,7 +21,7 @@ test "a pixel whose center is on a wall is in the later zone" {
     Panel { width: 1, height: 3, columns: 1, rows: 2, gamma: 1.0 },
   )
 
-  var dimmer = Dimmer.new(panel, Glow.new(1, 0, [white]))
+  var dimmer = Dimmer.new(panel, boxed_lamp())
   frame = [u32(40 * 0x010101), 100 * 0x010101, 0]
   output = dimmer.show(frame, no_limits)
   expect output.levels == [40, 100] and output.view == frame
