@@ -1,9 +1,11 @@
 // Tests the package as its users see it.
 import backlight { Dimmer, Glow, Limits, Output, Panel, WrongFrameSize, white }
-import random { Rng }
+import random
 import ./generate
-import ./helpers { boxed_lamp, four_lamps, grays, no_limits, pair, row_glow, screen }
-import ./plain { Sizes }
+import ./helpers {
+  boxed_lamp, four_lamps, grays, no_limits, pair, row_glow, screen, settled_levels,
+}
+import ./plain
 
 test "the README's example prints what the README says" {
   panel = Panel { width: 1920, height: 1080, columns: 32, rows: 18 }
@@ -227,57 +229,21 @@ test "a glow's table may be 8,192 samples across, and no more" {
   expect Glow.bell(0.6, 2.0, 100_000) fails :too_large
 }
 
-fn any_panel(edit rng: Rng) -> Panel {
-  Panel {
-    width: 1 + rng.below(50),
-    height: 1 + rng.below(36),
-    columns: 1 + rng.below(6),
-    rows: 1 + rng.below(5),
-    gamma: [1.0, 2.2, 2.6][rng.below(3)],
-    contrast: [1.0, 50.0, 1000.0, F64.infinity()][rng.below(4)],
-  }
-}
-
-fn any_limits(edit rng: Rng, panel: Panel) -> Limits {
-  budget = rng.below(300 * panel.columns * panel.rows)
-  Limits {
-    budget,
-    fade: generate.any_byte(edit rng),
-    idle_level: generate.any_idle_level(edit rng),
-  }
-}
-
-fn sizes_of(panel: Panel, lamp: Glow) -> Sizes {
-  (has_column_walls, has_row_walls) = plain.walls(lamp)
-  Sizes {
-    width: panel.width,
-    height: panel.height,
-    map_width: panel.columns * lamp.samples_per_zone,
-    map_height: panel.rows * lamp.samples_per_zone,
-    parts_across: if has_column_walls { panel.columns } else { 1 },
-    parts_down: if has_row_walls { panel.rows } else { 1 },
-  }
-}
-
-fn leak_of(panel: Panel) -> Int {
-  (255.0 / panel.contrast.pow(1.0 / panel.gamma)).round().to_int_clamped(0, 255)
-}
-
 test "in any clip, the limits hold and the pixels and counts match the lamps" (seed: u32) {
   var rng = random.new(seed)
-  (panel, lamp) = (any_panel(edit rng), generate.any_glow(edit rng))
-  leak = leak_of(panel)
+  (panel, lamp) = (generate.any_panel(edit rng), generate.any_glow(edit rng))
+  leak = plain.leak_of(panel)
   var dimmer = Dimmer.new(panel, lamp)
   for _ in 0..4 {
     frame = generate.any_frame(edit rng, panel.width * panel.height)
-    limits = any_limits(edit rng, panel)
+    limits = generate.any_limits(edit rng, panel)
     before = dimmer.levels
     output = dimmer.show(frame, limits)
     expect_within_limits(before, settled_levels(panel, lamp, frame, limits), output.levels, limits)
 
     light = plain.light_map(panel.columns, panel.rows, lamp, output.levels)
     var too_dim = 0, too_bright = 0
-    for at, gain in plain.pixel_gains(sizes_of(panel, lamp), light, panel.gamma) {
+    for at, gain in plain.pixel_gains(plain.sizes_of(panel, lamp), light, panel.gamma) {
       expect (output.corrected[at], output.view[at]) == plain.correct(frame[at], gain, leak)
       is_dim = plain.peak(output.view[at]) < plain.peak(frame[at])
       darkest = plain.seen(leak, gain)
@@ -291,11 +257,6 @@ test "in any clip, the limits hold and the pixels and counts match the lamps" (s
     expect (output.too_dim, output.too_bright) == (too_dim, too_bright)
     expect output.ceiling == 255 and output.clipped == too_dim
   }
-}
-
-fn settled_levels(panel: Panel, lamp: Glow, frame: [u32], limits: Limits) -> List<u8> {
-  var fresh = Dimmer.new(panel, lamp)
-  fresh.show(frame, Limits { ..limits, fade: 255 }).levels
 }
 
 // No lamp dips, and the lamps fade early by just as much as the budget falls short. One is under
@@ -337,7 +298,7 @@ fn expect_as_intended(pixel: u32, seen: u32, darkest: Int, gain: Int) {
 
 test "with power to spare and lamps that can light white, no pixel is ever too dim" (seed: u32) {
   var rng = random.new(seed)
-  panel = Panel { ..any_panel(edit rng), gamma: 2.2 }
+  panel = Panel { ..generate.any_panel(edit rng), gamma: 2.2 }
   var dimmer = Dimmer.new(panel, Glow.bell(0.5 + 0.3 * rng.float(), 8.0, 1 + rng.below(4)))
   for _ in 0..4 {
     frame = generate.any_frame(edit rng, panel.width * panel.height)
@@ -350,31 +311,23 @@ test "with power to spare, the idle level changes only the lamps that would be u
   seed: u32,
 ) {
   var rng = random.new(seed)
-  (panel, lamp) = (any_panel(edit rng), generate.any_glow(edit rng))
+  (panel, lamp) = (generate.any_panel(edit rng), generate.any_glow(edit rng))
   var dimmer = Dimmer.new(panel, lamp)
   for _ in 0..4 {
     frame = generate.any_frame(edit rng, panel.width * panel.height)
-    limits = Limits { ..any_limits(edit rng, panel), budget: no_limits.budget }
+    limits = Limits { ..generate.any_limits(edit rng, panel), budget: no_limits.budget }
     var twin = copy dimmer
     usual = twin.show(frame, Limits { ..limits, idle_level: 0 }).levels
     expect dimmer.show(frame, limits).levels == usual.map(level => max(level, limits.idle_level))
   }
 }
 
-// The light that each sample needs.
-fn needs_of(panel: Panel, lamp: Glow, frame: [u32]) -> List<Int> {
-  all_on = List.filled(panel.columns * panel.rows, u8(255))
-  full = plain.light_map(panel.columns, panel.rows, lamp, all_on)
-  peaks = plain.sample_peaks(sizes_of(panel, lamp), frame)
-  List.filled_by(full.size, at => plain.need(peaks[at], full[at], panel.gamma))
-}
-
 test "wherever the power runs out, the rings past the first get only what's left" (seed: u32) {
   var rng = random.new(seed)
-  panel = Panel { ..any_panel(edit rng), width: 1 + rng.below(12), height: 1 + rng.below(10) }
+  panel = generate.any_small_panel(edit rng, 12, 10)
   lamp = generate.any_glow(edit rng)
   frame = generate.any_frame(edit rng, panel.width * panel.height)
-  rings = plain.ring_levels(panel.columns, panel.rows, lamp, needs_of(panel, lamp, frame))
+  rings = plain.ring_levels(panel.columns, panel.rows, lamp, plain.needs_of(panel, lamp, frame))
   idle_level = generate.any_idle_level(edit rng)
   var nearer = 0
   for levels in rings {
@@ -390,7 +343,7 @@ test "wherever the power runs out, the rings past the first get only what's left
 
 test "no lamp is raised for a pixel across a wall" (seed: u32) {
   var rng = random.new(seed)
-  (panel, lamp) = (any_panel(edit rng), generate.any_glow(edit rng))
+  (panel, lamp) = (generate.any_panel(edit rng), generate.any_glow(edit rng))
   (x, y) = (rng.below(panel.width), rng.below(panel.height))
   var frame = List.filled(panel.width * panel.height, u32(0))
   frame[y * panel.width + x] = 0xffffff
@@ -406,7 +359,7 @@ test "no lamp is raised for a pixel across a wall" (seed: u32) {
 
 test "however the budget is cut, a still picture looks as it does on a new dimmer" (seed: u32) {
   var rng = random.new(seed)
-  (panel, lamp) = (any_panel(edit rng), generate.any_glow(edit rng))
+  (panel, lamp) = (generate.any_panel(edit rng), generate.any_glow(edit rng))
   still = generate.any_frame(edit rng, panel.width * panel.height)
   var dimmer = Dimmer.new(panel, lamp)
   _ = dimmer.show(still, no_limits)
@@ -420,8 +373,8 @@ test "however the budget is cut, a still picture looks as it does on a new dimme
 
 test "under a still picture the lamps settle, and forget what came before" (seed: u32) {
   var rng = random.new(seed)
-  (panel, lamp) = (any_panel(edit rng), generate.any_glow(edit rng))
-  limits = Limits { ..any_limits(edit rng, panel), fade: u8(32 + rng.below(224)) }
+  (panel, lamp) = (generate.any_panel(edit rng), generate.any_glow(edit rng))
+  limits = Limits { ..generate.any_limits(edit rng, panel), fade: u8(32 + rng.below(224)) }
   still = generate.any_frame(edit rng, panel.width * panel.height)
   var dimmer = Dimmer.new(panel, lamp), fresh = Dimmer.new(panel, lamp)
   settled = fresh.show(still, limits).levels
@@ -435,7 +388,7 @@ test "under a still picture the lamps settle, and forget what came before" (seed
 // interpolation, so the view should be just the light times what the corrected pixel passes.
 test "the view is what the physics gives, to within a code" (seed: u32) {
   var rng = random.new(seed)
-  (shape, lamp) = (any_panel(edit rng), generate.any_glow(edit rng))
+  (shape, lamp) = (generate.any_panel(edit rng), generate.any_glow(edit rng))
   panel = Panel {
     ..shape,
     width: shape.columns * lamp.samples_per_zone,
@@ -445,7 +398,7 @@ test "the view is what the physics gives, to within a code" (seed: u32) {
 
   var dimmer = Dimmer.new(panel, lamp)
   frame = generate.any_frame(edit rng, panel.width * panel.height)
-  output = dimmer.show(frame, any_limits(edit rng, panel))
+  output = dimmer.show(frame, generate.any_limits(edit rng, panel))
   for at, light in plain.light_map(panel.columns, panel.rows, lamp, output.levels) {
     for i, code in plain.channels(output.corrected[at]) {
       passed = F64(light) / F64(255 * white) * (F64(code) / 255.0).pow(panel.gamma)
@@ -455,23 +408,13 @@ test "the view is what the physics gives, to within a code" (seed: u32) {
   }
 }
 
-fn any_rolling_limits(edit rng: Rng, panel: Panel) -> Limits {
-  Limits {
-    budget: rng.below(100 * panel.columns * panel.rows),
-    fade: generate.any_byte(edit rng),
-    lowest_ceiling: generate.any_byte(edit rng) >> rng.below(2),
-    recovery: generate.any_byte(edit rng) >> rng.below(4),
-    idle_level: generate.any_idle_level(edit rng),
-  }
-}
-
 test "in any clip, a roll-off gives just what the rolled frames get without one" (seed: u32) {
   var rng = random.new(seed)
-  (panel, lamp) = (any_panel(edit rng), generate.any_glow(edit rng))
+  (panel, lamp) = (generate.any_panel(edit rng), generate.any_glow(edit rng))
   var dimmer = Dimmer.new(panel, lamp), twin = Dimmer.new(panel, lamp)
   for _ in 0..4 {
     frame = generate.any_frame(edit rng, panel.width * panel.height)
-    limits = any_rolling_limits(edit rng, panel)
+    limits = generate.any_rolling_limits(edit rng, panel)
     output = dimmer.show(frame, limits)
     rolled = plain.rolled(frame, output.ceiling)
 
@@ -489,12 +432,12 @@ test "in any clip, a roll-off gives just what the rolled frames get without one"
 
     light = plain.light_map(panel.columns, panel.rows, lamp, output.levels)
     var too_dim = 0, too_bright = 0, clipped = 0
-    for at, gain in plain.pixel_gains(sizes_of(panel, lamp), light, panel.gamma) {
+    for at, gain in plain.pixel_gains(plain.sizes_of(panel, lamp), light, panel.gamma) {
       expect (output.corrected[at], output.view[at])
-        == plain.correct(rolled[at], gain, leak_of(panel))
+        == plain.correct(rolled[at], gain, plain.leak_of(panel))
       clipped += Int(plain.peak(output.view[at]) < plain.peak(rolled[at]))
       too_dim += Int(plain.peak(output.view[at]) < plain.peak(frame[at]))
-      too_bright += Int(plain.seen(leak_of(panel), gain) > plain.peak(frame[at]))
+      too_bright += Int(plain.seen(plain.leak_of(panel), gain) > plain.peak(frame[at]))
     }
 
     expect (output.too_dim, output.too_bright, output.clipped) == (too_dim, too_bright, clipped)
@@ -519,18 +462,12 @@ fn power_wanted(panel: Panel, lamp: Glow, frame: [u32], limits: Limits) -> Int {
   power_with_idle(settled_levels(panel, lamp, frame, no_limits), limits)
 }
 
-// The brightest code that these levels can show at each sample.
-fn codes_shown(panel: Panel, lamp: Glow, levels: [u8]) -> List<Int> {
-  light = plain.light_map(panel.columns, panel.rows, lamp, levels)
-  light.map(sample => plain.seen(255, plain.gain(sample, panel.gamma)))
-}
-
 // Whether the idling lamps alone meet every sample's need, under each ceiling. Under 85 is as 85.
 fn lit_by_idling(panel: Panel, lamp: Glow, frame: [u32], limits: Limits) -> List<Bool> {
   dark = List.filled(panel.columns * panel.rows, u8(0))
-  idle = codes_shown(panel, lamp, plain.with_idle(dark, limits.idle_level, limits.budget))
-  full = codes_shown(panel, lamp, dark.map(_ => 255))
-  peaks = plain.sample_peaks(sizes_of(panel, lamp), frame)
+  idle = plain.codes_shown(panel, lamp, plain.with_idle(dark, limits.idle_level, limits.budget))
+  full = plain.codes_shown(panel, lamp, dark.map(_ => 255))
+  peaks = plain.sample_peaks(plain.sizes_of(panel, lamp), frame)
   List.filled_by(256, ceiling => {
     for at, peak in peaks {
       if min(plain.rolled_code(peak, max(ceiling, 85)), full[at]) > idle[at] { return false }
@@ -543,13 +480,13 @@ fn lit_by_idling(panel: Panel, lamp: Glow, frame: [u32], limits: Limits) -> List
 test "under any limits, the ceiling is one that the rules allow" (seed: u32) {
   set_time_limit(120s)
   var rng = random.new(seed)
-  panel = Panel { ..any_panel(edit rng), width: 1 + rng.below(8), height: 1 + rng.below(6) }
+  panel = generate.any_small_panel(edit rng, 8, 6)
   lamp = generate.any_glow(edit rng)
   frame = generate.any_frame(edit rng, panel.width * panel.height)
   wanted = levels_wanted(panel, lamp, frame)
   var dimmer = Dimmer.new(panel, lamp), last = 255
   for _ in 0..18 {
-    drawn = any_rolling_limits(edit rng, panel)
+    drawn = generate.any_rolling_limits(edit rng, panel)
 
     // The budget is at the edge of what some ceiling wants, or else may be all spent on idling.
     edge = max(power_with_idle(wanted[rng.below(256)], drawn) - rng.below(2), 0)
@@ -567,7 +504,7 @@ test "under any limits, the ceiling is one that the rules allow" (seed: u32) {
 test "a picture that just fits the budget recovers as fast as allowed" (seed: u32) {
   set_time_limit(120s)
   var rng = random.new(seed)
-  panel = Panel { ..any_panel(edit rng), width: 1 + rng.below(8), height: 1 + rng.below(6) }
+  panel = generate.any_small_panel(edit rng, 8, 6)
   lamp = generate.any_glow(edit rng)
   frame = generate.any_frame(edit rng, panel.width * panel.height)
   idle_level = generate.any_idle_level(edit rng)
@@ -595,7 +532,7 @@ test "a picture that just fits the budget recovers as fast as allowed" (seed: u3
 
 test "the brightest picture that the idling lamps can show isn't rolled or dimmed" (seed: u32) {
   var rng = random.new(seed)
-  (shape, lamp) = (any_panel(edit rng), generate.any_glow(edit rng))
+  (shape, lamp) = (generate.any_panel(edit rng), generate.any_glow(edit rng))
   panel = Panel {
     ..shape,
     width: shape.columns * lamp.samples_per_zone,
@@ -604,7 +541,7 @@ test "the brightest picture that the idling lamps can show isn't rolled or dimme
 
   (dark, idle_level) = (List.filled(panel.columns * panel.rows, u8(0)), u8(rng.below(256)))
   budget = rng.below(2 * dark.size * idle_level + 1)
-  codes = codes_shown(panel, lamp, plain.with_idle(dark, idle_level, budget))
+  codes = plain.codes_shown(panel, lamp, plain.with_idle(dark, idle_level, budget))
   var dimmer = Dimmer.new(panel, lamp)
   limits = Limits { budget, fade: 255, lowest_ceiling: 85, idle_level }
   output = dimmer.show(codes.map(code => u32(code * 0x010101)), limits)
@@ -613,10 +550,10 @@ test "the brightest picture that the idling lamps can show isn't rolled or dimme
 
 test "above the lowest ceiling, strong lamps that needn't fade clip no pixel" (seed: u32) {
   var rng = random.new(seed)
-  panel = Panel { ..any_panel(edit rng), gamma: 2.2 }
+  panel = Panel { ..generate.any_panel(edit rng), gamma: 2.2 }
   var dimmer = Dimmer.new(panel, Glow.bell(0.5 + 0.3 * rng.float(), 8.0, 1 + rng.below(4)))
   for _ in 0..4 {
-    limits = Limits { ..any_rolling_limits(edit rng, panel), fade: 255 }
+    limits = Limits { ..generate.any_rolling_limits(edit rng, panel), fade: 255 }
     output = dimmer.show(generate.any_frame(edit rng, panel.width * panel.height), limits)
     expect output.clipped == 0 or output.ceiling == max(limits.lowest_ceiling, 85)
   }
@@ -624,13 +561,13 @@ test "above the lowest ceiling, strong lamps that needn't fade clip no pixel" (s
 
 test "under a still picture the ceiling only rises, until it and the lamps settle" (seed: u32) {
   var rng = random.new(seed)
-  (panel, lamp) = (any_panel(edit rng), generate.any_glow(edit rng))
+  (panel, lamp) = (generate.any_panel(edit rng), generate.any_glow(edit rng))
   var dimmer = Dimmer.new(panel, lamp)
   earlier = generate.any_frame(edit rng, panel.width * panel.height)
-  _ = dimmer.show(earlier, any_rolling_limits(edit rng, panel))
+  _ = dimmer.show(earlier, generate.any_rolling_limits(edit rng, panel))
 
   still = generate.any_frame(edit rng, earlier.size)
-  limits = Limits { ..any_rolling_limits(edit rng, panel), fade: u8(32 + rng.below(224)) }
+  limits = Limits { ..generate.any_rolling_limits(edit rng, panel), fade: u8(32 + rng.below(224)) }
   var output = dimmer.show(still, limits)
   loop {
     last = output.ceiling

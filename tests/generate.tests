@@ -1,4 +1,5 @@
 // Makes the inputs for generated tests.
+import backlight { Limits, Panel }
 import random { Rng }
 import /stages/glow { Glow, white }
 import /stages/light_map { Grid }
@@ -61,4 +62,39 @@ fn any_pixel(edit rng: Rng, brightest: Int) -> u32 {
   }
 
   u32(pixel)
+}
+
+pub fn any_panel(edit rng: Rng) -> Panel {
+  Panel {
+    width: 1 + rng.below(50),
+    height: 1 + rng.below(36),
+    columns: 1 + rng.below(6),
+    rows: 1 + rng.below(5),
+    gamma: [1.0, 2.2, 2.6][rng.below(3)],
+    contrast: [1.0, 50.0, 1000.0, F64.infinity()][rng.below(4)],
+  }
+}
+
+// Few enough pixels for a test that tries every ceiling or ring.
+pub fn any_small_panel(edit rng: Rng, most_across: Int, most_down: Int) -> Panel {
+  Panel {
+    ..any_panel(edit rng),
+    width: 1 + rng.below(most_across),
+    height: 1 + rng.below(most_down),
+  }
+}
+
+pub fn any_limits(edit rng: Rng, panel: Panel) -> Limits {
+  budget = rng.below(300 * panel.columns * panel.rows)
+  Limits { budget, fade: any_byte(edit rng), idle_level: any_idle_level(edit rng) }
+}
+
+pub fn any_rolling_limits(edit rng: Rng, panel: Panel) -> Limits {
+  Limits {
+    budget: rng.below(100 * panel.columns * panel.rows),
+    fade: any_byte(edit rng),
+    lowest_ceiling: any_byte(edit rng) >> rng.below(2),
+    recovery: any_byte(edit rng) >> rng.below(4),
+    idle_level: any_idle_level(edit rng),
+  }
 }

@@ -43,3 +43,9 @@ pub fn show_on_screen(frame: [u32], limits: Limits, spread: F64 = 0.6) -> Output
 }
 
 pub fn power_of(output: Output) -> Int { output.levels.sum(level => Int(level)) }
+
+// The levels that a frame gets on a new dimmer, with no limit on fading.
+pub fn settled_levels(panel: Panel, lamp: Glow, frame: [u32], limits: Limits) -> List<u8> {
+  var fresh = Dimmer.new(panel, lamp)
+  fresh.show(frame, Limits { ..limits, fade: 255 }).levels
+}

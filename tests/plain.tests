@@ -1,4 +1,5 @@
 // Slow and obvious versions of the package's stages, which call none of its code.
+import backlight { Panel }
 import /stages/glow { Glow }
 
 // The light on each sample, from asking every lamp in turn.
@@ -248,4 +249,34 @@ pub fn ceilings(last: Int, lowest_ceiling: Int, recovery: Int, fits: [Bool]) -> 
   start = if allowed.has(last) and fits[last] { last } else { lowest }
   if not fits[start] { return [start] }
   allowed.filter(c => c >= start and fits[c] and not fits[c + 1])
+}
+
+pub fn sizes_of(panel: Panel, lamp: Glow) -> Sizes {
+  (has_column_walls, has_row_walls) = walls(lamp)
+  Sizes {
+    width: panel.width,
+    height: panel.height,
+    map_width: panel.columns * lamp.samples_per_zone,
+    map_height: panel.rows * lamp.samples_per_zone,
+    parts_across: if has_column_walls { panel.columns } else { 1 },
+    parts_down: if has_row_walls { panel.rows } else { 1 },
+  }
+}
+
+pub fn leak_of(panel: Panel) -> Int {
+  (255.0 / panel.contrast.pow(1.0 / panel.gamma)).round().to_int_clamped(0, 255)
+}
+
+// The light that each sample needs.
+pub fn needs_of(panel: Panel, lamp: Glow, frame: [u32]) -> List<Int> {
+  all_on = List.filled(panel.columns * panel.rows, u8(255))
+  full = light_map(panel.columns, panel.rows, lamp, all_on)
+  peaks = sample_peaks(sizes_of(panel, lamp), frame)
+  List.filled_by(full.size, at => need(peaks[at], full[at], panel.gamma))
+}
+
+// The brightest code that these levels can show at each sample.
+pub fn codes_shown(panel: Panel, lamp: Glow, levels: [u8]) -> List<Int> {
+  light_map(panel.columns, panel.rows, lamp, levels)
+    .map(sample => seen(255, gain(sample, panel.gamma)))
 }
