@@ -3,7 +3,8 @@ import backlight { Dimmer, Glow, Limits, Output, Panel, WrongFrameSize, white }
 import random
 import ./generate
 import ./helpers {
-  boxed_lamp, four_lamps, grays, no_limits, pair, row_glow, screen, settled_levels,
+  boxed_lamp, expect_pixels_match_lamps, four_lamps, grays, no_limits, pair, row_glow, screen,
+  settled_levels,
 }
 import ./plain
 
@@ -232,7 +233,6 @@ test "a glow's table may be 8,192 samples across, and no more" {
 test "in any clip, the limits hold and the pixels and counts match the lamps" (seed: u32) {
   var rng = random.new(seed)
   (panel, lamp) = (generate.any_panel(edit rng), generate.any_glow(edit rng))
-  leak = plain.leak_of(panel)
   var dimmer = Dimmer.new(panel, lamp)
   for _ in 0..4 {
     frame = generate.any_frame(edit rng, panel.width * panel.height)
@@ -240,22 +240,8 @@ test "in any clip, the limits hold and the pixels and counts match the lamps" (s
     before = dimmer.levels
     output = dimmer.show(frame, limits)
     expect_within_limits(before, settled_levels(panel, lamp, frame, limits), output.levels, limits)
-
-    light = plain.light_map(panel.columns, panel.rows, lamp, output.levels)
-    var too_dim = 0, too_bright = 0
-    for at, gain in plain.pixel_gains(plain.sizes_of(panel, lamp), light, panel.gamma) {
-      expect (output.corrected[at], output.view[at]) == plain.correct(frame[at], gain, leak)
-      is_dim = plain.peak(output.view[at]) < plain.peak(frame[at])
-      darkest = plain.seen(leak, gain)
-      too_dim += Int(is_dim)
-      too_bright += Int(darkest > plain.peak(frame[at]))
-      if not is_dim {
-        expect_as_intended(frame[at], output.view[at], darkest, gain)
-      }
-    }
-
-    expect (output.too_dim, output.too_bright) == (too_dim, too_bright)
-    expect output.ceiling == 255 and output.clipped == too_dim
+    expect output.ceiling == 255 and output.clipped == output.too_dim
+    expect_pixels_match_lamps(panel, lamp, frame, output)
   }
 }
 
@@ -286,14 +272,6 @@ fn expect_within_limits(before: [u8], settled: [u8], after: [u8], limits: Limits
 
   expect after.any(level => level < limits.idle_level) == is_short
   if is_short { expect after.sum(level => Int(level)) == limits.budget }
-}
-
-// Each channel is exact up to white's light, and at most three codes over in the strongest light.
-fn expect_as_intended(pixel: u32, seen: u32, darkest: Int, gain: Int) {
-  for i, code in plain.channels(pixel) {
-    over = plain.channels(seen)[i] - max(code, darkest)
-    expect 0 <= over <= max(gain - 1, 0) / 4096
-  }
 }
 
 test "with power to spare and lamps that can light white, no pixel is ever too dim" (seed: u32) {
@@ -430,17 +408,7 @@ test "in any clip, a roll-off gives just what the rolled frames get without one"
       expect output.clipped == expected.too_dim
     }
 
-    light = plain.light_map(panel.columns, panel.rows, lamp, output.levels)
-    var too_dim = 0, too_bright = 0, clipped = 0
-    for at, gain in plain.pixel_gains(plain.sizes_of(panel, lamp), light, panel.gamma) {
-      expect (output.corrected[at], output.view[at])
-        == plain.correct(rolled[at], gain, plain.leak_of(panel))
-      clipped += Int(plain.peak(output.view[at]) < plain.peak(rolled[at]))
-      too_dim += Int(plain.peak(output.view[at]) < plain.peak(frame[at]))
-      too_bright += Int(plain.seen(plain.leak_of(panel), gain) > plain.peak(frame[at]))
-    }
-
-    expect (output.too_dim, output.too_bright, output.clipped) == (too_dim, too_bright, clipped)
+    expect_pixels_match_lamps(panel, lamp, frame, output)
   }
 }
 

@@ -1,5 +1,6 @@
-// The panels, frames and calls that several of the tests in this folder share.
+// The panels, frames, calls and checks that several of the tests in this folder share.
 import backlight { Dimmer, Glow, Limits, Output, Panel, white }
+import ./plain
 
 pub const no_limits = Limits { budget: 1 << 40, fade: 255 }
 
@@ -48,4 +49,33 @@ pub fn power_of(output: Output) -> Int { output.levels.sum(level => Int(level)) 
 pub fn settled_levels(panel: Panel, lamp: Glow, frame: [u32], limits: Limits) -> List<u8> {
   var fresh = Dimmer.new(panel, lamp)
   fresh.show(frame, Limits { ..limits, fade: 255 }).levels
+}
+
+// Each pixel and each count is what the plain versions give for the output's ceiling and levels.
+pub fn expect_pixels_match_lamps(panel: Panel, lamp: Glow, frame: [u32], output: Output) {
+  (rolled, leak) = (plain.rolled(frame, output.ceiling), plain.leak_of(panel))
+  light = plain.light_map(panel.columns, panel.rows, lamp, output.levels)
+  var too_dim = 0, too_bright = 0, clipped = 0
+  for at, gain in plain.pixel_gains(plain.sizes_of(panel, lamp), light, panel.gamma) {
+    expect (output.corrected[at], output.view[at]) == plain.correct(rolled[at], gain, leak)
+    (given, seen) = (plain.peak(frame[at]), plain.peak(output.view[at]))
+    darkest = plain.seen(leak, gain)
+    too_dim += Int(seen < given)
+    too_bright += Int(darkest > given)
+    if seen < plain.peak(rolled[at]) {
+      clipped += 1
+    } else {
+      expect_as_intended(rolled[at], output.view[at], darkest, gain)
+    }
+  }
+
+  expect (output.too_dim, output.too_bright, output.clipped) == (too_dim, too_bright, clipped)
+}
+
+// Each channel is exact up to white's light, and at most three codes over in the strongest light.
+fn expect_as_intended(pixel: u32, seen: u32, darkest: Int, gain: Int) {
+  for i, code in plain.channels(pixel) {
+    over = plain.channels(seen)[i] - max(code, darkest)
+    expect 0 <= over <= max(gain - 1, 0) / 4096
+  }
 }
