@@ -1,6 +1,11 @@
 // Tests the idle level as the package's users see it.
 import backlight { Dimmer, Glow, Limits, Output, Panel, WrongFrameSize }
-import ./helpers { four_lamps, grays, highlights, power_of, show_on_four_lamps, show_on_screen }
+import random
+import ./generate
+import ./helpers {
+  four_lamps, grays, highlights, no_limits, power_of, show_on_four_lamps, show_on_screen,
+}
+import ./plain
 
 fn idling(idle_level: u8, budget: Size = 2000, fade: u8 = 255) -> Limits {
   Limits { budget, fade, idle_level }
@@ -156,4 +161,37 @@ test "a budget cut hurries a fade before it takes a lamp under the idle level" {
   var dimmer = four_lamps()
   _ = dimmer.show(grays([200, 0, 0, 0]), idling(16))
   expect dimmer.show(black, idling(16, budget: 70, fade: 8)).levels == [22, 16, 16, 16]
+}
+
+test "with power to spare, the idle level changes only the lamps that would be under it" (
+  seed: u32,
+) {
+  var rng = random.new(seed)
+  (panel, lamp) = (generate.any_panel(edit rng), generate.any_glow(edit rng))
+  var dimmer = Dimmer.new(panel, lamp)
+  for _ in 0..4 {
+    frame = generate.any_frame(edit rng, panel.width * panel.height)
+    limits = Limits { ..generate.any_limits(edit rng, panel), budget: no_limits.budget }
+    var twin = copy dimmer
+    usual = twin.show(frame, Limits { ..limits, idle_level: 0 }).levels
+    expect dimmer.show(frame, limits).levels == usual.map(level => max(level, limits.idle_level))
+  }
+}
+
+test "the brightest picture that the idling lamps can show isn't rolled or dimmed" (seed: u32) {
+  var rng = random.new(seed)
+  (shape, lamp) = (generate.any_panel(edit rng), generate.any_glow(edit rng))
+  panel = Panel {
+    ..shape,
+    width: shape.columns * lamp.samples_per_zone,
+    height: shape.rows * lamp.samples_per_zone,
+  }
+
+  (dark, idle_level) = (List.filled(panel.columns * panel.rows, u8(0)), u8(rng.below(256)))
+  budget = rng.below(2 * dark.size * idle_level + 1)
+  codes = plain.codes_shown(panel, lamp, plain.with_idle(dark, idle_level, budget))
+  var dimmer = Dimmer.new(panel, lamp)
+  limits = Limits { budget, fade: 255, lowest_ceiling: 85, idle_level }
+  output = dimmer.show(codes.map(code => u32(code * 0x010101)), limits)
+  expect output.ceiling == 255 and output.too_dim == 0
 }

@@ -1,6 +1,9 @@
-// Tests how a short budget is spent on the rings of lamps, as the package's users see it.
+// Tests which rings of lamps light a spot, and how a short budget is spent on them, as the
+// package's users see it.
 import backlight { Dimmer, Glow, Limits, Output, Panel }
-import ./helpers { power_of, row_glow, screen, show_on_screen }
+import random
+import ./generate
+import ./helpers { no_limits, pair, power_of, row_glow, screen, settled_levels, show_on_screen }
 import ./plain
 
 fn lit_count(output: Output) -> Int { output.levels.count(level => level > 0) }
@@ -62,4 +65,85 @@ test "a white pixel in a corner doesn't dim a box for the faint tails of distant
   output = dimmer.show(frame, Limits { budget: 20_000, fade: 255 })
   expect power_of(output) == 20_000 and lit_count(output) == 100
   expect (plain.peak(output.view[corner]) - 235).abs() <= 1 and output.too_dim == 1
+}
+
+// A 1920 x 1080 screen at a tenth of the size, whose lamps just reach white in the middle.
+fn weak_screen() -> Dimmer {
+  Dimmer.new(Panel { width: 192, height: 108, columns: 32, rows: 18 }, Glow.bell(1.0, 1.0))
+}
+
+test "white near an edge looks no darker than a gray there, and doesn't dim the gray" {
+  var dimmer = weak_screen()
+  var frame = List.filled(dimmer.pixel_count(), u32(0))
+  (spot, gray) = (100 * 192 + 93, u32(0xf0f0f0))
+  frame[spot] = gray
+  expect dimmer.show(frame, no_limits).view[spot] == gray
+
+  frame[spot] = 0xffffff
+  expect plain.peak(dimmer.show(frame, no_limits).view[spot]) >= plain.peak(gray)
+
+  frame[spot + 1] = gray
+  output = dimmer.show(frame, no_limits)
+  expect output.view[spot + 1] == gray and output.too_dim == 1
+}
+
+test "white that no lamps could light doesn't turn on distant ones for less than a code" {
+  // The middle three lamps show code 187.3, and the faint outer two only make that 187.45.
+  lamp = row_glow([1, 500, 2009, 500, 1])
+  var dimmer = Dimmer.new(Panel { ..pair, width: 5, columns: 5 }, lamp)
+  output = dimmer.show([0, 0, 0xffffff, 0, 0], no_limits)
+  expect output.view[2] == 0xbbbbbb and output.levels[0] == 0 and output.levels[4] == 0
+}
+
+// Shows one white pixel in the middle of five by five, each with a lamp that has this table.
+fn show_spot(values: [u16], budget: Size) -> Output {
+  var dimmer =
+    Dimmer.new(Panel { width: 5, height: 5, columns: 5, rows: 5 }, Glow.new(1, 1, values))
+  var frame = [u32(0); 25]
+  frame[12] = 0xffffff
+  dimmer.show(frame, Limits { budget, fade: 8 })
+}
+
+// The index and the level of each lamp that's on.
+fn lit_lamps(output: Output) -> List<(Int, Int)> {
+  List
+    .filled_by(output.levels.size, i => (Int(i), Int(output.levels[i])))
+    .filter(lamp => lamp.1 > 0)
+}
+
+test "a glow that spreads up and down lights a spot with the lamps above and below it" {
+  output = show_spot([0, 1024, 0, 0, 2048, 0, 0, 1024, 0], 765)
+  expect lit_lamps(output) == [(7, 254), (12, 255), (17, 254)]
+  expect output.view[12] == 0xffffff
+}
+
+test "a glow that spreads to the right lights a spot with the lamp to its left" {
+  output = show_spot([0, 0, 0, 0, 2048, 2048, 0, 0, 0], 510)
+  expect lit_lamps(output) == [(11, 254), (12, 255)]
+  expect output.view[12] == 0xffffff
+}
+
+test "a lamp that doesn't shine on its own zone stays out for a spot there" {
+  output = show_spot([0, 0, 0, 0, 0, 0, 0, 4096, 0], 255)
+  expect lit_lamps(output) == [(7, 255)]
+  expect output.view[12] == 0xffffff
+}
+
+test "wherever the power runs out, the rings past the first get only what's left" (seed: u32) {
+  var rng = random.new(seed)
+  panel = generate.any_small_panel(edit rng, 12, 10)
+  lamp = generate.any_glow(edit rng)
+  frame = generate.any_frame(edit rng, panel.width * panel.height)
+  rings = plain.ring_levels(panel.columns, panel.rows, lamp, plain.needs_of(panel, lamp, frame))
+  idle_level = generate.any_idle_level(edit rng)
+  var nearer = 0
+  for levels in rings {
+    cost = levels.sum(level => Int(max(level, idle_level)))
+    for budget in [nearer + rng.below(cost - nearer + 1), max(cost - 1, 0), cost] {
+      expect settled_levels(panel, lamp, frame, Limits { budget, fade: 255, idle_level })
+        == plain.settled(plain.rationed(rings, idle_level, budget), budget)
+    }
+
+    nearer = cost
+  }
 }

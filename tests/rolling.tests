@@ -1,8 +1,12 @@
 // Tests the roll-off as the package's users see it.
 import backlight { Dimmer, Glow, Limits, Output, Panel, WrongFrameSize }
+import random
+import ./generate
 import ./helpers {
-  boxed_row, four_lamps, grays, highlights, power_of, show_on_four_lamps, show_on_screen,
+  boxed_row, expect_pixels_match_lamps, four_lamps, grays, highlights, no_limits, power_of,
+  settled_levels, show_on_four_lamps, show_on_screen,
 }
+import ./plain
 
 fn rolling(budget: Size) -> Limits { Limits { budget, fade: 255, lowest_ceiling: 85 } }
 
@@ -128,4 +132,149 @@ test "the ceiling recovers all the way, past ceilings that want more power than 
   }
 
   expect output == unrolled and output.too_dim == 0
+}
+
+test "in any clip, a roll-off gives just what the rolled frames get without one" (seed: u32) {
+  var rng = random.new(seed)
+  (panel, lamp) = (generate.any_panel(edit rng), generate.any_glow(edit rng))
+  var dimmer = Dimmer.new(panel, lamp), twin = Dimmer.new(panel, lamp)
+  for _ in 0..4 {
+    frame = generate.any_frame(edit rng, panel.width * panel.height)
+    limits = generate.any_rolling_limits(edit rng, panel)
+    output = dimmer.show(frame, limits)
+    rolled = plain.rolled(frame, output.ceiling)
+
+    // The exception is a rolled frame that takes the given frame's levels.
+    is_given = power_wanted(panel, lamp, frame, limits)
+      <= limits.budget
+      < power_wanted(panel, lamp, rolled, limits)
+    expected =
+      twin.show(if is_given { frame } else { rolled }, Limits { ..limits, lowest_ceiling: 255 })
+    expect output.levels == expected.levels
+    if not is_given {
+      expect output.corrected == expected.corrected and output.view == expected.view
+      expect output.clipped == expected.too_dim
+    }
+
+    expect_pixels_match_lamps(panel, lamp, frame, output)
+  }
+}
+
+// The levels that a frame wants under each ceiling, from rolling it by hand. Under 85 is as 85.
+fn levels_wanted(panel: Panel, lamp: Glow, frame: [u32]) -> List<List<u8>> {
+  var dimmer = Dimmer.new(panel, lamp), wanted = List<List<u8>>()
+  for ceiling in 85..256 {
+    wanted.push(dimmer.show(plain.rolled(frame, ceiling), no_limits).levels)
+  }
+
+  List.filled(85, wanted[0]) + wanted
+}
+
+fn power_with_idle(levels: [u8], limits: Limits) -> Int {
+  plain.with_idle(levels, limits.idle_level, limits.budget).sum(level => Int(level))
+}
+
+fn power_wanted(panel: Panel, lamp: Glow, frame: [u32], limits: Limits) -> Int {
+  power_with_idle(settled_levels(panel, lamp, frame, no_limits), limits)
+}
+
+// Whether the idling lamps alone meet every sample's need, under each ceiling. Under 85 is as 85.
+fn lit_by_idling(panel: Panel, lamp: Glow, frame: [u32], limits: Limits) -> List<Bool> {
+  dark = List.filled(panel.columns * panel.rows, u8(0))
+  idle = plain.codes_shown(panel, lamp, plain.with_idle(dark, limits.idle_level, limits.budget))
+  full = plain.codes_shown(panel, lamp, dark.map(_ => 255))
+  peaks = plain.sample_peaks(plain.sizes_of(panel, lamp), frame)
+  List.filled_by(256, ceiling => {
+    for at, peak in peaks {
+      if min(plain.rolled_code(peak, max(ceiling, 85)), full[at]) > idle[at] { return false }
+    }
+
+    true
+  })
+}
+
+test "under any limits, the ceiling is one that the rules allow" (seed: u32) {
+  set_time_limit(120s)
+  var rng = random.new(seed)
+  panel = generate.any_small_panel(edit rng, 8, 6)
+  lamp = generate.any_glow(edit rng)
+  frame = generate.any_frame(edit rng, panel.width * panel.height)
+  wanted = levels_wanted(panel, lamp, frame)
+  var dimmer = Dimmer.new(panel, lamp), last = 255
+  for _ in 0..18 {
+    drawn = generate.any_rolling_limits(edit rng, panel)
+
+    // The budget is at the edge of what some ceiling wants, or else may be all spent on idling.
+    edge = max(power_with_idle(wanted[rng.below(256)], drawn) - rng.below(2), 0)
+    budget = if rng.below(3) > 0 { edge } else { rng.below(edge + 1) }
+    limits = Limits { ..drawn, budget }
+    ceiling = dimmer.show(frame, limits).ceiling
+    is_lit = lit_by_idling(panel, lamp, frame, limits)
+    is_paid = wanted.map(levels => power_with_idle(levels, limits) <= budget)
+    fits = List.filled_by(256, c => is_paid[c] or is_paid[255] or is_lit[c])
+    expect plain.ceilings(last, limits.lowest_ceiling, limits.recovery, fits).has(ceiling)
+    last = ceiling
+  }
+}
+
+test "a picture that just fits the budget recovers as fast as allowed" (seed: u32) {
+  set_time_limit(120s)
+  var rng = random.new(seed)
+  panel = generate.any_small_panel(edit rng, 8, 6)
+  lamp = generate.any_glow(edit rng)
+  frame = generate.any_frame(edit rng, panel.width * panel.height)
+  idle_level = generate.any_idle_level(edit rng)
+  wanted =
+    levels_wanted(panel, lamp, frame).map(levels => levels.map(level => max(level, idle_level)))
+  budget = wanted[255].sum(level => Int(level))
+  limits = Limits {
+    budget,
+    fade: 255,
+    lowest_ceiling: 85,
+    recovery: u8(1 + rng.below(4)),
+    idle_level,
+  }
+
+  var dimmer = Dimmer.new(panel, lamp)
+  _ = dimmer.show(frame, Limits { ..limits, budget: 0 })
+  while dimmer.ceiling < 255 {
+    ceiling = dimmer.ceiling.saturating_add(limits.recovery)
+    output = dimmer.show(frame, limits)
+    is_paid = wanted[ceiling].sum(level => Int(level)) <= budget
+    expect output.ceiling == ceiling
+      and output.levels == wanted[if is_paid { ceiling } else { 255 }]
+  }
+}
+
+test "above the lowest ceiling, strong lamps that needn't fade clip no pixel" (seed: u32) {
+  var rng = random.new(seed)
+  panel = Panel { ..generate.any_panel(edit rng), gamma: 2.2 }
+  var dimmer = Dimmer.new(panel, Glow.bell(0.5 + 0.3 * rng.float(), 8.0, 1 + rng.below(4)))
+  for _ in 0..4 {
+    limits = Limits { ..generate.any_rolling_limits(edit rng, panel), fade: 255 }
+    output = dimmer.show(generate.any_frame(edit rng, panel.width * panel.height), limits)
+    expect output.clipped == 0 or output.ceiling == max(limits.lowest_ceiling, 85)
+  }
+}
+
+test "under a still picture the ceiling only rises, until it and the lamps settle" (seed: u32) {
+  var rng = random.new(seed)
+  (panel, lamp) = (generate.any_panel(edit rng), generate.any_glow(edit rng))
+  var dimmer = Dimmer.new(panel, lamp)
+  earlier = generate.any_frame(edit rng, panel.width * panel.height)
+  _ = dimmer.show(earlier, generate.any_rolling_limits(edit rng, panel))
+
+  still = generate.any_frame(edit rng, earlier.size)
+  limits = Limits { ..generate.any_rolling_limits(edit rng, panel), fade: u8(32 + rng.below(224)) }
+  var output = dimmer.show(still, limits)
+  loop {
+    last = output.ceiling
+    output = dimmer.show(still, limits)
+    expect last <= output.ceiling <= Int(last) + limits.recovery
+    if output.ceiling == last { break }
+  }
+
+  for _ in 0..8 { expect dimmer.show(still, limits).ceiling == output.ceiling }
+  settled = dimmer.show(still, limits)
+  for _ in 0..3 { expect dimmer.show(still, limits) == settled }
 }

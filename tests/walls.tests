@@ -1,6 +1,9 @@
 // Tests glows that stop at the borders of their zones, as the package's users see them.
 import backlight { Dimmer, Glow, Limits, Panel, white }
-import ./helpers { boxed_lamp, no_limits, screen }
+import random
+import ./generate
+import ./helpers { boxed_lamp, no_limits, screen, settled_levels }
+import ./plain
 
 test "a box that fills one walled zone takes just its own lamp" {
   var dimmer = Dimmer.new(screen, Glow.new(8, 0, [white; 64]))
@@ -36,5 +39,21 @@ test "a glow that spreads only up and down has walls between its columns, and bl
   expect output.view[75 * 150 + 75] == 0xffffff
   for row, level in [u8(0), 252, 255, 255, 252] {
     expect output.levels.chunk(row, 5) == [0, 0, level, 0, 0]
+  }
+}
+
+test "no lamp is raised for a pixel across a wall" (seed: u32) {
+  var rng = random.new(seed)
+  (panel, lamp) = (generate.any_panel(edit rng), generate.any_glow(edit rng))
+  (x, y) = (rng.below(panel.width), rng.below(panel.height))
+  var frame = List.filled(panel.width * panel.height, u32(0))
+  frame[y * panel.width + x] = 0xffffff
+
+  (has_column_walls, has_row_walls) = plain.walls(lamp)
+  for at, level in settled_levels(panel, lamp, frame, no_limits) {
+    if level == 0 { continue }
+    expect not has_column_walls
+      or at % panel.columns == plain.part_of(x, panel.width, panel.columns)
+    expect not has_row_walls or at / panel.columns == plain.part_of(y, panel.height, panel.rows)
   }
 }
