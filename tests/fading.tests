@@ -1,5 +1,5 @@
 // Tests the budget and the fade limit as the package's users see them.
-import backlight { Dimmer, Glow, Limits }
+import backlight { Dimmer, Glow, Limits, Panel }
 import random
 import ./generate
 import ./helpers { boxed_lamp, four_lamps, grays, no_limits, pair, screen }
@@ -41,6 +41,13 @@ test "under a short budget, a still gray doesn't dip when bright things move" {
   _ = show_grays(edit dimmer, [100, 8, 0, 0], 108)
   expect show_grays(edit dimmer, [0, 8, 100, 100], 108).0 == [92, 8, 4, 4]
   expect show_grays(edit dimmer, [0, 8, 100, 100], 108).0 == [84, 8, 8, 8]
+}
+
+test "with less than one level to a lamp, the top rows get the power" {
+  panel = Panel { width: 2, height: 3, columns: 2, rows: 3, gamma: 1.0 }
+  var dimmer = Dimmer.new(panel, boxed_lamp())
+  output = dimmer.show(grays([200; 6]), Limits { budget: 3, fade: 255 })
+  expect output.levels == [1, 1, 1, 0, 0, 0] and output.clipped == 6
 }
 
 test "a budget cut doesn't black out the gray around a white window" {

@@ -28,6 +28,11 @@ pub fn row_glow(middle: [u16]) -> Glow {
   Glow.new(1, middle.size / 2, dark_rows + middle + dark_rows)
 }
 
+// One row of pixels at a gamma of 1, each with a lamp whose glow has this middle row.
+pub fn glowing_row(width: Int, middle: [u16]) -> Dimmer {
+  Dimmer.new(Panel { width, height: 1, columns: width, rows: 1, gamma: 1.0 }, row_glow(middle))
+}
+
 pub fn grays(codes: [u32]) -> List<u32> { codes.map(code => code * 0x010101) }
 
 pub const highlights = grays([255, 225, 195, 60])

@@ -3,7 +3,8 @@ import backlight { Dimmer, Glow, Limits, Output, Panel, WrongFrameSize }
 import random
 import ./generate
 import ./helpers {
-  four_lamps, grays, highlights, no_limits, power_of, show_on_four_lamps, show_on_screen,
+  four_lamps, glowing_row, grays, highlights, no_limits, power_of, show_on_four_lamps,
+  show_on_screen,
 }
 import ./plain
 
@@ -139,6 +140,22 @@ test "a picture is rolled only until the idling lamps can show it" {
   expect output.ceiling == 123 and (output.too_dim, output.clipped) == (1, 0)
   expect output.view[255 * 960 + 465] == 72 * 0x010101
   expect output.view.count(pixel => pixel == 0x101010) == 960 * 540 - 1
+}
+
+test "where only idling light makes 255 fit, a recovering frame keeps its own levels" {
+  frame = grays([0, 40, 0, 36, 0])
+  limits = Limits { ..idling(40, budget: 210), lowest_ceiling: 85, recovery: 10 }
+  var dimmer = glowing_row(5, [1024, 2048, 1024])
+  expect dimmer.show(frame, Limits { ..limits, budget: 0, idle_level: 0 }).ceiling == 85
+  for (ceiling, levels, view) in [
+    (95, [u8(40), 46, 40, 44, 40], grays([0, 24, 0, 22, 0])),
+    (105, [u8(40), 45, 40, 45, 40], grays([0, 34, 0, 32, 0])),
+    (115, [u8(40), 45, 40, 45, 40], frame),
+  ] {
+    output = dimmer.show(frame, limits)
+    expect output.ceiling == ceiling and output.levels == levels
+    expect output.view == view and output.clipped == 0
+  }
 }
 
 test "a raised idle level waits for the power that a fading lamp holds" {

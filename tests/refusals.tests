@@ -56,3 +56,13 @@ test "a glow's table may be 8,192 samples across, and no more" {
   expect Glow.new(8193, 0, []) fails :too_large
   expect Glow.bell(0.6, 2.0, 100_000) fails :too_large
 }
+
+test "a panel or a bell that's too large, and makes no sense either, gets the other error" {
+  (wide, lamp) = (Panel { width: 65_537, height: 1, columns: 1, rows: 1, gamma: 1.0 }, boxed_lamp())
+  expect Dimmer.new(Panel { ..wide, height: 0 }, lamp) fails :empty
+  expect Dimmer.new(Panel { ..wide, gamma: 0.5 }, lamp) fails :bad_gamma
+  expect Dimmer.new(Panel { ..wide, contrast: 0.5 }, lamp) fails :bad_contrast
+  expect Dimmer.new(wide, lamp) fails :too_large
+  expect Glow.bell(2000.0, -1.0) fails :bad_bell
+  expect Glow.bell(2000.0, 1.0) fails :too_large
+}

@@ -3,7 +3,9 @@
 import backlight { Dimmer, Glow, Limits, Output, Panel }
 import random
 import ./generate
-import ./helpers { no_limits, pair, power_of, row_glow, screen, settled_levels, show_on_screen }
+import ./helpers {
+  glowing_row, grays, no_limits, pair, power_of, row_glow, screen, settled_levels, show_on_screen,
+}
 import ./plain
 
 fn lit_count(output: Output) -> Int { output.levels.count(level => level > 0) }
@@ -16,12 +18,36 @@ test "the second ring gets only the power that the nearer and the idling lamps l
     (440, u8(0), [u8(200), 200, 0, 0, 0, 0, 40], 150),
   )
 
-  panel = Panel { width: 7, height: 1, columns: 7, rows: 1, gamma: 1.0 }
-  var dimmer = Dimmer.new(panel, row_glow([256, 1024, 2048, 1024, 256]))
+  var dimmer = glowing_row(7, [256, 1024, 2048, 1024, 256])
   frame = [u32(0xffffff), 0, 0, 0, 0, 0, 0x141414]
   output = dimmer.show(frame, Limits { budget, fade: 255, idle_level })
   expect output.levels == levels
   expect plain.peak(output.view[0]) == first and output.view[6] == frame[6]
+}
+
+test "the power may run out in the second ring or in the third" {
+  (budget, levels, first) = each(
+    (700, [u8(255), 255, 150, 0, 0, 0, 0, 40], u32(210)),
+    (900, [u8(255), 255, 255, 95, 0, 0, 0, 40], u32(229)),
+  )
+
+  var dimmer = glowing_row(8, [256, 512, 1024, 2048, 1024, 512, 256])
+  output = dimmer.show(grays([255, 0, 0, 0, 0, 0, 0, 20]), Limits { budget, fade: 255 })
+  expect output.levels == levels and grays([first, 20]) == [output.view[0], output.view[7]]
+}
+
+test "the rings give way to a budget cut at once, but a new highlight's wait for the fade" {
+  left = grays([255, 0, 0, 0, 0, 0, 20])
+  var dimmer = glowing_row(7, [256, 1024, 2048, 1024, 256])
+  for (frame, budget, levels, ends) in [
+    (left, 795, [u8(255), 255, 245, 0, 0, 0, 40], grays([207, 20])),
+    (left, 640, [u8(255), 255, 90, 0, 0, 0, 40], grays([197, 20])),
+    (left.reversed(), 640, [u8(247), 247, 82, 0, 12, 12, 40], grays([20, 24])),
+    (left, 640, [u8(251), 251, 90, 0, 4, 4, 40], grays([194, 20])),
+  ] {
+    output = dimmer.show(frame, Limits { budget, fade: 8 })
+    expect output.levels == levels and ends == [output.view[0], output.view[6]]
+  }
 }
 
 const corner = 5 * 960 + 5

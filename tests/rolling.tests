@@ -18,6 +18,13 @@ test "a short budget squeezes the highlights, and leaves the shadows alone" {
   expect output.view == grays([190, 180, 170, 60]) and dim_and_clipped(output) == (3, 0)
 }
 
+test "a ceiling of 128 spares code 65, but not 66" {
+  limits = Limits { ..rolling(258), lowest_ceiling: 128 }
+  output = show_on_four_lamps(grays([255, 66, 65, 0]), limits)
+  expect output.ceiling == 128 and output.levels == [128, 65, 65, 0]
+  expect output.view == grays([128, 65, 65, 0]) and dim_and_clipped(output) == (2, 0)
+}
+
 test "the roll-off begins just when the picture doesn't fit" {
   enough = show_on_four_lamps(highlights, rolling(737))
   expect enough.ceiling == 255 and enough.too_dim == 0

@@ -2,7 +2,7 @@
 import backlight { Dimmer, Glow, Limits, Panel, white }
 import random
 import ./generate
-import ./helpers { boxed_lamp, no_limits, screen, settled_levels }
+import ./helpers { boxed_lamp, no_limits, row_glow, screen, settled_levels }
 import ./plain
 
 test "a box that fills one walled zone takes just its own lamp" {
@@ -40,6 +40,15 @@ test "a glow that spreads only up and down has walls between its columns, and bl
   for row, level in [u8(0), 252, 255, 255, 252] {
     expect output.levels.chunk(row, 5) == [0, 0, level, 0, 0]
   }
+}
+
+test "a glow that spreads only sideways has walls between its rows, and blends its columns" {
+  panel = Panel { width: 4, height: 4, columns: 2, rows: 2, gamma: 1.0 }
+  var dimmer = Dimmer.new(panel, row_glow([0, 2048, 2048]))
+  var frame = [u32(0); 16]
+  frame[1 * 4 + 2] = 100 * 0x010101
+  output = dimmer.show(frame, Limits { budget: 2000, fade: 255 })
+  expect output.levels == [200, 100, 0, 0] and output.view == frame
 }
 
 test "no lamp is raised for a pixel across a wall" (seed: u32) {
