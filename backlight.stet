@@ -16,8 +16,10 @@ import parallel
 import ./stages/ceilings { lowest_allowed }
 import ./stages/choose { Chooser }
 import ./stages/curve { Curve, Gamma }
+import ./stages/even_cap
 import ./stages/glow
 import ./stages/light_map { Grid }
+import ./stages/limits
 import ./stages/pixels
 import ./stages/power { Demand }
 import ./stages/rolloff { rolled_code, rolled_frame }
@@ -27,7 +29,7 @@ pub type Ceiling = rolloff.Ceiling
 
 pub type Glow = glow.Glow
 pub type GlowError = glow.GlowError
-pub type Limits = power.Limits
+pub type Limits = limits.Limits
 
 // The amount of light, in a Glow's table, that shows white through a fully open pixel.
 pub const white = glow.white
@@ -323,14 +325,14 @@ fn resize(edit image: List<u32>, size: Size) {
 // Whether the lamps got from `before` to their levels within the limits, and without a dip. Their
 // settled levels are the ones that they get when there's no limit on fading.
 pub spec fn Dimmer.obeys(self, before: [u8], limits: Limits) -> Bool {
-  settled = power.settled_levels(@wanted, limits.budget)
+  settled = even_cap.settled_levels(@wanted, limits.budget)
   power.obeys(before, settled, @levels, limits) and if limits.fade == 255 { @levels == settled }
 }
 
 // Whether the lamps keep to the idle level as far as the other limits let them. At an idle level of
 // 0, the picture alone says what's wanted under each ceiling.
 pub spec fn Dimmer.idles(self, frame: [u32], before: [u8], limits: Limits) -> Bool {
-  settled = power.settled_levels(@wanted, limits.budget)
+  settled = even_cap.settled_levels(@wanted, limits.budget)
   power.idles(before, @picture_wants(frame, @lit_for(frame, limits)), settled, @levels, limits)
     and if limits.idle_level == 0 {
       every ceiling: Ceiling {
@@ -396,7 +398,7 @@ spec fn Dimmer.demand_for(self, aims: [u32], limits: Limits) -> Demand {
 
 // Whether the limit on fading holds some lamp above its settled level.
 pub spec fn Dimmer.is_fading(self, before: [u8], limits: Limits) -> Bool {
-  power.is_fading(before, power.settled_levels(@wanted, limits.budget), limits)
+  power.is_fading(before, even_cap.settled_levels(@wanted, limits.budget), limits)
 }
 
 // Whether the light map is of this many lamps, with this glow.
@@ -489,7 +491,7 @@ pub spec fn Dimmer.wastes_no_lamp(self, frame: [u32], before: [u8], limits: Limi
 // In the settled levels, no ring past the first has power while any spot's nearer lamps go short.
 pub spec fn Dimmer.serves_nearest_first(self, frame: [u32], limits: Limits) -> Bool {
   (aims, settled) =
-    (@aims(rolled_frame(frame, @ceiling)), power.settled_levels(@wanted, limits.budget))
+    (@aims(rolled_frame(frame, @ceiling)), even_cap.settled_levels(@wanted, limits.budget))
   choose.serves_nearest_first(@grid, aims, settled, limits.idle_level)
 }
 

@@ -72,13 +72,14 @@ proof fn counts_show_in_view(dimmer: Dimmer, frame: [u32], output: Output) {
 proof fn fitting_frame_is_lit(dimmer: Dimmer, frame: [u32], limits: Limits, output: Output) {
   spec lit_for = dimmer.lit_for(frame, limits)
   spec picture = dimmer.picture_wants(frame, lit_for)
-  spec settled = power.settled_levels(dimmer.wanted, limits.budget)
+  spec settled = even_cap.settled_levels(dimmer.wanted, limits.budget)
 
   require dimmer.accounts_for(frame, output)
   require dimmer.wanted
     == dimmer.demand_for(dimmer.aims(rolled_frame(frame, lit_for)), limits).wanted
 
-  claim if dimmer.levels.sum() < limits.budget and power.is_within(dimmer.wanted, dimmer.levels) {
+  claim if dimmer.levels.sum() < limits.budget
+      and even_cap.is_within(dimmer.wanted, dimmer.levels) {
     dimmer.lights(frame, output)
   }
 
@@ -86,17 +87,17 @@ proof fn fitting_frame_is_lit(dimmer: Dimmer, frame: [u32], limits: Limits, outp
     dimmer.lights(frame, output)
   }
 
-  if power.is_within(dimmer.wanted, dimmer.levels) {
-    power.sums_keep_order(dimmer.wanted, dimmer.levels)
+  if even_cap.is_within(dimmer.wanted, dimmer.levels) {
+    even_cap.sums_keep_order(dimmer.wanted, dimmer.levels)
   }
 
-  power.paid_levels_settle(dimmer.wanted, limits.budget)
+  even_cap.paid_levels_settle(dimmer.wanted, limits.budget)
   power.settling_spares_idle(dimmer.wanted, limits)
   rolling_lowers_aims(dimmer, frame, dimmer.ceiling)
   spec aims = dimmer.aims(rolled_frame(frame, dimmer.ceiling))
   prove choose.gives_what_is_owed(dimmer.grid, aims, picture, dimmer.grid.glow.reach)
 
-  prove if dimmer.wanted.sum() < limits.budget { power.is_within(picture, dimmer.wanted) }
+  prove if dimmer.wanted.sum() < limits.budget { even_cap.is_within(picture, dimmer.wanted) }
   levels_light_frame(dimmer, frame, picture, output)
   levels_light_frame(dimmer, frame, power.idle_levels(dimmer.levels.size, limits), output)
 }
@@ -107,8 +108,8 @@ proof fn levels_light_frame(dimmer: Dimmer, frame: [u32], enough: [u8], output: 
   spec reach = grid.glow.reach
   spec rolled = rolled_frame(frame, dimmer.ceiling)
   spec aims = dimmer.aims(rolled)
-  spec has_enough =
-    choose.gives_what_is_owed(grid, aims, enough, reach) and power.is_within(enough, dimmer.levels)
+  spec has_enough = choose.gives_what_is_owed(grid, aims, enough, reach)
+    and even_cap.is_within(enough, dimmer.levels)
 
   require dimmer.accounts_for(frame, output)
 
@@ -189,9 +190,9 @@ proof fn rationing_serves_nearest_first(dimmer: Dimmer, frame: [u32], limits: Li
     choose.rationing_serves_nearest_first(grid, aims, rings, dimmer.wanted, limits)
   } else {
     // The given frame's levels are paid for in full, so no spot goes short.
-    spec settled = power.settled_levels(dimmer.wanted, limits.budget)
+    spec settled = even_cap.settled_levels(dimmer.wanted, limits.budget)
     spec picture = dimmer.picture_wants(frame, 255)
-    power.paid_levels_settle(dimmer.wanted, limits.budget)
+    even_cap.paid_levels_settle(dimmer.wanted, limits.budget)
     rolling_lowers_aims(dimmer, frame, dimmer.ceiling)
     choose.more_gives_what_is_owed(grid, aims, picture, settled, grid.glow.reach)
     choose.all_rings_serve_nearest_first(grid, aims, settled, limits.idle_level)

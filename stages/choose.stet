@@ -8,8 +8,10 @@
 part proofs/choose
 
 import parallel
+import ./even_cap { is_within }
 import ./light_map { Grid }
-import ./power { is_within }
+import ./limits { Limits }
+import ./power
 
 // A lift is a share of the levels that a lamp has left, in 256ths.
 const whole_lift = 256

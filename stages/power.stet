@@ -1,22 +1,8 @@
 // Holds the lamps to the power budget and the fade limit, whatever the picture asks for.
 part proofs/power
 
-pub data Limits {
-  // The most that the lamps' levels may add up to. A lamp's level is from 0 to 255.
-  budget: Size,
-  // How many levels a lamp may drop in one frame. 255 lets it go out at once.
-  fade: u8,
-  // How far white may be lowered to fit the budget. Under 85 acts as 85, and 255 means no roll-off.
-  lowest_ceiling: u8 = 255,
-  // How far the ceiling may rise in one frame.
-  recovery: u8 = 255,
-  // The level that lamps keep burning at, however dark the picture. The budget and the fade limit
-  // come first.
-  idle_level: u8 = 0,
-}
-
-// The levels that one lamp may be given.
-data Span { low: u8, high: u8 } where low <= high
+import ./even_cap { Span, is_settled, is_within, settled_levels, share, sums_keep_order, total }
+import ./limits { Limits }
 
 // What a picture asks of the lamps, idling lamps included.
 pub data Demand {
@@ -70,11 +56,6 @@ fn ration(rings: [List<u8>], limits: Limits) -> List<u8> {
   }
 
   paid
-}
-
-// No lamp is brighter in the first levels than in the second.
-pub spec fn is_within(less: [u8], more: [u8]) -> Bool {
-  less.size == more.size and every i in 0..less.size { less[i] <= more[i] }
 }
 
 pub spec fn only_rise(rings: [List<u8>]) -> Bool {
@@ -195,7 +176,7 @@ pub fn next_levels(previous: [u8], wanted: [u8], limits: Limits) -> List<u8> {
   levels = share(spans, limits.budget)
   prove if limits.budget < owed.sum() { levels.sum() == limits.budget }
   prove if not is_fading(previous, settled, limits) { levels == settled } by {
-    even_share_is_settled(wanted, limits.budget, settled, levels)
+    even_cap.even_share_is_settled(wanted, limits.budget, settled, levels)
   }
 
   spec idling = idle_floors(previous, settled, limits)
@@ -207,30 +188,6 @@ pub fn next_levels(previous: [u8], wanted: [u8], limits: Limits) -> List<u8> {
   }
 
   levels
-}
-
-// The levels that the lamps would get if there were no limit on fading.
-pub fn settled_levels(wanted: [u8], budget: Size) -> List<u8> {
-  claim is_settled(wanted, budget, result)
-
-  share(wanted.map(high => Span { low: 0, high }), budget)
-}
-
-// The lamps get what they want, or else all of the budget under an even cap.
-pub spec fn is_settled(wanted: [u8], budget: Int, levels: [u8]) -> Bool {
-  levels.size == wanted.size
-    and levels.sum() <= budget
-    and (every i in 0..levels.size { levels[i] <= wanted[i] })
-    and every i in 0..levels.size {
-      if levels[i] < wanted[i] {
-        levels.sum() == budget and every j in 0..levels.size { is_not_ahead(levels, j, i) }
-      }
-    }
-}
-
-// A lamp is no brighter than another, apart from the one level that a tie gives to the earlier.
-spec fn is_not_ahead(levels: [u8], lamp: Int, other: Int) -> Bool {
-  (levels.get(lamp) else 0) <= (levels.get(other) else 0) + if lamp < other { 1 } else { 0 }
 }
 
 // Whether a change of levels keeps to the limits, and leaves no lamp below both its last level and
@@ -293,57 +250,3 @@ spec fn reaches_idle(before: [u8], settled: [u8], after: [u8], limits: Limits) -
 spec fn idle_floors(before: [u8], settled: [u8], limits: Limits) -> List<u8> {
   floors(before, settled, limits.fade).map(floor => u8(max(floor, Int(limits.idle_level))))
 }
-
-pub fn total(levels: [u8]) -> Int { levels.sum(level => Int(level)) }
-
-// Raises the lamps together until the budget is spent. A shortage then costs only the brightest
-// parts of the picture, where scaling every lamp down would flatten the shadows too.
-fn share(spans: [Span], budget: Size) -> List<u8> {
-  proved require total_at(spans, 0) <= budget
-
-  claim result.size == spans.size
-  claim every i in 0..spans.size { spans[i].low <= result[i] <= spans[i].high }
-  claim result.sum() <= budget
-  claim result.sum() == budget or every i in 0..spans.size { result[i] == spans[i].high }
-  claim every i in 0..spans.size {
-    every j in 0..spans.size {
-      if result[i] < spans[i].high and result[j] > spans[j].low { is_not_ahead(result, j, i) }
-    }
-  }
-
-  if total_at(spans, 255) <= budget { return spans.map(span => span.at(255)) }
-
-  var cap = 0, too_high = 255
-  while too_high - cap > 1 {
-    invariant total_at(spans, cap) <= budget < total_at(spans, too_high)
-    decreases too_high - cap
-
-    middle = (cap + too_high) / 2
-    if total_at(spans, middle) <= budget { cap = middle } else { too_high = middle }
-  }
-
-  // What's left can't raise every lamp by one more level, so it goes to the first ones.
-  var levels = List<u8>(), spare = budget - total_at(spans, cap)
-  for i, span in spans {
-    invariant levels.size == i
-    invariant levels.sum() + total_at(spans[i..], cap) + spare == budget
-
-    // The lamps that are left can take all that's spare, so the whole budget gets spent.
-    invariant spare == 0 or spare < total_at(spans[i..], too_high) - total_at(spans[i..], cap)
-    invariant every j in 0..i {
-      levels[j] == spans[j].at(too_high)
-        or (spare == 0 and every later in j..i { levels[later] == spans[later].at(cap) })
-    }
-
-    level = span.at(if spare > 0 { too_high } else { cap })
-    spare -= level - span.at(cap)
-    levels.push(level)
-  }
-
-  levels
-}
-
-// The level in the span that's nearest to the cap.
-fn Span.at(self, cap: Int) -> u8 { u8(cap.clamp(@low, @high)) }
-
-fn total_at(spans: [Span], cap: Int) -> Int { spans.sum(span => Int(span.at(cap))) }

@@ -218,12 +218,12 @@ pub proof fn rationing_serves_nearest_first(
   needs: [u32],
   rings: [List<u8>],
   wanted: [u8],
-  limits: power.Limits,
+  limits: Limits,
 ) {
   require are_rings(grid, needs, rings), power.is_rationed(rings, wanted, limits)
 
   spec reach = grid.glow.reach
-  spec settled = power.settled_levels(wanted, limits.budget)
+  spec settled = even_cap.settled_levels(wanted, limits.budget)
 
   claim serves_nearest_first(grid, needs, settled, limits.idle_level)
 

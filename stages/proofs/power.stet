@@ -1,31 +1,5 @@
-// Why there's only one way for the lamps to settle, and why they settle at the idle level or above.
+// Why the lamps settle at the idle level or above.
 part of power
-
-// Lamps that start at or below their settled levels, and are raised evenly, end at those levels.
-proof fn even_share_is_settled(wanted: [u8], budget: Int, settled: [u8], levels: [u8]) {
-  require is_settled(wanted, budget, settled), levels.size == wanted.size, levels.sum() <= budget
-  require every i in 0..levels.size { levels[i] <= wanted[i] }
-  require every i in 0..levels.size {
-    if levels[i] < wanted[i] {
-      levels.sum() == budget
-        and every j in 0..levels.size { levels[j] <= settled[j] or is_not_ahead(levels, j, i) }
-    }
-  }
-
-  claim levels == settled
-
-  // Both shares are even, so if one lamp is above its settled level, none is below. The totals then
-  // leave no room for a difference either way.
-  if any j in 0..levels.size { levels[j] > settled[j] } {
-    sums_keep_order(settled, levels)
-  } else {
-    sums_keep_order(levels, settled)
-  }
-}
-
-pub proof fn paid_levels_settle(wanted: [u8], budget: Size) {
-  claim if wanted.sum() <= budget { settled_levels(wanted, budget) == wanted }
-}
 
 // Under an even cap, one lamp can only be short of a level if none is above it. They'd then leave
 // some of a budget that can give that level to them all.
@@ -58,18 +32,6 @@ pub proof fn lamps_idle(before: [u8], picture: [u8], wanted: [u8], after: [u8], 
   if idling.sum() <= limits.budget {
     sums_keep_order(repeated_byte(limits.idle_level, before.size), idling)
     prove paid_idle(before.size, limits) == limits.idle_level or before.size == 0
-  }
-}
-
-pub proof fn sums_keep_order(less: [u8], more: [u8]) {
-  require less.size == more.size, every i in 0..less.size { less[i] <= more[i] }
-  decreases less.size
-
-  claim less.sum() <= more.sum()
-  claim less.sum() < more.sum() or every i in 0..less.size { less[i] == more[i] }
-
-  if less.size > 0 {
-    sums_keep_order(less[..less.size - 1], more[..less.size - 1])
   }
 }
 
