@@ -17,11 +17,13 @@ import ./stages/ceilings { lowest_allowed }
 import ./stages/choose { Chooser }
 import ./stages/curve { Curve, Gamma }
 import ./stages/even_cap
+import ./stages/fading
 import ./stages/glow
+import ./stages/idling
 import ./stages/light_map { Grid }
 import ./stages/limits
 import ./stages/pixels
-import ./stages/power { Demand }
+import ./stages/rationing { Demand }
 import ./stages/rolloff { rolled_code, rolled_frame }
 import ./stages/sampling { Sampling, max_pixels, zone_of }
 
@@ -261,7 +263,7 @@ pub fn Dimmer.show_into(edit self, frame: [u32], limits: Limits, edit output: Ou
   proof peaks_give_demands(self, frame, limits)
   proof rolling_lowers_aims(self, frame, ceilings.highest_allowed(@ceiling, limits))
   choice = ceilings.choose(@ceiling, limits, ceiling => @demand_at(ceiling, limits))
-  @levels = power.next_levels(@levels, choice.demand.wanted, limits)
+  @levels = fading.next_levels(@levels, choice.demand.wanted, limits)
   @wanted = proof_only(choice.demand.wanted)
   @ceiling = choice.ceiling
 
@@ -286,7 +288,7 @@ pub fn Dimmer.show_into(edit self, frame: [u32], limits: Limits, edit output: Ou
   output.clipped = misses.clipped
   proof counts_show_in_view(self, frame, output)
   spec picture = @picture_wants(frame, @lit_for(frame, limits))
-  proof power.lamps_idle(old @levels, picture, @wanted, @levels, limits)
+  proof fading.lamps_idle(old @levels, picture, @wanted, @levels, limits)
   proof rationing_serves_nearest_first(self, frame, limits)
   proof walls_hold(self, frame, old @levels, limits)
   proof fitting_frame_is_lit(self, frame, limits, output)
@@ -308,11 +310,11 @@ fn Dimmer.demand_at(self, ceiling: Ceiling, limits: Limits) -> Demand {
   })
 
   prove identical(aims, needed)
-  demand = power.demand(@chooser.levels_by_ring(@grid, aims), limits)
+  demand = rationing.demand(@chooser.levels_by_ring(@grid, aims), limits)
   if demand.power <= limits.budget or limits.idle_level == 0 { return demand }
 
   // The levels are chosen as if no lamp idled, so they can ask for light that's already there.
-  idle = power.idle_levels(@levels.size, limits)
+  idle = idling.idle_levels(@levels.size, limits)
   Demand { ..demand, is_met_by_idling: choose.meets_needs(@grid, idle, aims) }
 }
 
@@ -326,14 +328,14 @@ fn resize(edit image: List<u32>, size: Size) {
 // settled levels are the ones that they get when there's no limit on fading.
 pub spec fn Dimmer.obeys(self, before: [u8], limits: Limits) -> Bool {
   settled = even_cap.settled_levels(@wanted, limits.budget)
-  power.obeys(before, settled, @levels, limits) and if limits.fade == 255 { @levels == settled }
+  fading.obeys(before, settled, @levels, limits) and if limits.fade == 255 { @levels == settled }
 }
 
 // Whether the lamps keep to the idle level as far as the other limits let them. At an idle level of
 // 0, the picture alone says what's wanted under each ceiling.
 pub spec fn Dimmer.idles(self, frame: [u32], before: [u8], limits: Limits) -> Bool {
   settled = even_cap.settled_levels(@wanted, limits.budget)
-  power.idles(before, @picture_wants(frame, @lit_for(frame, limits)), settled, @levels, limits)
+  fading.idles(before, @picture_wants(frame, @lit_for(frame, limits)), settled, @levels, limits)
     and if limits.idle_level == 0 {
       every ceiling: Ceiling {
         @wants(frame, ceiling, limits) == @picture_wants(frame, ceiling)
@@ -374,14 +376,14 @@ pub spec fn Dimmer.lit_for(self, frame: [u32], limits: Limits) -> Ceiling {
 }
 
 spec fn Dimmer.idling_meets(self, aims: [u32], limits: Limits) -> Bool {
-  idle = power.idle_levels(@grid.lamp_count(), limits)
+  idle = idling.idle_levels(@grid.lamp_count(), limits)
   limits.idle_level > 0 and every at, aim in aims { aim <= @grid.light(idle, @grid.glow.reach, at) }
 }
 
 // The levels that a frame wants once it's rolled to a ceiling, with all the rings and the idling
 // lamps.
 pub spec fn Dimmer.wants(self, frame: [u32], ceiling: Ceiling, limits: Limits) -> List<u8> {
-  power.with_idle(@picture_wants(frame, ceiling), limits)
+  idling.with_idle(@picture_wants(frame, ceiling), limits)
 }
 
 // The same, for the picture alone.
@@ -393,12 +395,12 @@ pub spec fn Dimmer.picture_wants(self, frame: [u32], ceiling: Ceiling) -> List<u
 spec fn Dimmer.demand_for(self, aims: [u32], limits: Limits) -> Demand {
   require aims.size == @grid.sample_count()
 
-  power.demand(@chooser.levels_by_ring(@grid, aims), limits)
+  rationing.demand(@chooser.levels_by_ring(@grid, aims), limits)
 }
 
 // Whether the limit on fading holds some lamp above its settled level.
 pub spec fn Dimmer.is_fading(self, before: [u8], limits: Limits) -> Bool {
-  power.is_fading(before, even_cap.settled_levels(@wanted, limits.budget), limits)
+  fading.is_fading(before, even_cap.settled_levels(@wanted, limits.budget), limits)
 }
 
 // Whether the light map is of this many lamps, with this glow.

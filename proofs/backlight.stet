@@ -92,14 +92,14 @@ proof fn fitting_frame_is_lit(dimmer: Dimmer, frame: [u32], limits: Limits, outp
   }
 
   even_cap.paid_levels_settle(dimmer.wanted, limits.budget)
-  power.settling_spares_idle(dimmer.wanted, limits)
+  idling.settling_spares_idle(dimmer.wanted, limits)
   rolling_lowers_aims(dimmer, frame, dimmer.ceiling)
   spec aims = dimmer.aims(rolled_frame(frame, dimmer.ceiling))
   prove choose.gives_what_is_owed(dimmer.grid, aims, picture, dimmer.grid.glow.reach)
 
   prove if dimmer.wanted.sum() < limits.budget { even_cap.is_within(picture, dimmer.wanted) }
   levels_light_frame(dimmer, frame, picture, output)
-  levels_light_frame(dimmer, frame, power.idle_levels(dimmer.levels.size, limits), output)
+  levels_light_frame(dimmer, frame, idling.idle_levels(dimmer.levels.size, limits), output)
 }
 
 // The frame is lit if the lamps have at least some levels that are enough for it.

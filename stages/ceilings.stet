@@ -1,6 +1,6 @@
 // Chooses a frame's ceiling, from the power that it would want under each one that's tried.
 import ./limits { Limits }
-import ./power { Demand }
+import ./rationing { Demand }
 import ./rolloff { Ceiling }
 
 // A ceiling, and what the frame asks of the lamps under it.

@@ -11,7 +11,7 @@ import parallel
 import ./even_cap { is_within }
 import ./light_map { Grid }
 import ./limits { Limits }
-import ./power
+import ./rationing
 
 // A lift is a share of the levels that a lamp has left, in 256ths.
 const whole_lift = 256

@@ -88,7 +88,7 @@ pub spec fn has_done_ring(grid: Grid, needs: [u32], levels: [u8], ring: Int) -> 
 
 // The levels after each ring, from the first.
 pub spec fn are_rings(grid: Grid, needs: [u32], rings: [List<u8>]) -> Bool {
-  power.only_rise(rings) and every i, levels in rings {
+  rationing.only_rise(rings) and every i, levels in rings {
     levels.size == grid.lamp_count()
       and has_done_ring(grid, needs, levels, min(i + 1, grid.glow.reach))
   }
@@ -220,7 +220,7 @@ pub proof fn rationing_serves_nearest_first(
   wanted: [u8],
   limits: Limits,
 ) {
-  require are_rings(grid, needs, rings), power.is_rationed(rings, wanted, limits)
+  require are_rings(grid, needs, rings), rationing.is_rationed(rings, wanted, limits)
 
   spec reach = grid.glow.reach
   spec settled = even_cap.settled_levels(wanted, limits.budget)

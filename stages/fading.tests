@@ -2,7 +2,7 @@ import /tests/plain
 
 fn step(previous: [u8], wanted: [u8], budget: Size, fade: u8, idle_level: u8 = 0) -> List<u8> {
   limits = Limits { budget, fade, idle_level }
-  next_levels(previous, with_idle(wanted, limits), limits)
+  next_levels(previous, idling.with_idle(wanted, limits), limits)
 }
 
 test "lamps brighten at once and fade by the limit" {
