@@ -18,12 +18,12 @@ import ./stages/choose { Chooser }
 import ./stages/curve { Curve, Gamma }
 import ./stages/even_cap
 import ./stages/fading
+import ./stages/fit { Demand }
 import ./stages/glow
 import ./stages/idling
 import ./stages/light_map { Grid }
 import ./stages/limits
 import ./stages/pixels
-import ./stages/rationing { Demand }
 import ./stages/rolloff { rolled_code, rolled_frame }
 import ./stages/sampling { Sampling, max_pixels, zone_of }
 
@@ -262,10 +262,10 @@ pub fn Dimmer.show_into(edit self, frame: [u32], limits: Limits, edit output: Ou
   @sampling.find_peaks(frame, edit @peaks)
   proof peaks_give_demands(self, frame, limits)
   proof rolling_lowers_aims(self, frame, ceilings.highest_allowed(@ceiling, limits))
-  choice = ceilings.choose(@ceiling, limits, ceiling => @demand_at(ceiling, limits))
-  @levels = fading.next_levels(@levels, choice.demand.wanted, limits)
-  @wanted = proof_only(choice.demand.wanted)
-  @ceiling = choice.ceiling
+  trial = ceilings.search(@ceiling, limits, ceiling => @demand_at(ceiling, limits))
+  @levels = fading.next_levels(@levels, trial.paid_ring_levels, limits)
+  @wanted = proof_only(trial.paid_ring_levels)
+  @ceiling = trial.ceiling
 
   proof light_map.light_fits(@grid, @levels, @grid.glow.reach)
   @grid.draw(@levels, @grid.glow.reach, edit @light)
@@ -299,10 +299,7 @@ pub fn Dimmer.show_into(edit self, frame: [u32], limits: Limits, edit output: Ou
 fn Dimmer.demand_at(self, ceiling: Ceiling, limits: Limits) -> Demand {
   spec needed = rolled_aims(@curve, @chooser.full, @peaks, ceiling)
 
-  claim result.wanted == @demand_for(needed, limits).wanted
-  claim result.power == @demand_for(needed, limits).power
-  claim result.fits(limits.budget)
-    == (result.power <= limits.budget or @idling_meets(needed, limits))
+  claim result == @demand_for(needed, limits)
 
   proof light_map.light_fits(@grid, repeated_byte(255, @levels.size), @grid.glow.reach)
   aims = parallel.filled_by(@peaks.size, at => {
@@ -310,12 +307,7 @@ fn Dimmer.demand_at(self, ceiling: Ceiling, limits: Limits) -> Demand {
   })
 
   prove identical(aims, needed)
-  demand = rationing.demand(@chooser.levels_by_ring(@grid, aims), limits)
-  if demand.power <= limits.budget or limits.idle_level == 0 { return demand }
-
-  // The levels are chosen as if no lamp idled, so they can ask for light that's already there.
-  idle = idling.idle_levels(@levels.size, limits)
-  Demand { ..demand, is_met_by_idling: choose.meets_needs(@grid, idle, aims) }
+  Demand.new(@grid, @chooser, aims, limits)
 }
 
 fn resize(edit image: List<u32>, size: Size) {
@@ -347,7 +339,8 @@ pub spec fn Dimmer.idles(self, frame: [u32], before: [u8], limits: Limits) -> Bo
 // those of the frame that they're lit for.
 pub spec fn Dimmer.rolls(self, frame: [u32], last: Ceiling, limits: Limits) -> Bool {
   ceilings.is_chosen(@ceiling, last, limits, ceiling => @fits(frame, ceiling, limits))
-    and @wanted == @demand_for(@aims(rolled_frame(frame, @lit_for(frame, limits))), limits).wanted
+    and @wanted
+      == @demand_for(@aims(rolled_frame(frame, @lit_for(frame, limits))), limits).paid_ring_levels
     and @ceiling <= max(Int(last) + limits.recovery, Int(lowest_allowed(limits)))
     and @ceiling_suits(frame, limits)
 }
@@ -364,7 +357,7 @@ pub spec fn Dimmer.ceiling_suits(self, frame: [u32], limits: Limits) -> Bool {
 pub spec fn Dimmer.fits(self, frame: [u32], ceiling: Ceiling, limits: Limits) -> Bool {
   @wants(frame, ceiling, limits).sum() <= limits.budget
     or @wants(frame, 255, limits).sum() <= limits.budget
-    or @idling_meets(@aims(rolled_frame(frame, ceiling)), limits)
+    or fit.idling_meets(@grid, @aims(rolled_frame(frame, ceiling)), limits)
 }
 
 // The ceiling of the frame that the lamps are lit for. That's the rolled frame, unless the budget
@@ -373,11 +366,6 @@ pub spec fn Dimmer.lit_for(self, frame: [u32], limits: Limits) -> Ceiling {
   is_given =
     @wants(frame, 255, limits).sum() <= limits.budget < @wants(frame, @ceiling, limits).sum()
   if is_given { 255 } else { @ceiling }
-}
-
-spec fn Dimmer.idling_meets(self, aims: [u32], limits: Limits) -> Bool {
-  idle = idling.idle_levels(@grid.lamp_count(), limits)
-  limits.idle_level > 0 and every at, aim in aims { aim <= @grid.light(idle, @grid.glow.reach, at) }
 }
 
 // The levels that a frame wants once it's rolled to a ceiling, with all the rings and the idling
@@ -395,7 +383,7 @@ pub spec fn Dimmer.picture_wants(self, frame: [u32], ceiling: Ceiling) -> List<u
 spec fn Dimmer.demand_for(self, aims: [u32], limits: Limits) -> Demand {
   require aims.size == @grid.sample_count()
 
-  rationing.demand(@chooser.levels_by_ring(@grid, aims), limits)
+  Demand.new(@grid, @chooser, aims, limits)
 }
 
 // Whether the limit on fading holds some lamp above its settled level.

@@ -28,11 +28,11 @@ proof fn peaks_give_demands(dimmer: Dimmer, frame: [u32], limits: Limits) {
 
   claim every ceiling: Ceiling {
     demand = dimmer.demand_at(ceiling, limits)
-    (demand.fits(limits.budget) or dimmer.demand_at(255, limits).power <= limits.budget)
+    fit.fits(ceiling, limits.budget, tried => dimmer.demand_at(tried, limits))
         == dimmer.fits(frame, ceiling, limits)
-      and demand.power == dimmer.wants(frame, ceiling, limits).sum()
-      and demand.wanted
-        == dimmer.demand_for(dimmer.aims(rolled_frame(frame, ceiling)), limits).wanted
+      and demand.all_ring_power == dimmer.wants(frame, ceiling, limits).sum()
+      and demand.paid_ring_levels
+        == dimmer.demand_for(dimmer.aims(rolled_frame(frame, ceiling)), limits).paid_ring_levels
   }
 
   peaks_give_aims(dimmer, frame)
@@ -76,7 +76,7 @@ proof fn fitting_frame_is_lit(dimmer: Dimmer, frame: [u32], limits: Limits, outp
 
   require dimmer.accounts_for(frame, output)
   require dimmer.wanted
-    == dimmer.demand_for(dimmer.aims(rolled_frame(frame, lit_for)), limits).wanted
+    == dimmer.demand_for(dimmer.aims(rolled_frame(frame, lit_for)), limits).paid_ring_levels
 
   claim if dimmer.levels.sum() < limits.budget
       and even_cap.is_within(dimmer.wanted, dimmer.levels) {
@@ -181,7 +181,7 @@ proof fn rationing_serves_nearest_first(dimmer: Dimmer, frame: [u32], limits: Li
   spec lit_for = dimmer.lit_for(frame, limits)
 
   require dimmer.wanted
-    == dimmer.demand_for(dimmer.aims(rolled_frame(frame, lit_for)), limits).wanted
+    == dimmer.demand_for(dimmer.aims(rolled_frame(frame, lit_for)), limits).paid_ring_levels
 
   claim dimmer.serves_nearest_first(frame, limits)
 

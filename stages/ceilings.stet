@@ -1,75 +1,53 @@
-// Chooses a frame's ceiling, from the power that it would want under each one that's tried.
+// Searches the ceilings that the limits allow for one that fits.
+import ./fit { Demand, Trial }
 import ./limits { Limits }
-import ./rationing { Demand }
 import ./rolloff { Ceiling }
 
-// A ceiling, and what the frame asks of the lamps under it.
-pub data Choice { ceiling: Ceiling, demand: Demand }
-
 // `last` is the last frame's ceiling. Each call of `demand_at` is slow, so few ceilings are tried.
-pub fn choose(last: Ceiling, limits: Limits, demand_at: pure fn(Ceiling) -> Demand) -> Choice {
-  spec given_is_paid = demand_at(255).power <= limits.budget
-
-  claim result.demand == demand_at(
-    if given_is_paid and demand_at(result.ceiling).power > limits.budget {
-      255
-    } else {
-      result.ceiling
-    }
-  )
+pub fn search(last: Ceiling, limits: Limits, demand_at: pure fn(Ceiling) -> Demand) -> Trial {
+  claim result.is_from(limits.budget, demand_at)
   claim is_chosen(
     result.ceiling,
     last,
     limits,
-    ceiling => given_is_paid or demand_at(ceiling).fits(limits.budget),
+    ceiling => fit.fits(ceiling, limits.budget, demand_at),
   )
 
+  budget = limits.budget
   lowest = Ceiling(max(limits.lowest_ceiling, 85))
   highest = max(lowest, last.saturating_add(limits.recovery))
-  var high = attempt(highest, demand_at)
-
-  // A rolled frame can want more power than the given one, whose levels are enough to light it.
-  if high.demand.power > limits.budget and highest < 255 {
-    given = demand_at(255)
-    if given.power <= limits.budget { return Choice { ceiling: highest, demand: given } }
-  }
-
-  if high.demand.fits(limits.budget) or highest == lowest { return high }
+  var high = Trial.new(highest, budget, demand_at)
+  if high.fits or highest == lowest { return high }
 
   if lowest < last < highest {
-    kept = attempt(last, demand_at)
-    if kept.demand.fits(limits.budget) { return narrow(kept, high, limits.budget, demand_at) }
+    kept = Trial.new(last, budget, demand_at, given_is_over: true)
+    if kept.fits { return narrow(kept, high, budget, demand_at) }
     high = kept
   }
 
-  low = attempt(lowest, demand_at)
-  if low.demand.fits(limits.budget) { narrow(low, high, limits.budget, demand_at) } else { low }
-}
-
-fn attempt(ceiling: Ceiling, demand_at: pure fn(Ceiling) -> Demand) -> Choice {
-  Choice { ceiling, demand: demand_at(ceiling) }
+  low = Trial.new(lowest, budget, demand_at, given_is_over: true)
+  if low.fits { narrow(low, high, budget, demand_at) } else { low }
 }
 
 // Between a ceiling that fits and a higher one that doesn't, finds one that fits while the next
 // doesn't. There always is one, even where a higher ceiling wants less power.
 fn narrow(
-  take fitting: Choice,
-  take too_high: Choice,
+  take fitting: Trial,
+  take too_high: Trial,
   budget: Size,
   demand_at: pure fn(Ceiling) -> Demand,
-) -> Choice {
-  require fitting.ceiling < too_high.ceiling,
-    fitting.demand.fits(budget),
-    not too_high.demand.fits(budget)
-  proved require fitting.is_from(demand_at), too_high.is_from(demand_at)
+) -> Trial {
+  require fitting.ceiling < too_high.ceiling, fitting.fits, not too_high.fits
+  proved require fitting.is_from(budget, demand_at), too_high.is_from(budget, demand_at)
 
-  claim result.is_from(demand_at) and fitting.ceiling <= result.ceiling < too_high.ceiling
-  claim result.demand.fits(budget) and not demand_at(result.ceiling + 1).fits(budget)
+  claim result.is_from(budget, demand_at) and fitting.ceiling <= result.ceiling < too_high.ceiling
+  claim result.fits and not fit.fits(result.ceiling + 1, budget, demand_at)
 
   var low = fitting, high = too_high, guesses_left = 3
   while high.ceiling - low.ceiling > 1 {
     invariant old fitting.ceiling <= low.ceiling < high.ceiling <= old too_high.ceiling
-    invariant low.demand.fits(budget) and not high.demand.fits(budget)
+    invariant low.fits and not high.fits
+    invariant low.is_from(budget, demand_at) and high.is_from(budget, demand_at)
     decreases high.ceiling - low.ceiling
 
     // Power is usually close to a straight line, and then a guess or two finds the ceiling. Halving
@@ -80,21 +58,17 @@ fn narrow(
       guesses_left -= 1
 
       // A ceiling that fits only by the idling lamps' light has no power to spare.
-      spent = min(low.demand.power, budget)
-      slope = (high.demand.power - spent).ceil_div(gap)
+      spent = min(low.all_ring_power, budget)
+      slope = (high.all_ring_power - spent).ceil_div(gap)
       step = max((budget - spent) / slope, 1)
       prove step < gap by { quotient_bound(budget - spent, slope, gap) }
     }
 
-    next = attempt(Ceiling(low.ceiling + step), demand_at)
-    if next.demand.fits(budget) { low = next } else { high = next }
+    next = Trial.new(Ceiling(low.ceiling + step), budget, demand_at, given_is_over: true)
+    if next.fits { low = next } else { high = next }
   }
 
   low
-}
-
-spec fn Choice.is_from(self, demand_at: pure fn(Ceiling) -> Demand) -> Bool {
-  @demand == demand_at(@ceiling)
 }
 
 pub spec fn lowest_allowed(limits: Limits) -> Ceiling { max(limits.lowest_ceiling, 85) }

@@ -4,11 +4,13 @@ import /tests/plain
 
 const rolling = Limits { budget: 100, fade: 255, lowest_ceiling: 0 }
 
-fn one_lamp(level: u8) -> Demand { Demand { wanted: [level], power: level } }
+fn one_lamp(level: u8) -> Demand {
+  Demand { paid_ring_levels: [level], all_ring_power: level, is_met_by_idling: false }
+}
 
 // Chooses for a picture that fits the budget at just these ceilings.
 fn choose_among(fitting: [Int], last: Ceiling, limits: Limits = rolling) -> Int {
-  choose(last, limits, ceiling => one_lamp(if fitting.has(ceiling) { 100 } else { 101 })).ceiling
+  search(last, limits, ceiling => one_lamp(if fitting.has(ceiling) { 100 } else { 101 })).ceiling
 }
 
 test "the highest allowed ceiling is taken if it fits, even if no other does" {
@@ -51,11 +53,11 @@ test "however the power varies with the ceiling, the choice is one that the rule
       recovery: generate.any_byte(edit rng) >> rng.below(6),
     }
 
-    choice = choose(last, limits, ceiling => one_lamp(powers[ceiling]))
+    choice = search(last, limits, ceiling => one_lamp(powers[ceiling]))
     fits = powers.map(cost => min(cost, powers[255]) <= limits.budget)
     expect plain.ceilings(last, limits.lowest_ceiling, limits.recovery, fits).has(choice.ceiling)
     is_given = powers[255] <= limits.budget < powers[choice.ceiling]
-    expect choice.demand.wanted == [powers[if is_given { 255 } else { choice.ceiling }]]
+    expect choice.paid_ring_levels == [powers[if is_given { 255 } else { choice.ceiling }]]
     last = choice.ceiling
   }
 }

@@ -3,38 +3,11 @@ import ./even_cap { Span, is_within, share, total }
 import ./idling { idle_levels, paid_idle, with_idle }
 import ./limits { Limits }
 
-// What a picture asks of the lamps, idling lamps included.
-pub data Demand {
-  // The levels that it wants, once the rings past the first are held to the power that's left.
-  wanted: List<u8>,
-  // The power that it would take with all the rings.
-  power: Int where it >= 0,
-  // Whether that's over the budget, but the idling lamps alone give all the light that's needed.
-  is_met_by_idling: Bool = false,
-}
-
-pub fn Demand.fits(self, budget: Size) -> Bool { @power <= budget or @is_met_by_idling }
-
 // `rings` is a picture's levels after the first ring of lamps, and after each later one.
-pub fn demand(rings: [List<u8>], limits: Limits) -> Demand {
-  require rings.size >= 1
-  proved require only_rise(rings)
-
-  spec picture = rings[rings.size - 1]
-
-  claim result.power == with_idle(picture, limits).sum() and not result.is_met_by_idling
-  claim if result.power <= limits.budget { result.wanted == with_idle(picture, limits) }
-  claim is_rationed(rings, result.wanted, limits)
-  claim is_within(idle_levels(picture.size, limits), result.wanted)
-
-  whole = with_idle(rings[rings.size - 1], limits)
-  power = total(whole)
-  Demand { power, wanted: if power <= limits.budget { whole } else { ration(rings, limits) } }
-}
-
+//
 // The idling lamps and the first ring are wanted whatever they cost. Later rings add less light for
 // their power, so they're paid for in order, and the one where the budget ends shares what's left.
-fn ration(rings: [List<u8>], limits: Limits) -> List<u8> {
+pub fn ration(rings: [List<u8>], limits: Limits) -> List<u8> {
   require rings.size >= 1
   proved require only_rise(rings)
 

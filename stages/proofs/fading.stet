@@ -1,7 +1,7 @@
 // Why the lamps keep to the idle level while they fade.
 part of fading
 
-// Joins the claims of `demand` and `next_levels`.
+// Joins the claims of `Demand.new` and `next_levels`.
 pub proof fn lamps_idle(before: [u8], picture: [u8], wanted: [u8], after: [u8], limits: Limits) {
   spec settled = settled_levels(wanted, limits.budget)
 
