@@ -12,7 +12,7 @@ proof fn peaks_give_aims(dimmer: Dimmer, frame: [u32]) {
   claim every ceiling: Ceiling {
     identical(
       rolled_aims(dimmer.curve, dimmer.chooser.full, dimmer.peaks, ceiling),
-      dimmer.aims(rolled_frame(frame, ceiling)),
+      dimmer.aims(frame, ceiling),
     )
   } by {
     prove every at, peak in dimmer.peaks {
@@ -30,9 +30,8 @@ proof fn peaks_give_demands(dimmer: Dimmer, frame: [u32], limits: Limits) {
     demand = dimmer.demand_at(ceiling, limits)
     fit.fits(ceiling, limits.budget, tried => dimmer.demand_at(tried, limits))
         == dimmer.fits(frame, ceiling, limits)
-      and demand.all_ring_power == dimmer.wants(frame, ceiling, limits).sum()
-      and demand.paid_ring_levels
-        == dimmer.demand_for(dimmer.aims(rolled_frame(frame, ceiling)), limits).paid_ring_levels
+      and demand.all_ring_power == dimmer.all_ring_levels(frame, ceiling, limits).sum()
+      and demand.paid_ring_levels == dimmer.demand_of(frame, ceiling, limits).paid_ring_levels
   }
 
   peaks_give_aims(dimmer, frame)
@@ -40,9 +39,9 @@ proof fn peaks_give_demands(dimmer: Dimmer, frame: [u32], limits: Limits) {
 
 // Rolling raises no sample's aim, so whatever lights the given frame lights the rolled one.
 proof fn rolling_lowers_aims(dimmer: Dimmer, frame: [u32], ceiling: Ceiling) {
-  spec given = dimmer.aims(rolled_frame(frame, 255))
+  spec given = dimmer.aims(frame, 255)
 
-  claim every at, aim in dimmer.aims(rolled_frame(frame, ceiling)) { aim <= given[at] } by {
+  claim every at, aim in dimmer.aims(frame, ceiling) { aim <= given[at] } by {
     sampling.peaks_roll(dimmer.sampling, frame, ceiling, at)
     spec peak = dimmer.sampling.peak_at(frame, at)
     curve.needs_keep_order(dimmer.curve, rolled_code(peak, ceiling), peak)
@@ -70,16 +69,14 @@ proof fn counts_show_in_view(dimmer: Dimmer, frame: [u32], output: Output) {
 // A frame that fits is lit by its own levels, the given frame's or the idling lamps, and settling
 // keeps those.
 proof fn fitting_frame_is_lit(dimmer: Dimmer, frame: [u32], limits: Limits, output: Output) {
-  spec lit_for = dimmer.lit_for(frame, limits)
-  spec picture = dimmer.picture_wants(frame, lit_for)
-  spec settled = even_cap.settled_levels(dimmer.wanted, limits.budget)
+  spec picture = dimmer.picture_wants(frame, dimmer.lit_for(frame, limits))
+  spec settled = dimmer.settled_levels(limits)
 
   require dimmer.accounts_for(frame, output)
-  require dimmer.wanted
-    == dimmer.demand_for(dimmer.aims(rolled_frame(frame, lit_for)), limits).paid_ring_levels
+  require dimmer.is_rationed_for(frame, limits)
 
   claim if dimmer.levels.sum() < limits.budget
-      and even_cap.is_within(dimmer.wanted, dimmer.levels) {
+      and even_cap.is_within(dimmer.paid_ring_levels, dimmer.levels) {
     dimmer.lights(frame, output)
   }
 
@@ -87,17 +84,20 @@ proof fn fitting_frame_is_lit(dimmer: Dimmer, frame: [u32], limits: Limits, outp
     dimmer.lights(frame, output)
   }
 
-  if even_cap.is_within(dimmer.wanted, dimmer.levels) {
-    even_cap.sums_keep_order(dimmer.wanted, dimmer.levels)
+  if even_cap.is_within(dimmer.paid_ring_levels, dimmer.levels) {
+    even_cap.sums_keep_order(dimmer.paid_ring_levels, dimmer.levels)
   }
 
-  even_cap.paid_levels_settle(dimmer.wanted, limits.budget)
-  idling.settling_spares_idle(dimmer.wanted, limits)
+  even_cap.paid_levels_settle(dimmer.paid_ring_levels, limits.budget)
+  idling.settling_spares_idle(dimmer.paid_ring_levels, limits)
   rolling_lowers_aims(dimmer, frame, dimmer.ceiling)
-  spec aims = dimmer.aims(rolled_frame(frame, dimmer.ceiling))
+  spec aims = dimmer.aims(frame, dimmer.ceiling)
   prove choose.gives_what_is_owed(dimmer.grid, aims, picture, dimmer.grid.glow.reach)
 
-  prove if dimmer.wanted.sum() < limits.budget { even_cap.is_within(picture, dimmer.wanted) }
+  prove if dimmer.paid_ring_levels.sum() < limits.budget {
+    even_cap.is_within(picture, dimmer.paid_ring_levels)
+  }
+
   levels_light_frame(dimmer, frame, picture, output)
   levels_light_frame(dimmer, frame, idling.idle_levels(dimmer.levels.size, limits), output)
 }
@@ -107,7 +107,7 @@ proof fn levels_light_frame(dimmer: Dimmer, frame: [u32], enough: [u8], output: 
   spec grid = dimmer.grid
   spec reach = grid.glow.reach
   spec rolled = rolled_frame(frame, dimmer.ceiling)
-  spec aims = dimmer.aims(rolled)
+  spec aims = dimmer.aims(frame, dimmer.ceiling)
   spec has_enough = choose.gives_what_is_owed(grid, aims, enough, reach)
     and even_cap.is_within(enough, dimmer.levels)
 
@@ -139,7 +139,7 @@ proof fn levels_light_frame(dimmer: Dimmer, frame: [u32], enough: [u8], output: 
 proof fn met_aims_show_code(dimmer: Dimmer, frame: [u32], output: Output, at: Int, code: u8) {
   spec grid = dimmer.grid
   spec rolled = rolled_frame(frame, dimmer.ceiling)
-  spec aims = dimmer.aims(rolled)
+  spec aims = dimmer.aims(frame, dimmer.ceiling)
 
   require dimmer.accounts_for(frame, output), 0 <= at < frame.size
   require code <= pixels.brightness(rolled[at])
@@ -157,7 +157,7 @@ proof fn met_aims_show_code(dimmer: Dimmer, frame: [u32], output: Output, at: In
     dimmer.curve.need(code) > grid.full_light(grid.glow.reach, sample)
       or dimmer.curve.need(code) <= aims[sample]
   } by {
-    aim_covers_code(dimmer, rolled, sample, code)
+    aim_covers_code(dimmer, frame, sample, code)
   }
 
   pixels.miss_shows_in_view(rolled[at], gain, dimmer.leak, output.corrected[at], output.view[at])
@@ -166,33 +166,32 @@ proof fn met_aims_show_code(dimmer: Dimmer, frame: [u32], output: Output, at: In
 proof fn aim_covers_code(dimmer: Dimmer, frame: [u32], sample: Int, code: u8) {
   spec grid = dimmer.grid
   spec need = dimmer.curve.need(code)
+  spec aims = dimmer.aims(frame, dimmer.ceiling)
 
   require 0 <= sample < grid.sample_count()
-  require need <= dimmer.sampling.needs(frame, dimmer.curve)[sample]
+  require need <= dimmer.sampling.needs(rolled_frame(frame, dimmer.ceiling), dimmer.curve)[sample]
 
-  claim need > grid.full_light(grid.glow.reach, sample) or need <= dimmer.aims(frame)[sample]
+  claim need > grid.full_light(grid.glow.reach, sample) or need <= aims[sample]
 
   light_map.light_fits(grid, repeated_byte(255, grid.lamp_count()), grid.glow.reach)
 }
 
 proof fn rationing_serves_nearest_first(dimmer: Dimmer, frame: [u32], limits: Limits) {
   spec grid = dimmer.grid
-  spec aims = dimmer.aims(rolled_frame(frame, dimmer.ceiling))
-  spec lit_for = dimmer.lit_for(frame, limits)
+  spec aims = dimmer.aims(frame, dimmer.ceiling)
 
-  require dimmer.wanted
-    == dimmer.demand_for(dimmer.aims(rolled_frame(frame, lit_for)), limits).paid_ring_levels
+  require dimmer.is_rationed_for(frame, limits)
 
   claim dimmer.serves_nearest_first(frame, limits)
 
-  if lit_for == dimmer.ceiling {
+  if dimmer.lit_for(frame, limits) == dimmer.ceiling {
     spec rings = dimmer.chooser.levels_by_ring(grid, aims)
-    choose.rationing_serves_nearest_first(grid, aims, rings, dimmer.wanted, limits)
+    choose.rationing_serves_nearest_first(grid, aims, rings, dimmer.paid_ring_levels, limits)
   } else {
     // The given frame's levels are paid for in full, so no spot goes short.
-    spec settled = even_cap.settled_levels(dimmer.wanted, limits.budget)
+    spec settled = dimmer.settled_levels(limits)
     spec picture = dimmer.picture_wants(frame, 255)
-    even_cap.paid_levels_settle(dimmer.wanted, limits.budget)
+    even_cap.paid_levels_settle(dimmer.paid_ring_levels, limits.budget)
     rolling_lowers_aims(dimmer, frame, dimmer.ceiling)
     choose.more_gives_what_is_owed(grid, aims, picture, settled, grid.glow.reach)
     choose.all_rings_serve_nearest_first(grid, aims, settled, limits.idle_level)
@@ -204,7 +203,7 @@ proof fn walls_hold(dimmer: Dimmer, frame: [u32], before: [u8], limits: Limits) 
 
   spec grid = dimmer.grid
   spec lit_for = dimmer.lit_for(frame, limits)
-  spec aims = dimmer.aims(rolled_frame(frame, lit_for))
+  spec aims = dimmer.aims(frame, lit_for)
 
   claim dimmer.keeps_to_walls(frame, before, limits)
 
@@ -273,7 +272,7 @@ proof fn aim_is_for_pixel_inside_walls(
   spec grid = dimmer.grid
 
   require frame.size == dimmer.pixel_count(), 0 <= sample < grid.sample_count()
-  require dimmer.aims(rolled_frame(frame, ceiling))[sample] > 0
+  require dimmer.aims(frame, ceiling)[sample] > 0
   require grid.ring(lamp, sample) <= grid.glow.reach, grid.shines_on(lamp, grid.lamp_of(sample))
 
   claim dimmer.has_pixel_inside_walls(frame, lamp)
