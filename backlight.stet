@@ -5,6 +5,8 @@
 // A pixel is a u32 with three gamma-encoded 8-bit channels in its low bytes, such as 0xRRGGBB. The
 // channels may be in any order, and the top byte is passed through. Pixels and lamps are listed row
 // by row, from the top left.
+//
+// The rules that the calls claim are in rules.stet, and the work is done in stages/.
 
 pub module
 
@@ -121,6 +123,10 @@ pub type Dimmer {
     @grid.parts_across(),
     @grid.parts_down(),
   )
+  claim every pub method {
+    @has_lamps(old @grid.columns, old @grid.rows, old @grid.glow)
+      and @has_pixels((old @sampling).width(), (old @sampling).height())
+  }
 
 pub fn Dimmer.new(panel: Panel, take lamp: Glow) -> Dimmer fails PanelError {
   claim if succeeds {
@@ -189,31 +195,7 @@ pub fn Dimmer.pixel_count(self) -> Size { @sampling.pixel_count() }
 pub fn Dimmer.show(edit self, frame: [u32], limits: Limits) -> Output fails WrongFrameSize {
   claim fails == (frame.size != (old self).pixel_count())
   claim if fails { identical(self, old self) }
-  claim if succeeds { result.levels == @levels and @obeys(old @levels, limits) }
-  claim if succeeds {
-    result.ceiling == @ceiling and @rolls(frame, old @ceiling, limits)
-  }
-
-  claim if succeeds and (old self).ceiling_suits(frame, limits) { @ceiling >= old @ceiling }
-  claim if succeeds and @fits(frame, 255, limits) {
-    @ceiling == ceilings.highest_allowed(old @ceiling, limits)
-  }
-
-  claim if succeeds {
-    @accounts_for(frame, result) and counts_match_view(frame, result)
-  }
-
-  claim if succeeds and @levels.sum() < limits.budget { @lights(frame, result) }
-  claim if succeeds and @ceiling > lowest_allowed(limits) and not @is_fading(old @levels, limits) {
-    @lights(frame, result)
-  }
-
-  claim if succeeds { @wastes_no_lamp(frame, old @levels, limits) }
-  claim if succeeds { @serves_nearest_first(frame, limits) }
-  claim if succeeds { @keeps_to_walls(frame, old @levels, limits) }
-  claim if succeeds { @idles(frame, old @levels, limits) }
-  claim @has_lamps(old @grid.columns, old @grid.rows, old @grid.glow)
-  claim @has_pixels((old @sampling).width(), (old @sampling).height())
+  claim if succeeds { @keeps_rules(old self, frame, limits, result) }
 
   var output = Output {}
   @show_into(frame, limits, edit output)
@@ -225,36 +207,7 @@ pub fn Dimmer.show_into(edit self, frame: [u32], limits: Limits, edit output: Ou
     fails WrongFrameSize {
   claim fails == (frame.size != (old self).pixel_count())
   claim if fails { identical(self, old self) and identical(output, old output) }
-  claim if succeeds { output.levels == @levels and @obeys(old @levels, limits) }
-  claim if succeeds {
-    output.ceiling == @ceiling and @rolls(frame, old @ceiling, limits)
-  }
-
-  claim if succeeds and (old self).ceiling_suits(frame, limits) { @ceiling >= old @ceiling }
-  claim if succeeds and @fits(frame, 255, limits) {
-    @ceiling == ceilings.highest_allowed(old @ceiling, limits)
-  }
-
-  claim if succeeds {
-    @accounts_for(frame, output) and counts_match_view(frame, output)
-  }
-
-  claim if succeeds and @levels.sum() < limits.budget { @lights(frame, output) }
-  claim if succeeds and @ceiling > lowest_allowed(limits) and not @is_fading(old @levels, limits) {
-    @lights(frame, output)
-  }
-
-  claim if succeeds { @wastes_no_lamp(frame, old @levels, limits) }
-  claim if succeeds { @serves_nearest_first(frame, limits) }
-  claim if succeeds { @keeps_to_walls(frame, old @levels, limits) }
-  claim if succeeds { @idles(frame, old @levels, limits) }
-  claim @has_lamps(old @grid.columns, old @grid.rows, old @grid.glow)
-  claim @has_pixels((old @sampling).width(), (old @sampling).height())
-
-  // A budget that the last frame met never forces a fast fade.
-  claim if succeeds and (old @levels).sum() <= limits.budget {
-    every i in 0..@levels.size { @levels[i] >= (old @levels)[i] - Int(limits.fade) }
-  }
+  claim if succeeds { @keeps_rules(old self, frame, limits, output) }
 
   if frame.size != @pixel_count() {
     fail WrongFrameSize { expected: @pixel_count(), given: frame.size }
@@ -262,8 +215,8 @@ pub fn Dimmer.show_into(edit self, frame: [u32], limits: Limits, edit output: Ou
 
   @sampling.find_peaks(frame, edit @peaks)
   proof peaks_give_demands(self, frame, limits)
-  proof rolling_lowers_aims(self, frame, ceilings.highest_allowed(@ceiling, limits))
   trial = ceilings.search(@ceiling, limits, ceiling => @demand_at(ceiling, limits))
+  spec searched = self
   @levels = fading.next_levels(@levels, trial.paid_ring_levels, limits)
   @paid_ring_levels = proof_only(trial.paid_ring_levels)
   @ceiling = trial.ceiling
@@ -287,6 +240,7 @@ pub fn Dimmer.show_into(edit self, frame: [u32], limits: Limits, edit output: Ou
   output.too_bright = misses.too_bright
   output.ceiling = @ceiling
   output.clipped = misses.clipped
+  proof search_keeps_ceiling_rules(searched, self, frame, limits)
   proof counts_show_in_view(self, frame, output)
   spec picture = @picture_wants(frame, @lit_for(frame, limits))
   proof fading.lamps_idle(old @levels, picture, @paid_ring_levels, @levels, limits)

@@ -2,6 +2,41 @@
 // the terms that they share. None of this is built into a program.
 part of backlight
 
+// Whether a frame was shown by the rules, as it took the dimmer from `before` to self. Both `show`
+// and `show_into` claim this. The rules that it leaves out are claimed elsewhere:
+// - Rule 9 is `rolling_does_no_harm`, in stages/rolloff.stet.
+// - Rule 10 is on each call that can refuse.
+// - Rule 11 is the line `must not panic`, in backlight.stet.
+pub spec fn Dimmer.keeps_rules(
+  self,
+  before: Dimmer,
+  frame: [u32],
+  limits: Limits,
+  output: Output,
+) -> Bool {
+  output.levels == @levels
+    and output.ceiling == @ceiling
+    // 1. The budget, and 2. Fading.
+    and @obeys(before.levels, limits)
+    and @hurries_only_for_cuts(before.levels, limits)
+    // 3. Enough light.
+    and @brightens(frame, before.levels, limits, output)
+    // 4. Nearest lamps first.
+    and @wastes_no_lamp(frame, before.levels, limits)
+    and @serves_nearest_first(frame, limits)
+    and @keeps_to_walls(frame, before.levels, limits)
+    // 5. The idle level.
+    and @idles(frame, before.levels, limits)
+    // 6. The ceiling.
+    and @rolls(frame, before.ceiling, limits)
+    and @recovers(frame, before.ceiling, limits)
+    // 7. No pumping. That the lamps settle too is only tested.
+    and (if before.ceiling_suits(frame, limits) { @ceiling >= before.ceiling })
+    // 8. The pixels.
+    and @accounts_for(frame, output)
+    and counts_match_view(frame, output)
+}
+
 // ---- Rules 1 and 2: the budget and fading
 
 // Whether the lamps got from `before` to their levels within the limits, and without a dip.
@@ -10,7 +45,30 @@ pub spec fn Dimmer.obeys(self, before: [u8], limits: Limits) -> Bool {
   fading.obeys(before, settled, @levels, limits) and if limits.fade == 255 { @levels == settled }
 }
 
+// A budget that the last frame met never forces a fast fade.
+pub spec fn Dimmer.hurries_only_for_cuts(self, before: [u8], limits: Limits) -> Bool {
+  before.size == @levels.size
+    and if before.sum() <= limits.budget {
+      every i in 0..@levels.size { @levels[i] >= before[i] - Int(limits.fade) }
+    }
+}
+
 // ---- Rule 3: enough light
+
+// The frame is lit if there's power left over. Above the lowest ceiling it's lit even if there
+// isn't, unless some lamp is still fading.
+pub spec fn Dimmer.brightens(
+  self,
+  frame: [u32],
+  before: [u8],
+  limits: Limits,
+  output: Output,
+) -> Bool {
+  (if @levels.sum() < limits.budget { @lights(frame, output) })
+    and if @ceiling > lowest_allowed(limits) and not @is_fading(before, limits) {
+      @lights(frame, output)
+    }
+}
 
 // Whether each pixel looks as bright as in the rolled frame, or else as the brightest code that the
 // lamps could show there, whatever the other pixels are.
@@ -113,6 +171,11 @@ pub spec fn Dimmer.rolls(self, frame: [u32], last: Ceiling, limits: Limits) -> B
     and @is_rationed_for(frame, limits)
     and @ceiling <= max(Int(last) + limits.recovery, Int(lowest_allowed(limits)))
     and @ceiling_suits(frame, limits)
+}
+
+// If 255 fits, the ceiling rises by all that it may.
+pub spec fn Dimmer.recovers(self, frame: [u32], last: Ceiling, limits: Limits) -> Bool {
+  if @fits(frame, 255, limits) { @ceiling == ceilings.highest_allowed(last, limits) }
 }
 
 // Whether the ceiling is the lowest allowed, or is above that and fits. Showing a frame makes this

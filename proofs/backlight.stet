@@ -48,6 +48,30 @@ proof fn rolling_lowers_aims(dimmer: Dimmer, frame: [u32], ceiling: Ceiling) {
   }
 }
 
+// The search was made on `before`, and showing the frame changed nothing that it depends on.
+proof fn search_keeps_ceiling_rules(before: Dimmer, after: Dimmer, frame: [u32], limits: Limits) {
+  require identical(after.grid, before.grid), identical(after.chooser, before.chooser)
+  require every ceiling: Ceiling {
+    identical(after.aims(frame, ceiling), before.aims(frame, ceiling))
+  }
+
+  require after.is_rationed_for(frame, limits)
+  require ceilings.is_chosen(
+    after.ceiling,
+    before.ceiling,
+    limits,
+    ceiling => before.fits(frame, ceiling, limits),
+  )
+
+  claim after.rolls(frame, before.ceiling, limits) and after.recovers(frame, before.ceiling, limits)
+
+  prove every ceiling: Ceiling {
+    after.fits(frame, ceiling, limits) == before.fits(frame, ceiling, limits)
+  }
+
+  rolling_lowers_aims(after, frame, ceilings.highest_allowed(before.ceiling, limits))
+}
+
 proof fn counts_show_in_view(dimmer: Dimmer, frame: [u32], output: Output) {
   require dimmer.accounts_for(frame, output), output.ceiling == dimmer.ceiling
   require output.too_dim == pixels.darker_count(frame, output.view, frame.size)
