@@ -202,8 +202,8 @@ pub spec fn Dimmer.accounts_for(self, frame: [u32], output: Output) -> Bool {
   frame.size == gains.size
     and output.corrected.size == frame.size
     and output.view.size == frame.size
-    and output.clipped == pixels.dim_count(rolled, gains, frame.size)
-    and output.too_bright == pixels.halo_count(frame, gains, @leak, frame.size)
+    and output.clipped == pixels.clipped_count(rolled, gains, frame.size)
+    and output.too_bright == pixels.too_bright_count(frame, gains, @leak, frame.size)
     and every at in 0..frame.size {
       pixels.is_corrected(rolled[at], gains[at], @leak, output.corrected[at], output.view[at])
     }
@@ -214,7 +214,7 @@ pub spec fn Dimmer.accounts_for(self, frame: [u32], output: Output) -> Bool {
 pub spec fn counts_match_view(frame: [u32], output: Output) -> Bool {
   view = output.view
   view.size == frame.size
-    and output.too_dim == pixels.darker_count(frame, view, frame.size)
+    and output.too_dim == pixels.too_dim_count(frame, view, frame.size)
     and output.ceiling >= 85
     and output.clipped == pixels.darker_count(rolled_frame(frame, output.ceiling), view, frame.size)
     and (if output.ceiling == 255 { output.clipped == output.too_dim })

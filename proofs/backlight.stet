@@ -74,7 +74,7 @@ proof fn search_keeps_ceiling_rules(before: Dimmer, after: Dimmer, frame: [u32],
 
 proof fn counts_show_in_view(dimmer: Dimmer, frame: [u32], output: Output) {
   require dimmer.accounts_for(frame, output), output.ceiling == dimmer.ceiling
-  require output.too_dim == pixels.darker_count(frame, output.view, frame.size)
+  require output.too_dim == pixels.too_dim_count(frame, output.view, frame.size)
 
   claim counts_match_view(frame, output)
 
@@ -153,7 +153,7 @@ proof fn levels_light_frame(dimmer: Dimmer, frame: [u32], enough: [u8], output: 
     }
 
     prove every at in 0..frame.size {
-      if dimmer.can_light_white() { not pixels.is_too_dim(rolled[at], dimmer.gains()[at]) }
+      if dimmer.can_light_white() { not pixels.is_clipped(rolled[at], dimmer.gains()[at]) }
     } by {
       met_aims_show_code(dimmer, frame, output, at, pixels.peak_of(rolled[at]))
     }

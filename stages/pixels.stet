@@ -62,13 +62,15 @@ pub simd fn correct_row(
     is_corrected(frame[x], gains[x], leak, corrected[x], view[x])
   }
 
-  claim result.too_dim == dim_count(frame, gains, frame.size) and result.clipped == result.too_dim
-  claim result.too_bright == halo_count(frame, gains, leak, frame.size)
+  claim result.too_dim == clipped_count(frame, gains, frame.size)
+    and result.clipped == result.too_dim
+  claim result.too_bright == too_bright_count(frame, gains, leak, frame.size)
 
   var misses = Misses {}, divisors = [Gain(0); block_size], factors = [u32(0); block_size]
   for start in 0..frame.size by block_size {
-    invariant misses.too_dim == dim_count(frame, gains, start) and misses.clipped == misses.too_dim
-    invariant misses.too_bright == halo_count(frame, gains, leak, start)
+    invariant misses.too_dim == clipped_count(frame, gains, start)
+      and misses.clipped == misses.too_dim
+    invariant misses.too_bright == too_bright_count(frame, gains, leak, start)
 
     size = min(frame.size - start, block_size)
     end = start + size
@@ -88,13 +90,14 @@ pub simd fn correct_row(
   misses
 }
 
-// A pixel is divided by its gain. If it's too dim it's divided by its own peak, to keep its hue.
+// A pixel is divided by its gain. If it's clipped it's divided by its own peak, to keep its hue.
 inline fn find_divisors(frame: [u32], gains: [Gain], leak: u8, edit divisors: [Gain]) -> Misses {
   require gains.size == frame.size, frame.size <= divisors.size, frame.size <= block_size
 
   claim every x in 0..frame.size { divisors[x] == divisor_for(frame[x], gains[x]) }
-  claim result.too_dim == dim_count(frame, gains, frame.size) and result.clipped == result.too_dim
-  claim result.too_bright == halo_count(frame, gains, leak, frame.size)
+  claim result.too_dim == clipped_count(frame, gains, frame.size)
+    and result.clipped == result.too_dim
+  claim result.too_bright == too_bright_count(frame, gains, leak, frame.size)
 
   var too_dim: u16 = 0, too_bright: u16 = 0
   for x in 0..frame.size {
@@ -102,10 +105,10 @@ inline fn find_divisors(frame: [u32], gains: [Gain], leak: u8, edit divisors: [G
     invariant too_dim <= x and too_bright <= x
 
     (peak, gain) = (u32(peak_of(frame[x])), u32(gains[x]))
-    is_dim = peak > seen(255, gain)
-    too_dim += u16(is_dim)
+    is_short = peak > seen(255, gain)
+    too_dim += u16(is_short)
     too_bright += u16(peak < seen(u32(leak), gain))
-    divisors[x] = Gain(if is_dim { peak * (unit_gain / 256) } else { gain })
+    divisors[x] = Gain(if is_short { peak * (unit_gain / 256) } else { gain })
   }
 
   Misses { too_dim, too_bright, clipped: too_dim }
@@ -210,15 +213,15 @@ pub spec fn brightness(pixel: u32) -> Int {
 // How a code looks under a gain, to the nearest code and no brighter than white.
 pub spec fn appears(code: Int, gain: Int) -> Int { min((code * gain + 2048) / 4096, 255) }
 
-// Even fully open, the pixel would look darker than it's meant to.
-pub spec fn is_too_dim(pixel: u32, gain: Int) -> Bool { appears(255, gain) < brightness(pixel) }
+// Even fully open, the pixel is short of light. That's judged once it has been rolled.
+pub spec fn is_clipped(pixel: u32, gain: Int) -> Bool { appears(255, gain) < brightness(pixel) }
 
 // Even closed, the pixel would look brighter than it's meant to.
 pub spec fn is_too_bright(pixel: u32, gain: Int, leak: Int) -> Bool {
   appears(leak, gain) > brightness(pixel)
 }
 
-// The view is how the corrected pixel looks. A pixel that's too dim opens fully. In any other, each
+// The view is how the corrected pixel looks. A pixel that's clipped opens fully. In any other, each
 // channel looks as it's meant to, or as dark as the leak allows. That's exact up to white's light,
 // and may be a code too high for each further unit of gain.
 pub spec fn is_corrected(pixel: u32, gain: Int, leak: Int, corrected: u32, view: u32) -> Bool {
@@ -229,7 +232,7 @@ pub spec fn is_corrected(pixel: u32, gain: Int, leak: Int, corrected: u32, view:
     and (every c in 0..3 {
       channel(view, c) == appears(max(channel(corrected, c), leak), gain)
     })
-    and if is_too_dim(pixel, gain) {
+    and if is_clipped(pixel, gain) {
       brightness(corrected) == 255
     } else {
       every c in 0..3 {
@@ -240,20 +243,27 @@ pub spec fn is_corrected(pixel: u32, gain: Int, leak: Int, corrected: u32, view:
     }
 }
 
-// How many of the first pixels are too dim.
-pub spec fn dim_count(frame: [u32], gains: [Gain], end: Int) -> Int {
+// How many of the first pixels are clipped.
+pub spec fn clipped_count(frame: [u32], gains: [Gain], end: Int) -> Int {
   require end <= frame.size, end <= gains.size
 
-  range_list(0, end).count(x => is_too_dim(frame[x], gains[x]))
+  range_list(0, end).count(x => is_clipped(frame[x], gains[x]))
 }
 
-pub spec fn halo_count(frame: [u32], gains: [Gain], leak: Int, end: Int) -> Int {
+pub spec fn too_bright_count(frame: [u32], gains: [Gain], leak: Int, end: Int) -> Int {
   require end <= frame.size, end <= gains.size
 
   range_list(0, end).count(x => is_too_bright(frame[x], gains[x], leak))
 }
 
-// How many of the first pixels look darker than they're meant to.
+// How many of the first pixels look darker than they were given, whether rolled or clipped.
+pub spec fn too_dim_count(given: [u32], view: [u32], end: Int) -> Int {
+  require end <= given.size, end <= view.size
+
+  darker_count(given, view, end)
+}
+
+// How many of the first pixels look darker than they are in some frame.
 pub spec fn darker_count(frame: [u32], view: [u32], end: Int) -> Int {
   require end <= frame.size, end <= view.size
 

@@ -55,9 +55,9 @@ pub fn Roll.correct_row(
     pixels.is_corrected(rolled[x], gains[x], leak, corrected[x], view[x])
   }
 
-  claim result.too_dim == pixels.darker_count(frame, view, frame.size)
-  claim result.too_bright == pixels.halo_count(frame, gains, leak, frame.size)
-  claim result.clipped == pixels.dim_count(rolled, gains, frame.size)
+  claim result.too_dim == pixels.too_dim_count(frame, view, frame.size)
+  claim result.too_bright == pixels.too_bright_count(frame, gains, leak, frame.size)
+  claim result.clipped == pixels.clipped_count(rolled, gains, frame.size)
 
   if @ceiling == 255 {
     misses = pixels.correct_row(frame, gains, leak, edit corrected, edit view)
@@ -72,8 +72,8 @@ pub fn Roll.correct_row(
 simd fn count_misses(frame: [u32], gains: [Gain], leak: u8, view: [u32]) -> Misses {
   require gains.size == frame.size, view.size == frame.size, frame.size <= u32.max_value()
 
-  claim result.too_dim == pixels.darker_count(frame, view, frame.size)
-  claim result.too_bright == pixels.halo_count(frame, gains, leak, frame.size)
+  claim result.too_dim == pixels.too_dim_count(frame, view, frame.size)
+  claim result.too_bright == pixels.too_bright_count(frame, gains, leak, frame.size)
 
   var too_dim: u32 = 0, too_bright: u32 = 0
   for x in 0..frame.size {

@@ -8,7 +8,7 @@ part proofs/sampling
 import parallel
 import ./curve { Curve }
 import ./glow { Positive, max_side }
-import ./pixels { Gain, Misses, darker_count, dim_count, halo_count, is_corrected }
+import ./pixels { Gain, Misses, clipped_count, is_corrected, too_bright_count, too_dim_count }
 import ./rolloff { Ceiling, Roll, rolled_frame }
 
 // The most pixels across a screen.
@@ -201,9 +201,9 @@ pub fn Sampling.correct(
     is_corrected(rolled[at], gains[at], leak, corrected[at], view[at])
   }
 
-  claim result.too_dim == darker_count(frame, view, frame.size)
-  claim result.too_bright == halo_count(frame, gains, leak, frame.size)
-  claim result.clipped == dim_count(rolled, gains, frame.size)
+  claim result.too_dim == too_dim_count(frame, view, frame.size)
+  claim result.too_bright == too_bright_count(frame, gains, leak, frame.size)
+  claim result.clipped == clipped_count(rolled, gains, frame.size)
 
   stretch_rows(light, curve, @across, @down.runs.size, edit @stretched)
   proof stretched_rows_give_gains(self, light, curve)
@@ -212,11 +212,11 @@ pub fn Sampling.correct(
   var bands = List.filled(@down.taps.size.ceil_div(band_height), Misses {})
   parallel.each_index(bands.size, band => {
     invariant bands[..band].sum(misses => misses.too_dim)
-      == darker_count(frame, view, min(band * band_size, frame.size))
+      == too_dim_count(frame, view, min(band * band_size, frame.size))
     invariant bands[..band].sum(misses => misses.too_bright)
-      == halo_count(frame, gains, leak, min(band * band_size, frame.size))
+      == too_bright_count(frame, gains, leak, min(band * band_size, frame.size))
     invariant bands[..band].sum(misses => misses.clipped)
-      == dim_count(rolled, gains, min(band * band_size, frame.size))
+      == clipped_count(rolled, gains, min(band * band_size, frame.size))
 
     spec before = view
     bands[band] = @correct_band(
@@ -229,7 +229,7 @@ pub fn Sampling.correct(
     )
 
     spec start = band * band_size
-    proof pixels.darker_counts_add_up(
+    proof pixels.too_dim_counts_add_up(
       frame,
       before,
       view,
@@ -278,19 +278,20 @@ fn Sampling.correct_band(
     is_corrected(rolled[at], gains[at], leak, corrected[at - start], view[at - start])
   }
 
-  claim result.too_dim == darker_count(frame[start..end], view, view.size)
-  claim result.clipped == dim_count(rolled, gains, end) - dim_count(rolled, gains, start)
+  claim result.too_dim == too_dim_count(frame[start..end], view, view.size)
+  claim result.clipped == clipped_count(rolled, gains, end) - clipped_count(rolled, gains, start)
   claim result.too_bright
-    == halo_count(frame, gains, leak, end) - halo_count(frame, gains, leak, start)
+    == too_bright_count(frame, gains, leak, end) - too_bright_count(frame, gains, leak, start)
 
   width = @across.taps.size
   var row_gains = List.filled(width, Gain(0)), misses = Misses {}
   for y in 0..min(@down.taps.size - top, band_height) {
-    invariant misses.too_dim == darker_count(frame[start..end], view, y * width)
+    invariant misses.too_dim == too_dim_count(frame[start..end], view, y * width)
     invariant misses.clipped
-      == dim_count(rolled, gains, start + y * width) - dim_count(rolled, gains, start)
+      == clipped_count(rolled, gains, start + y * width) - clipped_count(rolled, gains, start)
     invariant misses.too_bright
-      == halo_count(frame, gains, leak, start + y * width) - halo_count(frame, gains, leak, start)
+      == too_bright_count(frame, gains, leak, start + y * width)
+        - too_bright_count(frame, gains, leak, start)
 
     tap = @down.taps[top + y]
     (above, below) = (@stretched.chunk(tap.first, width), @stretched.chunk(tap.second, width))
@@ -317,7 +318,13 @@ fn Sampling.correct_band(
       )
     )
 
-    proof pixels.darker_counts_add_up(frame[start..end], before, view, y * width, y * width + width)
+    proof pixels.too_dim_counts_add_up(
+      frame[start..end],
+      before,
+      view,
+      y * width,
+      y * width + width,
+    )
   }
 
   misses

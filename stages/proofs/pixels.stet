@@ -2,7 +2,7 @@
 part of pixels
 
 spec fn divisor_for(pixel: u32, gain: Int) -> Int {
-  if is_too_dim(pixel, gain) { 16 * brightness(pixel) } else { gain }
+  if is_clipped(pixel, gain) { 16 * brightness(pixel) } else { gain }
 }
 
 spec fn reciprocal_of(divisor: Int) -> Int { (1 << 35).ceil_div(max(divisor, 9)) }
@@ -50,8 +50,8 @@ proof fn divisor_suits(pixel: u32, gain: Int, leak: Int) {
   spec r = reciprocal_of(divisor_for(pixel, gain))
 
   claim every c in 0..3 { channel(pixel, c) * r <= 500 * one }
-  claim if is_too_dim(pixel, gain) { quotient(brightness(pixel), r) >= 255 }
-  claim if not is_too_dim(pixel, gain) {
+  claim if is_clipped(pixel, gain) { quotient(brightness(pixel), r) >= 255 }
+  claim if not is_clipped(pixel, gain) {
     every c in 0..3 {
       0
         <= appears(max(min(quotient(channel(pixel, c), r), 255), leak), gain)
@@ -60,7 +60,7 @@ proof fn divisor_suits(pixel: u32, gain: Int, leak: Int) {
     }
   }
 
-  if not is_too_dim(pixel, gain) {
+  if not is_clipped(pixel, gain) {
     channel_is_right(channel(pixel, 0), gain, leak)
     channel_is_right(channel(pixel, 1), gain, leak)
     channel_is_right(channel(pixel, 2), gain, leak)
@@ -85,25 +85,25 @@ pub proof fn counts_add_up(
   }
 
   claim every x in 0..row.size + 1 {
-    dim_count(frame, gains, start + x)
-      == dim_count(frame, gains, start) + dim_count(row, row_gains, x)
+    clipped_count(frame, gains, start + x)
+      == clipped_count(frame, gains, start) + clipped_count(row, row_gains, x)
   }
 
   claim every x in 0..row.size + 1 {
-    halo_count(frame, gains, leak, start + x)
-      == halo_count(frame, gains, leak, start) + halo_count(row, row_gains, leak, x)
+    too_bright_count(frame, gains, leak, start + x)
+      == too_bright_count(frame, gains, leak, start) + too_bright_count(row, row_gains, leak, x)
   }
 }
 
-// So can the count of darker pixels, and writing a row of the view leaves the earlier ones alone.
-pub proof fn darker_counts_add_up(frame: [u32], before: [u32], view: [u32], start: Int, end: Int) {
+// So can the count of pixels that are too dim, and writing a row leaves the earlier ones alone.
+pub proof fn too_dim_counts_add_up(frame: [u32], before: [u32], view: [u32], start: Int, end: Int) {
   require 0 <= start <= end <= frame.size, before.size == frame.size, view.size == frame.size
   require every at in 0..start { view[at] == before[at] }
 
-  claim darker_count(frame, view, start) == darker_count(frame, before, start)
+  claim too_dim_count(frame, view, start) == too_dim_count(frame, before, start)
   claim every x in 0..end - start + 1 {
-    darker_count(frame, view, start + x)
-      == darker_count(frame, view, start) + darker_count(frame[start..end], view[start..end], x)
+    too_dim_count(frame, view, start + x)
+      == too_dim_count(frame, view, start) + too_dim_count(frame[start..end], view[start..end], x)
   }
 }
 
@@ -111,7 +111,7 @@ pub proof fn darker_counts_add_up(frame: [u32], before: [u32], view: [u32], star
 pub proof fn miss_shows_in_view(pixel: u32, gain: Gain, leak: u8, corrected: u32, view: u32) {
   require is_corrected(pixel, gain, leak, corrected, view)
 
-  claim is_too_dim(pixel, gain) == (brightness(view) < brightness(pixel))
+  claim is_clipped(pixel, gain) == (brightness(view) < brightness(pixel))
   claim brightness(view) >= min(brightness(pixel), appears(255, gain))
   claim appears(leak, gain) <= brightness(view) <= max(brightness(pixel), appears(leak, gain)) + 3
 }
@@ -130,10 +130,10 @@ pub proof fn counts_show_in_view(
     is_corrected(frame[x], gains[x], leak, corrected[x], view[x])
   }
 
-  claim dim_count(frame, gains, size) == darker_count(frame, view, size)
+  claim clipped_count(frame, gains, size) == darker_count(frame, view, size)
 
   prove every x in 0..size {
-    is_too_dim(frame[x], gains[x]) == (brightness(view[x]) < brightness(frame[x]))
+    is_clipped(frame[x], gains[x]) == (brightness(view[x]) < brightness(frame[x]))
   }
 }
 
@@ -154,8 +154,8 @@ pub proof fn halos_show_in_view(
       and is_corrected(rolled[x], gains[x], leak, corrected[x], view[x])
   }
 
-  claim brighter_count(frame, view, 3, size) <= halo_count(frame, gains, leak, size)
-  claim halo_count(frame, gains, leak, size) <= brighter_count(frame, view, 0, size)
+  claim brighter_count(frame, view, 3, size) <= too_bright_count(frame, gains, leak, size)
+  claim too_bright_count(frame, gains, leak, size) <= brighter_count(frame, view, 0, size)
 
   prove every x in 0..size {
     if is_too_bright(frame[x], gains[x], leak) {
