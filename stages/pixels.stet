@@ -14,20 +14,8 @@ pub const gain_limit = 4 * unit_gain
 
 pub type Gain = u16 where it < gain_limit
 
-// The pixels that can't reach their intended brightness, which is that of their brightest channel.
-// Those that are short of light are clipped, and a roll-off can make others too dim as well.
-pub data Misses { too_dim: Size = 0, too_bright: Size = 0, clipped: Size = 0 }
-
-pub fn Misses.plus(self, other: Misses) -> Misses {
-  proved require max(@too_dim + other.too_dim, @too_bright + other.too_bright) <= 1 << 56
-  proved require @clipped + other.clipped <= 1 << 56
-
-  Misses {
-    too_dim: @too_dim + other.too_dim,
-    too_bright: @too_bright + other.too_bright,
-    clipped: @clipped + other.clipped,
-  }
-}
+// The pixels that are short of light, and those that leak too much of it.
+pub data Counts { clipped: Size = 0, too_bright: Size = 0 }
 
 const fraction_bits = 23
 const one: u32 = 1 << fraction_bits
@@ -48,37 +36,44 @@ const reciprocals = Reciprocals.new()
 // loop of its own between two that they do well.
 pub const block_size = 256
 
-// Rewrites a row of pixels for their gains. `leak` is the code that a closed pixel acts as.
-pub simd fn correct_row(
-  frame: [u32],
+// Rewrites a rolled row of pixels for their gains. `leak` is the code that a closed pixel acts as,
+// and `given` is the row before it was rolled, which only decides whether a pixel is too bright.
+// It's inline so that a caller who passes one row as both doesn't pay for two.
+pub inline fn correct_row(
+  given: [u32],
+  rolled: [u32],
   gains: [Gain],
   leak: u8,
   edit corrected: [u32],
   edit view: [u32],
-) -> Misses {
-  require gains.size == frame.size, corrected.size == frame.size, view.size == frame.size
+) -> Counts {
+  require given.size == rolled.size, gains.size == rolled.size
+  require corrected.size == rolled.size, view.size == rolled.size
 
-  claim every x in 0..frame.size {
-    is_corrected(frame[x], gains[x], leak, corrected[x], view[x])
+  claim every x in 0..rolled.size {
+    is_corrected(rolled[x], gains[x], leak, corrected[x], view[x])
   }
 
-  claim result.too_dim == clipped_count(frame, gains, frame.size)
-    and result.clipped == result.too_dim
-  claim result.too_bright == too_bright_count(frame, gains, leak, frame.size)
+  claim result.clipped == clipped_count(rolled, gains, rolled.size)
+  claim result.too_bright == too_bright_count(given, gains, leak, rolled.size)
 
-  var misses = Misses {}, divisors = [Gain(0); block_size], factors = [u32(0); block_size]
-  for start in 0..frame.size by block_size {
-    invariant misses.too_dim == clipped_count(frame, gains, start)
-      and misses.clipped == misses.too_dim
-    invariant misses.too_bright == too_bright_count(frame, gains, leak, start)
+  var counts = Counts {}, divisors = [Gain(0); block_size], factors = [u32(0); block_size]
+  for start in 0..rolled.size by block_size {
+    invariant counts.clipped == clipped_count(rolled, gains, start)
+    invariant counts.too_bright == too_bright_count(given, gains, leak, start)
 
-    size = min(frame.size - start, block_size)
+    size = min(rolled.size - start, block_size)
     end = start + size
-    misses = misses.plus(find_divisors(frame[start..end], gains[start..end], leak, edit divisors))
+    block =
+      find_divisors(given[start..end], rolled[start..end], gains[start..end], leak, edit divisors)
+    proof counts_add_up(given, gains, leak, start, given[start..end], gains[start..end])
+    proof counts_add_up(rolled, gains, leak, start, rolled[start..end], gains[start..end])
+    counts.clipped += block.clipped
+    counts.too_bright += block.too_bright
     for x in 0..size { factors[x] = reciprocals.of[divisors[x]] }
 
     rewrite(
-      frame[start..end],
+      rolled[start..end],
       gains[start..end],
       factors[..size],
       leak,
@@ -87,31 +82,37 @@ pub simd fn correct_row(
     )
   }
 
-  misses
+  counts
 }
 
 // A pixel is divided by its gain. If it's clipped it's divided by its own peak, to keep its hue.
-inline fn find_divisors(frame: [u32], gains: [Gain], leak: u8, edit divisors: [Gain]) -> Misses {
-  require gains.size == frame.size, frame.size <= divisors.size, frame.size <= block_size
+inline fn find_divisors(
+  given: [u32],
+  rolled: [u32],
+  gains: [Gain],
+  leak: u8,
+  edit divisors: [Gain],
+) -> Counts {
+  require given.size == rolled.size, gains.size == rolled.size
+  require rolled.size <= divisors.size, rolled.size <= block_size
 
-  claim every x in 0..frame.size { divisors[x] == divisor_for(frame[x], gains[x]) }
-  claim result.too_dim == clipped_count(frame, gains, frame.size)
-    and result.clipped == result.too_dim
-  claim result.too_bright == too_bright_count(frame, gains, leak, frame.size)
+  claim every x in 0..rolled.size { divisors[x] == divisor_for(rolled[x], gains[x]) }
+  claim result.clipped == clipped_count(rolled, gains, rolled.size)
+  claim result.too_bright == too_bright_count(given, gains, leak, rolled.size)
 
-  var too_dim: u16 = 0, too_bright: u16 = 0
-  for x in 0..frame.size {
+  var clipped: u16 = 0, too_bright: u16 = 0
+  for x in 0..rolled.size {
     // A block is too short to overflow its counts, so they need no guards.
-    invariant too_dim <= x and too_bright <= x
+    invariant clipped <= x and too_bright <= x
 
-    (peak, gain) = (u32(peak_of(frame[x])), u32(gains[x]))
+    (peak, gain) = (u32(peak_of(rolled[x])), u32(gains[x]))
     is_short = peak > seen(255, gain)
-    too_dim += u16(is_short)
-    too_bright += u16(peak < seen(u32(leak), gain))
+    clipped += u16(is_short)
+    too_bright += u16(u32(peak_of(given[x])) < seen(u32(leak), gain))
     divisors[x] = Gain(if is_short { peak * (unit_gain / 256) } else { gain })
   }
 
-  Misses { too_dim, too_bright, clipped: too_dim }
+  Counts { clipped, too_bright }
 }
 
 inline fn rewrite(

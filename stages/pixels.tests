@@ -2,18 +2,18 @@ import random
 import /tests/generate
 import /tests/plain
 
-fn correct(pixel: u32, gain: Gain, leak: u8 = 0) -> (u32, u32, Misses) {
+fn correct(pixel: u32, gain: Gain, leak: u8 = 0) -> (u32, u32, Counts) {
   var corrected = [u32(0)], view = [u32(0)]
-  misses = correct_row([pixel], [gain], leak, edit corrected, edit view)
-  (corrected[0], view[0], misses)
+  counts = correct_row([pixel], [pixel], [gain], leak, edit corrected, edit view)
+  (corrected[0], view[0], counts)
 }
 
 test "under half the gain, a pixel opens twice as far and looks the same" {
-  expect correct(0xab_102040, 2048) == (0xab_204080, 0xab_102040, Misses {})
+  expect correct(0xab_102040, 2048) == (0xab_204080, 0xab_102040, Counts {})
 }
 
 test "a pixel that's short of light keeps its hue, and is counted" {
-  expect correct(0xc86400, 2048) == (0xff8000, 0x804000, Misses { too_dim: 1, clipped: 1 })
+  expect correct(0xc86400, 2048) == (0xff8000, 0x804000, Counts { clipped: 1 })
 }
 
 // The plain version divides as the code does, so this compares with the channels' true proportion.
@@ -28,13 +28,13 @@ test "every pixel that's short of light keeps its hue to within a code and a hal
 }
 
 test "with no light, only black is shown as intended" {
-  expect correct(0, 0, 11) == (0, 0, Misses {})
-  expect correct(1, 0, 11) == (0xff, 0, Misses { too_dim: 1, clipped: 1 })
+  expect correct(0, 0, 11) == (0, 0, Counts {})
+  expect correct(1, 0, 11) == (0xff, 0, Counts { clipped: 1 })
 }
 
 test "light that leaks through black is counted as a halo" {
-  expect correct(0, unit_gain, 11) == (0, 0x0b0b0b, Misses { too_bright: 1 })
-  expect correct(0x0b0000, unit_gain, 11) == (0x0b0000, 0x0b0b0b, Misses {})
+  expect correct(0, unit_gain, 11) == (0, 0x0b0b0b, Counts { too_bright: 1 })
+  expect correct(0x0b0000, unit_gain, 11) == (0x0b0000, 0x0b0b0b, Counts {})
 }
 
 test "a row agrees with real division" (row: [(u32, Gain)], leak: u8) {
@@ -43,25 +43,26 @@ test "a row agrees with real division" (row: [(u32, Gain)], leak: u8) {
 
 fn expect_real_division(row: [(u32, Gain)], leak: u8) {
   var corrected = List.filled(row.size, u32(0)), view = List.filled(row.size, u32(0))
-  misses = correct_row(row.map(at => at.0), row.map(at => at.1), leak, edit corrected, edit view)
+  frame = row.map(at => at.0)
+  counts = correct_row(frame, frame, row.map(at => at.1), leak, edit corrected, edit view)
   for x, (pixel, gain) in row {
     expect (corrected[x], view[x]) == plain.correct(pixel, gain, leak)
   }
 
-  expect misses.too_dim == row.count(at => plain.peak(at.0) > plain.seen(255, at.1))
-  expect misses.too_bright == row.count(at => plain.peak(at.0) < plain.seen(leak, at.1))
+  expect counts.clipped == row.count(at => plain.peak(at.0) > plain.seen(255, at.1))
+  expect counts.too_bright == row.count(at => plain.peak(at.0) < plain.seen(leak, at.1))
 }
 
-test "every code under every gain is divided exactly, and is counted just if it looks too dim" {
+test "every code under every gain is divided exactly, and is clipped just if it looks darker" {
   set_time_limit(120s)
   frame = List.filled_by(256, code => u32(code))
   var corrected = [u32(0); 256], view = [u32(0); 256]
   for gain in 0..gain_limit {
-    misses = correct_row(frame, [Gain(gain); 256], 0, edit corrected, edit view)
-    var dim = 0
+    counts = correct_row(frame, frame, [Gain(gain); 256], 0, edit corrected, edit view)
+    var clipped = 0
     for code in 0..256 {
       if view[code] < code {
-        dim += 1
+        clipped += 1
         expect corrected[code] == 255
       } else {
         expect corrected[code] == plain.corrected_code(code, gain)
@@ -69,7 +70,7 @@ test "every code under every gain is divided exactly, and is counted just if it 
       }
     }
 
-    expect misses == Misses { too_dim: dim, clipped: dim }
+    expect counts == Counts { clipped }
   }
 }
 

@@ -1,7 +1,7 @@
 // Squeezes a frame's highlights under a ceiling. The lower that is, the fewer codes are spared.
 part proofs/rolloff
 
-import ./pixels { Gain, Misses, block_size, brightness, channel }
+import ./pixels { Counts, Gain, block_size, brightness, channel }
 
 // The code that white is shown as. Under 85, the darkest codes would be rolled below black.
 pub type Ceiling = u8 where it >= 85
@@ -11,6 +11,21 @@ pub inline fn rolled_code(code: u8, ceiling: Ceiling) -> u8 {
   claim result == rolled_brightness(code, ceiling)
 
   min(code, ceiling - (255 - code) / 3)
+}
+
+// The pixels whose brightest channel doesn't look as it should. Those that are too dim or too
+// bright are judged by the frame as it was given, and those that are clipped by the rolled frame.
+pub data Misses { too_dim: Size = 0, too_bright: Size = 0, clipped: Size = 0 }
+
+pub fn Misses.plus(self, other: Misses) -> Misses {
+  proved require max(@too_dim + other.too_dim, @too_bright + other.too_bright) <= 1 << 56
+  proved require @clipped + other.clipped <= 1 << 56
+
+  Misses {
+    too_dim: @too_dim + other.too_dim,
+    too_bright: @too_bright + other.too_bright,
+    clipped: @clipped + other.clipped,
+  }
 }
 
 const fraction_bits = 23
@@ -36,9 +51,8 @@ pub fn Roll.new(ceiling: Ceiling) -> Roll {
   Roll { ceiling, shares }
 }
 
-// Rolls a row of pixels, and rewrites them for their gains. Only the count of clipped pixels is
-// judged by the rolled row.
-pub fn Roll.correct_row(
+// Rolls a row of pixels, and rewrites them for their gains.
+pub simd fn Roll.correct_row(
   self,
   frame: [u32],
   gains: [Gain],
@@ -59,30 +73,30 @@ pub fn Roll.correct_row(
   claim result.too_bright == pixels.too_bright_count(frame, gains, leak, frame.size)
   claim result.clipped == pixels.clipped_count(rolled, gains, frame.size)
 
+  // Where nothing is rolled, a pixel is too dim just if it's clipped.
   if @ceiling == 255 {
-    misses = pixels.correct_row(frame, gains, leak, edit corrected, edit view)
+    Counts { clipped, too_bright } =
+      pixels.correct_row(frame, frame, gains, leak, edit corrected, edit view)
     proof pixels.counts_show_in_view(frame, gains, leak, corrected, view)
-    return misses
+    return Misses { too_dim: clipped, too_bright, clipped }
   }
 
-  clipped = pixels.correct_row(@roll_row(frame), gains, leak, edit corrected, edit view).clipped
-  Misses { ..count_misses(frame, gains, leak, view), clipped }
+  Counts { clipped, too_bright } =
+    pixels.correct_row(frame, @roll_row(frame), gains, leak, edit corrected, edit view)
+  Misses { too_dim: count_too_dim(frame, view), too_bright, clipped }
 }
 
-simd fn count_misses(frame: [u32], gains: [Gain], leak: u8, view: [u32]) -> Misses {
-  require gains.size == frame.size, view.size == frame.size, frame.size <= u32.max_value()
+simd fn count_too_dim(given: [u32], view: [u32]) -> u32 {
+  require view.size == given.size, given.size <= u32.max_value()
 
-  claim result.too_dim == pixels.too_dim_count(frame, view, frame.size)
-  claim result.too_bright == pixels.too_bright_count(frame, gains, leak, frame.size)
+  claim result == pixels.too_dim_count(given, view, given.size)
 
-  var too_dim: u32 = 0, too_bright: u32 = 0
-  for x in 0..frame.size {
-    peak = u32(pixels.peak_of(frame[x]))
-    too_dim += u32(peak > u32(pixels.peak_of(view[x])))
-    too_bright += u32(peak < pixels.seen(u32(leak), u32(gains[x])))
+  var too_dim: u32 = 0
+  for x in 0..given.size {
+    too_dim += u32(pixels.peak_of(given[x]) > pixels.peak_of(view[x]))
   }
 
-  Misses { too_dim, too_bright }
+  too_dim
 }
 
 simd fn Roll.roll_row(self, frame: [u32]) -> List<u32> {

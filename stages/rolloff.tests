@@ -41,3 +41,9 @@ test "a rolled pixel is too dim only if it looks darker than it was given" {
   misses = Roll.new(85).correct_row([60, 63], [4096; 2], 60, edit corrected, edit view)
   expect corrected == [20, 21] and view == [0x3c3c3c; 2] and misses == Misses { too_dim: 1 }
 }
+
+test "where nothing is rolled, the pixels that are too dim are the clipped ones" {
+  var corrected = [u32(0); 2], view = [u32(0); 2]
+  misses = Roll.new(255).correct_row([200, 0], [2048; 2], 11, edit corrected, edit view)
+  expect misses == Misses { too_dim: 1, too_bright: 1, clipped: 1 }
+}

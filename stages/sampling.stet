@@ -8,8 +8,8 @@ part proofs/sampling
 import parallel
 import ./curve { Curve }
 import ./glow { Positive, max_side }
-import ./pixels { Gain, Misses, clipped_count, is_corrected, too_bright_count, too_dim_count }
-import ./rolloff { Ceiling, Roll, rolled_frame }
+import ./pixels { Gain, clipped_count, is_corrected, too_bright_count, too_dim_count }
+import ./rolloff { Ceiling, Misses, Roll, rolled_frame }
 
 // The most pixels across a screen.
 pub const max_pixels = 65_536
