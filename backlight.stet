@@ -23,11 +23,12 @@ import ./stages/fading
 import ./stages/fit { Demand }
 import ./stages/glow
 import ./stages/idling
+import ./stages/layout { Layout, max_pixels, zone_of }
 import ./stages/light_map { Grid }
 import ./stages/limits
 import ./stages/pixels
 import ./stages/rolloff { rolled_code, rolled_frame }
-import ./stages/sampling { Sampling, max_pixels, zone_of }
+import ./stages/sampling { Sampling }
 
 pub type Ceiling = rolloff.Ceiling
 
@@ -117,12 +118,7 @@ pub type Dimmer {
     and curve.most_light == grid.most_light
   claim @grid.is_map_of(@levels, @grid.glow.reach, @light)
   claim @chooser.is_for(@grid)
-  claim @sampling.has_parts(
-    @grid.map_width(),
-    @grid.map_height(),
-    @grid.parts_across(),
-    @grid.parts_down(),
-  )
+  claim @sampling.follows(Layout.new(@sampling.width(), @sampling.height(), @grid))
   claim every pub method {
     @has_lamps(old @grid.columns, old @grid.rows, old @grid.glow)
       and @has_pixels((old @sampling).width(), (old @sampling).height())
@@ -164,15 +160,7 @@ pub fn Dimmer.new(panel: Panel, take lamp: Glow) -> Dimmer fails PanelError {
   }
 
   tone = Curve.new(gamma, grid.most_light) else fail :glow_too_strong
-  screen = Sampling.new(
-    panel.width,
-    panel.height,
-    grid.map_width(),
-    grid.map_height(),
-    grid.parts_across(),
-    grid.parts_down(),
-  )
-
+  screen = Sampling.new(Layout.new(panel.width, panel.height, grid))
   levels = List.filled(grid.lamp_count(), u8(0))
   proof light_map.lamps_off_give_no_light(grid, levels, grid.glow.reach)
   Dimmer {

@@ -263,19 +263,12 @@ proof fn sample_is_inside_walls(dimmer: Dimmer, at: Int, sample: Int) {
 
   claim not dimmer.is_across_wall(grid.lamp_of(sample), at)
 
-  sampling.samples_are_in_part(
-    dimmer.sampling,
-    grid.map_width(),
-    grid.map_height(),
-    grid.parts_across(),
-    grid.parts_down(),
-    at,
-  )
+  spec screen = Layout.new(dimmer.sampling.width(), dimmer.sampling.height(), grid)
+  sampling.samples_are_inside_walls(dimmer.sampling, screen, at)
   light_map.sample_is_in_zone(grid, sample)
   spec zone = grid.glow.samples_per_zone
   spec column = zone_of(at % dimmer.sampling.width(), dimmer.sampling.width(), grid.columns)
   spec row = zone_of(at / dimmer.sampling.width(), dimmer.sampling.height(), grid.rows)
-  prove grid.map_width() / grid.columns == zone and grid.map_height() / grid.rows == zone
   prove if grid.glow.stays_in_column() { grid.zone_column(sample) == column } by {
     index_splits(column, sample % grid.map_width() - column * zone, zone)
   }

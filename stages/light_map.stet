@@ -55,33 +55,26 @@ pub inline fn Grid.casts_light(self, down: Int, right: Int) -> Bool {
   @lit_zones[row * zones + column]
 }
 
-// How many parts walls divide the screen's width into. No light passes from one to another.
-pub fn Grid.parts_across(self) -> Positive {
-  claim result == if @glow.stays_in_column() { @columns } else { 1 }
+// The borders between zones that no light crosses.
+pub data Walls { between_columns: Bool, between_rows: Bool }
+
+pub fn Grid.walls(self) -> Walls {
+  claim result.between_columns == @glow.stays_in_column()
+  claim result.between_rows == @glow.stays_in_row()
 
   zones = 2 * @glow.reach + 1
+  var walls = Walls { between_columns: true, between_rows: true }
   for row in 0..zones {
     for column in 0..zones {
       prove @lit_zones[row * zones + column] == @glow.has_light(row, column)
-      if column != @glow.reach and @lit_zones[row * zones + column] { return 1 }
+      if not @lit_zones[row * zones + column] { continue }
+      if column != @glow.reach { walls.between_columns = false }
+      if row != @glow.reach { walls.between_rows = false }
+      if not (walls.between_columns or walls.between_rows) { return walls }
     }
   }
 
-  @columns
-}
-
-// The same, for its height.
-pub fn Grid.parts_down(self) -> Positive {
-  claim result == if @glow.stays_in_row() { @rows } else { 1 }
-
-  zones = 2 * @glow.reach + 1
-  for row in 0..zones {
-    for column in 0..zones {
-      if row != @glow.reach and @lit_zones[row * zones + column] { return 1 }
-    }
-  }
-
-  @rows
+  walls
 }
 
 pub fn Grid.dark_map(self) -> List<u32> {

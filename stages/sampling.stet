@@ -2,17 +2,14 @@
 //
 // Both grids cover the same rectangle, and neither size has to divide the other. A pixel's gain is
 // interpolated from the four samples around its center, or the nearest ones at the screen's edge.
-// Walls may divide the screen into equal parts, and each of those then has edges of its own.
+// A wall counts as an edge, so no pixel takes light from across one.
 part proofs/sampling
 
 import parallel
 import ./curve { Curve }
-import ./glow { Positive, max_side }
+import ./layout { Extent, Layout, max_pixels }
 import ./pixels { Gain, clipped_count, is_corrected, too_bright_count, too_dim_count }
 import ./rolloff { Ceiling, Misses, Roll, rolled_frame }
-
-// The most pixels across a screen.
-pub const max_pixels = 65_536
 
 // A pixel's place between two samples. The second one's weight is in 256ths.
 data Tap { first: u32, second: u32, weight: u8 }
@@ -39,69 +36,39 @@ pub type Sampling {
 }
   where stretched.size == across.taps.size * down.runs.size
     and across.taps.size <= max_pixels
-    and across.taps.size * down.taps.size <= 1 << 48
+    and down.taps.size <= max_pixels
     and across.runs.size * down.runs.size <= 1 << 48
 
 // Each parallel pass corrects this many rows of pixels.
 const band_height = 16
 
-pub fn Sampling.new(
-  width: Positive,
-  height: Positive,
-  map_width: Positive,
-  map_height: Positive,
-  parts_across: Positive,
-  parts_down: Positive,
-) -> Sampling {
-  require max(width, height) <= max_pixels, max(map_width, map_height) <= max_side
-  require map_width % parts_across == 0, map_height % parts_down == 0
+pub fn Sampling.new(screen: Layout) -> Sampling {
+  claim result.pixel_count() == screen.across.pixel_count * screen.down.pixel_count
+  claim result.sample_count() == screen.across.sample_count() * screen.down.sample_count()
+  claim result.follows(screen)
 
-  claim result.pixel_count() == width * height and result.sample_count() == map_width * map_height
-  claim result.has_parts(map_width, map_height, parts_across, parts_down)
-
-  stretched = List.filled(width * map_height, Gain(0))
-  across = Axis.new(width, map_width, parts_across)
-  Sampling { across, down: Axis.new(height, map_height, parts_down), stretched }
+  stretched = List.filled(screen.across.pixel_count * screen.down.sample_count(), Gain(0))
+  Sampling { across: Axis.new(screen.across), down: Axis.new(screen.down), stretched }
 }
 
-fn Axis.new(pixel_count: Positive, sample_count: Positive, parts: Positive) -> Axis {
-  require sample_count <= u32.max_value(), pixel_count <= (1 << 48) / sample_count
-  require sample_count % parts == 0
+fn Axis.new(extent: Extent) -> Axis {
+  claim result.follows(extent)
 
-  claim result.taps.size == pixel_count and result.runs.size == sample_count
-  claim result.has_parts(parts)
-
-  taps = List.filled_by(pixel_count, pixel => {
-    place = place_of(pixel, pixel_count, sample_count, parts)
+  taps = List.filled_by(extent.pixel_count, pixel => {
+    place = extent.place_of(pixel)
     Tap { first: u32(place / 256), second: u32(place.ceil_div(256)), weight: u8(place % 256) }
   })
 
-  prove every j in 0..pixel_count {
+  prove every j in 0..taps.size {
     every i in 0..j {
       taps[i].first <= taps[j].first and taps[i].second <= taps[j].second
     }
   } by {
-    places_keep_order(i, j, pixel_count, sample_count, parts)
+    layout.places_keep_order(extent, i, j)
   }
 
-  runs = List.filled_by(sample_count, sample => run_of(sample, taps))
+  runs = List.filled_by(extent.sample_count(), sample => run_of(sample, taps))
   Axis { taps, runs }
-}
-
-// A pixel's center, in 256ths of a sample from the first sample's center. It's kept between the
-// outermost samples of the part that it's in.
-fn place_of(pixel: Size, pixel_count: Positive, sample_count: Positive, parts: Positive) -> Int {
-  require pixel < pixel_count, pixel_count <= (1 << 48) / sample_count, sample_count % parts == 0
-
-  spec start = part_start(pixel, pixel_count, sample_count, parts)
-
-  claim 0 <= result <= (sample_count - 1) * 256
-  claim start * 256 <= result <= (start + sample_count / parts - 1) * 256
-
-  part_size = sample_count / parts
-  first = (2 * pixel + 1) * parts / (2 * pixel_count) * part_size
-  center = (2 * pixel + 1) * sample_count * 128 / pixel_count - 128
-  center.clamp(first * 256, (first + part_size - 1) * 256)
 }
 
 fn run_of(sample: Size, taps: [Tap]) -> Run {
@@ -428,35 +395,19 @@ pub spec fn Sampling.width(self) -> Int { @across.taps.size }
 
 pub spec fn Sampling.height(self) -> Int { @down.taps.size }
 
-// Which of some equal zones holds a pixel's center. On a border, it's the later one.
-pub spec fn zone_of(pixel: Int, pixel_count: Int, zones: Int) -> Int {
-  (2 * pixel + 1) * zones / max(2 * pixel_count, 1)
+// Whether it has a layout's sizes, and each pixel's samples are on its side of the walls.
+pub spec fn Sampling.follows(self, screen: Layout) -> Bool {
+  @across.follows(screen.across) and @down.follows(screen.down)
 }
 
-// Whether the map has this size, and each pixel's samples are in its own part of the screen.
-pub spec fn Sampling.has_parts(
-  self,
-  map_width: Int,
-  map_height: Int,
-  across: Positive,
-  down: Positive,
-) -> Bool {
-  @across.runs.size == map_width
-    and @down.runs.size == map_height
-    and @across.has_parts(across)
-    and @down.has_parts(down)
-}
-
-spec fn Axis.has_parts(self, parts: Positive) -> Bool {
-  every pixel, tap in @taps {
-    start = part_start(pixel, @taps.size, @runs.size, parts)
-    start <= tap.first <= tap.second < start + @runs.size / parts
-  }
-}
-
-// The first sample in a pixel's part of the screen.
-spec fn part_start(pixel: Int, pixel_count: Int, sample_count: Int, parts: Positive) -> Int {
-  zone_of(pixel, pixel_count, parts) * (sample_count / parts)
+spec fn Axis.follows(self, extent: Extent) -> Bool {
+  @taps.size == extent.pixel_count
+    and @runs.size == extent.sample_count()
+    and every pixel, tap in @taps {
+      tap.first <= tap.second
+        and extent.is_inside_walls(pixel, tap.first)
+        and extent.is_inside_walls(pixel, tap.second)
+    }
 }
 
 // The four samples around a pixel, which needn't all be different.

@@ -9,10 +9,19 @@ fn test_curve() -> Curve {
 }
 
 fn sampling_of(sizes: Sizes) -> Sampling {
-  Sampling.new(
-    sizes.width, sizes.height, sizes.map_width, sizes.map_height, sizes.parts_across,
-    sizes.parts_down,
-  )
+  across = extent_of(sizes.width, sizes.map_width, sizes.column_walls)
+  Sampling.new(Layout { across, down: extent_of(sizes.height, sizes.map_height, sizes.row_walls) })
+}
+
+// Where there are no walls, each sample is a zone.
+fn extent_of(pixel_count: Int, sample_count: Int, walls: Int) -> Extent {
+  zone_count = if walls > 0 { walls + 1 } else { sample_count }
+  Extent {
+    pixel_count,
+    zone_count,
+    samples_per_zone: sample_count / zone_count,
+    has_walls: walls > 0,
+  }
 }
 
 // The map may have more samples than the screen has pixels.
@@ -23,8 +32,8 @@ fn any_sizes(edit rng: Rng) -> Sizes {
     height: 1 + rng.below(40),
     map_width,
     map_height,
-    parts_across: map_width.gcd(1 + rng.below(12)),
-    parts_down: map_height.gcd(1 + rng.below(12)),
+    column_walls: map_width.gcd(1 + rng.below(12)) - 1,
+    row_walls: map_height.gcd(1 + rng.below(12)) - 1,
   }
 }
 

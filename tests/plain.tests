@@ -173,20 +173,20 @@ pub fn need(code: Int, most: Int, gamma: F64) -> Int {
 }
 
 // The samples that a pixel's center lies between along one axis, with their weights in 256ths.
-fn neighbors(pixel: Int, pixel_count: Int, sample_count: Int, parts: Int) -> List<(Int, Int)> {
+fn neighbors(pixel: Int, pixel_count: Int, sample_count: Int, walls: Int) -> List<(Int, Int)> {
   center = 256 * sample_count * (2 * pixel + 1) / (2 * pixel_count)
-  (part, length) = (part_of(pixel, pixel_count, parts), 256 * sample_count / parts)
-  inside = center.clamp(part * length + 128, (part + 1) * length - 128)
+  (passed, length) = (walls_passed(pixel, pixel_count, walls), 256 * sample_count / (walls + 1))
+  inside = center.clamp(passed * length + 128, (passed + 1) * length - 128)
   List
     .filled_by(sample_count, sample => (sample, 256 - (256 * sample + 128 - inside).abs()))
     .filter(pair => pair.1 > 0)
 }
 
-// Counts the borders between some equal parts that a pixel's center is on or past.
-pub fn part_of(pixel: Int, pixel_count: Int, parts: Int) -> Int {
+// Counts how many of some evenly spaced walls a pixel's center is on or past.
+pub fn walls_passed(pixel: Int, pixel_count: Int, walls: Int) -> Int {
   var passed = 0
-  for border in 1..parts {
-    passed += Int(2 * border * pixel_count <= (2 * pixel + 1) * parts)
+  for wall in 1..=walls {
+    passed += Int(2 * wall * pixel_count <= (2 * pixel + 1) * (walls + 1))
   }
 
   passed
@@ -204,17 +204,17 @@ pub data Sizes {
   height: Int,
   map_width: Int,
   map_height: Int,
-  // How many parts walls divide the screen into.
-  parts_across: Int = 1,
-  parts_down: Int = 1,
+  // How many evenly spaced walls there are between the columns of samples, and between the rows.
+  column_walls: Int = 0,
+  row_walls: Int = 0,
 }
 
 // Each pixel's gain, interpolated across and then down.
 pub fn pixel_gains(sizes: Sizes, light: [Int], gamma: F64) -> List<Int> {
   gains = light.map(sample => gain(sample, gamma))
   List.filled_by(sizes.width * sizes.height, at => {
-    across = neighbors(at % sizes.width, sizes.width, sizes.map_width, sizes.parts_across)
-    down = neighbors(at / sizes.width, sizes.height, sizes.map_height, sizes.parts_down)
+    across = neighbors(at % sizes.width, sizes.width, sizes.map_width, sizes.column_walls)
+    down = neighbors(at / sizes.width, sizes.height, sizes.map_height, sizes.row_walls)
     total = down.sum(((y, y_weight)) => {
       row = across.sum(((x, x_weight)) => x_weight * gains[y * sizes.map_width + x])
       y_weight * ((row + 128) / 256)
@@ -228,8 +228,8 @@ pub fn pixel_gains(sizes: Sizes, light: [Int], gamma: F64) -> List<Int> {
 pub fn sample_peaks(sizes: Sizes, frame: [u32]) -> List<Int> {
   var peaks = List.filled(sizes.map_width * sizes.map_height, 0)
   for at, pixel in frame {
-    for (y, _) in neighbors(at / sizes.width, sizes.height, sizes.map_height, sizes.parts_down) {
-      for (x, _) in neighbors(at % sizes.width, sizes.width, sizes.map_width, sizes.parts_across) {
+    for (y, _) in neighbors(at / sizes.width, sizes.height, sizes.map_height, sizes.row_walls) {
+      for (x, _) in neighbors(at % sizes.width, sizes.width, sizes.map_width, sizes.column_walls) {
         peaks[y * sizes.map_width + x] = max(peaks[y * sizes.map_width + x], peak(pixel))
       }
     }
@@ -258,8 +258,8 @@ pub fn sizes_of(panel: Panel, lamp: Glow) -> Sizes {
     height: panel.height,
     map_width: panel.columns * lamp.samples_per_zone,
     map_height: panel.rows * lamp.samples_per_zone,
-    parts_across: if has_column_walls { panel.columns } else { 1 },
-    parts_down: if has_row_walls { panel.rows } else { 1 },
+    column_walls: if has_column_walls { panel.columns - 1 } else { 0 },
+    row_walls: if has_row_walls { panel.rows - 1 } else { 0 },
   }
 }
 

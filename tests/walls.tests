@@ -62,7 +62,8 @@ test "no lamp is raised for a pixel across a wall" (seed: u32) {
   for at, level in settled_levels(panel, lamp, frame, no_limits) {
     if level == 0 { continue }
     expect not has_column_walls
-      or at % panel.columns == plain.part_of(x, panel.width, panel.columns)
-    expect not has_row_walls or at / panel.columns == plain.part_of(y, panel.height, panel.rows)
+      or at % panel.columns == plain.walls_passed(x, panel.width, panel.columns - 1)
+    expect not has_row_walls
+      or at / panel.columns == plain.walls_passed(y, panel.height, panel.rows - 1)
   }
 }

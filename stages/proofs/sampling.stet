@@ -1,20 +1,6 @@
 // Why meeting the samples' needs lights every pixel.
 part of sampling
 
-proof fn places_keep_order(
-  left: Size,
-  right: Size,
-  pixel_count: Positive,
-  sample_count: Positive,
-  parts: Positive,
-) {
-  require left <= right < pixel_count, pixel_count <= (1 << 48) / sample_count
-  require sample_count % parts == 0
-
-  claim place_of(left, pixel_count, sample_count, parts)
-    <= place_of(right, pixel_count, sample_count, parts)
-}
-
 spec fn Sampling.blended_gains(self) -> List<Gain> {
   opaque
 
@@ -236,23 +222,15 @@ spec fn lit_row(frame: [u32], width: Int, x: Int, top: Int, bottom: Int) -> Int 
   lit_row(frame, width, x, top, bottom - 1)
 }
 
-pub proof fn samples_are_in_part(
-  sampling: Sampling,
-  map_width: Positive,
-  map_height: Int,
-  across: Positive,
-  down: Positive,
-  at: Int,
-) {
-  require sampling.has_parts(map_width, map_height, across, down), 0 <= at < sampling.pixel_count()
+pub proof fn samples_are_inside_walls(sampling: Sampling, screen: Layout, at: Int) {
+  require sampling.follows(screen), 0 <= at < sampling.pixel_count()
 
-  spec left = zone_of(at % sampling.width(), sampling.width(), across) * (map_width / across)
-  spec top = zone_of(at / sampling.width(), sampling.height(), down) * (map_height / down)
+  spec map_width = screen.across.sample_count()
 
   claim every sample in sampling.samples_of(at) {
     0 <= sample < sampling.sample_count()
-      and left <= sample % map_width < left + map_width / across
-      and top <= sample / map_width < top + map_height / down
+      and screen.across.is_inside_walls(at % sampling.width(), sample % map_width)
+      and screen.down.is_inside_walls(at / sampling.width(), sample / map_width)
   }
 
   spec x = sampling.across.taps[at % sampling.width()]
