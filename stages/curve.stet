@@ -2,8 +2,8 @@
 import ./glow
 import ./pixels { Gain, gain_limit, unit_gain }
 
-// White, in a light map's units.
-pub const white = 255 * glow.white
+// White, in a light map's units, which are a table's times a lamp's level.
+pub const map_white = 255 * glow.white
 
 // Light is rounded down to this many bits below its highest one, as a float is. That keeps the
 // table small, and as precise in the shadows as near white.
@@ -19,8 +19,8 @@ pub type Curve {
   // The least light under which a pixel can reach each code.
   needs: [u32; 256],
 } where key_of(most_light) < gains.size
-  claim key_of(white) < @gains.size
-  claim every code in 0..256 { @needs[code] <= white }
+  claim key_of(map_white) < @gains.size
+  claim every code in 0..256 { @needs[code] <= map_white }
   claim every code in 0..256 {
     every key in 0..@gains.size {
       (key >= key_of(@needs[code])) == (pixels.appears(255, @gains[key]) >= code)
@@ -33,18 +33,18 @@ pub fn Curve.new(gamma: Gamma, most_light: u32) -> Curve? {
   claim if result is some(curve) { curve.most_light == most_light }
 
   var gains = List<Gain>(), highest = 0
-  for key in 0..key_of(max(most_light, white)) + 1 {
+  for key in 0..key_of(max(most_light, map_white)) + 1 {
     invariant gains.size == key and 0 <= highest < gain_limit
     invariant every j in 0..key {
       gains[j] <= highest and every i in 0..j { gains[i] <= gains[j] }
     }
 
-    invariant key <= key_of(white) or gains[key_of(white)] >= unit_gain
+    invariant key <= key_of(map_white) or gains[key_of(map_white)] >= unit_gain
 
-    rounded = (F64(unit_gain) * (F64(light_of(key)) / F64(white)).pow(1.0 / gamma)).round()
+    rounded = (F64(unit_gain) * (F64(light_of(key)) / F64(map_white)).pow(1.0 / gamma)).round()
 
     // However floats round, more light never looks darker, and white's light shows white.
-    if key == key_of(white) { highest = max(highest, unit_gain) }
+    if key == key_of(map_white) { highest = max(highest, unit_gain) }
     highest = max(highest, try rounded.to_int(0, gain_limit - 1))
     gains.push(Gain(highest))
   }
@@ -58,7 +58,7 @@ pub fn Curve.new(gamma: Gamma, most_light: u32) -> Curve? {
       }
     }
 
-    key = gains[..key_of(white)].partition_point(gain => pixels.seen(255, gain) < code)
+    key = gains[..key_of(map_white)].partition_point(gain => pixels.seen(255, gain) < code)
     needs[code] = light_of(key)
   }
 
@@ -99,7 +99,7 @@ pub proof fn need_is_exact(curve: Curve, code: u8, light: u32) {
   require light <= curve.most_light
 
   claim (light >= curve.need(code)) == (pixels.appears(255, curve.gain(light)) >= code)
-  claim curve.need(code) <= white
+  claim curve.need(code) <= map_white
 
   keys_keep_order(light, curve.need(code))
   keys_keep_order(curve.need(code), light)
@@ -131,7 +131,7 @@ inline fn key_of(light: u32) -> Key {
 // The least light that has this key.
 fn light_of(key: Key) -> u32 {
   claim key_of(result) == key
-  claim if key <= key_of(white) { result <= white }
+  claim if key <= key_of(map_white) { result <= map_white }
 
   dropped = max((key >> precision) - 1, 0)
   u32((key - (dropped << precision)) << dropped)

@@ -5,17 +5,17 @@ fn curve(gamma: F64, most_light: u32) -> Curve {
 }
 
 test "darkness has no gain, and white has the unit" {
-  any_curve = curve(each(1.0, 2.2, 1e300), white)
-  expect any_curve.gain(0) == 0 and any_curve.gain(white) == unit_gain
+  any_curve = curve(each(1.0, 2.2, 1e300), map_white)
+  expect any_curve.gain(0) == 0 and any_curve.gain(map_white) == unit_gain
 }
 
 test "a quarter of the light is half the gain under a gamma of two" {
-  expect curve(2.0, white).gain(white / 4) == unit_gain / 2
+  expect curve(2.0, map_white).gain(map_white / 4) == unit_gain / 2
 }
 
 test "light is refused from where it would quadruple a code" {
-  expect Curve.new(1.0, 4 * white - 1) is not none and Curve.new(1.0, 4 * white) is none
-  expect Curve.new(2.2, 21 * white) is not none and Curve.new(2.2, 22 * white) is none
+  expect Curve.new(1.0, 4 * map_white - 1) is not none and Curve.new(1.0, 4 * map_white) is none
+  expect Curve.new(2.2, 21 * map_white) is not none and Curve.new(2.2, 22 * map_white) is none
 }
 
 test "the table follows the power law" (lights: [u32]) {

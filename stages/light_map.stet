@@ -1,7 +1,7 @@
 // Stamps the lamps' glow into a light map, which has the same samples per zone as the glow's table.
 //
 // The map holds each lamp's level times its table, with no rounding, so stamps can be added in any
-// order and white is 255 times a table's white.
+// order. So white in a map, `curve.map_white`, is 255 times a table's.
 part proofs/light_map
 
 import parallel

@@ -2,10 +2,8 @@ import random { Rng }
 import /tests/generate
 import /tests/plain { Sizes }
 
-const white = curve.white
-
 fn test_curve() -> Curve {
-  Curve.new(2.0, 4 * white) else panic("the light is too strong")
+  Curve.new(2.0, 4 * curve.map_white) else panic("the light is too strong")
 }
 
 fn sampling_of(sizes: Sizes) -> Sampling {
@@ -40,7 +38,15 @@ fn any_sizes(edit rng: Rng) -> Sizes {
 test "a pixel between two samples gets a share of each" {
   var sampling = sampling_of(Sizes { width: 4, height: 1, map_width: 2, map_height: 1 })
   var corrected = [u32(0); 4], view = [u32(0); 4]
-  misses = sampling.correct([0xff; 4], 255, [0, white], test_curve(), 0, edit corrected, edit view)
+  misses = sampling.correct(
+    [0xff; 4],
+    255,
+    [0, curve.map_white],
+    test_curve(),
+    0,
+    edit corrected,
+    edit view,
+  )
   expect view == [0, 64, 191, 255] and misses == Misses { too_dim: 3, clipped: 3 }
 }
 
@@ -66,7 +72,7 @@ test "a frame is rolled and corrected as if one pixel at a time" (seed: u32, lea
   sizes = any_sizes(edit rng)
   frame = generate.any_frame(edit rng, sizes.width * sizes.height)
   light = List.filled_by(sizes.map_width * sizes.map_height, _ => {
-    u32(rng.below(4 * white) >> rng.below(12))
+    u32(rng.below(4 * curve.map_white) >> rng.below(12))
   })
 
   var sampling = sampling_of(sizes)
