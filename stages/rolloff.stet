@@ -93,7 +93,8 @@ simd fn count_too_dim(given: [u32], view: [u32]) -> u32 {
 
   var too_dim: u32 = 0
   for x in 0..given.size {
-    too_dim += u32(pixels.peak_of(given[x]) > pixels.peak_of(view[x]))
+    // Comparing these as bytes would make the vectors narrow them and widen them again.
+    too_dim += u32(u32(pixels.peak_of(given[x])) > u32(pixels.peak_of(view[x])))
   }
 
   too_dim
