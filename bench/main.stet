@@ -36,6 +36,19 @@ fn main() {
       Limits { ..rolling(panel, 30), idle_level: 30 },
     ])
   }
+
+  // The wider a glow is, the more lamps each sample has to add up.
+  dense = Panel { width: 3840, height: 2160, columns: 128, rows: 72 }
+  frames = [0.3, 0.6].map(moment => scene.draw(dense.width, dense.height, moment))
+  for spread in [0.6, 3.0] {
+    time(
+      "scene, spread {spread}",
+      dense,
+      frames,
+      [Limits { budget: 100 * 128 * 72, fade: 8 }],
+      spread,
+    )
+  }
 }
 
 fn rolling(panel: Panel, budget_per_lamp: Int) -> Limits {
@@ -43,8 +56,8 @@ fn rolling(panel: Panel, budget_per_lamp: Int) -> Limits {
 }
 
 // Prints the median time of a frame.
-fn time(name: Str, panel: Panel, frames: [List<u32>], limits: [Limits]) {
-  var dimmer = Dimmer.new(panel, Glow.bell(1.0, 2.0))
+fn time(name: Str, panel: Panel, frames: [List<u32>], limits: [Limits], spread: F64 = 1.0) {
+  var dimmer = Dimmer.new(panel, Glow.bell(spread, 2.0))
   var output = Output {}, times = List<Duration>()
   for round in 0..rounds {
     start = Clock.monotonic()
