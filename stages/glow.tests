@@ -65,6 +65,11 @@ test "a bell may be very narrow or faint, or peak at just under 16 times white" 
   expect Glow.bell(0.001, 16.0, 1) fails :bad_bell
 }
 
+test "a very faint bell can miss its strength by as much as the README says" {
+  light = Glow.bell(0.1, 0.0011, 1).values.sum(value => Int(value))
+  expect (100.0 * F64(light) / (0.0011 * F64(white))).round() == 111.0
+}
+
 test "a bell that no table can hold is refused" {
   expect Glow.bell(each(0.0, -1.0, 0.0 / 0.0, 1e-300), 1.0) fails :bad_bell
   expect Glow.bell(0.5, each(0.0, -1.0, 0.0 / 0.0, 100.0, F64.infinity())) fails :bad_bell

@@ -43,6 +43,16 @@ test "under a short budget, a still gray doesn't dip when bright things move" {
   expect show_grays(edit dimmer, [0, 8, 100, 100], 108).0 == [84, 8, 8, 8]
 }
 
+test "after a scene cut on a spent budget, the new scene waits for the old one's lamps" {
+  (fade, codes) = each((u8(8), grays([8, 16, 24])), (u8(0), grays([0, 0, 0])))
+  var dimmer = four_lamps()
+  limits = Limits { budget: 200, fade }
+  _ = dimmer.show(grays([200, 0, 0, 0]), limits)
+  for code in codes {
+    expect dimmer.show(grays([0, 0, 0, 100]), limits).view[3] == code
+  }
+}
+
 test "with less than one level to a lamp, the top rows get the power" {
   panel = Panel { width: 2, height: 3, columns: 2, rows: 3, gamma: 1.0 }
   var dimmer = Dimmer.new(panel, boxed_lamp())
