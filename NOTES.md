@@ -38,18 +38,15 @@ and pixels are judged by the rolled frame unless they say otherwise.
 11. **No panics.** No input makes the package panic, or its sums wrap.
 
 ## Other rules
-- Lamps start at 0, and a lamp's light and power are both in proportion to its level.
+- Lamps start at 0.
 - The lamps of a ring that shine on a zone are raised by equal shares, however little they help. So
   the levels are enough, but not always the least that would do.
-- A spot that all the lamps together couldn't light takes the same lamps and power as the brightest
-  code that they could show there. So white near an edge may take many lamps, if the budget has room
-  for them. No sample is given extra light to make up for a weak one beside it, so a pixel between
-  the two may be clipped.
+- White near an edge may take many lamps, if the budget has room for them. No sample is given extra
+  light to make up for a weak one beside it, so a pixel between the two may be clipped.
 - Each lamp first gets the lesser of its last level and its settled level. The rest of the power
   goes to fading light that the picture still wants, then to the rest of the fade, and last to
   brightening, dimmest lamps first.
-- Wherever the power runs out, an even cap dims the brightest lamps and spares the dim ones. Power
-  that's left over from it goes, one level each, to the first lamps in row order.
+- Power that's left over from an even cap goes, one level each, to the first lamps in row order.
 - A ceiling that fits only by the idling lamps' light still wants its rolled frame's own levels,
   which share any power that idling leaves. That's so even if their light makes 255 fit too.
 - If the last ceiling is allowed and no longer fits, and neither does the highest allowed, the next
