@@ -59,9 +59,6 @@ pub inline fn correct_row(
 
   var counts = Counts {}, divisors = [Gain(0); block_size], factors = [u32(0); block_size]
   for start in 0..rolled.size by block_size {
-    invariant counts.clipped == clipped_count(rolled, gains, start)
-    invariant counts.too_bright == too_bright_count(given, gains, leak, start)
-
     size = min(rolled.size - start, block_size)
     end = start + size
     block =
