@@ -60,12 +60,53 @@ fail() {
   touch "$work/failed"
 }
 
-expect_rule() {
-  prove_caller "claim if succeeds { $1 }" || fail "a caller can't prove: $1"
+expect_claims() {
+  prove_caller "$1" || fail "a caller can't prove: $1"
 }
 
-check_cases() {
-  start_caller "$1"
+expect_rule() {
+  expect_claims "claim if succeeds { $1 }"
+}
+
+# Prints the body of the dimmer's method $2, from the package's file $1, in a caller's words.
+body_of() {
+  sed -n "/^pub .*fn Dimmer\.$2(/,/^}/p" "$package/$1" |
+    awk '/^}/ { exit } in_body; /[{]$/ { in_body = 1 }' |
+    sed 's/@/dimmer./g; s/self/dimmer/g; s/before/(old dimmer)/g' |
+    sed 's/counts_match_view/backlight.&/'
+}
+
+# Whatever the package claims, a caller can claim too. These are read from its source, so that a
+# rule that's added later is checked as well. Each `grep .` stops the script if it finds nothing.
+check_package_claims() {
+  claimed=$(body_of backlight.stet "$call" | awk '/^  [^ }]/ { keep = /^  claim / } keep' | grep .)
+  expect_claims "${claimed#  }"
+
+  # The rules that `keeps_rules` joins have to be open to a caller who only wants some of them.
+  rules=$(body_of rules.stet keeps_rules | sed 's/^/  /' | grep .)
+  expect_claims "claim if succeeds {
+$rules
+  }"
+
+  # These aren't on the calls, but on the whole package and on the type.
+  expect_claims 'claim never panics
+  claim every columns: Int {
+    every rows: Int {
+      every lamp: Glow {
+        if (old dimmer).has_lamps(columns, rows, lamp) { dimmer.has_lamps(columns, rows, lamp) }
+      }
+    }
+  }
+
+  claim every width: Int {
+    every height: Int {
+      if (old dimmer).has_pixels(width, height) { dimmer.has_pixels(width, height) }
+    }
+  }'
+}
+
+# Some rules that a driver might pick, each in a program by itself.
+check_single_rules() {
   expect_rule 'if output.ceiling == 255 { output.clipped == output.too_dim }'
   expect_rule 'dimmer.obeys(old dimmer.levels, limits)'
   expect_rule 'dimmer.accounts_for(frame, output)'
@@ -90,13 +131,19 @@ check_cases() {
   fi
 }
 
+check_call() {
+  start_caller "$1"
+  check_package_claims
+  check_single_rules
+}
+
 # The first proof takes most of the time, and fills the cache. The rest can then go side by side.
 start_caller show
 expect_rule 'dimmer.keeps_rules(old dimmer, frame, limits, output)'
 
-(check_cases show) &
+check_call show &
 show_job=$!
-(check_cases show_into) &
+check_call show_into &
 show_into_job=$!
 wait $show_job || touch "$work/failed"
 wait $show_into_job || touch "$work/failed"
