@@ -24,6 +24,9 @@ pub proof fn even_share_is_settled(wanted: [u8], budget: Int, settled: [u8], lev
 }
 
 pub proof fn paid_levels_settle(wanted: [u8], budget: Size) {
+  // `settled_levels` is code, so its list has a limit. A caller's proof doesn't infer that.
+  require wanted.size <= Size.max_items()
+
   claim if wanted.sum() <= budget { settled_levels(wanted, budget) == wanted }
 }
 

@@ -4,6 +4,9 @@ part of idling
 // Under an even cap, one lamp can only be short of a level if none is above it. They'd then leave
 // some of a budget that can give that level to them all.
 pub proof fn settled_lamps_idle(wanted: [u8], limits: Limits) {
+  // `settled_levels` is code, so its list has a limit. A caller's proof doesn't infer that.
+  require wanted.size <= Size.max_items()
+
   spec least = paid_idle(wanted.size, limits)
   spec settled = settled_levels(wanted, limits.budget)
 
