@@ -36,6 +36,8 @@ and pixels are judged by the rolled frame unless they say otherwise.
 10. **Refusals.** A frame that's refused changes nothing, not even the ceiling. A panel or a glow
     that's over README.md's size limits is refused before its memory is taken.
 11. **No panics.** No input makes the package panic, or its sums wrap.
+12. **Callers' proofs.** A program outside the package can prove each rule that the package claims
+    of showing a frame, by either call, with no hint or extra condition of its own.
 
 ## Other rules
 - Lamps start at 0.

@@ -7,6 +7,7 @@ part of backlight
 // - Rule 9 is `rolling_does_no_harm`, in stages/rolloff.stet.
 // - Rule 10 is on each call that can refuse.
 // - Rule 11 is the line `must not panic`, in backlight.stet.
+// Rule 12 is about these claims themselves, and test/callers.sh checks it.
 pub spec fn Dimmer.keeps_rules(
   self,
   before: Dimmer,
